@@ -1,0 +1,23 @@
+# Notes
+
+## Open questions
+SPEC.md is a brief, and gives no file format. These are the choices that the owner should confirm.
+
+- **Are the old servers little-endian?** Both layouts are taken to be.
+- **Is a record's tag its first member, and are all records aligned alike?** The file is taken to be
+  a copy of an arena: no header, and each record padded to one alignment that its layout gives.
+- **Do the records have unions or bit fields?** The schema has neither. Either can be described as
+  plain bytes or an integer, but only if it holds no `long` and no reference.
+- **Do any references point just past the end of an array?** That address can't be told from the
+  address of what follows, so it moves with the next field, or is refused if it's in padding.
+
+## Rules that must always hold
+1. Every reference reaches the same record and field afterward, and null stays null. A file with a
+   reference that reaches no field is refused.
+2. Every number means what it did: a negative value stays negative, and an unsigned one never
+   becomes negative.
+3. The output is exactly what a plain field-by-field conversion gives, and all its padding is zero.
+4. Narrowing is refused if any value won't fit, and the message says which value.
+5. Widening and then narrowing gives back the original file, with its padding zeroed.
+6. The input is never changed, and a run that's refused or interrupted leaves no partial output.
+7. Each field is where the alignment rules put it, and no two fields overlap.
