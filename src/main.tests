@@ -1,0 +1,29 @@
+// These tests run the real main on a simulated machine.
+import server/scenarios { CommandResult, run_command, write_file }
+
+const list_schema = `record Node = 1 { value: long, next: ref<Node> }`
+
+fn with_tool(scene: fn()) {
+  scenarios.run(main, autostart: false, files: [("list", list_schema)], scene)
+}
+
+fn failure(exit_code: u8, message: Str) -> CommandResult {
+  CommandResult { exit_code, stderr: "widener: {message}\n" }
+}
+
+test "layout lists the types" with scenarios {
+  with_tool(() => {
+    expect run_command("layout list") == CommandResult { stdout: "Node\n" }
+  })
+}
+
+test "a mistake in the schema exits with 2, and a missing file with 3" with scenarios {
+  with_tool(() => {
+    write_file("bad", "record Node = 1 \{\n  value: int\n}")
+    expect run_command("layout bad") == failure(
+      2,
+      "the schema, line 2, column 10: int isn't a scalar type, or a struct that's declared above",
+    )
+    expect run_command("layout absent") == failure(3, "\"absent\": no such file or folder")
+  })
+}

@@ -1,0 +1,62 @@
+fn problem(text: Str) -> Text {
+  _ = parse(text) catch e { return "{e.line}:{e.column} {e.message}" }
+  "accepted"
+}
+
+test "every part of the language is read" {
+  parsed = parse("""
+    tag u16  # A comment.
+    layout 32 \{ base 0x0804_0000 align f64 4 }
+    layout 64 \{ base 0xffff_8000_0000_0000 align records 16 }
+    packed struct Pair \{ a: u8, b: long }
+    record Node = 7 \{
+      pairs: Pair[3] @align 8
+      next: ref<Node>[2]
+    }
+    """)
+
+  expect parsed.narrow
+    == Rules { base: 0x0804_0000, alignments: Map.of_pairs([(Scalar.f64, Alignment(4))]) }
+  expect parsed.wide == Rules { base: 0xffff_8000_0000_0000, record_alignment: 16 }
+  expect parsed.types[0].is_packed and parsed.types[0].tag is none
+  expect parsed.types[1] == Type {
+    name: "Node",
+    tag: 7,
+    is_packed: false,
+    fields: [
+      Field { name: "tag", element: :scalar(:u16) },
+      Field { name: "pairs", element: :nested(0), length: 3, alignment: 8 },
+      Field { name: "next", element: :scalar(:ref), length: 2, points_to: "Node" },
+    ],
+  }
+}
+
+test problem {
+  `record A = 1 { b: ref<B> } record B = 2 {}` => "accepted"
+  `record A = 4294967295 {}`              => "accepted"
+  ""                                      => "1:1 the schema has no records"
+  `tag long`                              => "1:5 expected u8, u16 or u32"
+  `tag u8 record A = 256 {}`              => "1:19 this tag doesn't fit in a u8"
+  `record A = 4294967296 {}`              => "1:12 this tag doesn't fit in a u32"
+  `record A = -1 {}`                      => "1:12 expected a number that fits in 64 bits"
+  `record A = 1 {} record B = 1 {}`       => "1:28 A already has this tag"
+  `record A = 1 {} record A = 2 {}`       => "1:24 there's already a type named A"
+  `record A = 1 {} tag u8`                => "1:17 expected record or struct"
+  `struct long { a: u8 }`                 => "1:8 there's already a type named long"
+  `struct A {}`                           => "1:8 A has no fields"
+  `struct A { a: A }`                     => "1:15 A isn't a scalar type, or a struct that's declared above"
+  `record A = 1 { tag: u8 }`              => "1:16 there's already a field named tag"
+  `record A = 1 { a: u8`                  => "1:21 expected a field or }"
+  `record A = 1 { a: u8[0] }`             => "1:22 an array has from 1 to 2^32 items"
+  `record A = 1 { a: u8 @align 3 }`       => "1:29 an alignment is a power of two, from 1 to 2^31"
+  `record A = 1 { a: ref<B> }`            => "1:23 there's no record named B"
+  `struct S { a: u8 } record A = 1 { a: ref<S> }` => "1:42 there's no record named S"
+  `record A = 1 {} struct S { a: A }`     => "1:31 a record can't be nested, but a field can be a ref<A>"
+  `layout 16 {}`                          => "1:8 expected 32 or 64"
+  `layout 32 {} layout 32 {}`             => "1:21 this layout is described twice"
+  `layout 32 { pad 4 }`                   => "1:13 expected base, align or }"
+  `layout 32 { align int 4 }`             => "1:19 expected records or a scalar type"
+  `layout 32 { align f64 4 align f64 8 }` => "1:25 the alignment of f64 is given twice"
+  `layout 32 { base 0x100000000 }`        => "1:18 this address doesn't fit in 32 bits"
+  `layout 64 { base 8 } record A = 1 {}`  => "1:1 if one layout has a base other than 0, the other needs one too"
+}

@@ -1,0 +1,71 @@
+// What an engineer says about a snapshot: its record types, and the rules of its two layouts.
+
+// `long_size` is the size in bytes of a long or a reference.
+pub table Width | bits: Int | long_size: Int {
+  narrow        | 32        | 4
+  wide          | 64        | 8
+}
+
+pub fn Width.other(self) -> Width {
+  if self is :narrow { :wide } else { :narrow }
+}
+
+// A scalar with no fixed size takes the `long_size` of its layout.
+pub table Scalar | fixed_size: Int? {
+  i8             | 1
+  u8             | 1
+  i16            | 2
+  u16            | 2
+  i32            | 4
+  u32            | 4
+  f32            | 4
+  i64            | 8
+  u64            | 8
+  f64            | 8
+  long           | none
+  ulong          | none
+  ref            | none
+}
+
+pub fn Scalar.size(self, width: Width) -> Int { @fixed_size else width.long_size }
+
+pub type Alignment = Int where 1 <= it <= 1 << 31 and it.is_power_of_two()
+pub type Length = Int where 1 <= it <= 1 << 32
+
+// A position in `Schema.types`.
+pub type TypeId = Size
+
+pub type Element = scalar(Scalar) | nested(TypeId)
+
+pub data Field {
+  name: Text,
+  element: Element,
+  length: Length? = none,    // This is none unless the field is an array.
+  points_to: Text? = none,   // The name of the record that a reference has to point at.
+  alignment: Alignment = 1,  // The least alignment that the field asks for.
+}
+
+pub fn Field.count(self) -> Length { @length else 1 }
+
+// A record has a tag, which is also its first field. A struct has none, and is only found inside
+// other types.
+pub data Type { name: Text, tag: u32?, is_packed: Bool, fields: List<Field> }
+
+pub data Rules {
+  base: u64 = 0,                               // The address of the file's first byte.
+  alignments: Map<Scalar, Alignment> = Map(),  // Any other scalar is aligned to its size.
+  record_alignment: Alignment? = none,
+}
+
+// A nested struct always comes before the types that contain it.
+pub data Schema {
+  tag: Scalar = :u32,
+  types: List<Type> = [],
+  ids: Map<Text, TypeId> = Map(),
+  narrow: Rules = Rules {},
+  wide: Rules = Rules {},
+}
+
+pub fn Schema.rules(self, width: Width) -> edit Rules {
+  if width is :narrow { @narrow } else { @wide }
+}
