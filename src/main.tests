@@ -11,9 +11,17 @@ fn failure(exit_code: u8, message: Str) -> CommandResult {
   CommandResult { exit_code, stderr: "widener: {message}\n" }
 }
 
-test "layout lists the types" with scenarios {
+test "layout shows both layouts" with scenarios {
   with_tool(() => {
-    expect run_command("layout list") == CommandResult { stdout: "Node\n" }
+    expected = """
+                         32-bit   64-bit
+      record Node = 1    size 12  size 24
+        tag: u32         0..4     0..4
+        value: long      4..8     8..16
+        next: ref<Node>  8..12    16..24
+
+      """
+    expect run_command("layout list") == CommandResult { stdout: expected }
   })
 }
 
@@ -24,6 +32,9 @@ test "a mistake in the schema exits with 2, and a missing file with 3" with scen
       2,
       "the schema, line 2, column 10: int isn't a scalar type, or a struct that's declared above",
     )
+    write_file("huge", `record Node = 1 { values: u32[0x4000_0000] }`)
+    expect run_command("layout huge")
+      == failure(2, "the schema: Node is too large for a 32-bit address space")
     expect run_command("layout absent") == failure(3, "\"absent\": no such file or folder")
   })
 }
