@@ -1,0 +1,65 @@
+// Makes random schemas for the tests.
+import random { Rng }
+import ./parser
+import ./schema { Scalar, Schema }
+
+fn one_of<T: Copy>(edit rng: Rng, choices: [T]) -> T { choices[rng.below(choices.size)] }
+
+fn any_alignment(edit rng: Rng) -> Int { one_of(edit rng, [1, 2, 4, 4, 8, 8, 16, 64]) }
+
+fn any_rules(edit rng: Rng, base: Str) -> Text {
+  var rules = "base {base}"
+  for name in Scalar.all.map(scalar => scalar.name) + ["records"] {
+    if rng.below(8) == 0 { rules.add(" align {name} {any_alignment(edit rng)}") }
+  }
+
+  rules
+}
+
+fn any_fields(edit rng: Rng, count: Int, structs: Int, records: Int) -> Text {
+  var fields = ""
+  for number in 0..count {
+    (element, max_length) = match rng.below(8) {
+      0 | 1 if structs > 0 => ("S{rng.below(structs)}", 3)
+      2 => ("ref<R{rng.below(records)}>", 3)
+      3 | 4 => ("{one_of(edit rng, Scalar.all[Int(Scalar.long)..]).name}", 10)
+      else => ("{one_of(edit rng, Scalar.all).name}", 40)
+    }
+
+    fields.add(" f{number}: {element}")
+    if rng.below(4) == 0 { fields.add("[{1 + rng.below(max_length)}]") }
+    if rng.below(12) == 0 { fields.add(" @align {any_alignment(edit rng)}") }
+  }
+
+  fields
+}
+
+pub fn any_schema_text(edit rng: Rng) -> Text {
+  (tag, first_tag) =
+    one_of(edit rng, [("u8", 0), ("u16", 0x7fff), ("u32", 1), ("u32", 0xffff_fffd)])
+  (narrow_base, wide_base) = one_of(edit rng, [
+    ("0", "0"),
+    ("0x0805_0000", "0x7f00_0000_0000"),
+    ("0xf000_0000", "0xffff_8000_0000_0000"),
+    ("0xffff_fc00", "64"),
+  ])
+
+  var text = "tag {tag}\n"
+  text.add("layout 32 \{ {any_rules(edit rng, narrow_base)} }\n")
+  text.add("layout 64 \{ {any_rules(edit rng, wide_base)} }\n")
+
+  (structs, records) = (rng.below(3), 1 + rng.below(3))
+  for id in 0..structs + records {
+    if rng.below(5) == 0 { text.add("packed ") }
+    is_struct = id < structs
+    text.add(
+      if is_struct { "struct S{id}" } else { "record R{id - structs} = {first_tag + id - structs}" }
+    )
+    count = rng.below(5) + Int(is_struct)
+    text.add(" \{{any_fields(edit rng, count, min(id, structs), records)} }\n")
+  }
+
+  text
+}
+
+pub fn any_schema(edit rng: Rng) -> Schema { parser.parse(any_schema_text(edit rng)) }
