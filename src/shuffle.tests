@@ -1,0 +1,51 @@
+import random
+import ./parser
+import ./plan { Plan }
+import ./samples
+
+fn shuffled(shape: Shape, from: Width, count: Size, source: [u8]) -> List<u8> {
+  size = shape.size.target * count
+  var target = List.filled(size + vector_size, u8(0))
+  Shuffle(shape, from).run(concat([source, [0xee; vector_size]]), edit target, Pair {}, size)
+  copy target[..size]
+}
+
+fn first_record(text: Str, from: Width) -> Shape {
+  plan = Plan(parser.parse(text), from)
+  plan.shapes[plan.segments[0][0].shape]
+}
+
+test "a long keeps its sign, a ulong doesn't get one, and padding is cleared" {
+  shape = first_record(`tag u8 record A = 9 { a: long, b: ulong }`, :narrow)
+  source = concat([[9, 7, 7, 7], [1, 2, 3, 0x80], [4, 5, 6, 0x80]])
+  expect shuffled(shape, :narrow, 1, source) == concat([
+    [9, 0, 0, 0, 0, 0, 0, 0],
+    [1, 2, 3, 0x80, 255, 255, 255, 255],
+    [4, 5, 6, 0x80, 0, 0, 0, 0],
+  ])
+}
+
+test "small records share a vector" {
+  shuffle = Shuffle(first_record(`record A = 1 { a: long }`, :narrow), :narrow)
+  expect shuffle.stride == Pair { source: 256, target: 512 } and shuffle.steps.size == 16
+}
+
+test "a run matches a copy of each field" (seed: u32, from: Width, count: u8) {
+  var rng = random.new(seed)
+  for shape in Plan(samples.any_schema(edit rng), from).shapes {
+    items = 1 + count % (1 + 1500 / shape.size.larger())
+    source = List.filled_by(shape.size.source * items, _ => u8(rng.below(256)))
+    var expected = List.filled(shape.size.target * items, u8(0))
+    for item in 0..items {
+      for slot in shape.slots {
+        field = source[item * shape.size.source + slot.offset.source..][..slot.scalar.size(from)]
+        fill: u8 = if slot.scalar is :long and field[field.size - 1] >= 128 { 255 } else { 0 }
+        for byte in 0..slot.scalar.size(from.other()) {
+          expected[item * shape.size.target + slot.offset.target + byte] = field.get(byte) else fill
+        }
+      }
+    }
+
+    expect shuffled(shape, from, items, source) == expected
+  }
+}
