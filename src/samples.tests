@@ -1,7 +1,8 @@
-// Makes random schemas for the tests.
+// Makes random schemas and snapshots for the tests.
 import random { Rng }
 import ./parser
-import ./schema { Scalar, Schema }
+import ./plain
+import ./schema { Scalar, Schema, Width }
 
 fn one_of<T: Copy>(edit rng: Rng, choices: [T]) -> T { choices[rng.below(choices.size)] }
 
@@ -63,3 +64,50 @@ pub fn any_schema_text(edit rng: Rng) -> Text {
 }
 
 pub fn any_schema(edit rng: Rng) -> Schema { parser.parse(any_schema_text(edit rng)) }
+
+// Returns runs of records, with junk in their padding. Each long fits in 32 bits, and each
+// reference is null or reaches something that it's allowed to.
+pub fn any_snapshot(edit rng: Rng, schema: Schema, width: Width) -> List<u8> {
+  types = plain.record_types(schema, width)
+  var records = List<(Int, Int)>(), size = 0
+  for _ in 0..rng.below(8) {
+    id = one_of(edit rng, types.keys())
+    for _ in 0..one_of(edit rng, [1, 1, 2, 3, 40]) {
+      records.push((id, size))
+      size += (types.get(id) else panic("it's a key")).size
+      if size > 2000 { break }
+    }
+  }
+
+  var bytes = List.filled_by(size, _ => u8(rng.below(256)))
+  for (id, start) in records {
+    for i, leaf in (types.get(id) else panic("it's a key")).leaves {
+      value: i128 = match leaf.scalar {
+        _ if i == 0 => schema.types[id].tag else panic("it's a record")
+        :long => any_u32(edit rng) - (1 << 31)
+        :ulong => any_u32(edit rng)
+        :ref => {
+          (other, other_start) = one_of(edit rng, records)
+          leaves = (types.get(other) else panic("it's a key")).leaves
+          offset = if leaf.points_to is none { leaves[rng.below(leaves.size)].offset } else { 0 }
+          is_allowed = leaf.points_to is none or leaf.points_to == schema.types[other].name
+          if is_allowed and rng.below(8) > 0 {
+            plain.base(schema, width) + other_start + offset
+          } else {
+            0
+          }
+        }
+        else => continue
+      }
+
+      plain.write_number(edit bytes, start + leaf.offset, leaf.size, value)
+    }
+  }
+
+  bytes
+}
+
+fn any_u32(edit rng: Rng) -> Int {
+  drawn = rng.below(1 << 32)
+  one_of(edit rng, [0, (1 << 31) - 1, 1 << 31, (1 << 32) - 1, drawn, drawn, drawn])
+}

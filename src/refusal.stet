@@ -1,0 +1,31 @@
+// The reasons that a snapshot can't be converted.
+import ./schema { Scalar, Width }
+
+// `record` counts from 1, and `offset` is where that record starts in the input.
+pub data Refusal { record: Int, offset: Size, problem: Problem }
+
+// A `field` is a path such as Order.lines[1].cents.
+pub type Problem =
+  | cut_short
+  | unknown_tag(u32)
+  | no_address(Width)
+  | misfit(field: Text, value: i128, scalar: Scalar)
+  | stray_reference(field: Text, address: u64, wanted: Text?)
+
+pub Refusal is Shown {
+  fn text(self) -> Text { "record {@record} at byte {@offset}: {describe(@problem)}" }
+}
+
+fn describe(problem: Problem) -> Text {
+  match problem {
+    :cut_short => "the file ends inside it"
+    :unknown_tag(tag) => "no record type has the tag {tag}"
+    :no_address(width) => "it doesn't fit in the {width.bits}-bit address space"
+    :misfit(field, value, scalar) =>
+      "{field} is {value}, which doesn't fit in a 32-bit {scalar.name}"
+    :stray_reference(field, address, wanted) => {
+      target = if wanted is some(name) { "any {name}" } else { "a record or a field" }
+      "{field} is 0x{address.hex(0)}, which isn't the address of {target}"
+    }
+  }
+}
