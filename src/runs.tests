@@ -1,17 +1,8 @@
 import random
 import ./parser
 import ./plain
-import ./samples
+import ./samples { runs_of }
 import ./schema { Width }
-
-fn runs_of(plan: Plan, bytes: [u8], chunk_size: Size = 64) -> Runs {
-  find(
-    plan,
-    bytes.size,
-    chunk_size,
-    (at, edit buffer) => buffer.copy_from(bytes[at..][..buffer.size]),
-  )
-}
 
 const two_types = `tag u8 record A = 1 { a: ref } record B = 2 {}`
 

@@ -2,6 +2,8 @@
 import random { Rng }
 import ./parser
 import ./plain
+import ./plan { Plan }
+import ./runs { Runs }
 import ./schema { Scalar, Schema, Width }
 
 fn one_of<T: Copy>(edit rng: Rng, choices: [T]) -> T { choices[rng.below(choices.size)] }
@@ -110,4 +112,13 @@ pub fn any_snapshot(edit rng: Rng, schema: Schema, width: Width) -> List<u8> {
 fn any_u32(edit rng: Rng) -> Int {
   drawn = rng.below(1 << 32)
   one_of(edit rng, [0, (1 << 31) - 1, 1 << 31, (1 << 32) - 1, drawn, drawn, drawn])
+}
+
+pub fn runs_of(plan: Plan, bytes: [u8], chunk_size: Size = 64) -> Runs {
+  runs.find(
+    plan,
+    bytes.size,
+    chunk_size,
+    (at, edit buffer) => buffer.copy_from(bytes[at..][..buffer.size]),
+  )
 }
