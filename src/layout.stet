@@ -158,3 +158,19 @@ pub fn Layout.max_file_size(self) -> Size {
   above_base = (i128(1) << @width.bits) - i128(@base)
   Size(min(above_base, i128(address_space(@width))))
 }
+
+// Returns the scalar field at an offset in a type, and its path, such as Order.lines[1].cents.
+pub fn Layout.field_at(self, schema: Schema, outer: TypeId, offset: Size) -> (Text, Field) {
+  var path = copy schema.types[outer].name, id = outer, rest = offset
+  loop {
+    position = @types[id].offsets.partition_point(start => start <= rest) - 1
+    field = schema.types[id].fields[position]
+    item_size = @element_size(field.element)
+    rest -= @types[id].offsets[position]
+    path.add(".{field.name}")
+    if field.length is not none { path.add("[{rest / item_size}]") }
+
+    :nested(inner) = field.element else return (path, field)
+    (id, rest) = (inner, rest % item_size)
+  }
+}

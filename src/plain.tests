@@ -151,6 +151,24 @@ fn convert_value(leaf: Leaf, size: Int, value: i128, destinations: Map<i128, Des
   value
 }
 
+// Returns a well-formed snapshot with its padding zeroed.
+pub fn without_padding(schema: Schema, width: Width, input: [u8]) -> List<u8> {
+  types = record_types(schema, width)
+  var output = List<u8>()
+  while output.size < input.size {
+    start = output.size
+    tag = u32(read_number(input, start, size_of(schema.tag, width.bits), false))
+    id = schema.types.find_where(each => each.tag == tag) else panic("the tag is known")
+    flat = types.get(id) else panic("it's a record")
+    output.grow_by(flat.size, 0)
+    for leaf in flat.leaves {
+      for at in start + leaf.offset..start + leaf.offset + leaf.size { output[at] = input[at] }
+    }
+  }
+
+  output
+}
+
 pub const shop_schema: Str = embed "../example/shop.schema"
 pub const shop_32: [u8] = embed "../example/shop.32"
 pub const shop_64: [u8] = embed "../example/shop.64"

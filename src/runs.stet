@@ -133,3 +133,23 @@ pub fn Runs.pieces(self, plan: Plan, max_size: Size) -> List<Piece> {
 fn Runs.last_run_within(self, source: Int, target: Int) -> Size {
   @list.partition_point(run => run.start.source <= source and run.start.target <= target) - 1
 }
+
+// `number` counts from 1, and `offset` is where the record starts in the source.
+pub data Record { number: Int, offset: Size, id: TypeId }
+
+// Returns the record that a byte of the source belongs to. It's slow, and meant for messages.
+pub fn Runs.record_at(self, plan: Plan, offset: Size) -> Record {
+  require offset < @size().source
+
+  var record = Record { number: 0, offset: 0, id: 0 }
+  for i, run in @list {
+    if run.start.source > offset { break }
+    shape = plan.shapes[run.shape]
+    id = shape.starts else continue
+    earlier = (min(offset, @list[i + 1].start.source - 1) - run.start.source) / shape.size.source
+    start = run.start.source + earlier * shape.size.source
+    record = Record { number: record.number + earlier + 1, offset: start, id }
+  }
+
+  record
+}

@@ -1,0 +1,80 @@
+import random
+import ./parser
+import ./plain { Outcome, shop_32, shop_64, shop_schema }
+import ./samples
+import ./schema { Schema }
+
+// Small sizes put the edges of segments and pieces inside small files.
+data Sizes { flat: Size = 4096, piece: Size = 1 << 20 }
+
+fn convert(schema: Schema, from: Width, input: [u8], sizes: Sizes = Sizes {}) -> Outcome {
+  plan = Plan(schema, from, sizes.flat)
+  var output = List<u8>()
+  {
+    found = samples.runs_of(plan, input)
+    conversion = Conversion(plan, found)
+    for piece in found.pieces(plan, sizes.piece) {
+      output.append(
+        conversion.piece(piece, (at, edit buffer) => buffer.copy_from(input[at..][..buffer.size]))
+      )
+    }
+  } catch Refusal(e) {
+    return :refused("{e}")
+  }
+
+  :converted(output)
+}
+
+fn any_sizes(edit rng: random.Rng) -> Sizes {
+  Sizes { flat: [0, 24, 100, 4096][rng.below(4)], piece: [1, 50, 700, 1 << 20][rng.below(4)] }
+}
+
+test "both directions give what a C compiler does" {
+  shop = parser.parse(shop_schema)
+  sizes = Sizes { flat: each(0, 16, 4096), piece: each(1, 100, 1000) }
+  expect convert(shop, :narrow, shop_32, sizes) == :converted(shop_64)
+  expect convert(shop, :wide, shop_64, sizes) == :converted(shop_32)
+  expect convert(shop, :narrow, [], sizes) == :converted([])
+}
+
+test "any snapshot matches the plain version, and converts back" (seed: u32, from: Width) {
+  var rng = random.new(seed)
+  schema = samples.any_schema(edit rng)
+  input = samples.any_snapshot(edit rng, schema, from)
+  outcome = convert(schema, from, input, any_sizes(edit rng))
+  expect outcome == plain.convert(schema, from, input)
+
+  if outcome is :converted(output) {
+    expect convert(schema, from.other(), output, any_sizes(edit rng))
+      == :converted(plain.without_padding(schema, from, input))
+  }
+}
+
+test "a damaged snapshot has the plain version's first problem" (seed: u32, from: Width) {
+  var rng = random.new(seed)
+  schema = samples.any_schema(edit rng)
+  var input = samples.any_snapshot(edit rng, schema, from)
+  if input.is_empty() { return }
+  for _ in 0..1 + rng.below(6) { input[rng.below(input.size)] ^= u8(1) << rng.below(8) }
+  if rng.below(8) == 0 { input.truncate(rng.below(input.size)) }
+  expect convert(schema, from, input, any_sizes(edit rng)) == plain.convert(schema, from, input)
+}
+
+// Narrows the shop after changing 8 of its bytes, and returns the reason that it's refused.
+fn narrow_shop_with(at: Size, value: i128) -> Text? {
+  var input = copy shop_64
+  plain.write_number(edit input, at, 8, value)
+  if convert(parser.parse(shop_schema), :wide, input) is :refused(reason) { reason } else { none }
+}
+
+test narrow_shop_with {
+  16, 2147483647       => none
+  16, -2147483648      => none
+  16, 2147483648       => "record 1 at byte 0: Customer.balance is 2147483648, which doesn't fit in a 32-bit long"
+  200, -2147483649     => "record 3 at byte 128: Order.lines[1].cents is -2147483649, which doesn't fit in a 32-bit long"
+  56, 4294967295       => none
+  56, 4294967296       => "record 2 at byte 40: Order.serial is 4294967296, which doesn't fit in a 32-bit ulong"
+  56, -1               => "record 2 at byte 40: Order.serial is 18446744073709551615, which doesn't fit in a 32-bit ulong"
+  64, 0x7f00_0000_0028 => "record 2 at byte 40: Order.customer is 0x7f0000000028, which isn't the address of any Customer"
+  24, 0x7f01_0000_0000 => "record 1 at byte 0: Customer.orders.next is 0x7f0100000000, which isn't the address of a record or a field"
+}
