@@ -3,20 +3,49 @@ import cli
 import io
 import scan
 import system
+import ./files
 import ./layout { Layout }
 import ./listing
 import ./parser
+import ./plan { Plan }
+import ./refusal { Refusal }
+import ./schema { Schema, Width }
 
 // Converts a snapshot of linked records between a 32-bit layout and a 64-bit one.
 type Command =
   | layout(schema: cli.File)  // show where each field lies in both layouts
+  | widen(schema: cli.File, input: cli.File, output: cli.File)  // convert from 32 bits to 64
+  | narrow(schema: cli.File, input: cli.File, output: cli.File)  // convert from 64 bits to 32
 
 Command is cli.Cli
 
-fn run(command: Command) {
-  :layout(schema_file) = command
-  schema = parser.parse(io.read_text(schema_file.path()))
+type OutputIsInput {}
+
+fn read_schema(path: Path) -> Schema { parser.parse(io.read_text(path)) }
+
+fn print_layouts(schema_path: Path) {
+  schema = read_schema(schema_path)
   io.write_stdout(listing.text(schema, Layout(schema, :narrow), Layout(schema, :wide)))
+}
+
+fn convert(from: Width, schema_path: Path, input: Path, output: Path) {
+  plan = Plan(read_schema(schema_path), from)
+  if io.is_same_file(input, output) or io.is_same_file(schema_path, output) {
+    fail OutputIsInput {}
+  }
+
+  converted = files.convert(plan, input, output)
+  size = converted.size()
+  records = converted.records.with_noun("record", "records")
+  Console.print("converted {records}, from {size.source} bytes to {size.target}")
+}
+
+fn run(command: Command) {
+  match command {
+    :layout(schema) => print_layouts(schema.path())
+    :widen(schema, input, output) => convert(:narrow, schema.path(), input.path(), output.path())
+    :narrow(schema, input, output) => convert(:wide, schema.path(), input.path(), output.path())
+  }
 }
 
 fn report(exit_code: u8, message: Str) -> u8 {
@@ -27,8 +56,10 @@ fn main() -> u8 {
   command = cli.read<Command>("widener") catch e { return cli.report(e) }
   run(command) catch failure {
     return match failure {
+      Refusal(e) => report(1, "{e}")
       scan.ParseError(e) => report(2, "the schema, line {e.line}, column {e.column}: {e.message}")
       layout.Impossible(e) => report(2, "the schema: {e}")
+      OutputIsInput(_) => report(2, "the output can't be the same file as the input or the schema")
       io.Error(e) => report(3, "{e}")
     }
   }

@@ -1,10 +1,23 @@
 // These tests run the real main on a simulated machine.
-import server/scenarios { CommandResult, run_command, write_file }
+import server/scenarios {
+  CommandResult, check_all_or_nothing, check_concurrent, read_file, read_file_bytes, run_command,
+  write_file,
+}
+import ./plain { shop_32, shop_64, shop_schema }
 
 const list_schema = `record Node = 1 { value: long, next: ref<Node> }`
 
 fn with_tool(scene: fn()) {
-  scenarios.run(main, autostart: false, files: [("list", list_schema)], scene)
+  scenarios.run(
+    main,
+    autostart: false,
+    files: [("list", list_schema), ("shop", shop_schema)],
+    () => {
+      write_file("shop.32", shop_32)
+      write_file("shop.64", shop_64)
+      scene()
+    },
+  )
 }
 
 fn failure(exit_code: u8, message: Str) -> CommandResult {
@@ -37,4 +50,54 @@ test "a mistake in the schema exits with 2, and a missing file with 3" with scen
       == failure(2, "the schema: Node is too large for a 32-bit address space")
     expect run_command("layout absent") == failure(3, "\"absent\": no such file or folder")
   })
+}
+
+test "widen and narrow convert the example" with scenarios {
+  with_tool(() => {
+    expect run_command("widen shop shop.32 wide")
+      == CommandResult { stdout: "converted 5 records, from 212 bytes to 344\n" }
+    expect run_command("narrow shop wide back")
+      == CommandResult { stdout: "converted 5 records, from 344 bytes to 212\n" }
+    expect read_file_bytes("wide") == shop_64 and read_file_bytes("back") == shop_32
+  })
+}
+
+test "an empty snapshot stays empty" with scenarios {
+  with_tool(() => {
+    write_file("empty", "")
+    expect run_command("widen list empty out").exit_code == 0 and read_file("out") == ""
+  })
+}
+
+test "a value that won't fit is named, and the output is left alone" with scenarios {
+  with_tool(() => {
+    var input = copy shop_64
+    input.store_le64(16, 5_000_000_000)
+    write_file("in", input)
+    write_file("old", "untouched")
+    message =
+      "record 1 at byte 0: Customer.balance is 5000000000, which doesn't fit in a 32-bit long"
+    expect run_command("narrow shop in old") == failure(1, message)
+    expect run_command("narrow shop in new") == failure(1, message)
+    expect read_file("old") == "untouched" and read_file("new") is none
+  })
+}
+
+test "the output can't replace the input or the schema" with scenarios {
+  with_tool(() => {
+    expect run_command("widen shop shop.32 {each("shop.32", "./shop.32", "shop")}")
+      == failure(2, "the output can't be the same file as the input or the schema")
+    expect read_file_bytes("shop.32") == shop_32 and read_file("shop") == shop_schema
+  })
+}
+
+test "whatever fails, the output is the old one or the whole new one" with scenarios {
+  with_tool(() => {
+    write_file("out", "old")
+    check_all_or_nothing("widen shop shop.32 out")
+  })
+}
+
+test "two runs with one output act as if one ran after the other" with scenarios {
+  with_tool(() => check_concurrent("widen shop shop.32 out", "narrow shop shop.64 out"))
 }
