@@ -1,7 +1,16 @@
 #!/bin/sh
-# Tests the output and exit codes of the built program, $PROGRAM. It runs in an empty folder.
+# Tests the built program, $PROGRAM, on the example. It runs in an empty folder.
 set -e
+example=$(dirname "$0")/../example
 
-echo 'record Node = 1 { value: long, next: ref<Node> }' > list.schema
-"$PROGRAM" layout list.schema | grep -q Node
-"$PROGRAM" --help | grep -q usage
+"$PROGRAM" layout "$example/shop.schema" | grep -q '^record Order = 2  *size 52  *size 88$'
+"$PROGRAM" widen "$example/shop.schema" "$example/shop.32" wide
+cmp wide "$example/shop.64"
+"$PROGRAM" narrow "$example/shop.schema" wide narrow
+cmp narrow "$example/shop.32"
+
+# The input is read twice, so a pipe is refused. It mustn't be taken for an empty snapshot.
+code=0
+cat narrow | "$PROGRAM" widen "$example/shop.schema" /dev/stdin piped || code=$?
+[ "$code" = 3 ]
+[ "$(ls -A | xargs)" = "narrow wide" ]

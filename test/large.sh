@@ -1,0 +1,28 @@
+#!/bin/sh
+# Converts millions of linked records on all cores, in long runs and in short ones.
+set -e
+command -v cc > /dev/null || { echo "it needs a C compiler" > "$SKIP_FILE"; exit 0; }
+cc -O2 "$(dirname "$0")/generate.c" -o generate
+
+for run_length in 1 7 100000; do
+  ./generate 3000000 $run_length
+  "$PROGRAM" widen big.schema big.32 out
+  cmp out big.64
+  "$PROGRAM" narrow big.schema big.64 out
+  cmp out big.32
+done
+
+# With bad values in many pieces, the first is the one that's named, and nothing is left behind.
+rm out
+./generate 3000000 3000000
+record_size=$(($(wc -c < big.64) / 3000000))
+for record in 2000000 2010000 2020000 2030000 2999999; do
+  printf '\000\000\000\000\001\000\000\000' |
+    dd of=big.64 bs=1 seek=$((record * record_size + 8)) conv=notrunc 2> /dev/null
+done
+
+code=0
+message=$("$PROGRAM" narrow big.schema big.64 out 2>&1) || code=$?
+[ "$code" = 1 ]
+echo "$message" | grep "record 2000001 at byte $((2000000 * record_size)): .*key is 4294967296,"
+[ "$(ls -A | xargs)" = "big.32 big.64 big.schema generate" ]
