@@ -63,9 +63,8 @@ fn Item.new(shape: Shape) -> Item {
 // `wanted`, that field has to be the tag of such a record.
 pub inline fn AddressMap.relocate(self, runs: [Run], address: u64, wanted: TypeId?) -> u64? {
   if address == 0 { return 0 }
-  if address < @source_base or address - @source_base >= u64(@source_size) { return none }
 
-  offset = Size(address - @source_base)
+  offset = try @offset_of(address)
   run = @run_at(runs, offset)
   item = @items[run.shape]
   in_run = offset - run.start.source
@@ -74,6 +73,23 @@ pub inline fn AddressMap.relocate(self, runs: [Run], address: u64, wanted: TypeI
   if moved == no_field { return none }
   if wanted is not none and (in_item != 0 or item.starts != wanted) { return none }
   @target_base + u64(run.start.target + position * item.target_size + moved)
+}
+
+// In a file of short runs, `relocate` misses the cache twice: for the bucket, and then for its
+// runs. Calling these two ahead of it, in this order, lets the misses of many references overlap.
+pub inline fn AddressMap.prefetch_bucket(self, address: u64) {
+  if @offset_of(address) is some(offset) { @first_runs.prefetch(offset >> @shift) }
+}
+
+pub inline fn AddressMap.prefetch_runs(self, runs: [Run], address: u64) {
+  bucket = (@offset_of(address) else return) >> @shift
+  runs.prefetch(@first_runs[bucket])
+  runs.prefetch(@first_runs[bucket + 1])
+}
+
+inline fn AddressMap.offset_of(self, address: u64) -> Size? {
+  if address < @source_base or address - @source_base >= u64(@source_size) { return none }
+  Size(address - @source_base)
 }
 
 inline fn AddressMap.run_at(self, runs: [Run], offset: Size) -> Run {

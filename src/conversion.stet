@@ -7,6 +7,8 @@ import ./runs { Piece, Runs }
 import ./schema { Scalar, TypeId, Width }
 import ./shuffle { Shuffle, vector_size }
 
+const prefetch_distance = 16  // This counts references.
+
 // What has to be done to each item of a shape. `narrowed` has the longs that have to fit in 32
 // bits.
 data Recipe { size: Pair, shuffle: Shuffle, references: List<Slot>, narrowed: List<Slot> }
@@ -109,7 +111,12 @@ inline fn fits(scalar: Scalar, bits: u64) -> Bool {
 // Stops at a reference that leads nowhere, and returns its offset in the piece.
 fn Conversion.relocate(self, references: [Reference], edit target: [u8]) -> Size? {
   (runs, width) = (@runs.list[..], @plan.target.width)
-  for reference in references {
+  for i, reference in references {
+    if i + 2 * prefetch_distance < references.size {
+      @addresses.prefetch_bucket(references[i + 2 * prefetch_distance].address)
+      @addresses.prefetch_runs(runs, references[i + prefetch_distance].address)
+    }
+
     address =
       @addresses.relocate(runs, reference.address, reference.wanted) else return reference.at.source
     match width {
