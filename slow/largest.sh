@@ -1,0 +1,36 @@
+#!/bin/sh
+# Converts files that fill the 32-bit address space. Run it in an empty folder with 26 GB free, and
+# with the built program's path in PROGRAM.
+set -e
+cc -O2 "$(dirname "$0")/../test/generate.c" -o generate
+
+convert_both_ways() {
+  "$PROGRAM" widen big.schema big.32 out
+  cmp out big.64
+  rm out
+  "$PROGRAM" narrow big.schema big.64 out
+  cmp out big.32
+  rm out
+}
+
+for run_length in 10000 1; do
+  ./generate 238000000 $run_length
+  convert_both_ways
+done
+
+# One record of exactly 2^32 bytes, whose last field refers to itself.
+rm big.32 big.64
+echo 'record Table = 1 { slots: ref[0x3fff_ffff] }' > big.schema
+printf '\001' | tee big.32 > big.64
+truncate -s $((0xfffffffc)) big.32
+truncate -s $((0x1fffffff8)) big.64
+printf '\374\377\377\377' >> big.32
+printf '\370\377\377\377\001\000\000\000' >> big.64
+convert_both_ways
+
+# There's no room for one more record in 32 bits.
+echo 'record Extra = 2 {}' >> big.schema
+printf '\002\000\000\000\000\000\000\000' >> big.64
+"$PROGRAM" narrow big.schema big.64 out 2>&1 | grep "record 2 at byte 8589934592: it doesn't fit"
+[ ! -e out ]
+rm big.32 big.64 big.schema generate
