@@ -3,13 +3,13 @@ import cli
 import io
 import scan
 import system
-import ./files
 import ./layout { Layout }
 import ./listing
 import ./parser
 import ./plan { Plan }
 import ./refusal { Refusal }
 import ./schema { Schema, Width }
+import ./snapshot
 
 // Converts a snapshot of linked records between a 32-bit layout and a 64-bit one.
 type Command =
@@ -29,12 +29,17 @@ fn print_layouts(schema_path: Path) {
 }
 
 fn convert(from: Width, schema_path: Path, input: Path, output: Path) {
+  // A conversion only starts once its output is known to be a different file from its input.
+  claim before snapshot.convert(_, source, target) {
+    io.is_same_file(source, target) returned false
+  }
+
   plan = Plan(read_schema(schema_path), from)
   if io.is_same_file(input, output) or io.is_same_file(schema_path, output) {
     fail OutputIsInput {}
   }
 
-  converted = files.convert(plan, input, output)
+  converted = snapshot.convert(plan, input, output)
   size = converted.size()
   records = converted.records.with_noun("record", "records")
   Console.print("converted {records}, from {size.source} bytes to {size.target}")
