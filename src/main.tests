@@ -35,10 +35,13 @@ test "layout shows both layouts" with scenarios {
 
       """
     expect run_command("layout list") == CommandResult { stdout: expected }
+
+    rows = run_command("layout shop").stdout.lines().map(line => line.words().list().join(" "))
+    expect rows.has("struct Line size 8 size 16") and rows.has("lines: Line[2] 32..48 48..80")
   })
 }
 
-test "a mistake in the schema exits with 2, and a missing file with 3" with scenarios {
+test "a mistake in the schema or command exits with 2, and a missing file with 3" with scenarios {
   with_tool(() => {
     write_file("bad", "record Node = 1 \{\n  value: int\n}")
     expect run_command("layout bad") == failure(
@@ -48,6 +51,12 @@ test "a mistake in the schema exits with 2, and a missing file with 3" with scen
     write_file("huge", `record Node = 1 { values: u32[0x4000_0000] }`)
     expect run_command("layout huge")
       == failure(2, "the schema: Node is too large for a 32-bit address space")
+    write_file("odd", `layout 32 { base 2 } layout 64 { base 8 } record Node = 1 {}`)
+    expect run_command("layout odd") == failure(
+      2,
+      "the schema: the 32-bit base isn't a multiple of the records' alignment, which is 4",
+    )
+    expect run_command("widen list").exit_code == 2
     expect run_command("layout absent") == failure(3, "\"absent\": no such file or folder")
   })
 }
