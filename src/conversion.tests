@@ -78,3 +78,13 @@ test narrow_shop_with {
   64, 0x7f00_0000_0028 => "record 2 at byte 40: Order.customer is 0x7f0000000028, which isn't the address of any Customer"
   24, 0x7f01_0000_0000 => "record 1 at byte 0: Customer.orders.next is 0x7f0100000000, which isn't the address of a record or a field"
 }
+
+test "of a misfit and a stray reference, the earlier one is named" {
+  schema = parser.parse(`record A = 1 { a: long, b: ref, c: long }`)
+  var input = List.filled(32, u8(0))
+  for at in [0, 16, 28] { input[at] = 1 }
+  expect convert(schema, :wide, input) is :refused(first) and first.contains("A.b is 0x1,")
+
+  input[12] = 1
+  expect convert(schema, :wide, input) is :refused(then) and then.contains("A.a is 4294967296,")
+}
