@@ -21,3 +21,18 @@ SPEC.md is a brief, and gives no file format. These are the choices that the own
 5. Widening and then narrowing gives back the original file, with its padding zeroed.
 6. The input is never changed, and a run that's refused or interrupted leaves no partial output.
 7. Each field is where the alignment rules put it, and no two fields overlap.
+
+## Other rules
+- A refusal names one problem. A bad tag, a record that's cut short or a record that's beyond the
+  address space comes first, wherever it is. Otherwise it's the first bad field in the file.
+- A reference into padding, into the middle of a number or outside the file is refused. That
+  includes a marker such as `(void *) -1`, which can be kept by describing its field as a `long`
+  if the field never holds a real address.
+- Either both bases are 0 or neither is. When they're 0, references are offsets in the file, and
+  one to the first record is the same as null. A base has to be a multiple of the records' alignment.
+- A `ulong` of all ones is the number 4294967295, and stays that number.
+- The input's padding may hold anything. The last record has to have its padding too.
+- An empty snapshot converts to an empty one.
+- The input and the output have to be regular files, and not pipes. An existing output is replaced,
+  unless it's the input or the schema.
+- A record can't be nested in another type, and no field of a record can be named `tag`.

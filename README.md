@@ -1,3 +1,85 @@
 # widener
 
-Converts a snapshot of linked records from a 32-bit layout to a 64-bit one, and back.
+Converts a snapshot of a program's linked records from a 32-bit layout to a 64-bit one, and back.
+It widens each `long` and reference, inserts zeroed padding, and corrects every reference.
+
+    stet build -o tmp/widener
+    tmp/widener layout example/shop.schema
+    tmp/widener widen example/shop.schema example/shop.32 tmp/shop.64
+    tmp/widener narrow example/shop.schema tmp/shop.64 tmp/shop.32
+    cmp tmp/shop.32 example/shop.32
+
+`layout` lists each field's bytes in both layouts. Compare that with your compiler's before you
+convert. A file that can't be converted is refused, and nothing is written:
+
+    widener: record 3 at byte 128: Order.lines[1].cents is -2147483649, which doesn't fit in a 32-bit long
+
+The exit code is 1 for a refusal, 2 for a mistake in the command or the schema, and 3 if a file
+can't be read or written.
+
+## Snapshots
+A snapshot is a little-endian copy of memory, with no header. Its records follow one another, and
+each begins with a tag that gives its type. A reference is 0 for null, or else the address of a
+record, a field or an array's item: the layout's base, plus an offset in the file.
+
+## Schemas
+The parts come in this order, and only the records are required. example/shop.schema is a whole
+schema, and example/shop.c has the same types in C.
+
+    tag u32                 # u8, u16 or u32, which is the default
+
+    layout 32 {
+      base 0x0805_0000      # the address of the file's first byte, 0 by default
+      align f64 4           # by default a scalar is aligned to its size
+      align records 8       # by default, the strictest alignment of any record type
+    }
+    layout 64 { base 0x7f00_0000_0000 }
+
+    packed struct Line { product: u16, cents: long }
+
+    record Order = 2 {      # 2 is its tag, which comes before these fields
+      lines: Line[4]        # a struct has to be declared above its use
+      next: ref<Order>      # null, or the start of an Order
+      cursor: ref           # null, or the start of any record or field
+      key: u8[16] @align 16
+    }
+
+| Type | In the 64-bit layout |
+|-|-|
+| `i8` `u8` `i16` `u16` `i32` `u32` `i64` `u64` `f32` `f64` | has the same bits |
+| `long`, as for `ssize_t` or `time_t` | is sign-extended from 4 bytes to 8 |
+| `ulong`, as for `size_t` | is zero-extended from 4 bytes to 8 |
+| `ref`, `ref<Record>` | is relocated, and grows from 4 bytes to 8 |
+
+`packed` and `@align` work as gcc's attributes do. For i386, align `i64`, `u64` and `f64` to 4. For
+records that were written back to back, use `align records 1`.
+
+## How it works
+The first pass follows the tags and notes where each run of like records starts in both files. The
+second converts 256 KB pieces on all cores, with a table of 32-byte vector shuffles for each record
+type, and relocates the references through the runs. Neither file is held in memory, but each run
+takes about 28 bytes.
+
+On four cores, a 4.3 GB file of 238 million records with random references widens in about 3
+seconds and 45 MB if its runs are long, not counting the wait for the disk. With its two types
+mixed at random, it takes about 10 seconds and 3 GB.
+
+## What's proved
+- Given each field's size and alignment, a type that's laid out has every field aligned and inside
+  it, with no overlap, and no more padding before a field than it needs. Working out those sizes and
+  alignments from the schema is only tested.
+- The range check for narrowing accepts a `long` or a `ulong` exactly when 32 bits keep its value.
+  That every such field gets the check is only tested.
+- A conversion starts only after a check that its output isn't the same file as its input.
+
+## What's only tested
+- The shuffles, the relocation, the zeroed padding, the refusals and the round trip are compared
+  with a plain field-by-field conversion (src/plain.tests), on random schemas and snapshots, both
+  sound and damaged.
+- The example converts to just the bytes that gcc lays out, and gcc confirms the listed layouts of
+  500 random structs.
+- A kill, a power loss or a failing disk leaves the old output or the whole new one.
+- Files that fill the 32-bit address space convert both ways (slow/largest.sh).
+
+As it runs, the program checks every tag, reference and narrowed value, and that the input's size
+and modification time haven't changed meanwhile.
