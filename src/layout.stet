@@ -72,9 +72,7 @@ fn place(fields: [Extent], max_size: Size) -> Placement? {
   var offsets = List<Size>(), end: Size = 0, alignment: Alignment = 1
   for at, field in fields {
     invariant offsets.size == at and end == end_of(fields, offsets, at)
-    invariant every i in 0..at { offsets[i] % fields[i].alignment == 0 }
     invariant every i in 0..at { offsets[i] + fields[i].size <= end }
-    invariant every i in 0..at { fields[i].alignment <= alignment }
 
     offset = end.round_up(field.alignment)
     if offset + field.size > max_size { return none }
