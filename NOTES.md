@@ -29,7 +29,8 @@ SPEC.md is a brief, and gives no file format. These are the choices that the own
   includes a marker such as `(void *) -1`, which can be kept by describing its field as a `long`
   if the field never holds a real address.
 - Either both bases are 0 or neither is. When they're 0, references are offsets in the file, and
-  one to the first record is the same as null. A base has to be a multiple of the records' alignment.
+  one to the first record is the same as null.
+- A base has to be a multiple of the records' alignment.
 - A `ulong` of all ones is the number 4294967295, and stays that number.
 - The input's padding may hold anything. The last record has to have its padding too.
 - An empty snapshot converts to an empty one.

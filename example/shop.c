@@ -1,5 +1,5 @@
-// The records that shop.schema describes. build.sh compiles them for i386 and for x86-64, and copies
-// each program's memory to a file, so that a C compiler is the judge of what both layouts should be.
+// The records that shop.schema describes. build.sh compiles them for i386 and for x86-64, and
+// copies each program's memory to a file, so that a C compiler is the judge of both layouts.
 
 struct Link { struct Link *next, *previous; };
 struct Line { unsigned short product; long cents; };
