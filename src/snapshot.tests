@@ -1,3 +1,4 @@
+import sim
 import system { FakeDisk }
 import ./parser
 import ./refusal { Refusal }
@@ -13,10 +14,10 @@ fn list_plan(from: Width) -> Plan {
 }
 
 // Each node refers to the one that's as far from the other end of the file.
-fn wide_list() -> List<u8> {
+fn wide_list(count: Int = nodes) -> List<u8> {
   var bytes = List<u8>()
-  for i in 0..nodes {
-    for word in [1, -i, (nodes - 1 - i) * 24] { bytes.put_le64(u64.wrap(word)) }
+  for i in 0..count {
+    for word in [1, -i, (count - 1 - i) * 24] { bytes.put_le64(u64.wrap(word)) }
   }
 
   bytes
@@ -45,4 +46,27 @@ test "an input that has shrunk is an error" {
   Fs.files["short"] = [1, 2, 3]
   var buffer = [u8(0); 4]
   expect fill(io.open("short"), 0, edit buffer) fails io.Error { reason: :changed, .. }
+}
+
+test "with syncs along the way, a save that succeeds is whole after a power loss" {
+  input = wide_list(20)
+  io.save("wide", input)
+  _ = convert(list_plan(:wide), "wide", "expected")
+  expected = io.read("expected")
+  io.save("narrow", "old")
+
+  var is_saved = false
+  simulate(() => {
+    _ = convert(list_plan(:wide), "wide", "narrow", Sizes {
+      piece: 48,
+      sync: 50,
+    }) catch io.Error(_) {
+      return
+    }
+
+    is_saved = true
+  })
+
+  Disk.restart(Sim.below(9))
+  expect Fs.files.get("narrow") == expected or not is_saved and Fs.files.get("narrow") == "old"
 }
