@@ -1,6 +1,7 @@
 import random
 import ./parser
 import ./plain
+import ./plan { Pair }
 import ./refusal
 import ./samples
 import ./schema { Width }
@@ -10,19 +11,19 @@ test "a reference keeps its record and field, and no other address is accepted" 
   found = samples.runs_of(plan, plain.shop_32)
   map = AddressMap(plan, found)
   (customer, order) = (2, 3)
-  expect map.relocate(found.list, 0, order) == 0
+  expect map.relocate(0, order) == 0
 
   // The first order starts at byte 28 of one file, and at byte 40 of the other.
-  expect map.relocate(found.list, 0x0805_001c, order) == 0x7f00_0000_0028
-  expect map.relocate(found.list, 0x0805_001c, customer) is none
+  expect map.relocate(0x0805_001c, order) == 0x7f00_0000_0028
+  expect map.relocate(0x0805_001c, customer) is none
 
   // This is its serial, and then the middle of the serial, and the padding after its priority.
-  expect map.relocate(found.list, 0x0805_002c, none) == 0x7f00_0000_0038
-  expect map.relocate(found.list, 0x0805_002c, order) is none
-  expect map.relocate(found.list, each(0x0805_002d, 0x0805_0021), none) is none
+  expect map.relocate(0x0805_002c, none) == 0x7f00_0000_0038
+  expect map.relocate(0x0805_002c, order) is none
+  expect map.relocate(each(0x0805_002d, 0x0805_0021), none) is none
 
   for outside in [u64(0x0804_ffff), 0x0805_0000 + 212, 0x1_0805_0000, u64.max_value()] {
-    expect map.relocate(found.list, outside, none) is none
+    expect map.relocate(outside, none) is none
   }
 }
 
@@ -52,7 +53,31 @@ test "every byte of a file maps to its own field, or to nothing" (seed: u32, fro
   }
 
   for offset in 0..input.size {
-    expect map.relocate(found.list, plan.source.base + u64(offset), none)
+    expect map.relocate(plan.source.base + u64(offset), none)
       == expected.get(offset).map(moved => plan.target.base + u64(moved))
+  }
+}
+
+test "a crowd of short runs among long ones is searched too" {
+  plan = Plan(
+    parser.parse(`tag u8 record A = 1 {} record B = 2 {} record C = 3 { a: u8[4000] }`),
+    :narrow,
+  )
+  var input = List.filled(4001 * 100, u8(3))
+  for i in 0..2000 { input.push(u8(1 + i % 2)) }
+  found = samples.runs_of(plan, input)
+  map = AddressMap(plan, found)
+  for offset in input.size - 2000..input.size {
+    expect map.relocate(u64(offset), offset % 2) == u64(offset)
+    expect map.relocate(u64(offset), 1 - offset % 2) is none
+  }
+}
+
+test "an offset in the longest run is divided exactly" (size: u32, position: u32, rest: u32) {
+  source_size = max(Int(size) >> (size % 32), 1)
+  item = Item(Shape { size: Pair { source: source_size, target: 1 }, slots: [] })
+  for in_item in [0, rest % source_size, source_size - 1] {
+    count = min(Int(position), (1 << 56) / source_size - 1)
+    expect item.locate(count * source_size + in_item) == (count, in_item)
   }
 }

@@ -21,6 +21,14 @@ pub fn Pair.times(self, count: Size) -> Pair {
   Pair { source: @source * count, target: @target * count }
 }
 
+pub fn Pair.is_within(self, limit: Pair) -> Bool {
+  @source <= limit.source and @target <= limit.target
+}
+
+pub fn Pair.capped_at(self, limit: Pair) -> Pair {
+  Pair { source: min(@source, limit.source), target: min(@target, limit.target) }
+}
+
 pub fn Pair.larger(self) -> Size { max(@source, @target) }
 
 pub data Slot { scalar: Scalar, offset: Pair, points_to: TypeId? = none }
@@ -39,7 +47,7 @@ pub type Plan {
   pub readonly source: Layout,
   pub readonly target: Layout,
   pub readonly shapes: List<Shape> = [],
-  pub readonly segments: List<List<Segment>> = [],  // This is indexed by TypeId.
+  pub readonly segments: List<List<Segment>> = [],  // By TypeId. A struct has none.
 }
 
 // A shape takes no more fields once it has `max_flat_size` bytes, and a field that's larger than
@@ -52,7 +60,21 @@ pub fn Plan.new(schema: Schema, from: Width, max_flat_size: Size = 4096) -> Plan
     plan.segments.push(segments)
   }
 
+  plan.drop_unused_shapes()
   plan
+}
+
+// Keeps only the shapes that records are made of, so that a ShapeId needs few bits.
+fn Plan.drop_unused_shapes(edit self) {
+  var new_ids = Map<ShapeId, ShapeId>()
+  for id, edit segments in @segments {
+    if @schema.types[id].tag is none { segments.clear() }
+    for edit segment in segments {
+      segment.shape = new_ids.get_or_insert(segment.shape, new_ids.size)
+    }
+  }
+
+  @shapes = new_ids.keys().map(old_id => @shapes[old_id])
 }
 
 pub fn Plan.size_of(self, id: TypeId) -> Pair {

@@ -2,6 +2,8 @@
 import random { Rng }
 import ./parser
 import ./plain
+import ./blocks { Run }
+import ./finder
 import ./plan { Plan }
 import ./runs { Runs }
 import ./schema { Scalar, Schema, Width }
@@ -115,10 +117,17 @@ fn any_u32(edit rng: Rng) -> Int {
 }
 
 pub fn runs_of(plan: Plan, bytes: [u8], chunk_size: Size = 64) -> Runs {
-  runs.find(
+  finder.find(
     plan,
     bytes.size,
     chunk_size,
     (at, edit buffer) => buffer.copy_from(bytes[at..][..buffer.size]),
   )
+}
+
+// Returns the runs that have items, and then one that starts at the end of both files.
+pub fn listed(runs: Runs) -> List<Run> {
+  var list = List.filled_by(runs.count(), position => runs.at(position))
+  list.dedup()
+  list
 }

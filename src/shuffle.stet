@@ -3,13 +3,10 @@
 // One shuffle spreads a window of the source over a vector of the target, or gathers it when
 // narrowing. The same shuffle copies each long's top byte into its new upper half, where a compare
 // turns it into the sign extension, and a mask clears the padding.
-import ./plan { Pair, Shape, Slot }
+import ./plan { Pair, Slot }
 import ./schema { Width }
 
 pub const vector_size = 32
-
-// The steps cover as many items as fit in this many bytes, so that small items share vectors.
-const group_size = 512
 
 data Step {
   offset: Pair,  // Where the window and the vector start, from the start of the group.
@@ -18,12 +15,11 @@ data Step {
   sign: [u8; vector_size] = [0; vector_size],  // 255 in a lane that's filled with its top bit.
 }
 
-pub type Shuffle { steps: List<Step>, stride: Pair }
+pub type Shuffle { steps: List<Step> }
 
-pub fn Shuffle.new(shape: Shape, from: Width) -> Shuffle {
-  items = max(group_size / shape.size.larger(), 1)
-  var slots = List<Slot>(), steps = List<Step>()
-  plan.add_copies(edit slots, shape, Pair {}, items)
+// The slots are those of a group of items, in order.
+pub fn Shuffle.new(slots: [Slot], from: Width) -> Shuffle {
+  var steps = List<Step>()
   for slot in slots {
     size = Pair { source: slot.scalar.size(from), target: slot.scalar.size(from.other()) }
     end = slot.offset.plus(size)
@@ -34,7 +30,7 @@ pub fn Shuffle.new(shape: Shape, from: Width) -> Shuffle {
     steps[steps.size - 1].add(slot, size)
   }
 
-  Shuffle { steps, stride: shape.size.times(items) }
+  Shuffle { steps }
 }
 
 fn Step.add(edit self, slot: Slot, size: Pair) {
@@ -46,24 +42,19 @@ fn Step.add(edit self, slot: Slot, size: Pair) {
   }
 }
 
-// Converts the items from `start` up to `target_end`. Call it from a `simd fn`.
+// Converts the items of a group that make its first `target_size` bytes. Call it from a `simd fn`.
 //
 // The target has to be zero to begin with, since a long stretch of padding is skipped. Both buffers
-// need a vector to spare: this may leave junk in fewer than `vector_size` bytes after the run,
-// which the first step of the next run overwrites.
-pub inline fn Shuffle.run(self, source: [u8], edit target: [u8], start: Pair, target_end: Size) {
-  var group = start
-  while group.target < target_end {
-    for step in @steps {
-      at = group.plus(step.offset)
-      if at.target >= target_end { return }
-      step.apply(
-        source[at.source..at.source + vector_size],
-        edit target[at.target..at.target + vector_size],
-      )
-    }
-
-    group = group.plus(@stride)
+// need a vector to spare: this may leave junk in fewer than `vector_size` bytes after the items,
+// which the first step of the next group overwrites.
+pub inline fn Shuffle.run(self, source: [u8], edit target: [u8], target_size: Size) {
+  for step in @steps {
+    at = step.offset
+    if at.target >= target_size { break }
+    step.apply(
+      source[at.source..at.source + vector_size],
+      edit target[at.target..at.target + vector_size],
+    )
   }
 }
 

@@ -1,12 +1,19 @@
 import random
 import ./parser
-import ./plan { Plan }
+import ./plan { Plan, Shape }
 import ./samples
 
+fn shuffle_of(shape: Shape, from: Width, count: Size) -> Shuffle {
+  var slots = List<Slot>()
+  plan.add_copies(edit slots, shape, Pair {}, count)
+  Shuffle(slots, from)
+}
+
+// Converts `count` items, with a shuffle that was made for a larger group.
 fn shuffled(shape: Shape, from: Width, count: Size, source: [u8]) -> List<u8> {
   size = shape.size.target * count
   var target = List.filled(size + vector_size, u8(0))
-  Shuffle(shape, from).run(concat([source, [0xee; vector_size]]), edit target, Pair {}, size)
+  shuffle_of(shape, from, count + 3).run(concat([source, [0xee; vector_size]]), edit target, size)
   copy target[..size]
 }
 
@@ -26,13 +33,13 @@ test "a long keeps its sign, a ulong doesn't get one, and padding is cleared" {
 }
 
 test "small records share a vector" {
-  shuffle = Shuffle(first_record(`record A = 1 { a: long }`, :narrow), :narrow)
-  expect shuffle.stride == Pair { source: 256, target: 512 } and shuffle.steps.size == 16
+  shape = first_record(`record A = 1 { a: long }`, :narrow)
+  expect shuffle_of(shape, :narrow, 32).steps.size == 16
 }
 
 test "a run matches a copy of each field" (seed: u32, from: Width, count: u8) {
   var rng = random.new(seed)
-  for shape in Plan(samples.any_schema(edit rng), from).shapes {
+  for shape in Plan(samples.any_schema(edit rng), from, max_flat_size: each(0, 4096)).shapes {
     items = 1 + count % (1 + 1500 / shape.size.larger())
     source = List.filled_by(shape.size.source * items, _ => u8(rng.below(256)))
     var expected = List.filled(shape.size.target * items, u8(0))

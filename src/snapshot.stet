@@ -4,6 +4,7 @@ import file_changes { Writer }
 import io
 import tasks
 import ./conversion { Conversion }
+import ./finder
 import ./plan { Plan }
 import ./runs { Runs }
 
@@ -23,8 +24,12 @@ pub fn convert(plan: Plan, input: Path, output: Path, sizes: Sizes = Sizes {}) -
   file_changes.save_by_writer(output, (edit writer) => {
     // The input is read twice, and both passes have to see the same bytes.
     converted = file.fail_if_changed(() => {
-      found =
-        runs.find(plan, file.size(), sizes.piece, (at, edit buffer) => fill(file, at, edit buffer))
+      found = finder.find(
+        plan,
+        file.size(),
+        sizes.piece,
+        (at, edit buffer) => fill(file, at, edit buffer),
+      )
       conversion = Conversion(plan, found)
       writer = cores.fold(
         found.pieces(plan, sizes.piece),
