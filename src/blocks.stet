@@ -129,4 +129,14 @@ inline fn Block.fill_from(edit self, first: Lane, code: u32) {
   }
 }
 
+// Adds another packer's runs, which lie `distance` bytes further on in the target.
+pub fn Packer.append(edit self, later: Packer, distance: Size) {
+  if later.blocks.is_empty() { return }
+  for block in later.blocks {
+    @blocks.push(Block { ..block, start: block.start.plus(Pair { target: distance }) })
+  }
+
+  (@lanes_used, @last_shape) = (later.lanes_used, later.last_shape)
+}
+
 pub fn Packer.finish(take self) -> List<Block> { take @blocks }

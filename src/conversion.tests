@@ -1,17 +1,23 @@
 import random
+import ./finder
 import ./parser
 import ./plain { Outcome, shop_32, shop_64, shop_schema }
 import ./samples
 import ./schema { Schema }
 
-// Small sizes put the edges of segments and pieces inside small files.
-data Sizes { flat: Size = 4096, piece: Size = 1 << 20 }
+// Small sizes put the edges of segments, regions and pieces inside small files.
+data Sizes { flat: Size = 4096, piece: Size = 1 << 20, region: Size = 1 << 20, lead: Size = 0 }
 
 fn convert(schema: Schema, from: Width, input: [u8], sizes: Sizes = Sizes {}) -> Outcome {
   plan = Plan(schema, from, sizes.flat)
   var output = List<u8>()
   {
-    found = samples.runs_of(plan, input)
+    found = samples.runs_of(plan, input, finder.Sizes {
+      region: sizes.region,
+      chunk: 64,
+      lead: sizes.lead,
+    })
+
     conversion = Conversion(plan, found)
     for piece in found.pieces(plan, sizes.piece) {
       output.append(
@@ -26,7 +32,12 @@ fn convert(schema: Schema, from: Width, input: [u8], sizes: Sizes = Sizes {}) ->
 }
 
 fn any_sizes(edit rng: random.Rng) -> Sizes {
-  Sizes { flat: [0, 24, 100, 4096][rng.below(4)], piece: [1, 50, 700, 1 << 20][rng.below(4)] }
+  Sizes {
+    flat: [0, 24, 100, 4096][rng.below(4)],
+    piece: [1, 50, 700, 1 << 20][rng.below(4)],
+    region: [7, 64, 500, 1 << 20][rng.below(4)],
+    lead: [4, 30, 300][rng.below(3)],
+  }
 }
 
 test "both directions give what a C compiler does" {

@@ -7,7 +7,7 @@ const two_types = `tag u8 record A = 1 { a: ref } record B = 2 {}`
 test "like records make one run, however the file is read" {
   plan = Plan(parser.parse(two_types), :narrow)
   a: List<u8> = [1, 0, 0, 0, 0, 0, 0, 0]
-  runs = runs_of(plan, concat([a, a, a, [2, 0, 0, 0], a]), each(4..40))
+  runs = runs_of(plan, concat([a, a, a, [2, 0, 0, 0], a]), Sizes { chunk: each(4..40) })
   expect runs.records == 5
   expect samples.listed(runs).map(run => (Int(run.start.source), Int(run.start.target)))
     == [(0, 0), (24, 48), (28, 56), (36, 72)]
@@ -30,10 +30,43 @@ test "an unknown tag or a file that's cut short is refused" {
 test "records may reach the last address, and no further" (from: Width) {
   text = `tag u8 layout 32 { base 0xffff_fffe } layout 64 { base 8 } record A = 1 {}`
   plan = Plan(parser.parse(text), from)
-  expect runs_of(plan, [1, 1]).records == 2
-  expect runs_of(plan, [1, 1, 1]) fails Refusal {
+  sizes = Sizes { region: each(1, 2, 100) }
+  expect runs_of(plan, [1, 1], sizes).records == 2
+  expect runs_of(plan, [u8(1), 1, 1, 1, 1, 0][..each(3, 6)], sizes) fails Refusal {
     record: 3,
     offset: 2,
     problem: :no_address(:narrow),
   }
+}
+
+test "a guess passes over a field that looks like a tag" {
+  plan = Plan(parser.parse(`record A = 1 { a: u32[3] } record B = 2 { b: u32 }`), :narrow)
+  var input = List<u8>()
+  for _ in 0..10 {
+    for word in [u32(1), 9, 2, 9] { input.put_le32(word) }
+  }
+
+  finder = Finder(plan, input.size, Sizes { lead: 40 })
+  region = each(1..=144)
+  expect finder.likely_start(
+    region,
+    (at, edit buffer) => buffer.copy_from(input[at..][..buffer.size]),
+  ) == region.round_up(16)
+}
+
+test "a file that misleads every guess has the same runs" {
+  plan = Plan(parser.parse(`record A = 1 { a: long[2] }`), :narrow)
+  var input = List<u8>()
+  for _ in 0..300 { input.put_le32(1) }
+  runs = runs_of(plan, input, Sizes { region: each(4, 40, 100), lead: each(0, 8, 16) })
+  expect runs.records == 100 and runs.size() == Pair { source: 1200, target: 2400 }
+  expect samples.listed(runs).all(run => run.start.source % 12 == 0)
+}
+
+test "a tag is found even if others share its hash" {
+  tags = List.filled_by(5000, i => u32(i)).filter(tag => tag_hash(tag) == tag_hash(0))
+  plan = Plan(parser.parse(tags[1..].map(tag => "record R{tag} = {tag} \{}").join(" ")), :narrow)
+  input = tags[1..].flat_map(tag => copy tag.le_bytes()[..])
+  expect tags.size > 3 and runs_of(plan, input).records == tags.size - 1
+  expect runs_of(plan, [0, 0, 0, 0]) fails Refusal { problem: :unknown_tag(0), .. }
 }

@@ -116,11 +116,11 @@ fn any_u32(edit rng: Rng) -> Int {
   one_of(edit rng, [0, (1 << 31) - 1, 1 << 31, (1 << 32) - 1, drawn, drawn, drawn])
 }
 
-pub fn runs_of(plan: Plan, bytes: [u8], chunk_size: Size = 64) -> Runs {
+pub fn runs_of(plan: Plan, bytes: [u8], sizes: finder.Sizes = finder.Sizes { chunk: 64 }) -> Runs {
   finder.find(
     plan,
     bytes.size,
-    chunk_size,
+    sizes,
     (at, edit buffer) => buffer.copy_from(bytes[at..][..buffer.size]),
   )
 }

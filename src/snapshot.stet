@@ -27,7 +27,7 @@ pub fn convert(plan: Plan, input: Path, output: Path, sizes: Sizes = Sizes {}) -
       found = finder.find(
         plan,
         file.size(),
-        sizes.piece,
+        finder.Sizes {},
         (at, edit buffer) => fill(file, at, edit buffer),
       )
       conversion = Conversion(plan, found)
