@@ -6,7 +6,8 @@ import ./plan { Plan, Shape }
 import ./runs { Runs }
 import ./schema { TypeId, Width }
 
-const prefetch_distance = 32  // This counts references.
+const batch_size = 512
+const prefetch_distance = 48  // This counts references.
 
 // What starts at a byte of an item. The low bit is set if it's a field, and the rest are 0 unless
 // it's a record's tag.
@@ -46,7 +47,7 @@ fn Item.new(shape: Shape) -> Item {
 }
 
 // Divides an offset in a run by the item's size, and returns the quotient and the remainder.
-inline fn Item.locate(self, in_run: Size) -> (Int, Int) {
+inline fn Item.locate(self, in_run: InRun) -> (Int, Int) {
   position = Int(u64(in_run + 1).mul_high(@reciprocal))
   in_item = in_run - position * @source_size
   if in_item < @source_size { return (position, in_item) }
@@ -85,67 +86,118 @@ pub fn AddressMap.new(plan: Plan, runs: Runs) -> AddressMap {
 pub fn AddressMap.relocate(self, address: u64, wanted: TypeId?) -> u64? {
   if address == 0 { return 0 }
 
-  offset = try @offset_of(address)
-  @relocate_in(@blocks[@pages.block_at(@blocks, offset)], offset, Wanted(wanted))
+  var batch = Batch {}, moved = [u8(0); 8]
+  batch.add(address, 0, Wanted(wanted))
+  if @relocate_all(edit batch, edit moved) { moved.load_le64(0) } else { none }
 }
 
-// A reference that isn't null, and is to be stored `at` an offset. `relocate_all` fills in the
-// rest.
-pub data Reference { address: u64 = 0, at: Size = 0, wanted: Wanted = Wanted {}, block: Int = 0 }
+// These have room for the sums that are stored in them, so that their loops need no guards.
+type InRun = Int where -(1 << 32) <= it <= 1 << 56
+type RunStart = Int where 0 <= it <= 1 << 57
 
-// Stores each reference's new address in the target, or returns false if one leads nowhere.
+// References that are waiting to be relocated. Each has the same position in all of the arrays.
+pub type Batch {
+  count: Int where 0 <= it <= batch_size = 0,
+  addresses: [u64; batch_size] = [0; batch_size],
+  destinations: [Size; batch_size] = [0; batch_size],
+  wanted: [Wanted; batch_size] = [Wanted {}; batch_size],
+
+  // What the steps of relocation find. An offset is from the file's start, and then from its
+  // block's.
+  offsets: [Size; batch_size] = [0; batch_size],
+  blocks: [Int; batch_size + prefetch_distance] = [0; batch_size + prefetch_distance],
+  codes: [u32; batch_size] = [0; batch_size],
+  block_targets: [Size; batch_size] = [0; batch_size],
+  shapes: [u32; batch_size] = [0; batch_size],
+  in_runs: [InRun; batch_size] = [0; batch_size],
+  run_targets: [RunStart; batch_size] = [0; batch_size],
+}
+
+pub fn Batch.new() -> Batch { Batch {} }
+
+pub inline fn Batch.is_full(self) -> Bool { @count == batch_size }
+
+// Adds a reference whose new address is to be stored at an offset, unless it's null.
+pub inline fn Batch.add(edit self, address: u64, destination: Size, wanted: Wanted) {
+  require not @is_full()
+
+  @addresses[@count] = address
+  @destinations[@count] = destination
+  @wanted[@count] = wanted
+  @count += Int(address != 0)  // A branch here would often be mispredicted.
+}
+
+// Call this well before an address is relocated. Any address will do.
+pub inline fn AddressMap.prefetch(self, address: u64) { @pages.prefetch(address -% @source_base) }
+
+// Stores each reference's new address in the target, and empties the batch. Returns false if one of
+// them leads nowhere.
 //
-// A distant reference misses the cache twice, for its page and then for its block. Each has a loop
-// of its own, in which the misses of many references overlap.
-pub fn AddressMap.relocate_all(self, edit references: [Reference], edit target: [u8]) -> Bool {
-  @find_blocks(edit references) and @store_all(references, edit target)
-}
-
-simd fn AddressMap.find_blocks(self, edit references: [Reference]) -> Bool {
-  for i in 0..references.size {
-    if i + prefetch_distance < references.size {
-      @pages.prefetch(references[i + prefetch_distance].address -% @source_base)
-    }
-
-    offset = @offset_of(references[i].address) else return false
-    references[i].block = @pages.block_at(@blocks, offset)
+// Each step is a short loop over the whole batch, so that the processor works on many references at
+// once, and their cache misses overlap.
+pub simd fn AddressMap.relocate_all(self, edit batch: Batch, edit target: [u8]) -> Bool {
+  if not @find_offsets(edit batch) { return false }
+  @find_runs(edit batch)
+  is_stored = match @target_width {
+    :narrow => @store_all(batch, (at, address) => target.store_le32(at, u32(address)))
+    :wide => @store_all(batch, (at, address) => target.store_le64(at, address))
   }
 
-  true
+  batch.count = 0
+  is_stored
 }
 
-simd fn AddressMap.store_all(self, references: [Reference], edit target: [u8]) -> Bool {
-  for reference in references.first_items(prefetch_distance) { @blocks.prefetch(reference.block) }
-  for i, reference in references {
-    if i + prefetch_distance < references.size {
-      @blocks.prefetch(references[i + prefetch_distance].block)
+// Returns false if an address is outside the file.
+inline fn AddressMap.find_offsets(self, edit batch: Batch) -> Bool {
+  // Rows of 64 bytes also get `relocate_all` a version for AVX-512, whose searches are shorter.
+  var outside = [u64(0); 8]
+  for first in 0..batch.count by 8 {
+    // An address below the base wraps around to an offset beyond the end.
+    var row = [u64(0); 8]
+    for k in 0..8 {
+      row[k] = min(batch.addresses[first + k] -% @source_base, u64(@source_size))
     }
 
-    offset = Size(reference.address - @source_base)
-    address = @relocate_in(@blocks[reference.block], offset, reference.wanted) else return false
-    match @target_width {
-      // Finding the runs has refused any file with an address that's too large.
-      :narrow => target.store_le32(reference.at, u32(address))
-      :wide => target.store_le64(reference.at, address)
+    for k in 0..8 { batch.offsets[first + k] = Size(row[k]) }
+    for k in 0..8 {
+      outside[k] = max(outside[k], if first + k < batch.count { row[k] } else { 0 })
     }
   }
 
+  batch.count == 0 or outside.all(offset => offset < u64(@source_size))
+}
+
+inline fn AddressMap.find_runs(self, edit batch: Batch) {
+  for i in 0..batch.count { batch.blocks[i] = @pages.block_at(@blocks, batch.offsets[i]) }
+
+  for i in 0..prefetch_distance { @blocks.prefetch(batch.blocks[i]) }
+  for i in 0..batch.count {
+    @blocks.prefetch(batch.blocks[i + prefetch_distance])
+    block = @blocks[batch.blocks[i]]
+    batch.offsets[i] -= block.start.source
+    batch.codes[i] = block.code_at(batch.offsets[i], @packing)
+    batch.block_targets[i] = block.start.target
+  }
+
+  for i in 0..batch.count {
+    start = @packing.offset_in(batch.codes[i])
+    batch.shapes[i] = @packing.shape_in(batch.codes[i])
+    batch.in_runs[i] = batch.offsets[i] - start.source
+    batch.run_targets[i] = batch.block_targets[i] + start.target
+  }
+}
+
+// Finding the runs has refused any file whose new addresses are too large for the target.
+inline fn AddressMap.store_all(self, batch: Batch, store: fn(Size, u64)) -> Bool {
+  for i in 0..batch.count {
+    (item, wanted) = (@items[batch.shapes[i]], batch.wanted[i])
+    (position, in_item) = item.locate(batch.in_runs[i])
+    moved = item.moves.get(in_item) else return false
+    if moved.kind & wanted.mask != wanted.kind { return false }
+
+    offset = batch.run_targets[i] + position * item.target_size + moved.offset
+    store(batch.destinations[i], @target_base + u64(offset))
+  }
+
   true
-}
-
-inline fn AddressMap.offset_of(self, address: u64) -> Size? {
-  if address < @source_base or address - @source_base >= u64(@source_size) { return none }
-  Size(address - @source_base)
-}
-
-inline fn AddressMap.relocate_in(self, block: Block, offset: Size, wanted: Wanted) -> u64? {
-  in_block = offset - block.start.source
-  run = block.run_at(in_block, @packing)
-  item = @items[run.shape]
-  (position, in_item) = item.locate(in_block - run.start.source)
-  moved = try item.moves.get(in_item)
-  if moved.kind & wanted.mask != wanted.kind { return none }
-
-  start = block.start.target + run.start.target + position * item.target_size
-  @target_base + u64(start + moved.offset)
 }

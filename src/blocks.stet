@@ -65,14 +65,14 @@ inline fn Packing.encode(self, offset: Pair, shape: ShapeId) -> u32? {
   if @offset_in(code) == offset { code } else { none }
 }
 
-inline fn Packing.offset_in(self, code: u32) -> Pair {
+pub inline fn Packing.offset_in(self, code: u32) -> Pair {
   Pair {
     source: (code & ~@lower_mask) >> @source_shift,
     target: Int(code & @target_mask) << @target_shift,
   }
 }
 
-inline fn Packing.shape_in(self, code: u32) -> ShapeId { (code >> @shape_shift) & @shape_mask }
+pub inline fn Packing.shape_in(self, code: u32) -> u32 { (code >> @shape_shift) & @shape_mask }
 
 inline fn Block.code(self, lane: Lane) -> u32 { (u32(@uppers[lane]) << 8) | u32(@lowers[lane]) }
 
@@ -81,15 +81,14 @@ pub inline fn Block.run(self, lane: Lane, packing: Packing) -> Run {
   Run { start: @start.plus(packing.offset_in(code)), shape: packing.shape_in(code) }
 }
 
-// Returns the block's last run that starts at or before an offset in the source. That run's start
-// is counted from the block's. Call it from a `simd fn`.
-pub inline fn Block.run_at(self, in_block: Size, packing: Packing) -> Run {
+// Returns the code of the last run that starts at or before an offset from the block's start in the
+// source. Call it from a `simd fn`.
+pub inline fn Block.code_at(self, in_block: Size, packing: Packing) -> u32 {
   // This is the upper part of the largest code that a run could have if it started there.
   shifted = min(in_block, Int(packing.max_source)) << packing.source_shift
   largest = u16.wrap((shifted | Int(packing.lower_mask)) >> 8)
   started = masks.bitmask_x16(lane => @uppers[lane] <= largest)
-  code = @code(started.count_ones() - 1)
-  Run { start: packing.offset_in(code), shape: packing.shape_in(code) }
+  @code((started >> 1).count_ones())  // The first run has always started.
 }
 
 // Collects runs in order. `lanes_used` is how many runs the last block has.

@@ -44,8 +44,9 @@ test "any runs can be read back, and found by their offsets" (seed: u32) {
     block = blocks[blocks.partition_point(each => each.start.source <= run.start.source) - 1]
     end = runs.get(i + 1)?.start.source else (1 << 56)
     for offset in [run.start.source, (run.start.source + end) / 2, end - 1] {
-      found = block.run_at(offset - block.start.source, packing)
-      expect Run { ..found, start: block.start.plus(found.start) } == run
+      code = block.code_at(offset - block.start.source, packing)
+      expect block.start.plus(packing.offset_in(code)) == run.start
+      expect packing.shape_in(code) == run.shape
     }
   }
 }

@@ -1,77 +1,108 @@
 // The second pass over a snapshot, which converts it a piece at a time. The pieces don't depend on
 // each other, so they can be converted on all cores.
-import ./addresses { AddressMap, Reference, Wanted }
+import ./addresses { AddressMap, Batch, Wanted }
+import ./longs { RangeCheck, fits }
 import ./plan { Pair, Plan, Shape, Slot }
 import ./refusal { Problem, Refusal }
 import ./runs { Piece, Runs }
-import ./schema { Scalar, Width }
+import ./schema { Width }
 import ./shuffle { Shuffle, vector_size }
-
-// References are relocated this many at a time, while their records are still in the cache.
-const batch_size = 512
 
 // Items are converted in groups of as many as fit in this many bytes, so that small ones share
 // vectors and loops.
 const group_size = 1024
 
-// Where a reference or a long is, from the start of its group.
+// Where a reference is, from the start of its group.
 data Link { source: u32, target: u32, wanted: Wanted }
-data Long { source: u32, scalar: Scalar }
 
-// What has to be done to a group of items of one shape. `longs` has those that have to fit in 32
-// bits.
-data Recipe { group_size: Pair, shuffle: Shuffle, links: List<Link>, longs: List<Long> }
+// What has to be done to a group of items of one shape.
+data Recipe { group_size: Pair, shuffle: Shuffle, range_check: RangeCheck, links: List<Link> }
 
 pub type Conversion {
   plan: read Plan,
   runs: read Runs,
   addresses: AddressMap,
   recipes: List<Recipe>,  // This is indexed by ShapeId.
-  max_links: Size,        // The most that any group has.
 }
 
 pub fn Conversion.new(plan: Plan, runs: Runs) -> Conversion {
   recipes = plan.shapes.map(shape => Recipe(shape, plan.source.width))
-  max_links = recipes.map(recipe => recipe.links.size).max() else panic("a schema has a record")
-  Conversion { plan, runs, addresses: AddressMap(plan, runs), recipes, max_links }
+  Conversion { plan, runs, addresses: AddressMap(plan, runs), recipes }
 }
 
 fn Recipe.new(shape: Shape, from: Width) -> Recipe {
   items = max(group_size / shape.size.larger(), 1)
-  var slots = List<Slot>(), links = List<Link>(), longs = List<Long>()
+  var slots = List<Slot>(), links = List<Link>()
   plan.add_copies(edit slots, shape, Pair {}, items)
   for slot in slots {
+    if slot.scalar is not :ref { continue }
     (source, target) = (u32(slot.offset.source), u32(slot.offset.target))
-    match slot.scalar {
-      :ref => links.push(Link { source, target, wanted: Wanted(slot.points_to) })
-      :long | :ulong if from is :wide => longs.push(Long { source, scalar: slot.scalar })
-      else => {}
-    }
+    links.push(Link { source, target, wanted: Wanted(slot.points_to) })
   }
 
-  Recipe { group_size: shape.size.times(items), shuffle: Shuffle(slots, from), links, longs }
+  size = shape.size.times(items)
+  Recipe {
+    group_size: size,
+    shuffle: Shuffle(slots, from, size.target),
+    range_check: RangeCheck(if from is :wide { slots[..] } else { [] }),
+    links,
+  }
 }
 
-// Returns a piece of the target, or fails with the first field in it that can't be converted.
-// `read` has to fill its buffer with the source's bytes from an offset.
-pub fn Conversion.piece<E>(self, piece: Piece, read: fn(Size, edit [u8]) fails E) -> List<u8> {
-  size = piece.end.minus(piece.start)
-  var source = List.filled(size.source + vector_size, u8(0))
-  var target = List.filled(size.target + vector_size, u8(0))
-  read(piece.start.source, edit source[..size.source])
+// Memory that's used for one piece after another. The target's first `size` bytes are the output.
+pub type Workspace {
+  source: List<u8> = [],
+  target: List<u8> = [],
+  size: Size = 0,
+  batch: Batch = Batch(),
+}
 
-  if not @convert(piece, source, edit target) {
-    at = @first_bad_field(piece, source)
-    fail @refusal(piece.start.source + at, source[at..])
+pub fn Workspace.new() -> Workspace { Workspace {} }
+pub fn Workspace.output(self) -> [u8] { @target[..@size] }
+pub fn Workspace.clear(edit self) { @size = 0 }
+
+// Adds a piece of the target to the workspace's output, or fails with the first field in it that
+// can't be converted. `read` has to fill its buffer with the source's bytes from an offset.
+pub fn Conversion.add_piece<E>(
+  self,
+  piece: Piece,
+  edit space: Workspace,
+  read: fn(Size, edit [u8]) fails E,
+) {
+  size = piece.end.minus(piece.start)
+  space.source.grow_to(size.source + vector_size, 0)
+  space.target.grow_to(space.size + size.target + vector_size, 0)
+  read(piece.start.source, edit space.source[..size.source])
+  if not @convert(piece, space.source, edit space.target[space.size..], edit space.batch) {
+    at = @first_bad_field(piece, space.source)
+    fail @refusal(piece.start.source + at, space.source[at..])
   }
 
-  target.truncate(size.target)
-  target
+  space.size += size.target
 }
 
 // Returns false if any field can't be converted.
-simd fn Conversion.convert(self, piece: Piece, source: [u8], edit target: [u8]) -> Bool {
-  var batch = List.filled(batch_size + @max_links, Reference {}), waiting: Size = 0
+simd fn Conversion.convert(
+  self,
+  piece: Piece,
+  source: [u8],
+  edit target: [u8],
+  edit batch: Batch,
+) -> Bool {
+  match @plan.source.width {
+    :narrow => @convert_from(:narrow, piece, source, edit target, edit batch)
+    :wide => @convert_from(:wide, piece, source, edit target, edit batch)
+  }
+}
+
+inline fn Conversion.convert_from(
+  self,
+  width: Width,
+  piece: Piece,
+  source: [u8],
+  edit target: [u8],
+  edit batch: Batch,
+) -> Bool {
   var position = piece.first_run, at = Pair {}
   while at.target < piece.end.target - piece.start.target {
     recipe = @recipes[@runs.at(position).shape]
@@ -81,71 +112,22 @@ simd fn Conversion.convert(self, piece: Piece, source: [u8], edit target: [u8]) 
       size = recipe.group_size.capped_at(end.minus(at))
       group = source[at.source..]
       recipe.shuffle.run(group, edit target[at.target..], size.target)
-      if not recipe.longs_fit(group, size.source) { return false }
+      if width is :wide and not recipe.range_check.passes(group, size.source) { return false }
 
-      waiting = match @plan.source.width {
-        :narrow => recipe.collect(:narrow, group, size.source, at.target, edit batch, waiting)
-        :wide => recipe.collect(:wide, group, size.source, at.target, edit batch, waiting)
-      }
-
-      if waiting >= batch_size {
-        if not @addresses.relocate_all(edit batch[..waiting], edit target) { return false }
-        waiting = 0
+      // A null is left as the shuffle made it.
+      for link in recipe.links {
+        if link.source >= size.source { break }
+        if batch.is_full() and not @addresses.relocate_all(edit batch, edit target) { return false }
+        address = load(group, link.source, width)
+        @addresses.prefetch(address)
+        batch.add(address, at.target + link.target, link.wanted)
       }
 
       at = at.plus(size)
     }
   }
 
-  @addresses.relocate_all(edit batch[..waiting], edit target)
-}
-
-// Checks the longs in the first `size` bytes of a group.
-inline fn Recipe.longs_fit(self, group: [u8], size: Size) -> Bool {
-  for long in @longs {
-    if long.source >= size { break }
-    if not fits(long.scalar, group.load_le64(long.source)) { return false }
-  }
-
-  true
-}
-
-// Adds the references in the first `size` bytes of a group to those that are waiting in the batch,
-// and returns the new count. A null is left out, since the shuffle has already made it null.
-inline fn Recipe.collect(
-  self,
-  width: Width,
-  group: [u8],
-  size: Size,
-  target_start: Size,
-  edit batch: [Reference],
-  waiting: Size,
-) -> Size {
-  var count: Int = waiting
-  for link in @links {
-    if link.source >= size { break }
-    address = load(group, link.source, width)
-    edit reference = batch[count]
-    reference.address = address
-    reference.at = target_start + link.target
-    reference.wanted = link.wanted
-    count += Int(address != 0)  // A branch here would often be mispredicted.
-  }
-
-  count
-}
-
-// Whether a 64-bit long or ulong with these bits has the same value in 32 bits.
-inline fn fits(scalar: Scalar, bits: u64) -> Bool {
-  claim if scalar is :long { result == (-(1 << 31) <= Int.wrap(bits) < 1 << 31) }
-  claim if scalar is :ulong { result == (bits < 1 << 32) }
-
-  // Nothing that's accepted is changed by dropping its upper half, and nothing else is refused.
-  claim if scalar is :long { result == (Int(i32.wrap(bits)) == Int.wrap(bits)) }
-  claim if scalar is :ulong { result == (u64(u32.wrap(bits)) == bits) }
-
-  bias: u64 = if scalar is :long { 1 << 31 } else { 0 }
-  (bits +% bias) >> 32 == 0
+  @addresses.relocate_all(edit batch, edit target)
 }
 
 // Goes through a piece that couldn't be converted, a field at a time, and returns the offset in it

@@ -10,7 +10,7 @@ data Sizes { flat: Size = 4096, piece: Size = 1 << 20, region: Size = 1 << 20, l
 
 fn convert(schema: Schema, from: Width, input: [u8], sizes: Sizes = Sizes {}) -> Outcome {
   plan = Plan(schema, from, sizes.flat)
-  var output = List<u8>()
+  var output = List<u8>(), space = Workspace()
   {
     found = samples.runs_of(plan, input, finder.Sizes {
       region: sizes.region,
@@ -20,15 +20,22 @@ fn convert(schema: Schema, from: Width, input: [u8], sizes: Sizes = Sizes {}) ->
 
     conversion = Conversion(plan, found)
     for piece in found.pieces(plan, sizes.piece) {
-      output.append(
-        conversion.piece(piece, (at, edit buffer) => buffer.copy_from(input[at..][..buffer.size]))
+      conversion.add_piece(
+        piece,
+        edit space,
+        (at, edit buffer) => buffer.copy_from(input[at..][..buffer.size]),
       )
+
+      // A workspace is used again, so some pieces are converted over what others have left.
+      if space.output().size < 300 { continue }
+      output.extend(space.output())
+      space.clear()
     }
   } catch Refusal(e) {
     return :refused("{e}")
   }
 
-  :converted(output)
+  :converted(concat([output, space.output()]))
 }
 
 fn any_sizes(edit rng: random.Rng) -> Sizes {
@@ -98,4 +105,14 @@ test "of a misfit and a stray reference, the earlier one is named" {
 
   input[12] = 1
   expect convert(schema, :wide, input) is :refused(then) and then.contains("A.a is 4294967296,")
+}
+
+test "a bad reference is found wherever it is in a batch" {
+  schema = parser.parse(`layout 32 { base 16 } layout 64 { base 32 } record A = 1 { a: ref[600] }`)
+  var input = List<u8>()
+  input.put_le32(1)
+  for i in 0..600 { input.put_le32(u32(20 + 4 * i)) }
+  input.store_le32(4 + 4 * each(0, 7, 8, 511, 512, 599), each(15, 21, 2420))
+  outcome = convert(schema, :narrow, input)
+  expect outcome is :refused(_) and outcome == plain.convert(schema, :narrow, input)
 }

@@ -6,13 +6,13 @@ import ./samples
 fn shuffle_of(shape: Shape, from: Width, count: Size) -> Shuffle {
   var slots = List<Slot>()
   plan.add_copies(edit slots, shape, Pair {}, count)
-  Shuffle(slots, from)
+  Shuffle(slots, from, shape.size.target * count)
 }
 
 // Converts `count` items, with a shuffle that was made for a larger group.
 fn shuffled(shape: Shape, from: Width, count: Size, source: [u8]) -> List<u8> {
   size = shape.size.target * count
-  var target = List.filled(size + vector_size, u8(0))
+  var target = List.filled(size + vector_size, u8(0xdd))
   shuffle_of(shape, from, count + 3).run(concat([source, [0xee; vector_size]]), edit target, size)
   copy target[..size]
 }
@@ -34,7 +34,7 @@ test "a long keeps its sign, a ulong doesn't get one, and padding is cleared" {
 
 test "small records share a vector" {
   shape = first_record(`record A = 1 { a: long }`, :narrow)
-  expect shuffle_of(shape, :narrow, 32).steps.size == 16
+  expect shuffle_of(shape, :narrow, 32).steps.size == 8
 }
 
 test "a run matches a copy of each field" (seed: u32, from: Width, count: u8) {
@@ -55,4 +55,11 @@ test "a run matches a copy of each field" (seed: u32, from: Width, count: u8) {
 
     expect shuffled(shape, from, items, source) == expected
   }
+}
+
+test "padding that's longer than a vector is cleared" (from: Width) {
+  shape = first_record(`record A = 1 { a: u8 @align 256 }`, from)
+  var expected = List.filled(1024, u8(0))
+  for at in [0, 1, 2, 3, 256, 512, 513, 514, 515, 768] { expected[at] = 7 }
+  expect shuffled(shape, from, 2, [7; 1024]) == expected
 }

@@ -3,7 +3,7 @@ import cores
 import file_changes { Writer }
 import io
 import tasks
-import ./conversion { Conversion }
+import ./conversion { Conversion, Workspace }
 import ./finder
 import ./plan { Plan }
 import ./runs { Runs }
@@ -11,7 +11,7 @@ import ./runs { Runs }
 // How the work is divided, in bytes.
 pub data Sizes {
   // This is small enough for a piece's source and target to stay in a core's cache.
-  piece: Size = 256 * 1024,
+  piece: Size = 272 * 1024,
 
   // The disk is set to work each time that this much has been written.
   sync: Size = 16 * 1024 * 1024,
@@ -35,7 +35,11 @@ pub fn convert(plan: Plan, input: Path, output: Path, sizes: Sizes = Sizes {}) -
         found.pieces(plan, sizes.piece),
         :in_order,
         writer.take(),
-        piece => conversion.piece(piece, (at, edit buffer) => fill(file, at, edit buffer)),
+        piece => {
+          var space = Workspace()
+          conversion.add_piece(piece, edit space, (at, edit buffer) => fill(file, at, edit buffer))
+          copy space.output()
+        },
         (edit out, take bytes) => write(edit out, bytes, sizes.sync),
       )
 
