@@ -19,7 +19,7 @@ fn convert(schema: Schema, from: Width, input: [u8], sizes: Sizes = Sizes {}) ->
     })
 
     conversion = Conversion(plan, found)
-    for piece in found.pieces(plan, sizes.piece) {
+    for piece in found.cut(plan, found.whole(), sizes.piece) {
       conversion.add_piece(
         piece,
         edit space,

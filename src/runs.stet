@@ -30,32 +30,35 @@ pub inline fn Runs.at(self, position: Size) -> Run {
 // A stretch of whole items, which begins somewhere in the run `first_run`.
 pub data Piece { first_run: Size, start: Pair, end: Pair }
 
-// Cuts the files into pieces of at most `max_size` bytes in each, or of one item if that's larger.
-pub fn Runs.pieces(self, plan: Plan, max_size: Size) -> List<Piece> {
-  var pieces = List<Piece>(), start = Pair {}
-  while start != @size() {
-    first_run = @last_run_within(start)
+pub fn Runs.whole(self) -> Piece {
+  Piece { first_run: @last_run_within(Pair {}, 0), start: Pair {}, end: @size() }
+}
+
+// Cuts a piece into ones of at most `max_size` bytes in each file, or of one item if that's larger.
+pub fn Runs.cut(self, plan: Plan, whole: Piece, max_size: Size) -> List<Piece> {
+  var pieces = List<Piece>(), start = whole.start, first_run = whole.first_run
+  while start != whole.end {
     room = max(max_size, plan.shapes[@at(first_run).shape].size.larger())
-    limit = start.plus(Pair { source: room, target: room })
-    last = @at(@last_run_within(limit))
-
-    var end = last.start
-    if end != @size() {
-      size = plan.shapes[last.shape].size
-      items =
-        min((limit.source - end.source) / size.source, (limit.target - end.target) / size.target)
-      end = end.plus(size.times(items))
-    }
-
+    limit = start.plus(Pair { source: room, target: room }).capped_at(whole.end)
+    last_run = @last_run_within(limit, first_run)
+    last = @at(last_run)
+    (size, left) = (plan.shapes[last.shape].size, limit.minus(last.start))
+    end = last.start.plus(size.times(min(left.source / size.source, left.target / size.target)))
     pieces.push(Piece { first_run, start, end })
-    start = end
+    (start, first_run) = (end, last_run)
   }
 
   pieces
 }
 
-fn Runs.last_run_within(self, limit: Pair) -> Size {
-  var position = (@blocks.partition_point(block => block.start.is_within(limit)) - 1) * block_size
+// The search starts from an earlier run, since the answer is usually near it.
+fn Runs.last_run_within(self, limit: Pair, earlier: Size) -> Size {
+  first = earlier / block_size
+  var span = 1
+  while @blocks.get(first + span) is some(block) and block.start.is_within(limit) { span *= 2 }
+
+  within = @blocks[first..].first_items(span).partition_point(block => block.start.is_within(limit))
+  var position = (first + within - 1) * block_size
   while position + 1 < @count() and @at(position + 1).start.is_within(limit) { position += 1 }
   position
 }

@@ -16,7 +16,8 @@ test "the pieces cover both files with whole items" (seed: u32, from: Width, max
 
   runs = runs_of(plan, input)
   var end = Pair {}
-  for piece in runs.pieces(plan, max_size) {
+  for piece in runs.cut(plan, runs.whole(), each(300, 1 << 20))
+      .flat_map(part => runs.cut(plan, part, max_size)) {
     run = runs.at(piece.first_run)
     size = plan.shapes[run.shape].size
     expect piece.start == end and end.source < runs.at(piece.first_run + 1).start.source

@@ -1,64 +1,131 @@
 // Converts one file into another, without holding either of them in memory.
 import cores
-import file_changes { Writer }
+import file_changes
 import io
-import tasks
 import ./conversion { Conversion, Workspace }
+import ./draft { Draft }
 import ./finder
 import ./plan { Plan }
-import ./runs { Runs }
+import ./refusal { Refusal }
+import ./runs { Piece, Runs }
 
 // How the work is divided, in bytes.
 pub data Sizes {
-  // This is small enough for a piece's source and target to stay in a core's cache.
-  piece: Size = 272 * 1024,
-
-  // The disk is set to work each time that this much has been written.
-  sync: Size = 16 * 1024 * 1024,
+  part: Size = 4 * 1024 * 1024,   // A core takes this much at a time.
+  piece: Size = 128 * 1024,       // It reads and converts this much, which stays in its cache.
+  write: Size = 256 * 1024,       // It writes once it has this much, if no other core is writing.
+  max_write: Size = 512 * 1024,   // With this much, it waits for its turn.
+  sync: Size = 16 * 1024 * 1024,  // The disk is set to work each time that this much is written.
 }
+
+// The system lets one core at a time write to a file, and the others spin. So a core that finds
+// another one writing converts a little more first.
+locked port Writers = WriterCount { enter, leave }
+
+type WriterCount { count: Int = 0 }
+
+fn WriterCount.enter(edit self, will_wait: Bool) -> Bool {
+  if @count > 0 and not will_wait { return false }
+  @count += 1
+  true
+}
+
+fn WriterCount.leave(edit self) { @count -= 1 }
 
 // Replaces the output only once the whole input has been converted.
 pub fn convert(plan: Plan, input: Path, output: Path, sizes: Sizes = Sizes {}) -> Runs {
   file = io.open(input)
+  if draft.start(output) is some(started) {
+    return started.save(
+      () => with_runs(plan, file, found => write_anywhere(plan, found, file, started, sizes))
+    )
+  }
+
+  // This is slower, but it can save through a link, and it says why if a save is impossible.
   var converted: Runs? = none
   file_changes.save_by_writer(output, (edit writer) => {
-    // The input is read twice, and both passes have to see the same bytes.
-    converted = file.fail_if_changed(() => {
-      found = finder.find(
-        plan,
-        file.size(),
-        finder.Sizes {},
-        (at, edit buffer) => fill(file, at, edit buffer),
-      )
-      conversion = Conversion(plan, found)
-      writer = cores.fold(
-        found.pieces(plan, sizes.piece),
-        :in_order,
-        writer.take(),
-        piece => {
-          var space = Workspace()
-          conversion.add_piece(piece, edit space, (at, edit buffer) => fill(file, at, edit buffer))
-          copy space.output()
-        },
-        (edit out, take bytes) => write(edit out, bytes, sizes.sync),
-      )
-
-      found
-    })
+    converted =
+      with_runs(plan, file, found => write_in_order(plan, found, file, edit writer, sizes))
   })
 
   converted else panic("the save succeeded")
 }
 
-// Adds to the output, and now and then starts a sync without waiting for its end. So the disk works
-// while the cores do, and little is left for the save's own sync. If one of these fails, so does
-// each later write or sync.
-fn write(edit writer: Writer, bytes: [u8], sync_size: Size) {
-  writer.add(bytes)
-  if writer.position() % sync_size >= bytes.size { return }
+// Makes the first pass, and calls `write` to make the second. Both have to see the same bytes.
+fn with_runs<E>(plan: Plan, file: io.File, write: fn(Runs) fails E | io.Error | Refusal) -> Runs {
+  file.fail_if_changed(() => {
+    found = finder.find(
+      plan,
+      file.size(),
+      finder.Sizes {},
+      (at, edit buffer) => fill(file, at, edit buffer),
+    )
+    write(found)
+    found
+  })
+}
 
-  writer.flush()
-  tasks.limit_waits(20us, () => writer.sync()) catch io.Error { reason: :busy | :canceled, .. } {}
+fn write_anywhere(plan: Plan, found: Runs, input: io.File, output: Draft, sizes: Sizes) {
+  conversion = Conversion(plan, found)
+  with Writers = WriterCount {} {
+    // In order, so that the refusal is for the first bad field in the file.
+    _ = cores.fold(
+      found.cut(plan, found.whole(), sizes.part),
+      :in_order,
+      0,
+      part => {
+        write_part(conversion, found.cut(plan, part, sizes.piece), input, output, sizes)
+        part.end.target
+      },
+      (edit synced, take written) => {
+        if written - synced >= sizes.sync {
+          output.start_sync()
+          synced = written
+        }
+      },
+    )
+  }
+}
+
+fn write_part(
+  conversion: Conversion,
+  pieces: [Piece],
+  input: io.File,
+  output: Draft,
+  sizes: Sizes,
+) {
+  var space = Workspace()
+  for i, piece in pieces {
+    conversion.add_piece(piece, edit space, (at, edit buffer) => fill(input, at, edit buffer))
+    size = space.output().size
+    is_due = size >= sizes.max_write or i + 1 == pieces.size
+    if (is_due or size >= sizes.write) and Writers.enter(is_due) {
+      output.write_at(piece.end.target - size, space.output())
+      Writers.leave()
+      space.clear()
+    }
+  }
+}
+
+fn write_in_order(
+  plan: Plan,
+  found: Runs,
+  input: io.File,
+  edit writer: file_changes.Writer,
+  sizes: Sizes,
+) {
+  conversion = Conversion(plan, found)
+  writer = cores.fold(
+    found.cut(plan, found.whole(), sizes.write),
+    :in_order,
+    writer.take(),
+    piece => {
+      var space = Workspace()
+      conversion.add_piece(piece, edit space, (at, edit buffer) => fill(input, at, edit buffer))
+      copy space.output()
+    },
+    (edit out, take bytes) => out.add(bytes),
+  )
 }
 
 fn fill(file: io.File, at: Size, edit buffer: [u8]) {

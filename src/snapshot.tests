@@ -1,3 +1,4 @@
+import file_details
 import sim
 import system { FakeDisk }
 import ./parser
@@ -6,8 +7,9 @@ import ./schema { Width }
 
 with Fs, Disk, FileInfo, FileControl = FakeDisk.new()
 
-// This many nodes make several pieces.
+// This many nodes make several parts, of several pieces each.
 const nodes = 30_000
+const small = Sizes { part: 100_000, piece: 10_000, write: 8_000, max_write: 16_000, sync: 100_000 }
 
 fn list_plan(from: Width) -> Plan {
   Plan(parser.parse(`record Node = 1 { value: long, opposite: ref<Node> }`), from)
@@ -25,7 +27,7 @@ fn wide_list(count: Int = nodes) -> List<u8> {
 
 test "references cross between pieces" {
   Fs.files["wide"] = wide_list()
-  expect convert(list_plan(:wide), "wide", "narrow").records == nodes
+  expect convert(list_plan(:wide), "wide", "narrow", small).records == nodes
   narrow = io.read("narrow")
   expect narrow.size == nodes * 12
   for i in 0..nodes {
@@ -38,7 +40,7 @@ test "a refusal in a late piece names the first bad value, and leaves no file" {
   var input = wide_list()
   for i in [15_000, 29_000] { input.store_le64(i * 24 + 8, 1 << 40) }
   Fs.files["wide"] = input
-  expect convert(list_plan(:wide), "wide", "narrow") fails Refusal { record: 15_001, .. }
+  expect convert(list_plan(:wide), "wide", "narrow", small) fails Refusal { record: 15_001, .. }
   expect Fs.files.keys() == ["wide"]
 }
 
@@ -69,4 +71,29 @@ test "with syncs along the way, a save that succeeds is whole after a power loss
 
   Disk.restart(Sim.below(9))
   expect Fs.files.get("narrow") == expected or not is_saved and Fs.files.get("narrow") == "old"
+}
+
+test "an output that's a link stays one, and its file is replaced" {
+  Fs.files["wide"] = wide_list(2000)
+  Fs.files["real"] = "old"
+  file_details.make_symlink("real", "link")
+  _ = convert(list_plan(:wide), "wide", "link", small)
+  _ = convert(list_plan(:wide), "wide", "plain", small)
+  expect file_details.link_target("link") == "real".bytes and io.read("real") == io.read("plain")
+}
+
+test "a full disk leaves the old output, and no draft" {
+  Fs.files["wide"] = wide_list(2000)
+  Fs.files["narrow"] = "old"
+  Fs.free_bytes = each(0, 10_000)
+  expect convert(list_plan(:wide), "wide", "narrow", small) fails io.Error { reason: :full, .. }
+  expect Fs.files.keys() == ["wide", "narrow"] and io.read("narrow") == "old".bytes
+}
+
+test "a core waits for a turn to write only when it has to" {
+  var writers = WriterCount {}
+  expect writers.enter(false) and not writers.enter(false) and writers.enter(true)
+  writers.leave()
+  writers.leave()
+  expect writers.enter(false)
 }

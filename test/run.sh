@@ -14,3 +14,23 @@ code=0
 cat narrow | "$PROGRAM" widen "$example/shop.schema" /dev/stdin piped || code=$?
 [ "$code" = 3 ]
 [ "$(ls -A | xargs)" = "narrow wide" ]
+
+# An output that's replaced keeps its mode, and one that's a link stays a link.
+chmod 640 narrow
+"$PROGRAM" widen "$example/shop.schema" "$example/shop.32" narrow
+ls -l narrow | grep -q '^-rw-r-----'
+ln -s narrow link
+"$PROGRAM" narrow "$example/shop.schema" wide link
+[ -L link ]
+cmp narrow "$example/shop.32"
+
+# An output that can't be a regular file is refused, and left as it was.
+mkdir folder
+mkfifo pipe
+for output in folder pipe absent/file new/ narrow/; do
+  code=0
+  "$PROGRAM" narrow "$example/shop.schema" wide $output || code=$?
+  [ "$code" = 3 ]
+done
+[ -p pipe ]
+[ "$(ls -A | xargs)" = "folder link narrow pipe wide" ]

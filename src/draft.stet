@@ -1,0 +1,56 @@
+// Saves a file that several cores write at once, each at its own offsets.
+//
+// It takes the same steps as `io.save`, whose writers only go in order: write a hidden draft beside
+// the file, sync it, rename it, and sync the folder. So the file is always the old one or the whole
+// new one.
+import io
+import system { OpenFile }
+import tasks
+
+// A draft only works while its folder is open.
+pub type Draft { path: Path, folder: OpenFile, file: io.File }
+
+// Returns none unless the path plainly names a regular file or a new one, and a draft can be made.
+pub fn start(path: Path) -> Draft? {
+  (name, text) = (try path.name(), path.display())
+  is_device = text.starts_with("/dev/") and not text.starts_with("/dev/shm/")
+  if is_device or not text.bytes.ends_with(name.bytes) { return none }
+
+  existing = io.stat_no_follow(path) catch _ { return none }
+  if existing is some(stat) and stat.kind is not :file { return none }
+
+  :ok(folder) = Disk.open_to_change(:path(path)) else return none
+  :ok(file) = Disk.draft(folder, name.bytes, :writable, none) else return none
+  Draft { path, folder, file: io.File.of(file, path.display()) }
+}
+
+// Calls `fill` to write the draft, and then puts it in the file's place. After a failure, the draft
+// is removed.
+pub fn Draft.save<T: Owned, E>(self, fill: fn() -> T fails E | io.Error) -> T {
+  filled = {
+    value = fill()
+    @file.sync()
+    value
+  } catch failure {
+    _ = Disk.unlink(@file.handle)
+    _ = Disk.close(@file.handle)
+    fail failure
+  }
+
+  // This removes the draft itself if it fails.
+  match Disk.publish(@file.handle, false, false) {
+    :done => io.sync_parent(@path)
+    :failed(reason) => fail @file.error(reason)
+    :timed_out | :canceled | :malformed => fail @file.error(:other)
+  }
+
+  filled
+}
+
+pub fn Draft.write_at(self, at: Size, bytes: [u8]) { @file.write_at(at, bytes) }
+
+// Starts a sync without waiting for its end, so that the disk works while the cores do. If it
+// fails, so does each later write or sync.
+pub fn Draft.start_sync(self) {
+  _ = tasks.limit_waits(20us, () => Disk.sync_yielding(@file.handle, false))
+}
