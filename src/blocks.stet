@@ -101,6 +101,8 @@ pub type Packer {
 
 pub fn Packer.new(plan: Plan) -> Packer { Packer { packing: Packing(plan) } }
 
+pub fn Packer.reserve(edit self, blocks: Size) { @blocks.reserve(blocks) }
+
 // Starts a run, unless the last one has this shape and can go on.
 pub inline fn Packer.add(edit self, start: Pair, shape: ShapeId) {
   if @last_shape == shape { return }

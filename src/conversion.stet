@@ -57,7 +57,14 @@ pub type Workspace {
   batch: Batch = Batch(),
 }
 
-pub fn Workspace.new() -> Workspace { Workspace {} }
+// It has room for this much of each file to begin with, and grows if it has to.
+pub fn Workspace.new(room: Pair = Pair {}) -> Workspace {
+  var space = Workspace {}
+  space.source.reserve(room.source + vector_size)
+  space.target.reserve(room.target + vector_size)
+  space
+}
+
 pub fn Workspace.output(self) -> [u8] { @target[..@size] }
 pub fn Workspace.clear(edit self) { @size = 0 }
 

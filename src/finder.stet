@@ -16,7 +16,7 @@ const tag_table_bits = 10
 
 // How the work is divided, in bytes.
 pub data Sizes {
-  region: Size = 4 * 1024 * 1024,
+  region: Size = 2 * 1024 * 1024,
   chunk: Size = 128 * 1024,  // How much is read at once.
   lead: Size = 4096,         // A guess looks this far to each side of its region's start.
 } where region > 0, chunk >= max_tag_size
@@ -48,10 +48,15 @@ pub fn find<E: Copy>(
   read: concurrent fn(Size, edit [u8]) fails E,
 ) -> Runs {
   finder = Finder(plan, file_size, sizes)
+
+  // A list that's large from the start gets huge pages, which make it quicker to read at random.
+  // Room that isn't used costs no memory.
+  var packer = Packer(plan)
+  packer.reserve(min(file_size / 4096, 1 << 20))
   whole = cores.fold(
     List.filled_by(file_size.ceil_div(sizes.region), i => Size(i * sizes.region)),
     :in_order,
-    Stretch { start: 0, end: Pair {}, packer: Packer(plan) },
+    Stretch { start: 0, end: Pair {}, packer },
     start => (start, finder.guess(start, read)),
     (edit found, take region) => {
       if not (region.1 is some(guess) and found.join(guess, finder.max_size)) {

@@ -1,6 +1,5 @@
 // The command line: reads the schema, runs a command, and turns each failure into an exit code.
 import cli
-import cores
 import io
 import scan
 import system
@@ -59,7 +58,6 @@ fn report(exit_code: u8, message: Str) -> u8 {
 }
 
 fn main() -> u8 {
-  cores.use_huge_pages()
   command = cli.read<Command>("widener") catch e { return cli.report(e) }
   run(command) catch failure {
     return match failure {

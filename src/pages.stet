@@ -29,6 +29,7 @@ pub type Pages { bits: PageBits, list: List<Page> }
 pub fn Pages.new(blocks: [Block]) -> Pages {
   bits = choose_page_bits(blocks)
   var list = List<Page>()
+  list.reserve((blocks[blocks.size - 1].start.source >> bits) + 2)
   for position, block in blocks {
     list.grow_to((block.start.source >> bits) + 1, Page(u32(position)))
     edit page = list[list.size - 1]

@@ -5,16 +5,16 @@ import io
 import ./conversion { Conversion, Workspace }
 import ./draft { Draft }
 import ./finder
-import ./plan { Plan }
+import ./plan { Pair, Plan }
 import ./refusal { Refusal }
 import ./runs { Piece, Runs }
 
 // How the work is divided, in bytes.
 pub data Sizes {
   part: Size = 4 * 1024 * 1024,   // A core takes this much at a time.
-  piece: Size = 128 * 1024,       // It reads and converts this much, which stays in its cache.
-  write: Size = 256 * 1024,       // It writes once it has this much, if no other core is writing.
-  max_write: Size = 512 * 1024,   // With this much, it waits for its turn.
+  piece: Size = 96 * 1024,        // It reads and converts this much, which stays in its cache.
+  write: Size = 160 * 1024,       // It writes once it has this much, if no other core is writing.
+  max_write: Size = 352 * 1024,   // With this much, it waits for its turn.
   sync: Size = 16 * 1024 * 1024,  // The disk is set to work each time that this much is written.
 }
 
@@ -94,7 +94,7 @@ fn write_part(
   output: Draft,
   sizes: Sizes,
 ) {
-  var space = Workspace()
+  var space = Workspace(Pair { source: sizes.piece, target: sizes.max_write + sizes.piece })
   for i, piece in pieces {
     conversion.add_piece(piece, edit space, (at, edit buffer) => fill(input, at, edit buffer))
     size = space.output().size
