@@ -33,6 +33,19 @@ inline fn breach(rule: u8, byte: u8, next: u8) -> u8 {
   if rule == 0 { 0 } else { next ^ expected }
 }
 
+spec fn is_kept(scalar: Scalar, bits: u64, shift: Int) -> Bool {
+  breach(rule_for(scalar), u8.wrap(bits >> shift), u8.wrap(bits >> (shift + 8))) == 0
+}
+
+// A value's four rules are all kept exactly when it fits.
+claim every scalar: Scalar, bits: u64 {
+  fits(scalar, bits)
+    == (is_kept(scalar, bits, 24)
+      and is_kept(scalar, bits, 32)
+      and is_kept(scalar, bits, 40)
+      and is_kept(scalar, bits, 48))
+}
+
 // Each vector has the rules for that part of a group of items. There are none after the last long.
 pub type RangeCheck { rules: List<[u8; vector_size]> }
 
