@@ -1,5 +1,4 @@
 // Maps the address of a record or a field in the source to its address in the target.
-import hint
 import ./blocks { Block, Packing }
 import ./pages { Pages }
 import ./plan { Plan, Shape }
@@ -53,7 +52,6 @@ inline fn Item.locate(self, in_run: InRun) -> (Int, Int) {
   if in_item < @source_size { return (position, in_item) }
 
   // The estimate is one too low, which takes a run of gigabytes of large items.
-  hint.cold_path()
   (position + 1, in_item - @source_size)
 }
 

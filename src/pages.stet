@@ -1,5 +1,4 @@
 // Finds the block of runs that an offset in the source belongs to, with one read and no search.
-import hint
 import masks
 import ./blocks { Block }
 
@@ -66,10 +65,7 @@ pub inline fn Pages.prefetch(self, offset: u64) { @list.prefetch(Int.wrap(offset
 pub inline fn Pages.block_at(self, blocks: [Block], offset: Size) -> Int {
   (page, wanted) = (@list[offset >> @bits], in_page(offset, @bits))
   started = masks.bitmask_x16(lane => page.lanes[lane] <= wanted) & ((1 << max_starts) - 1)
-  if started == (1 << max_starts) - 1 {
-    hint.cold_path()
-    return @search(blocks, offset)
-  }
+  if started == (1 << max_starts) - 1 { return @search(blocks, offset) }
 
   Int(page.blocks_before()) + started.count_ones() - 1
 }
