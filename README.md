@@ -55,27 +55,32 @@ schema, and example/shop.c has the same types in C.
 records that were written back to back, use `align records 1`.
 
 ## How it works
-The first pass follows the tags and notes where each run of like records starts in both files. The
-second converts 256 KB pieces on all cores, with a table of 32-byte vector shuffles for each record
-type, and relocates the references through the runs. Neither file is held in memory, but each run
-takes about 28 bytes.
+The first pass follows the tags and notes where each run of like records starts in both files. Each
+core guesses where the first record of its region is, and a guess is kept only if the records before
+it end there. The second pass converts pieces on all cores, with a table of 64-byte vector shuffles
+for each record type, and relocates the references in batches. The output is synced as it's written.
 
-On four cores, a 4.3 GB file of 238 million records with random references widens in about 3
-seconds and 45 MB if its runs are long, not counting the wait for the disk. With its two types
-mixed at random, it takes about 10 seconds and 3 GB.
+Neither file is held in memory. With a dozen types, each run of short records takes about 5 bytes,
+and with hundreds of types or long records, it takes more.
+
+slow/timing.sh times a 1.9 GB file of 40 million records, half of them in runs of one to five, with
+three references each. On four cores with AVX-512 and a disk that writes 3 GB a second, it widens in
+about 1.3 seconds and narrows in about 1.2, with 36 MB. An output that's a symbolic link is written
+in order, and takes nearly twice as long.
 
 ## What's proved
 - Given each field's size and alignment, a type that's laid out has every field aligned and inside
   it, with no overlap, and no more padding before a field than it needs. Working out those sizes and
   alignments from the schema is only tested.
-- The range check for narrowing accepts a `long` or a `ulong` exactly when 32 bits keep its value.
-  That every such field gets the check is only tested.
+- The rules that narrowing tests on a `long`'s or a `ulong`'s bytes accept it exactly when 32 bits
+  keep its value. That the vector code tests them on the right bytes of every such field is only
+  tested.
 - A conversion starts only after a check that its output isn't the same file as its input.
 
 ## What's only tested
-- The shuffles, the relocation, the zeroed padding, the refusals and the round trip are compared
-  with a plain field-by-field conversion (src/plain.tests), on random schemas and snapshots, both
-  sound and damaged.
+- Finding the records, the shuffles, the relocation, the zeroed padding, the refusals and the round
+  trip are compared with a plain field-by-field conversion (src/plain.tests), on random schemas and
+  snapshots, both sound and damaged.
 - The example converts to just the bytes that gcc lays out, and gcc confirms the listed layouts of
   500 random structs.
 - A kill, a power loss or a failing disk leaves the old output or the whole new one.
