@@ -36,4 +36,9 @@ SPEC.md is a brief, and gives no file format. These are the choices that the own
 - An empty snapshot converts to an empty one.
 - The input and the output have to be regular files, and not pipes. An existing output is replaced,
   unless it's the input or the schema.
+- SIGINT, SIGTERM or SIGHUP stops a conversion and removes its draft. The program then ends by that
+  signal, and prints nothing.
+- A run that gets no chance to clean up leaves a hidden draft, `.NAME.….saving~`, beside the output
+  until the next run to that output. That's after SIGKILL, a second Ctrl-C, a panic or a power loss,
+  or if the disk holds it up for a minute after a signal.
 - A record can't be nested in another type, and no field of a record can be named `tag`.

@@ -24,16 +24,15 @@ pub fn start(path: Path) -> Draft? {
   Draft { path, folder, file: io.File.of(file, path.display()) }
 }
 
-// Calls `fill` to write the draft, and then puts it in the file's place. After a failure, the draft
-// is removed.
+// Calls `fill` to write the draft, and then puts it in the file's place. After a failure or a
+// cancel, the draft is removed.
 pub fn Draft.save<T: Owned, E>(self, fill: fn() -> T fails E | io.Error) -> T {
   filled = {
     value = fill()
     @file.sync()
     value
   } catch failure {
-    _ = Disk.unlink(@file.handle)
-    _ = Disk.close(@file.handle)
+    @discard()
     fail failure
   }
 
@@ -41,10 +40,21 @@ pub fn Draft.save<T: Owned, E>(self, fill: fn() -> T fails E | io.Error) -> T {
   match Disk.publish(@file.handle, false, false) {
     :done => io.sync_parent(@path)
     :failed(reason) => fail @file.error(reason)
-    :timed_out | :canceled | :malformed => fail @file.error(:other)
+    :canceled => {
+      @discard()
+      fail @file.error(:canceled)
+    }
+    :timed_out | :malformed => fail @file.error(:other)
   }
 
   filled
+}
+
+fn Draft.discard(self) {
+  tasks.uncanceled(60s, () => {
+    _ = Disk.unlink(@file.handle)
+    _ = Disk.close(@file.handle)
+  })
 }
 
 pub fn Draft.write_at(self, at: Size, bytes: [u8]) { @file.write_at(at, bytes) }

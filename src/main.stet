@@ -2,6 +2,7 @@
 import cli
 import io
 import scan
+import sockets
 import system
 import ./layout { Layout }
 import ./listing
@@ -20,6 +21,9 @@ type Command =
 Command is cli.Cli
 
 type OutputIsInput {}
+
+// How long a run has to remove its draft after a signal. It may be waiting for a slow disk.
+const grace_period = 60s
 
 fn read_schema(path: Path) -> Schema { parser.parse(io.read_text(path)) }
 
@@ -57,17 +61,25 @@ fn report(exit_code: u8, message: Str) -> u8 {
   io.report(exit_code, "widener: {system.unquoted_line(message)}")
 }
 
-fn main() -> u8 {
-  command = cli.read<Command>("widener") catch e { return cli.report(e) }
+fn run_and_report(command: Command) -> u8 {
   run(command) catch failure {
     return match failure {
       Refusal(e) => report(1, "{e}")
       scan.ParseError(e) => report(2, "the schema, line {e.line}, column {e.column}: {e.message}")
       layout.Impossible(e) => report(2, "the schema: {e}")
       OutputIsInput(_) => report(2, "the output can't be the same file as the input or the schema")
+      io.Error { reason: :canceled, .. } => 3  // The program ends by the signal instead.
       io.Error(e) => report(3, "{e}")
     }
   }
 
   0
+}
+
+fn main() -> u8 {
+  command = cli.read<Command>("widener") catch e { return cli.report(e) }
+  (exit_code, received) =
+    sockets.until_signal([:int, :term, :hup], grace_period, () => run_and_report(command))
+  if received is some(signal) { Signals.exit_with_signal(signal) }
+  exit_code
 }

@@ -1,6 +1,7 @@
 import file_details
 import sim
 import system { FakeDisk }
+import tasks
 import ./parser
 import ./refusal { Refusal }
 import ./schema { Width }
@@ -88,6 +89,29 @@ test "a full disk leaves the old output, and no draft" {
   Fs.free_bytes = each(0, 10_000)
   expect convert(list_plan(:wide), "wide", "narrow", small) fails io.Error { reason: :full, .. }
   expect Fs.files.keys() == ["wide", "narrow"] and io.read("narrow") == "old".bytes
+}
+
+test "a cancel at any wait leaves the old output or the new one, and no draft" {
+  Fs.files["wide"] = wide_list(20)
+  _ = convert(list_plan(:wide), "wide", "expected")
+  file_details.make_symlink("narrow", "link")
+  output: Path = each("narrow", "link")
+
+  var stopped = 0
+  for delay in 0..100 {
+    io.save("narrow", "old")
+    _ = tasks.cancel_when(
+      () => convert(list_plan(:wide), "wide", output, Sizes { part: 96, piece: 48, sync: 50 }),
+      () => { _ = tasks.sleep(1ms * delay) },
+    ) catch io.Error { reason: :canceled, .. } {
+      stopped += 1
+      expect [io.read("expected"), copy "old".bytes].has(io.read("narrow"))
+    }
+
+    expect io.list_names(".") == ["expected", "link", "narrow", "wide"]
+  }
+
+  expect stopped > 1 and io.read("narrow") == io.read("expected")
 }
 
 test "a core waits for a turn to write only when it has to" {

@@ -1,0 +1,50 @@
+#!/usr/bin/env python3
+# A signal in the middle of a large conversion ends it, and leaves only the old output.
+import os
+import signal
+import subprocess
+import sys
+import time
+
+with open("schema", "w") as schema:
+    schema.write("record Blank = 0 { value: long, next: ref, count: u32 }")
+with open("input", "wb") as blank:
+    blank.truncate(1 << 31)  # This is sparse, so it takes no room.
+open("out", "w").close()
+os.symlink("out", "link")
+files = set(os.listdir())
+
+
+def drafts():
+    return set(os.listdir()) - files
+
+
+# A script that's run in the background may start with some signals ignored.
+def restore_signals():
+    for kind in signal.SIGINT, signal.SIGTERM, signal.SIGHUP:
+        signal.signal(kind, signal.SIG_DFL)
+
+
+# Sends a signal once the draft has this many bytes. It has none during the first pass.
+def interrupt(output, kind, written):
+    with open("out", "w") as old:
+        old.write("old")
+
+    command = [os.environ["PROGRAM"], "widen", "schema", "input", output]
+    run = subprocess.Popen(command, preexec_fn=restore_signals, stderr=subprocess.PIPE)
+    while not any(os.path.getsize(name) >= written for name in drafts()):
+        if run.poll() is not None:
+            sys.exit("the conversion ended before it could be interrupted")
+        time.sleep(0.001)
+
+    run.send_signal(kind)
+    message = run.communicate(timeout=60)[1]
+    case = (output, kind, written, run.returncode, message, drafts())
+    assert run.returncode == -kind and message == b"", case
+    assert os.path.getsize("out") == 3 and not drafts(), case
+
+
+for output in "out", "link":
+    for kind in signal.SIGINT, signal.SIGTERM, signal.SIGHUP:
+        for written in 0, 50_000_000:
+            interrupt(output, kind, written)
