@@ -32,8 +32,8 @@ pub fn Conversion.new(plan: Plan, runs: Runs) -> Conversion {
 
 fn Recipe.new(shape: Shape, from: Width) -> Recipe {
   items = max(group_size / shape.size.larger(), 1)
-  var slots = List<Slot>(), links = List<Link>()
-  plan.add_copies(edit slots, shape, Pair {}, items)
+  slots = shape.repeated(items)
+  var links = List<Link>()
   for slot in slots {
     if slot.scalar is not :ref { continue }
     (source, target) = (u32(slot.offset.source), u32(slot.offset.target))

@@ -96,6 +96,8 @@ spec fn end_of(fields: [Extent], offsets: [Size], count: Int) -> Int {
 }
 
 pub fn Layout.new(schema: Schema, width: Width) -> Layout {
+  claim if succeeds { result.width == width }
+
   rules = schema.rules(width)
   var layout = Layout { width, base: rules.base, record_alignment: 1, types: [] }
   for declared in schema.types {

@@ -33,9 +33,48 @@ pub fn Pair.larger(self) -> Size { max(@source, @target) }
 
 pub data Slot { scalar: Scalar, offset: Pair, points_to: TypeId? = none }
 
-// The slots are in order, and the first is at the shape's start in both files. `starts` is the
-// record type that begins with this shape, if there is one.
+pub fn Slot.size(self, from: Width) -> Pair {
+  Pair { source: @scalar.size(from), target: @scalar.size(from.other()) }
+}
+
+fn Slot.moved(self, distance: Pair) -> Slot { Slot { ..self, offset: @offset.plus(distance) } }
+
+pub fn Slot.ends_by(self, from: Width, limit: Pair) -> Bool {
+  @offset.source + @size(from).source <= limit.source
+    and @offset.target + @size(from).target <= limit.target
+}
+
+// In both files, each slot ends before the later ones start, and within `size`.
+pub spec fn are_laid_out(slots: [Slot], from: Width, size: Pair) -> Bool {
+  (every slot in slots { slot.ends_by(from, size) })
+    and (every j in 0..slots.size {
+      every i in 0..j { slots[i].ends_by(from, slots[j].offset) }
+    })
+}
+
+// `starts` is the record type that begins with this shape, if there is one.
 pub data Shape { size: Pair, slots: List<Slot>, starts: TypeId? = none }
+
+// The slots are in order, and the first is at the shape's start in both files.
+pub spec fn Shape.is_sound(self, from: Width) -> Bool {
+  @slots.size > 0
+    and @slots[0].offset == Pair {}
+    and are_laid_out(@slots, from, @size)
+    and @size.source > 0
+    and @size.target > 0
+}
+
+fn Shape.check(self, from: Width) -> Bool {
+  claim if result { @is_sound(from) }
+
+  for i, slot in @slots {
+    invariant i == 0 or are_laid_out(@slots[..i], from, @slots.get(i)?.offset else @size)
+
+    if not slot.ends_by(from, @slots.get(i + 1)?.offset else @size) { return false }
+  }
+
+  @slots.first() is some(first) and first.offset == Pair {}
+}
 
 // A position in `Plan.shapes`.
 pub type ShapeId = Size
@@ -46,26 +85,46 @@ pub type Plan {
   pub readonly schema: Schema,
   pub readonly source: Layout,
   pub readonly target: Layout,
-  pub readonly shapes: List<Shape> = [],
-  pub readonly segments: List<List<Segment>> = [],  // By TypeId. A struct has none.
+  pub readonly shapes: List<Shape>,
+  pub readonly segments: List<List<Segment>>,  // By TypeId. A struct has none.
+}
+  claim @target.width == @source.width.other()
+  claim every shape in @shapes { shape.is_sound(@source.width) }
+
+// A plan that's being made.
+type Planner {
+  schema: Schema,
+  source: Layout,
+  target: Layout,
+  shapes: List<Shape> = [],
+  segments: List<List<Segment>> = [],
 }
 
 // A shape takes no more fields once it has `max_flat_size` bytes, and a field that's larger than
 // that gets segments of its own.
+//
+// Flattening isn't proved, so this checks what the proofs of the conversion need from it.
 pub fn Plan.new(schema: Schema, from: Width, max_flat_size: Size = 4096) -> Plan {
-  var plan = Plan { schema, source: Layout(schema, from), target: Layout(schema, from.other()) }
-  for id, declared in schema.types {
-    segments = plan.flatten(id, declared.fields, max_flat_size)
-    if declared.tag is not none { plan.shapes[segments[0].shape].starts = id }
-    plan.segments.push(segments)
+  var planner = Planner {
+    schema,
+    source: Layout(schema, from),
+    target: Layout(schema, from.other()),
   }
 
-  plan.drop_unused_shapes()
-  plan
+  for id, declared in schema.types {
+    added = planner.flatten(id, declared.fields, max_flat_size)
+    if declared.tag is not none { planner.shapes[added[0].shape].starts = id }
+    planner.segments.push(added)
+  }
+
+  planner.drop_unused_shapes()
+  Planner { source, target, shapes, segments, .. } = take planner
+  if not shapes.all(shape => shape.check(from)) { panic("a shape's fields are in order") }
+  Plan { schema, source, target, shapes, segments }
 }
 
 // Keeps only the shapes that records are made of, so that a ShapeId needs few bits.
-fn Plan.drop_unused_shapes(edit self) {
+fn Planner.drop_unused_shapes(edit self) {
   var new_ids = Map<ShapeId, ShapeId>()
   for id, edit segments in @segments {
     if @schema.types[id].tag is none { segments.clear() }
@@ -81,7 +140,7 @@ pub fn Plan.size_of(self, id: TypeId) -> Pair {
   Pair { source: @source.size_of(id), target: @target.size_of(id) }
 }
 
-fn Plan.flatten(edit self, id: TypeId, fields: [Field], max_flat_size: Size) -> List<Segment> {
+fn Planner.flatten(edit self, id: TypeId, fields: [Field], max_flat_size: Size) -> List<Segment> {
   // `slots` is the unfinished shape, which begins at `start`.
   var segments = List<Segment>(), slots = List<Slot>(), start = Pair {}
   for at, field in fields {
@@ -112,12 +171,13 @@ fn Plan.flatten(edit self, id: TypeId, fields: [Field], max_flat_size: Size) -> 
     start = offset.plus(size).minus(@shapes[last.shape].size)
   }
 
-  segments.push(@add_shape(@size_of(id).minus(start), slots))
+  end = Pair { source: @source.size_of(id), target: @target.size_of(id) }
+  segments.push(@add_shape(end.minus(start), slots))
   segments
 }
 
 // Returns the segments of the field's type, or of one item if it's an array.
-fn Plan.item_segments(edit self, field: Field) -> List<Segment> {
+fn Planner.item_segments(edit self, field: Field) -> List<Segment> {
   match field.element {
     :nested(id) => @segments[id]
     :scalar(scalar) => {
@@ -129,17 +189,66 @@ fn Plan.item_segments(edit self, field: Field) -> List<Segment> {
   }
 }
 
-fn Plan.add_shape(edit self, size: Pair, take slots: List<Slot>) -> Segment {
+fn Planner.add_shape(edit self, size: Pair, take slots: List<Slot>) -> Segment {
   @shapes.push(Shape { size, slots })
   Segment { shape: @shapes.size - 1, count: 1 }
 }
 
 // Adds the slots of `count` items of a shape, which lie one after another from `start`.
 pub fn add_copies(edit slots: List<Slot>, shape: Shape, start: Pair, count: Size) {
-  for item in 0..count {
-    item_start = start.plus(shape.size.times(item))
-    for slot in shape.slots {
-      slots.push(Slot { ..slot, offset: item_start.plus(slot.offset) })
+  for slot in shape.repeated(count) { slots.push(slot.moved(start)) }
+}
+
+// Whether `later` is this slot in the item that has `earlier` items of this size before it.
+pub spec fn Slot.repeats_as(self, later: Slot, size: Pair, earlier: Int) -> Bool {
+  later.scalar == @scalar
+    and later.points_to == @points_to
+    and later.offset.source == @offset.source + earlier * size.source
+    and later.offset.target == @offset.target + earlier * size.target
+}
+
+// Whether these are the slots of `count` items of the shape, and no others.
+pub spec fn Shape.repeats_as(self, group: [Slot], count: Int) -> Bool {
+  (every item in 0..count {
+    every slot in @slots {
+      any later in group { slot.repeats_as(later, @size, item) }
     }
+  })
+    and (every later in group {
+      any item in 0..count {
+        any slot in @slots { slot.repeats_as(later, @size, item) }
+      }
+    })
+}
+
+// Returns the slots of `count` items.
+pub fn Shape.repeated(self, count: Size) -> List<Slot> {
+  claim @repeats_as(result, count)
+  claim every from: Width {
+    if @is_sound(from) { are_laid_out(result, from, @size.times(count)) }
   }
+
+  var group = List<Slot>(), start = Pair {}
+  for item in 0..count {
+    invariant start.source == item * @size.source and start.target == item * @size.target
+    invariant @repeats_as(group, item)
+    invariant every from: Width {
+      if @is_sound(from) { are_laid_out(group, from, start) }
+    }
+
+    spec before = group
+    for j, slot in @slots {
+      invariant group.size == before.size + j and group[..before.size] == before
+      invariant every i in 0..j { @slots[i].repeats_as(group[before.size + i], @size, item) }
+      invariant every i in before.size..group.size {
+        @slots[i - before.size].repeats_as(group[i], @size, item)
+      }
+
+      group.push(slot.moved(start))
+    }
+
+    start = start.plus(@size)
+  }
+
+  group
 }

@@ -27,7 +27,18 @@ pub table Scalar | fixed_size: Int? {
   ref            | none
 }
 
-pub fn Scalar.size(self, width: Width) -> Int { @fixed_size else width.long_size }
+pub fn Scalar.size(self, width: Width) -> Int {
+  // These are the sizes in C.
+  claim 8 * result == match self {
+    :i8 | :u8 => 8
+    :i16 | :u16 => 16
+    :i32 | :u32 | :f32 => 32
+    :i64 | :u64 | :f64 => 64
+    :long | :ulong | :ref => if width is :narrow { 32 } else { 64 }
+  }
+
+  @fixed_size else width.long_size
+}
 
 pub type Alignment = Int where 1 <= it <= 1 << 31 and it.is_power_of_two()
 pub type Length = Int where 1 <= it <= 1 << 32
