@@ -31,6 +31,8 @@ pub fn Conversion.new(plan: Plan, runs: Runs) -> Conversion {
 }
 
 fn Recipe.new(shape: Shape, from: Width) -> Recipe {
+  proved require shape.is_sound(from)
+
   items = max(group_size / shape.size.larger(), 1)
   slots = shape.repeated(items)
   var links = List<Link>()

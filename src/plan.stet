@@ -44,12 +44,15 @@ pub fn Slot.ends_by(self, from: Width, limit: Pair) -> Bool {
     and @offset.target + @size(from).target <= limit.target
 }
 
-// In both files, each slot ends before the later ones start, and within `size`.
+// In both files, each slot ends before the later ones start.
+pub spec fn are_in_order(slots: [Slot], from: Width) -> Bool {
+  every j in 0..slots.size {
+    every i in 0..j { slots[i].ends_by(from, slots[j].offset) }
+  }
+}
+
 pub spec fn are_laid_out(slots: [Slot], from: Width, size: Pair) -> Bool {
-  (every slot in slots { slot.ends_by(from, size) })
-    and (every j in 0..slots.size {
-      every i in 0..j { slots[i].ends_by(from, slots[j].offset) }
-    })
+  are_in_order(slots, from) and every slot in slots { slot.ends_by(from, size) }
 }
 
 // `starts` is the record type that begins with this shape, if there is one.
