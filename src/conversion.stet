@@ -16,7 +16,8 @@ const group_size = 1024
 data Link { source: u32, target: u32, wanted: Wanted }
 
 // What has to be done to a group of items of one shape.
-data Recipe { group_size: Pair, shuffle: Shuffle, range_check: RangeCheck, links: List<Link> }
+type Recipe { group_size: Pair, shuffle: Shuffle, range_check: RangeCheck, links: List<Link> }
+  claim @shuffle.target_size == @group_size.target
 
 pub type Conversion {
   plan: read Plan,

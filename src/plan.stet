@@ -44,6 +44,10 @@ pub fn Slot.ends_by(self, from: Width, limit: Pair) -> Bool {
     and @offset.target + @size(from).target <= limit.target
 }
 
+pub spec fn Slot.covers(self, from: Width, target_at: Int) -> Bool {
+  @offset.target <= target_at < @offset.target + @size(from).target
+}
+
 // In both files, each slot ends before the later ones start.
 pub spec fn are_in_order(slots: [Slot], from: Width) -> Bool {
   every j in 0..slots.size {

@@ -4,9 +4,7 @@ import ./plan { Plan, Shape }
 import ./samples
 
 fn shuffle_of(shape: Shape, from: Width, count: Size) -> Shuffle {
-  var slots = List<Slot>()
-  plan.add_copies(edit slots, shape, Pair {}, count)
-  Shuffle(slots, from, shape.size.target * count)
+  Shuffle(shape.repeated(count), from, shape.size.target * count)
 }
 
 // Converts `count` items, with a shuffle that was made for a larger group.
