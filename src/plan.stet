@@ -31,6 +31,15 @@ pub fn Pair.capped_at(self, limit: Pair) -> Pair {
 
 pub fn Pair.larger(self) -> Size { max(@source, @target) }
 
+// A Pair for proofs, whose numbers have no limits.
+pub spec data Point { source: Int, target: Int }
+
+pub spec fn Pair.point(self) -> Point { Point { source: @source, target: @target } }
+
+pub spec fn Point.moved(self, distance: Int) -> Point {
+  Point { source: @source, target: @target + distance }
+}
+
 pub data Slot { scalar: Scalar, offset: Pair, points_to: TypeId? = none }
 
 pub fn Slot.size(self, from: Width) -> Pair {
