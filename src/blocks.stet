@@ -18,6 +18,10 @@ pub data Run { start: Pair, shape: ShapeId }
 // Where a run or an item starts, and its shape, as proofs see it.
 pub spec data Mark { start: Point, shape: Int }
 
+pub spec fn Mark.seen_from(self, origin: Point) -> Mark {
+  Mark { start: @start.minus(origin), shape: @shape }
+}
+
 pub spec fn Mark.moved(self, distance: Int) -> Mark {
   Mark { start: @start.moved(distance), shape: @shape }
 }

@@ -32,12 +32,25 @@ pub fn Pair.capped_at(self, limit: Pair) -> Pair {
 pub fn Pair.larger(self) -> Size { max(@source, @target) }
 
 // A Pair for proofs, whose numbers have no limits.
-pub spec data Point { source: Int, target: Int }
+pub spec data Point { source: Int = 0, target: Int = 0 }
 
 pub spec fn Pair.point(self) -> Point { Point { source: @source, target: @target } }
 
 pub spec fn Point.moved(self, distance: Int) -> Point {
   Point { source: @source, target: @target + distance }
+}
+
+pub spec fn Point.plus(self, other: Point) -> Point {
+  Point { source: @source + other.source, target: @target + other.target }
+}
+
+pub spec fn Point.minus(self, other: Point) -> Point {
+  Point { source: @source - other.source, target: @target - other.target }
+}
+
+// Returns where `count` items of a size end, if they start here.
+pub spec fn Point.after(self, count: Int, size: Pair) -> Point {
+  Point { source: @source + count * size.source, target: @target + count * size.target }
 }
 
 pub data Slot { scalar: Scalar, offset: Pair, points_to: TypeId? = none }

@@ -1,0 +1,232 @@
+// What each change to a list of runs does to its items.
+part of tiling
+
+pub proof fn counted_is_multiple(count: Int, size: Pair) {
+  require count >= 0, size.source > 0
+  claim is_multiple(Point {}.after(count, size), size)
+}
+
+// Two multiples of a size differ by whole items, and are in the same order in both files.
+pub proof fn multiples_add(a: Point, b: Point, size: Pair) {
+  require is_multiple(a, size), is_multiple(b, size)
+  claim is_multiple(a.plus(b), size) and a.source >= 0 and a.target >= 0
+  claim is_multiple(b.minus(a), size) == (a.source <= b.source)
+  claim a.source >= b.source
+    or (a.source + size.source <= b.source and a.target + size.target <= b.target)
+  claim (a.source == b.source) == (a == b)
+
+  spec m = a.source / size.source
+  spec n = b.source / size.source
+  counted_is_multiple(m + n, size)
+  if m <= n { counted_is_multiple(n - m, size) }
+}
+
+// The empty runs that fill up a block add no items.
+pub proof fn padding_changes_nothing(before: Tiling) {
+  require before.is_sound()
+
+  spec after = Tiling { ..before, runs: padded(before.runs) }
+  claim after.is_sound() and after.start_of(0) == before.start_of(0)
+  claim every item: Mark { after.has(item) == before.has(item) }
+
+  if before.runs.size > 0 {
+    repeats_change_nothing(before, after.runs.size - before.runs.size)
+  }
+}
+
+proof fn repeats_change_nothing(before: Tiling, count: Int) {
+  require before.is_sound(), before.runs.size > 0, count >= 0
+
+  spec last = before.runs[before.runs.size - 1]
+  spec after = Tiling { ..before, runs: before.runs + range_list(0, count).map(_ => last) }
+  claim after.is_sound()
+  claim every item: Mark { after.has(item) == before.has(item) }
+
+  counted_is_multiple(0, size_of(before.shapes, last.shape))
+  prove every position in 0..before.runs.size - 1 {
+    after.runs[position] == before.runs[position]
+      and after.start_of(position + 1) == before.start_of(position + 1)
+  }
+
+  prove every position in before.runs.size - 1..after.runs.size { after.runs[position] == last }
+  prove after.runs[after.runs.size - 1] == last and after.start_of(after.runs.size) == before.end
+  prove every item: Mark {
+    if before.has(item) { after.has(item) }
+  }
+
+  prove every item: Mark {
+    if after.has(item) { before.has(item) }
+  }
+}
+
+proof fn joined_has_both(first: Tiling, second: Tiling) {
+  require first.is_sound(), second.is_sound(), first.shapes == second.shapes
+  require first.end == second.start_of(0)
+
+  spec both = Tiling { ..second, runs: first.runs + second.runs }
+  claim both.is_sound()
+  claim every item: Mark { both.has(item) == (first.has(item) or second.has(item)) }
+
+  prove every position in 0..first.runs.size {
+    both.runs[position] == first.runs[position]
+      and both.start_of(position + 1) == first.start_of(position + 1)
+  }
+
+  prove every position in 0..second.runs.size {
+    both.runs[first.runs.size + position] == second.runs[position]
+      and both.start_of(first.runs.size + position + 1) == second.start_of(position + 1)
+  }
+
+  prove every position in first.runs.size..both.runs.size {
+    both.runs[position] == second.runs[position - first.runs.size]
+      and both.start_of(position + 1) == second.start_of(position - first.runs.size + 1)
+  }
+
+  prove every item: Mark {
+    if first.has(item) { both.has(item) }
+  }
+
+  prove every item: Mark {
+    if second.has(item) { both.has(item) }
+  }
+
+  prove every item: Mark {
+    if both.has(item) { first.has(item) or second.has(item) }
+  }
+}
+
+// `after` has the items of `before`, and then more of one shape.
+pub spec fn Tiling.adds_to(self, before: Tiling, shape: Int) -> Bool {
+  @is_sound() and @start_of(0) == before.start_of(0) and every item: Mark {
+    @has(item)
+      == (before.has(item) or is_among(@shapes, item, Mark { start: before.end, shape }, @end))
+  }
+}
+
+// What `Packer.add` does to the items.
+pub proof fn adding_a_run(before: Tiling, after: Tiling, shape: Int, count: Int) {
+  spec size = size_of(before.shapes, shape)
+  spec run = Mark { start: before.end, shape }
+  claim if before.is_sound()
+      and after.shapes == before.shapes
+      and adds_run(before.runs, after.runs, run)
+      and count >= 0
+      and size.source > 0
+      and after.end == before.end.after(count, size) {
+    after.adds_to(before, shape)
+  }
+
+  if not (before.is_sound()
+      and after.shapes == before.shapes
+      and adds_run(before.runs, after.runs, run)
+      and count >= 0
+      and size.source > 0
+      and after.end == before.end.after(count, size)) {
+    return
+  }
+
+  counted_is_multiple(count, size)
+  if before.runs.last()?.shape == shape {
+    lengthening_a_run(before, after.end)
+    return
+  }
+
+  spec added = Tiling { ..after, runs: [run] }
+  prove added.is_sound()
+  prove every item: Mark {
+    added.has(item) == is_among(after.shapes, item, run, after.end)
+  }
+
+  if after.runs == before.runs + [run] {
+    joined_has_both(before, added)
+  } else {
+    padding_changes_nothing(before)
+    joined_has_both(Tiling { ..before, runs: padded(before.runs) }, added)
+  }
+}
+
+proof fn lengthening_a_run(before: Tiling, end: Point) {
+  require before.is_sound(), before.runs.size > 0
+
+  spec last = before.runs[before.runs.size - 1]
+  spec size = size_of(before.shapes, last.shape)
+  spec after = Tiling { ..before, end }
+
+  require is_multiple(end.minus(before.end), size)
+
+  claim after.adds_to(before, last.shape)
+
+  spec length = before.end.minus(last.start)
+  spec next = Mark { start: before.end, shape: last.shape }
+  multiples_add(length, end.minus(before.end), size)
+  multiples_add(end.minus(before.end), length, size)
+  prove after.is_sound()
+  prove every item: Mark {
+    is_among(before.shapes, item, last, end)
+      == (is_among(before.shapes, item, last, before.end)
+        or is_among(before.shapes, item, next, end))
+  } by {
+    if is_multiple(item.start.minus(last.start), size) {
+      multiples_add(length, item.start.minus(last.start), size)
+    }
+
+    if is_multiple(item.start.minus(before.end), size) {
+      multiples_add(item.start.minus(before.end), length, size)
+    }
+  }
+
+  prove every item: Mark {
+    if before.has(item) { after.has(item) }
+  }
+
+  prove every item: Mark {
+    if is_among(before.shapes, item, next, end) { after.has(item) }
+  }
+
+  prove every item: Mark {
+    if after.has(item) { before.has(item) or is_among(before.shapes, item, next, end) }
+  }
+}
+
+// What `Packer.append` does to the items.
+pub proof fn appending_runs(before: Tiling, later: Tiling, after: Tiling, distance: Int) {
+  require before.is_sound(),
+    later.is_sound(),
+    later.shapes == before.shapes,
+    after.shapes == before.shapes
+  require later.start_of(0).moved(distance) == before.end, after.end == later.end.moved(distance)
+  require after.runs
+    == if later.runs.is_empty() {
+      before.runs
+    } else {
+      padded(before.runs) + later.runs.map(run => run.moved(distance))
+    }
+
+  claim after.is_sound() and after.start_of(0) == before.start_of(0)
+  claim every item: Mark {
+    after.has(item) == (before.has(item) or later.has(item.moved(-distance)))
+  }
+
+  spec moved = Tiling { ..after, runs: later.runs.map(run => run.moved(distance)) }
+  prove every position in 0..later.runs.size {
+    moved.runs[position] == later.runs[position].moved(distance)
+      and moved.start_of(position + 1) == later.start_of(position + 1).moved(distance)
+  }
+
+  prove moved.is_sound()
+  prove every item: Mark {
+    if moved.has(item) { later.has(item.moved(-distance)) }
+  }
+
+  prove every item: Mark {
+    if later.has(item.moved(-distance)) { moved.has(item) }
+  }
+
+  if later.runs.is_empty() {
+    prove after == before
+    return
+  }
+
+  padding_changes_nothing(before)
+  joined_has_both(Tiling { ..before, runs: padded(before.runs) }, moved)
+}

@@ -1,0 +1,44 @@
+// What a list of runs means: the items that it stands for. This is only for proofs.
+import ./blocks { Mark, adds_run, padded }
+import ./plan { Pair, Point, Shape }
+
+part proofs/tiling
+
+// Whether a distance is that of a whole number of items, in both files.
+pub spec fn is_multiple(distance: Point, size: Pair) -> Bool {
+  opaque
+  size.source > 0
+    and distance.source >= 0
+    and distance == Point {}.after(distance.source / size.source, size)
+}
+
+pub spec fn size_of(shapes: [Shape], shape: Int) -> Pair { shapes.get(shape)?.size else Pair {} }
+
+// Whether an item is one of those from `first` up to `end`.
+pub spec fn is_among(shapes: [Shape], item: Mark, first: Mark, end: Point) -> Bool {
+  item.shape == first.shape
+    and item.start.source < end.source
+    and is_multiple(item.start.minus(first.start), size_of(shapes, first.shape))
+}
+
+pub spec data Tiling { shapes: List<Shape>, runs: List<Mark>, end: Point }
+
+// Returns where a run starts, which is the end if there's no such run.
+pub spec fn Tiling.start_of(self, position: Int) -> Point {
+  if 0 <= position < @runs.size { @runs[position].start } else { @end }
+}
+
+// Each run is a whole number of its items.
+pub spec fn Tiling.is_sound(self) -> Bool {
+  opaque
+  every position, run in @runs {
+    is_multiple(@start_of(position + 1).minus(run.start), size_of(@shapes, run.shape))
+  }
+}
+
+pub spec fn Tiling.has(self, item: Mark) -> Bool {
+  opaque
+  any position in 0..@runs.size {
+    is_among(@shapes, item, @runs[position], @start_of(position + 1))
+  }
+}
