@@ -5,11 +5,19 @@
 // then joined in order. A guess is kept only if the records before it end exactly there, and
 // otherwise its region is followed again. So a guess can change the speed, and never the result.
 import cores
-import ./blocks { Packer }
-import ./plan { Pair, Plan, Segment, ShapeId }
+import ./blocks { Mark, Packer, adds_run, padded }
+import ./plan { Pair, Plan, Point, Segment, ShapeId, make_record, total_size }
+import ./records {
+  Read, are_from, count_from, file_has, record_size, segments_have, type_at, type_with,
+}
 import ./refusal { Problem, Refusal }
 import ./runs { Runs }
 import ./schema { TypeId }
+import ./tiling {
+  Tiling, adding_a_run, appending_runs, counted_is_multiple, is_among, is_multiple, multiples_add,
+}
+
+part proofs/finder
 
 const max_tag_size = 4
 const tag_table_bits = 10
@@ -36,9 +44,19 @@ type Finder {
   common_types: List<RecordType>,
   types: Map<u32, RecordType>,
 }
+  claim @tag_size == @plan.schema.tag.size(@plan.source.width)
+  claim @tag_size <= max_tag_size and @tag_mask == (1 << (8 * @tag_size)) - 1
+  claim every record in @common_types { record.is_in(@plan) }
+  claim every tag, record in @types { record.tag == tag and record.is_in(@plan) }
 
 // The records from `start` in the source up to `end`.
-type Stretch { start: Size, end: Pair, records: Int = 0, packer: Packer }
+type Stretch {
+  start: Size,
+  end: Pair,
+  records: Int = 0,
+  packer: Packer,
+  reads: ProofOnly<List<Read>> = proof_only([]),
+}
 
 // `read` has to fill its buffer with the file's bytes from an offset.
 pub fn find<E: Copy>(
@@ -47,37 +65,75 @@ pub fn find<E: Copy>(
   sizes: Sizes,
   read: concurrent fn(Size, edit [u8]) fails E,
 ) -> Runs {
+  claim if succeeds {
+    result.size().source == file_size and result.tiling.shapes == plan.shapes
+  }
+
+  // Whatever was guessed, the runs have just the items that following the tags in order finds.
+  claim every file: List<u8> {
+    if succeeds and file.size == file_size and are_from(result.reads, file) {
+      result.records == count_from(plan, file, 0)
+        and every item: Mark { result.tiling.has(item) == file_has(plan, file, 0, item) }
+    }
+  }
+
   finder = Finder(plan, file_size, sizes)
 
   // A list that's large from the start gets huge pages, which make it quicker to read at random.
   // Room that isn't used costs no memory.
   var packer = Packer(plan)
   packer.reserve(min(file_size / 4096, 1 << 20))
-  whole = cores.fold(
-    List.filled_by(file_size.ceil_div(sizes.region), i => Size(i * sizes.region)),
+  whole = finder.find_all(packer, read)
+  if whole.end.source != file_size { panic("the last region reaches the file's end") }
+
+  Runs(whole.packer, whole.end, whole.records, proof_only(whole.tiling(plan)), whole.reads)
+}
+
+fn Finder.find_all<E: Copy>(
+  self,
+  take packer: Packer,
+  read: concurrent fn(Size, edit [u8]) fails E,
+) -> Stretch {
+  proved require packer.runs.is_empty()
+  claim if succeeds { result.is_right(@plan) and result.start == 0 }
+
+  first = Stretch { start: 0, end: Pair {}, packer }
+  proof empty_is_right(first, @plan)
+  cores.fold(
+    List.filled_by(@file_size.ceil_div(@sizes.region), i => Size(i * @sizes.region)),
     :in_order,
-    Stretch { start: 0, end: Pair {}, packer },
-    start => (start, finder.guess(start, read)),
+    first,
+    start => (start, @guess(start, read)),
     (edit found, take region) => {
-      if not (region.1 is some(guess) and found.join(guess, finder.max_size)) {
-        finder.follow(edit found, region.0 + sizes.region, read)
+      if not (region.1 is some(guess) and @join(edit found, guess)) {
+        @follow(edit found, region.0 + @sizes.region, read)
       }
     },
   )
-
-  Runs(whole.packer, whole.end, whole.records)
 }
 
 fn Finder.new(plan: Plan, file_size: Size, sizes: Sizes) -> Finder {
+  claim identical(result.plan, plan)
+
   var types = Map<u32, RecordType>()
   for id, declared in plan.schema.types {
+    invariant every tag, record in types { record.tag == tag and record.is_in(plan) }
+    invariant every earlier in plan.schema.types[..id] {
+      if earlier.tag is some(tag) { types.has(tag) }
+    }
+
     tag = declared.tag else continue
+    if types.has(tag) { panic("the parser refuses a tag that's used twice") }
     only_shape: ShapeId? = if plan.segments[id] is [only] { only.shape } else { none }
     types[tag] = RecordType { tag, id, size: plan.size_of(id), only_shape }
   }
 
   var common_types = List.filled(1 << tag_table_bits, types.values()[0])
-  for tag, record in types { common_types[tag_hash(tag)] = record }
+  for tag, record in types {
+    invariant every common in common_types { common.is_in(plan) }
+
+    common_types[tag_hash(tag)] = record
+  }
 
   tag_size = plan.schema.tag.size(plan.source.width)
   Finder {
@@ -98,16 +154,21 @@ fn Finder.new(plan: Plan, file_size: Size, sizes: Sizes) -> Finder {
 inline fn tag_hash(tag: u32) -> Size { (tag *% 0x9e37_79b9) >> (32 - tag_table_bits) }
 
 inline fn Finder.type_of(self, tag: u32) -> read RecordType? {
+  claim if result is some(record) { record.tag == tag and record.is_in(@plan) }
+
   common = @common_types[tag_hash(tag)]
   if common.tag == tag { common } else { @types.get(tag) }
 }
 
 // Returns a region's records, if they start where they seem to. Its target starts at 0.
 fn Finder.guess<E>(self, region: Size, read: fn(Size, edit [u8]) fails E) -> Stretch? {
+  claim if succeeds and result is some(guessed) { guessed.is_right(@plan) }
+
   start = if region == 0 { 0 } else { try @likely_start(region, read) }
   if start > @max_size.source { return none }
 
   var stretch = Stretch { start, end: Pair { source: start }, packer: Packer(@plan) }
+  proof empty_is_right(stretch, @plan)
   @follow(edit stretch, region + @sizes.region, read) catch Refusal(_) { return none }
   stretch
 }
@@ -132,70 +193,161 @@ fn Finder.likely_start<E>(self, region: Size, read: fn(Size, edit [u8]) fails E)
   none
 }
 
-// Adds the next region's records, unless they don't start at this stretch's end, or don't fit.
-fn Stretch.join(edit self, next: Stretch, max_size: Pair) -> Bool {
-  if next.start != @end.source or next.end.target > max_size.target - @end.target { return false }
+// Adds the next region's records, unless they don't start at the stretch's end, or don't fit.
+fn Finder.join(self, edit stretch: Stretch, next: Stretch) -> Bool {
+  claim stretch.start == old stretch.start
+  claim if (old stretch).is_right(@plan) and next.is_right(@plan) { stretch.is_right(@plan) }
 
-  @packer.append(next.packer, @end.target)
-  @end = Pair { source: next.end.source, target: @end.target + next.end.target }
-  @records += next.records
+  distance = stretch.end.target
+  if next.start != stretch.end.source or next.end.target > @max_size.target - distance {
+    return false
+  }
+
+  stretch.packer.append(next.packer, distance)
+  stretch.end = Pair { source: next.end.source, target: distance + next.end.target }
+  stretch.records += next.records
+  stretch.reads = proof_only(stretch.reads + next.reads)
+  proof if (old stretch).is_right(@plan) and next.is_right(@plan) {
+    joined_is_right(old stretch, next, stretch, @plan)
+  }
+
   true
 }
 
 // Adds each record that starts before `limit`.
 fn Finder.follow<E>(self, edit stretch: Stretch, limit: Int, read: fn(Size, edit [u8]) fails E) {
+  claim if succeeds { stretch.start == old stretch.start }
+  claim if succeeds and (old stretch).is_right(@plan) { stretch.is_right(@plan) }
+
   end = min(limit, @file_size)
   var buffer = List<u8>()
   while stretch.end.source < end {
+    invariant if (old stretch).is_right(@plan) { stretch.is_right(@plan) }
+
     left = end - stretch.end.source
     size = min(min(@sizes.chunk, left + @tag_size - 1), @file_size - stretch.end.source)
     if size < @tag_size { fail stretch.refusal(:cut_short) }
 
     buffer.grow_to(size + max_tag_size, 0)
-    read(stretch.end.source, edit buffer[..size])
+    stretch.read_next(edit buffer[..size], read)
     @follow_chunk(edit stretch, buffer, size - @tag_size)
+  }
+}
+
+// Fills the buffer from the stretch's end, and notes for the proof that the file has those bytes.
+fn Stretch.read_next<E>(edit self, edit buffer: [u8], read: fn(Size, edit [u8]) fails E) {
+  claim if succeeds { @start == old @start and @has_just_read(buffer) }
+  claim every plan: Plan {
+    if succeeds and (old self).is_right(plan) { @is_right(plan) }
+  }
+
+  read(@end.source, edit buffer)
+  @reads = proof_only(@reads + [Read { at: @end.source, bytes: buffer }])
+  prove every file: List<u8> {
+    if are_from(@reads, file) { are_from(old @reads, file) }
   }
 }
 
 // Adds each record whose tag is in the chunk, at an offset of at most `last_tag`. The chunk begins
 // with the next record.
 simd fn Finder.follow_chunk(self, edit stretch: Stretch, chunk: [u8], last_tag: Size) {
+  proved require last_tag + @tag_size <= chunk.size
+    and stretch.has_just_read(chunk[..last_tag + @tag_size])
+  claim if succeeds { stretch.start == old stretch.start }
+  claim if succeeds and (old stretch).is_right(@plan) { stretch.is_right(@plan) }
+
+  spec bytes = chunk[..last_tag + @tag_size]
   var at = 0
   while at <= last_tag {
-    tag = chunk.load_le32(at) & @tag_mask
+    invariant at >= 0 and stretch.end.source == old stretch.end.source + at
+    invariant stretch.start == old stretch.start and stretch.reads == old stretch.reads
+    invariant if (old stretch).is_right(@plan) { stretch.is_right(@plan) }
+
+    tag = @tag_at(chunk, at)
     record = @type_of(tag) else fail stretch.refusal(:unknown_tag(tag))
+    spec before = stretch
+    spec first = at
     var count = 0
     loop {
+      invariant count >= 0 and at == first + count * record.size.source and 0 <= at <= last_tag
+      invariant @tag_at(chunk, at) == tag and starts_row(@plan, bytes, first, record.id, count)
+
+      proof row_goes_on(@plan, bytes, first, record, count)
       at += record.size.source
       count += 1
-      if at > last_tag or chunk.load_le32(at) & @tag_mask != tag { break }
+      if at > last_tag or @tag_at(chunk, at) != tag { break }
     }
 
     start = stretch.end
     stretch.end = @end_of(start, record.size, count) else fail @no_room(edit stretch, record.size)
     stretch.records += count
-    match record.only_shape {
-      some(shape) => stretch.packer.add(start, shape)
-      none => @add_segments(edit stretch.packer, @plan.segments[record.id], start, count)
+    @add_records(edit stretch.packer, record, start, count)
+    proof if before.is_right(@plan) {
+      longer_is_right(before, stretch, @plan, record, count, first)
     }
   }
 }
 
+inline fn Finder.tag_at(self, chunk: [u8], at: Int) -> u32 {
+  claim 0 <= at
+    and at + @tag_size <= chunk.size
+    and result == little_endian(chunk[at..at + @tag_size])
+
+  chunk.load_le32(at) & @tag_mask
+}
+
 // Returns where some records end, if they have room in both files.
 inline fn Finder.end_of(self, start: Pair, size: Pair, count: Int) -> Pair? {
+  claim if result is some(end) { end.point() == start.point().after(count, size) }
+
   (source, target) = (try count.checked_mul(size.source), try count.checked_mul(size.target))
   if source > @max_size.source - start.source { return none }
   if target > @max_size.target - start.target { return none }
   Pair { source: start.source + source, target: start.target + target }
 }
 
-fn Finder.add_segments(self, edit packer: Packer, segments: [Segment], start: Pair, count: Size) {
+inline fn Finder.add_records(
+  self,
+  edit packer: Packer,
+  record: RecordType,
+  start: Pair,
+  count: Size,
+) {
+  proved require record.is_in(@plan)
+  claim adds_row(@plan, old packer.runs, packer.runs, record, start.point(), count)
+
+  match record.only_shape {
+    some(shape) => {
+      packer.add(start, shape)
+      proof one_run_is_a_row(@plan, old packer.runs, packer.runs, record, start.point(), count)
+    }
+    none => @add_segments(edit packer, record, start, count)
+  }
+}
+
+fn Finder.add_segments(self, edit packer: Packer, record: RecordType, start: Pair, count: Size) {
+  proved require record.is_in(@plan)
+  claim adds_row(@plan, old packer.runs, packer.runs, record, start.point(), count)
+
+  segments = @plan.segments[record.id]
   var at = start
-  for _ in 0..count {
-    for segment in segments {
+  for done in 0..count {
+    invariant at.point() == start.point().after(done, record.size)
+    invariant adds_row(@plan, old packer.runs, packer.runs, record, start.point(), done)
+
+    spec runs = packer.runs
+    spec record_start = at.point()
+    for i, segment in segments {
+      invariant at.point() == record_start.plus(total_size(@plan.shapes, segments[..i]))
+      invariant adds_segments(@plan, runs, packer.runs, segments[..i], record_start)
+
+      spec before = packer.runs
       packer.add(at, segment.shape)
       at = at.plus(@plan.shapes[segment.shape].size.times(segment.count))
+      proof one_more_segment(@plan, runs, before, packer.runs, segments[..i + 1], record_start)
     }
+
+    proof one_more_record(@plan, old packer.runs, runs, packer.runs, record, start.point(), done)
   }
 }
 

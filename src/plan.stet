@@ -119,6 +119,46 @@ pub type Plan {
 }
   claim @target.width == @source.width.other()
   claim every shape in @shapes { shape.is_sound(@source.width) }
+  claim @segments.size == @schema.types.size
+  claim every id, declared in @schema.types {
+    declared.tag is none
+      or (id < min(@source.types.size, @target.types.size)
+        and make_record(@shapes, @segments[id], Pair {
+          source: @source.types[id].extent.size,
+          target: @target.types[id].extent.size,
+        }))
+  }
+
+// Returns the size of some segments, which lie one after another.
+pub spec fn total_size(shapes: [Shape], segments: [Segment]) -> Point {
+  last = segments.last() else return Point {}
+  total_size(shapes, segments[..segments.size - 1])
+    .after(last.count, shape_size(shapes, last.shape))
+}
+
+pub spec fn shape_size(shapes: [Shape], shape: Int) -> Pair { shapes.get(shape)?.size else Pair {} }
+
+// Whether the segments begin with a single item, and add up to a record's size.
+pub spec fn make_record(shapes: [Shape], segments: [Segment], size: Pair) -> Bool {
+  segments.size > 0
+    and segments[0].count == 1
+    and size.source > 0
+    and total_size(shapes, segments) == size.point()
+    and every segment in segments { segment.shape < shapes.size }
+}
+
+fn check_record(shapes: [Shape], segments: [Segment], size: Pair) -> Bool {
+  claim if result { make_record(shapes, segments, size) }
+
+  var end = Pair {}
+  for i, segment in segments {
+    invariant end.point() == total_size(shapes, segments[..i])
+
+    end = end.plus(shapes[segment.shape].size.times(segment.count))
+  }
+
+  segments.first()?.count == 1 and size.source > 0 and end == size
+}
 
 // A plan that's being made.
 type Planner {
@@ -149,6 +189,14 @@ pub fn Plan.new(schema: Schema, from: Width, max_flat_size: Size = 4096) -> Plan
   planner.drop_unused_shapes()
   Planner { source, target, shapes, segments, .. } = take planner
   if not shapes.all(shape => shape.check(from)) { panic("a shape's fields are in order") }
+  if segments.size != schema.types.size { panic("each type has its segments") }
+  for id, declared in schema.types {
+    size = Pair { source: source.size_of(id), target: target.size_of(id) }
+    if declared.tag is not none and not check_record(shapes, segments[id], size) {
+      panic("a record's segments add up to its size")
+    }
+  }
+
   Plan { schema, source, target, shapes, segments }
 }
 

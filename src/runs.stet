@@ -1,21 +1,56 @@
 // A snapshot's runs of like items, and where each starts in both files. That's all that's needed to
 // convert any part of the file by itself.
-import ./blocks { Block, Packer, Packing, Run, block_size }
-import ./plan { Pair, Plan }
+import ./blocks { Block, Mark, Packer, Packing, Run, block_size, padded }
+import ./plan { Pair, Plan, Point }
+import ./records { Read }
 import ./schema { TypeId }
+import ./tiling { Tiling, padding_changes_nothing }
 
 // The last block has no items, and starts at the end of both files.
 pub type Runs {
   pub readonly packing: Packing,
   pub readonly blocks: List<Block>,
   pub readonly records: Int,
+  pub readonly tiling: ProofOnly<Tiling>,
+  pub readonly reads: ProofOnly<List<Read>>,  // What finding them read of the file.
+}
+  claim @tiling.is_sound() and @tiling.start_of(0) == Point {}
+  claim stand_for(@blocks, @packing, @tiling)
+
+pub spec fn stand_for(blocks: [Block], packing: Packing, tiling: Tiling) -> Bool {
+  tiling.runs.size == (blocks.size - 1) * block_size and every position, block in blocks {
+    block.start.point() == tiling.start_of(position * block_size) and every lane in 0..block_size {
+      block.holds(lane, packing, tiling.runs.get(position * block_size + lane)
+        else Mark { start: tiling.end, shape: 0 })
+    }
+  }
 }
 
-pub fn Runs.new(take packer: Packer, end: Pair, records: Int) -> Runs {
+// `found` is what the packer's runs stand for.
+pub fn Runs.new(
+  take packer: Packer,
+  end: Pair,
+  records: Int,
+  found: ProofOnly<Tiling>,
+  reads: ProofOnly<List<Read>>,
+) -> Runs {
+  proved require found.runs == packer.runs and found.end == end.point()
+  proved require found.is_sound() and found.start_of(0) == Point {}
+  claim result.size() == end and result.records == records and result.reads == reads
+  claim result.tiling.shapes == found.shapes
+  claim every item: Mark { result.tiling.has(item) == found.has(item) }
+
   packing = packer.packing
   var blocks = packer.finish()
   blocks.push(Block { start: end })
-  Runs { packing, blocks, records }
+  proof padding_changes_nothing(found)
+  Runs {
+    packing,
+    blocks,
+    records,
+    tiling: proof_only(Tiling { ..found, runs: padded(found.runs) }),
+    reads,
+  }
 }
 
 pub fn Runs.size(self) -> Pair { @blocks[@blocks.size - 1].start }
@@ -24,6 +59,9 @@ pub fn Runs.size(self) -> Pair { @blocks[@blocks.size - 1].start }
 pub fn Runs.count(self) -> Size { @blocks.size * block_size }
 
 pub inline fn Runs.at(self, position: Size) -> Run {
+  claim result.start.point() == @tiling.start_of(position)
+  claim if @tiling.runs.get(position) is some(run) { result.shape == run.shape }
+
   @blocks[position / block_size].run(position % block_size, @packing)
 }
 

@@ -1,6 +1,6 @@
 // What a list of runs means: the items that it stands for. This is only for proofs.
 import ./blocks { Mark, adds_run, padded }
-import ./plan { Pair, Point, Shape }
+import ./plan { Pair, Point, Shape, shape_size }
 
 part proofs/tiling
 
@@ -12,13 +12,11 @@ pub spec fn is_multiple(distance: Point, size: Pair) -> Bool {
     and distance == Point {}.after(distance.source / size.source, size)
 }
 
-pub spec fn size_of(shapes: [Shape], shape: Int) -> Pair { shapes.get(shape)?.size else Pair {} }
-
 // Whether an item is one of those from `first` up to `end`.
 pub spec fn is_among(shapes: [Shape], item: Mark, first: Mark, end: Point) -> Bool {
   item.shape == first.shape
     and item.start.source < end.source
-    and is_multiple(item.start.minus(first.start), size_of(shapes, first.shape))
+    and is_multiple(item.start.minus(first.start), shape_size(shapes, first.shape))
 }
 
 pub spec data Tiling { shapes: List<Shape>, runs: List<Mark>, end: Point }
@@ -32,7 +30,7 @@ pub spec fn Tiling.start_of(self, position: Int) -> Point {
 pub spec fn Tiling.is_sound(self) -> Bool {
   opaque
   every position, run in @runs {
-    is_multiple(@start_of(position + 1).minus(run.start), size_of(@shapes, run.shape))
+    is_multiple(@start_of(position + 1).minus(run.start), shape_size(@shapes, run.shape))
   }
 }
 

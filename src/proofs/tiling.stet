@@ -42,7 +42,7 @@ proof fn repeats_change_nothing(before: Tiling, count: Int) {
   claim after.is_sound()
   claim every item: Mark { after.has(item) == before.has(item) }
 
-  counted_is_multiple(0, size_of(before.shapes, last.shape))
+  counted_is_multiple(0, shape_size(before.shapes, last.shape))
   prove every position in 0..before.runs.size - 1 {
     after.runs[position] == before.runs[position]
       and after.start_of(position + 1) == before.start_of(position + 1)
@@ -105,7 +105,7 @@ pub spec fn Tiling.adds_to(self, before: Tiling, shape: Int) -> Bool {
 
 // What `Packer.add` does to the items.
 pub proof fn adding_a_run(before: Tiling, after: Tiling, shape: Int, count: Int) {
-  spec size = size_of(before.shapes, shape)
+  spec size = shape_size(before.shapes, shape)
   spec run = Mark { start: before.end, shape }
   claim if before.is_sound()
       and after.shapes == before.shapes
@@ -149,7 +149,7 @@ proof fn lengthening_a_run(before: Tiling, end: Point) {
   require before.is_sound(), before.runs.size > 0
 
   spec last = before.runs[before.runs.size - 1]
-  spec size = size_of(before.shapes, last.shape)
+  spec size = shape_size(before.shapes, last.shape)
   spec after = Tiling { ..before, end }
 
   require is_multiple(end.minus(before.end), size)

@@ -1,0 +1,328 @@
+// Why the runs are the file's, whatever was guessed. Every stretch has the items that following the
+// tags from its start would find, so two of them can be joined if one starts where the other ends.
+part of finder
+
+spec fn RecordType.is_in(self, plan: Plan) -> Bool {
+  type_with(plan, @tag) == @id
+    and @id < plan.segments.size
+    and make_record(plan.shapes, plan.segments[@id], @size)
+    and if @only_shape is some(shape) {
+      plan.segments[@id].size == 1 and plan.segments[@id][0].shape == shape
+    }
+}
+
+spec fn tiling_of(plan: Plan, runs: [Mark], end: Point) -> Tiling {
+  Tiling { shapes: plan.shapes, runs, end }
+}
+
+spec fn Stretch.tiling(self, plan: Plan) -> Tiling { tiling_of(plan, @packer.runs, @end.point()) }
+
+spec fn Stretch.has_just_read(self, bytes: [u8]) -> Bool {
+  @reads.size > 0
+    and @reads[@reads.size - 1].at == @end.source
+    and @reads[@reads.size - 1].bytes == bytes
+}
+
+// The file's records from `start` on are those of the tiling, and then those from its end on.
+spec fn is_part_of(plan: Plan, file: [u8], start: Int, tiling: Tiling, records: Int) -> Bool {
+  count_from(plan, file, start) == records + count_from(plan, file, tiling.end.source)
+    and every item: Mark {
+      file_has(plan, file, start, item.seen_from(Point { source: start }))
+        == (tiling.has(item) or file_has(plan, file, tiling.end.source, item.seen_from(tiling.end)))
+    }
+}
+
+spec fn Stretch.is_right(self, plan: Plan) -> Bool {
+  opaque
+  @tiling(plan).is_sound()
+    and @tiling(plan).start_of(0) == Point { source: @start }
+    and every file: List<u8> {
+      if are_from(@reads, file) { is_part_of(plan, file, @start, @tiling(plan), @records) }
+    }
+}
+
+proof fn empty_is_right(stretch: Stretch, plan: Plan) {
+  require stretch.packer.runs.is_empty(),
+    stretch.records == 0,
+    stretch.end == Pair { source: stretch.start }
+  claim stretch.is_right(plan)
+}
+
+proof fn joined_is_right(first: Stretch, next: Stretch, both: Stretch, plan: Plan) {
+  spec distance = first.end.target
+
+  require first.is_right(plan), next.is_right(plan), next.start == first.end.source
+  require both.start == first.start, both.end.point() == next.end.point().moved(distance)
+  require both.records == first.records + next.records, both.reads == first.reads + next.reads
+  require both.packer.runs
+    == if next.packer.runs.is_empty() {
+      first.packer.runs
+    } else {
+      padded(first.packer.runs) + next.packer.runs.map(run => run.moved(distance))
+    }
+
+  claim both.is_right(plan)
+
+  appending_runs(first.tiling(plan), next.tiling(plan), both.tiling(plan), distance)
+  prove every file: List<u8> {
+    if are_from(both.reads, file) {
+      is_part_of(plan, file, both.start, both.tiling(plan), both.records)
+    }
+  } by {
+    prove are_from(first.reads, file) and are_from(next.reads, file)
+    prove is_part_of(plan, file, first.start, first.tiling(plan), first.records)
+    prove is_part_of(plan, file, next.start, next.tiling(plan), next.records)
+    prove every item: Mark {
+      item.seen_from(first.end.point())
+        == item.moved(-distance).seen_from(Point { source: next.start })
+    }
+  }
+}
+
+// A row is some records of one type, which follow one another.
+spec fn starts_row(plan: Plan, bytes: [u8], at: Int, id: Int, count: Int) -> Bool {
+  count <= 0
+    or (starts_row(plan, bytes, at, id, count - 1)
+      and type_at(plan, bytes, at + (count - 1) * record_size(plan, id).source) == id)
+}
+
+spec fn row_has(plan: Plan, record: RecordType, start: Point, count: Int, item: Mark) -> Bool {
+  count > 0
+    and (row_has(plan, record, start, count - 1, item)
+      or segments_have(
+        plan.shapes,
+        plan.segments.get(record.id) else [],
+        item.seen_from(start.after(count - 1, record.size)),
+      ))
+}
+
+proof fn row_goes_on(plan: Plan, bytes: [u8], first: Int, record: RecordType, count: Int) {
+  spec at = first + count * record.size.source
+  spec end = at + plan.schema.tag.size(plan.source.width)
+
+  require record.is_in(plan), count >= 0, starts_row(plan, bytes, first, record.id, count)
+  require 0 <= at, end <= bytes.size, little_endian(bytes[at..end]) == record.tag
+
+  claim starts_row(plan, bytes, first, record.id, count + 1)
+}
+
+proof fn row_is_in_file(
+  plan: Plan,
+  file: [u8],
+  chunk: Read,
+  first: Int,
+  record: RecordType,
+  start: Point,
+  count: Int,
+) {
+  require record.is_in(plan), count >= 0, appears_at(file, chunk.bytes, chunk.at)
+  require starts_row(plan, chunk.bytes, first, record.id, count), start.source == chunk.at + first
+  decreases count
+
+  spec end = start.after(count, record.size)
+  claim count_from(plan, file, start.source) == count + count_from(plan, file, end.source)
+  claim every item: Mark {
+    file_has(plan, file, start.source, item.seen_from(start))
+      == (row_has(plan, record, start, count, item)
+        or file_has(plan, file, end.source, item.seen_from(end)))
+  }
+
+  if count == 0 { return }
+  row_is_in_file(plan, file, chunk, first, record, start, count - 1)
+  spec last = start.after(count - 1, record.size)
+  type_is_in_file(plan, file, chunk, last.source - chunk.at, record.id)
+  prove record_size(plan, record.id) == record.size.point()
+  prove every item: Mark {
+    item.seen_from(last).seen_from(record.size.point()) == item.seen_from(end)
+  }
+}
+
+proof fn type_is_in_file(plan: Plan, file: [u8], chunk: Read, at: Int, id: Int) {
+  require appears_at(file, chunk.bytes, chunk.at), type_at(plan, chunk.bytes, at) == id
+  claim type_at(plan, file, chunk.at + at) == id
+
+  spec size = plan.schema.tag.size(plan.source.width)
+  prove at + size <= chunk.bytes.size
+  prove chunk.bytes[at..at + size] == file[chunk.at + at..chunk.at + at + size]
+}
+
+// The runs `after` have the items of those `before`, which end at `start`, and then a row's.
+spec fn adds_row(
+  plan: Plan,
+  before: [Mark],
+  after: [Mark],
+  record: RecordType,
+  start: Point,
+  count: Int,
+) -> Bool {
+  (was, now) =
+    (tiling_of(plan, before, start), tiling_of(plan, after, start.after(count, record.size)))
+  not was.is_sound()
+    or (now.is_sound() and now.start_of(0) == was.start_of(0) and every item: Mark {
+      now.has(item) == (was.has(item) or row_has(plan, record, start, count, item))
+    })
+}
+
+spec fn adds_segments(
+  plan: Plan,
+  before: [Mark],
+  after: [Mark],
+  segments: [Segment],
+  start: Point,
+) -> Bool {
+  (was, now) = (
+    tiling_of(plan, before, start),
+    tiling_of(plan, after, start.plus(total_size(plan.shapes, segments))),
+  )
+  not was.is_sound()
+    or (now.is_sound() and now.start_of(0) == was.start_of(0) and every item: Mark {
+      now.has(item)
+        == (was.has(item) or segments_have(plan.shapes, segments, item.seen_from(start)))
+    })
+}
+
+proof fn one_more_segment(
+  plan: Plan,
+  first: [Mark],
+  before: [Mark],
+  after: [Mark],
+  segments: [Segment],
+  start: Point,
+) {
+  require segments.size > 0
+
+  spec earlier = segments[..segments.size - 1]
+  spec last = segments[segments.size - 1]
+  spec at = start.plus(total_size(plan.shapes, earlier))
+
+  require last.shape < plan.shapes.size, adds_segments(plan, first, before, earlier, start)
+  require adds_run(before, after, Mark { start: at, shape: last.shape })
+
+  claim adds_segments(plan, first, after, segments, start)
+
+  spec end = start.plus(total_size(plan.shapes, segments))
+  adding_a_run(tiling_of(plan, before, at), tiling_of(plan, after, end), last.shape, last.count)
+}
+
+proof fn one_more_record(
+  plan: Plan,
+  first: [Mark],
+  before: [Mark],
+  after: [Mark],
+  record: RecordType,
+  start: Point,
+  count: Int,
+) {
+  require record.is_in(plan), count >= 0, adds_row(plan, first, before, record, start, count)
+  require adds_segments(
+    plan,
+    before,
+    after,
+    plan.segments[record.id],
+    start.after(count, record.size),
+  )
+  claim adds_row(plan, first, after, record, start, count + 1)
+
+  prove start.after(count, record.size).plus(total_size(plan.shapes, plan.segments[record.id]))
+    == start.after(count + 1, record.size)
+}
+
+proof fn row_of_one_shape(
+  plan: Plan,
+  record: RecordType,
+  shape: ShapeId,
+  start: Point,
+  count: Int,
+  item: Mark,
+) {
+  require record.is_in(plan), record.only_shape == shape, count >= 0
+  decreases count
+  claim record.size == plan.shapes[shape].size
+  claim row_has(plan, record, start, count, item)
+    == is_among(plan.shapes, item, Mark { start, shape }, start.after(count, record.size))
+
+  spec size = record.size
+  prove total_size(plan.shapes, plan.segments[record.id][..0]) == Point {}
+  prove size == plan.shapes[shape].size
+  if count == 0 {
+    if is_multiple(item.start.minus(start), size) {
+      multiples_add(item.start.minus(start), item.start.minus(start), size)
+    }
+
+    return
+  }
+
+  row_of_one_shape(plan, record, shape, start, count - 1, item)
+  spec length = Point {}.after(count - 1, size)
+  spec last = start.plus(length)
+  counted_is_multiple(count - 1, size)
+  if is_multiple(item.start.minus(start), size) {
+    multiples_add(length, item.start.minus(start), size)
+  }
+
+  if is_multiple(item.start.minus(last), size) {
+    multiples_add(item.start.minus(last), length, size)
+  }
+
+  prove not segments_have(plan.shapes, plan.segments[record.id][..0], item.seen_from(last))
+  prove segments_have(plan.shapes, plan.segments[record.id], item.seen_from(last))
+    == is_among(plan.shapes, item, Mark { start: last, shape }, start.after(count, size))
+}
+
+proof fn one_run_is_a_row(
+  plan: Plan,
+  before: [Mark],
+  after: [Mark],
+  record: RecordType,
+  start: Point,
+  count: Int,
+) {
+  require record.is_in(plan), count >= 0
+  require record.only_shape is some(only) and adds_run(before, after, Mark { start, shape: only })
+  claim adds_row(plan, before, after, record, start, count)
+
+  spec shape = record.only_shape else 0
+  spec end = start.after(count, record.size)
+  row_of_one_shape(plan, record, shape, start, count, Mark { start, shape })
+  adding_a_run(tiling_of(plan, before, start), tiling_of(plan, after, end), shape, count)
+  prove every item: Mark {
+    row_has(plan, record, start, count, item)
+      == is_among(plan.shapes, item, Mark { start, shape }, end)
+  } by {
+    row_of_one_shape(plan, record, shape, start, count, item)
+  }
+}
+
+proof fn longer_is_right(
+  before: Stretch,
+  after: Stretch,
+  plan: Plan,
+  record: RecordType,
+  count: Int,
+  first: Int,
+) {
+  require before.is_right(plan), record.is_in(plan), count >= 0, before.reads.size > 0
+
+  spec chunk = before.reads[before.reads.size - 1]
+
+  require starts_row(plan, chunk.bytes, first, record.id, count),
+    before.end.source == chunk.at + first
+  require after.start == before.start,
+    after.reads == before.reads,
+    after.records == before.records + count
+  require after.end.point() == before.end.point().after(count, record.size)
+  require adds_row(plan, before.packer.runs, after.packer.runs, record, before.end.point(), count)
+
+  claim after.is_right(plan)
+
+  prove before.tiling(plan).is_sound()
+    and before.tiling(plan).start_of(0) == Point { source: before.start }
+  prove every file: List<u8> {
+    if are_from(after.reads, file) {
+      is_part_of(plan, file, after.start, after.tiling(plan), after.records)
+    }
+  } by {
+    prove is_part_of(plan, file, before.start, before.tiling(plan), before.records)
+    row_is_in_file(plan, file, chunk, first, record, before.end.point(), count)
+  }
+}
