@@ -2,7 +2,7 @@
 import ./blocks { Block, Packing }
 import ./pages { Pages }
 import ./plan { Plan, Shape }
-import ./runs { Runs }
+import ./runs { Runs, blocks_are_sorted }
 import ./schema { TypeId, Width }
 
 const batch_size = 512
@@ -65,8 +65,10 @@ pub type AddressMap {
   pages: Pages,
   items: List<Item>,  // This is indexed by ShapeId.
 }
+  claim @pages.blocks == @blocks
 
 pub fn AddressMap.new(plan: Plan, runs: Runs) -> AddressMap {
+  proof blocks_are_sorted(runs)
   AddressMap {
     source_base: plan.source.base,
     target_base: plan.target.base,

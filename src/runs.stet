@@ -4,7 +4,7 @@ import ./blocks { Block, Mark, Packer, Packing, Run, block_size, padded }
 import ./plan { Pair, Plan, Point }
 import ./records { Read }
 import ./schema { TypeId }
-import ./tiling { Tiling, padding_changes_nothing }
+import ./tiling { Tiling, padding_changes_nothing, runs_are_sorted }
 
 // The last block has no items, and starts at the end of both files.
 pub type Runs {
@@ -121,4 +121,12 @@ pub fn Runs.record_at(self, plan: Plan, offset: Size) -> Record {
   }
 
   record
+}
+
+pub proof fn blocks_are_sorted(runs: Runs) {
+  claim every j in 0..runs.blocks.size {
+    every i in 0..j { runs.blocks[i].start.source <= runs.blocks[j].start.source }
+  } by {
+    runs_are_sorted(runs.tiling, i * block_size, j * block_size)
+  }
 }

@@ -230,3 +230,17 @@ pub proof fn appending_runs(before: Tiling, later: Tiling, after: Tiling, distan
   padding_changes_nothing(before)
   joined_has_both(Tiling { ..before, runs: padded(before.runs) }, moved)
 }
+
+pub proof fn runs_are_sorted(tiling: Tiling, first: Int, later: Int) {
+  require tiling.is_sound(), 0 <= first <= later
+  decreases later - first
+  claim tiling.start_of(first).source <= tiling.start_of(later).source
+  claim tiling.start_of(first).target <= tiling.start_of(later).target
+
+  if first == later { return }
+  runs_are_sorted(tiling, first, later - 1)
+  if tiling.runs.get(later - 1) is some(run) {
+    spec length = tiling.start_of(later).minus(run.start)
+    multiples_add(length, length, shape_size(tiling.shapes, run.shape))
+  }
+}
