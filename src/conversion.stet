@@ -20,13 +20,15 @@ type Recipe { group_size: Pair, shuffle: Shuffle, range_check: RangeCheck, links
   claim @shuffle.target_size == @group_size.target
 
 pub type Conversion {
-  plan: read Plan,
-  runs: read Runs,
+  pub readonly plan: read Plan,
+  pub readonly runs: read Runs,
   addresses: AddressMap,
   recipes: List<Recipe>,  // This is indexed by ShapeId.
 }
 
 pub fn Conversion.new(plan: Plan, runs: Runs) -> Conversion {
+  proved require runs.tiling.shapes == plan.shapes
+
   recipes = plan.shapes.map(shape => Recipe(shape, plan.source.width))
   Conversion { plan, runs, addresses: AddressMap(plan, runs), recipes }
 }

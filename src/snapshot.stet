@@ -37,7 +37,7 @@ pub fn convert(plan: Plan, input: Path, output: Path, sizes: Sizes = Sizes {}) -
   file = io.open(input)
   if draft.start(output) is some(started) {
     return started.save(
-      () => with_runs(plan, file, found => write_anywhere(plan, found, file, started, sizes))
+      () => with_runs(plan, file, conversion => write_anywhere(conversion, file, started, sizes))
     )
   }
 
@@ -45,14 +45,18 @@ pub fn convert(plan: Plan, input: Path, output: Path, sizes: Sizes = Sizes {}) -
   var converted: Runs? = none
   file_changes.save_by_writer(output, (edit writer) => {
     converted =
-      with_runs(plan, file, found => write_in_order(plan, found, file, edit writer, sizes))
+      with_runs(plan, file, conversion => write_in_order(conversion, file, edit writer, sizes))
   })
 
   converted else panic("the save succeeded")
 }
 
 // Makes the first pass, and calls `write` to make the second. Both have to see the same bytes.
-fn with_runs<E>(plan: Plan, file: io.File, write: fn(Runs) fails E | io.Error | Refusal) -> Runs {
+fn with_runs<E>(
+  plan: Plan,
+  file: io.File,
+  write: fn(Conversion) fails E | io.Error | Refusal,
+) -> Runs {
   file.fail_if_changed(() => {
     found = finder.find(
       plan,
@@ -60,13 +64,14 @@ fn with_runs<E>(plan: Plan, file: io.File, write: fn(Runs) fails E | io.Error | 
       finder.Sizes {},
       (at, edit buffer) => fill(file, at, edit buffer),
     )
-    write(found)
+    write(Conversion(plan, found))
     found
   })
 }
 
-fn write_anywhere(plan: Plan, found: Runs, input: io.File, output: Draft, sizes: Sizes) {
-  conversion = Conversion(plan, found)
+fn write_anywhere(conversion: Conversion, input: io.File, output: Draft, sizes: Sizes) {
+  plan = conversion.plan
+  found = conversion.runs
   with Writers = WriterCount {} {
     // In order, so that the refusal is for the first bad field in the file.
     _ = cores.fold(
@@ -108,13 +113,13 @@ fn write_part(
 }
 
 fn write_in_order(
-  plan: Plan,
-  found: Runs,
+  conversion: Conversion,
   input: io.File,
   edit writer: file_changes.Writer,
   sizes: Sizes,
 ) {
-  conversion = Conversion(plan, found)
+  plan = conversion.plan
+  found = conversion.runs
   writer = cores.fold(
     found.cut(plan, found.whole(), sizes.write),
     :in_order,

@@ -40,3 +40,27 @@ pub spec fn Tiling.has(self, item: Mark) -> Bool {
     is_among(@shapes, item, @runs[position], @start_of(position + 1))
   }
 }
+
+pub spec fn Tiling.is_in_run(self, position: Int, offset: Int) -> Bool {
+  0 <= position < @runs.size
+    and @start_of(position).source <= offset < @start_of(position + 1).source
+}
+
+// Returns the last run that starts at or before an offset in the source.
+pub spec fn Tiling.run_at(self, offset: Int) -> Int {
+  claim if @start_of(0).source <= offset < @end.source { @is_in_run(result, offset) }
+
+  @runs.find_last_where(run => run.start.source <= offset) else 0
+}
+
+// Returns the item that a byte of the source belongs to.
+pub spec fn Tiling.item_at(self, offset: Int) -> Mark? {
+  position = @run_at(offset)
+  if not @is_in_run(position, offset) { return none }
+  run = @runs[position]
+  size = shape_size(@shapes, run.shape)
+  Mark {
+    start: run.start.after((offset - run.start.source) / max(size.source, 1), size),
+    shape: run.shape,
+  }
+}

@@ -244,3 +244,56 @@ pub proof fn runs_are_sorted(tiling: Tiling, first: Int, later: Int) {
     multiples_add(length, length, shape_size(tiling.shapes, run.shape))
   }
 }
+
+// Each byte of the source belongs to just one item.
+pub proof fn item_at_is_the_one(tiling: Tiling, item: Mark, offset: Int) {
+  require tiling.is_sound()
+
+  spec size = shape_size(tiling.shapes, item.shape)
+  claim (tiling.item_at(offset) == item)
+    == (tiling.has(item) and item.start.source <= offset < item.start.source + size.source)
+
+  spec position = tiling.run_at(offset)
+  if tiling.item_at(offset) == item {
+    spec run = tiling.runs[position]
+    prove is_multiple(tiling.start_of(position + 1).minus(run.start), size)
+    prove size.source > 0
+    counted_is_multiple((offset - run.start.source) / size.source, size)
+    prove is_among(tiling.shapes, item, run, tiling.start_of(position + 1))
+    return
+  }
+
+  prove every own in 0..tiling.runs.size {
+    if is_among(tiling.shapes, item, tiling.runs[own], tiling.start_of(own + 1)) {
+      not (item.start.source <= offset < item.start.source + size.source)
+    }
+  } by {
+    item_is_inside(tiling, own, item)
+    runs_are_sorted(tiling, 0, own)
+    runs_are_sorted(tiling, own + 1, tiling.runs.size)
+    if item.start.source <= offset < item.start.source + size.source {
+      if own < position { runs_are_sorted(tiling, own + 1, position) }
+      if position < own { runs_are_sorted(tiling, position + 1, own) }
+      prove position == own
+      spec distance = item.start.minus(tiling.runs[own].start)
+      prove distance == Point {}.after(distance.source / size.source, size)
+      index_splits(distance.source / size.source, offset - item.start.source, size.source)
+    }
+  }
+}
+
+// An item lies inside its run, in both files.
+pub proof fn item_is_inside(tiling: Tiling, position: Int, item: Mark) {
+  require tiling.is_sound(), 0 <= position < tiling.runs.size
+
+  spec start = tiling.runs[position].start
+  spec end = tiling.start_of(position + 1)
+  spec size = shape_size(tiling.shapes, item.shape)
+
+  require is_among(tiling.shapes, item, tiling.runs[position], end)
+
+  claim start.source <= item.start.source and item.start.source + size.source <= end.source
+  claim start.target <= item.start.target and item.start.target + size.target <= end.target
+
+  multiples_add(item.start.minus(start), end.minus(start), size)
+}
