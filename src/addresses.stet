@@ -172,6 +172,13 @@ pub type Batch {
 
 pub fn Batch.new() -> Batch { Batch {} }
 
+pub inline fn Batch.clear(edit self) {
+  claim @references.is_empty()
+
+  @count = 0
+  @references = proof_only([])
+}
+
 pub inline fn Batch.is_full(self) -> Bool { @count == batch_size }
 
 // Adds a reference whose new address is to be stored at an offset, unless it's null.
@@ -230,8 +237,7 @@ pub simd fn AddressMap.relocate_all(self, edit batch: Batch, edit target: [u8]) 
     :wide => @store_all(batch, :wide, edit target)
   }
 
-  batch.count = 0
-  batch.references = proof_only([])
+  batch.clear()
   is_stored
 }
 

@@ -1,12 +1,19 @@
 // The second pass over a snapshot, which converts it a piece at a time. The pieces don't depend on
 // each other, so they can be converted on all cores.
-import ./addresses { AddressMap, Batch, Wanted }
-import ./longs { RangeCheck, fits }
-import ./plan { Pair, Plan, Shape, Slot }
+import ./addresses { AddressMap, Batch, Reference, Wanted }
+import ./blocks { Mark }
+import ./longs { RangeCheck, all_fit, fits }
+import ./model { Part, byte_of, model_of }
+import ./plan { Pair, Plan, Point, Shape, Slot, are_laid_out }
 import ./refusal { Problem, Refusal }
 import ./runs { Piece, Runs }
 import ./schema { Width }
-import ./shuffle { Shuffle, vector_size }
+import ./shuffle { Shuffle, extended_byte, is_shuffled, vector_size }
+import ./tiling {
+  boundaries_are_items_apart, counted_is_multiple, is_among, is_multiple, multiples_add,
+}
+
+part proofs/conversion
 
 // Items are converted in groups of as many as fit in this many bytes, so that small ones share
 // vectors and loops.
@@ -17,7 +24,6 @@ data Link { source: u32, target: u32, wanted: Wanted }
 
 // What has to be done to a group of items of one shape.
 type Recipe { group_size: Pair, shuffle: Shuffle, range_check: RangeCheck, links: List<Link> }
-  claim @shuffle.target_size == @group_size.target
 
 pub type Conversion {
   pub readonly plan: read Plan,
@@ -25,6 +31,9 @@ pub type Conversion {
   addresses: AddressMap,
   recipes: List<Recipe>,  // This is indexed by ShapeId.
 }
+  claim @addresses.model == model_of(@plan, @runs.tiling) and @runs.tiling.shapes == @plan.shapes
+  claim @recipes.size == @plan.shapes.size
+  claim every id, shape in @plan.shapes { @recipes[id].is_for(shape, @plan.source.width) }
 
 pub fn Conversion.new(plan: Plan, runs: Runs) -> Conversion {
   proved require runs.tiling.shapes == plan.shapes
@@ -35,17 +44,22 @@ pub fn Conversion.new(plan: Plan, runs: Runs) -> Conversion {
 
 fn Recipe.new(shape: Shape, from: Width) -> Recipe {
   proved require shape.is_sound(from)
+  claim result.is_for(shape, from)
 
   items = max(group_size / shape.size.larger(), 1)
   slots = shape.repeated(items)
   var links = List<Link>()
-  for slot in slots {
+  for i, slot in slots {
+    invariant are_links_for(links, slots[..i])
+
     if slot.scalar is not :ref { continue }
     (source, target) = (u32(slot.offset.source), u32(slot.offset.target))
     links.push(Link { source, target, wanted: Wanted(slot.points_to) })
   }
 
   size = shape.size.times(items)
+  proof counted_is_multiple(items, shape.size)
+  proof index_splits(items, 0, shape.size.source)
   Recipe {
     group_size: size,
     shuffle: Shuffle(slots, from, size.target),
@@ -61,6 +75,7 @@ pub type Workspace {
   size: Size = 0,
   batch: Batch = Batch(),
 }
+  claim @size <= @target.size
 
 // It has room for this much of each file to begin with, and grows if it has to.
 pub fn Workspace.new(room: Pair = Pair {}) -> Workspace {
@@ -81,6 +96,16 @@ pub fn Conversion.add_piece<E>(
   edit space: Workspace,
   read: fn(Size, edit [u8]) fails E,
 ) {
+  require @runs.is_boundary(@plan, piece.first_run, piece.start)
+  require @runs.is_boundary(@plan, piece.last_run, piece.end)
+
+  // The output that was there is kept, and each new byte is what the plain conversion gives.
+  claim if succeeds {
+    space.size == old space.size + piece.end.target - piece.start.target
+      and space.output()[..old space.size] == (old space).output()
+      and @is_output(piece, space.source, space.output()[old space.size..])
+  }
+
   size = piece.end.minus(piece.start)
   space.source.grow_to(size.source + vector_size, 0)
   space.target.grow_to(space.size + size.target + vector_size, 0)
@@ -93,6 +118,18 @@ pub fn Conversion.add_piece<E>(
   space.size += size.target
 }
 
+// The source may have more bytes after the piece's, which don't count.
+spec fn Conversion.part(self, piece: Piece, source: [u8]) -> Part {
+  size = min(max(piece.end.source - piece.start.source, 0), source.size)
+  Part { model: @addresses.model, start: piece.start.point(), source: source[..size] }
+}
+
+spec fn Conversion.is_output(self, piece: Piece, source: [u8], target: [u8]) -> Bool {
+  every at in 0..piece.end.target - piece.start.target {
+    at < target.size and @part(piece, source).gives(at, target[at])
+  }
+}
+
 // Returns false if any field can't be converted.
 simd fn Conversion.convert(
   self,
@@ -101,6 +138,10 @@ simd fn Conversion.convert(
   edit target: [u8],
   edit batch: Batch,
 ) -> Bool {
+  proved require @can_hold(piece, source)
+  claim if result { @is_output(piece, source, target) }
+
+  batch.clear()
   match @plan.source.width {
     :narrow => @convert_from(:narrow, piece, source, edit target, edit batch)
     :wide => @convert_from(:wide, piece, source, edit target, edit batch)
@@ -115,31 +156,102 @@ inline fn Conversion.convert_from(
   edit target: [u8],
   edit batch: Batch,
 ) -> Bool {
+  proved require @can_hold(piece, source)
+    and width == @plan.source.width
+    and batch.references.is_empty()
+  claim if result { @is_output(piece, source, target) }
+
+  spec part = @part(piece, source)
+  spec tiling = @runs.tiling
   var position = piece.first_run, at = Pair {}
   while at.target < piece.end.target - piece.start.target {
+    invariant position >= 0 and is_under_way(part, target, batch.references, at.target)
+    invariant part.start.plus(at.point()) == piece.end.point()
+      or tiling.is_boundary(position, part.start.plus(at.point()))
+
+    proof boundaries_are_items_apart(
+      tiling,
+      position,
+      part.start.plus(at.point()),
+      piece.last_run,
+      piece.end.point(),
+    )
+    spec run = position
     recipe = @recipes[@runs.at(position).shape]
     position += 1
     end = @runs.at(position).start.capped_at(piece.end).minus(piece.start)
     while at.target < end.target {
-      size = recipe.group_size.capped_at(end.minus(at))
-      group = source[at.source..]
-      recipe.shuffle.run(group, edit target[at.target..], size.target)
-      if width is :wide and not recipe.range_check.passes(group, size.source) { return false }
+      invariant is_under_way(part, target, batch.references, at.target)
+      invariant are_items(part, run, at.point(), end.point())
 
-      // A null is left as the shuffle made it.
-      for link in recipe.links {
-        if link.source >= size.source { break }
-        if batch.is_full() and not @addresses.relocate_all(edit batch, edit target) { return false }
-        address = load(group, link.source, width)
-        @addresses.prefetch(address)
-        batch.add(address, at.target + link.target, link.wanted)
+      size = recipe.group_size.capped_at(end.minus(at))
+      proof group_is_items(part, run, recipe, at.point(), end.point(), size)
+      if not @convert_group(
+        width,
+        recipe,
+        source,
+        at,
+        size,
+        edit target,
+        edit batch,
+        proof_only(part),
+      ) {
+        return false
       }
 
       at = at.plus(size)
     }
+
+    proof no_items_are_left(part, run, at.point(), end.point())
   }
 
   @addresses.relocate_all(edit batch, edit target)
+}
+
+// Converts the items in `size` bytes from `at`, apart from the references that it leaves in the
+// batch.
+inline fn Conversion.convert_group(
+  self,
+  width: Width,
+  recipe: Recipe,
+  source: [u8],
+  at: Pair,
+  size: Pair,
+  edit target: [u8],
+  edit batch: Batch,
+  part: ProofOnly<Part>,
+) -> Bool {
+  proved require part.model == @addresses.model and width == part.model.from
+  proved require part.source.size < source.size and part.source == source[..part.source.size]
+  proved require is_group(part, recipe, at.point(), size)
+    and is_under_way(part, target, batch.references, at.target)
+  claim if result {
+    is_under_way(part, target, batch.references, at.target + size.target)
+  }
+
+  group = source[at.source..]
+  recipe.shuffle.run(group, edit target[at.target..], size.target)
+  if width is :wide and not recipe.range_check.passes(group, size.source) { return false }
+
+  // A null is left as the shuffle made it.
+  proof shuffle_leaves_references(part, recipe, group, at.point(), size, target[at.target..])
+  for i, link in recipe.links {
+    invariant at.target + size.target <= target.size and are_fit(part, batch.references)
+    invariant every byte in 0..at.target + size.target {
+      is_in_hand(part, batch.references, byte, target[byte])
+        or any j in i..recipe.links.size { recipe.links[j].awaits(part, at.point(), size, byte) }
+    }
+
+    if link.source >= size.source { break }
+    if batch.is_full() and not @addresses.relocate_all(edit batch, edit target) { return false }
+    address = load(group, link.source, width)
+    @addresses.prefetch(address)
+    proof link_is_fit(part, recipe, at.point(), size, link)
+    prove link.reference(part, at.point()).address == address
+    batch.add(address, at.target + link.target, link.wanted)
+  }
+
+  true
 }
 
 // Goes through a piece that couldn't be converted, a field at a time, and returns the offset in it

@@ -4,7 +4,7 @@ import ./blocks { Block, Mark, Packer, Packing, Run, block_size, padded }
 import ./plan { Pair, Plan, Point }
 import ./records { Read }
 import ./schema { TypeId }
-import ./tiling { Tiling, padding_changes_nothing, runs_are_sorted }
+import ./tiling { Tiling, counted_is_multiple, padding_changes_nothing, runs_are_sorted }
 
 // The last block has no items, and starts at the end of both files.
 pub type Runs {
@@ -65,28 +65,60 @@ pub inline fn Runs.at(self, position: Size) -> Run {
   @blocks[position / block_size].run(position % block_size, @packing)
 }
 
-// A stretch of whole items, which begins somewhere in the run `first_run`.
-pub data Piece { first_run: Size, start: Pair, end: Pair }
+// A stretch of whole items, which begins somewhere in the run `first_run` and ends in `last_run`.
+pub data Piece { first_run: Size, last_run: Size, start: Pair, end: Pair }
 
 pub fn Runs.whole(self) -> Piece {
-  Piece { first_run: @last_run_within(Pair {}, 0), start: Pair {}, end: @size() }
+  claim result.start == Pair {} and result.end == @size()
+
+  Piece {
+    first_run: @last_run_within(Pair {}, 0),
+    last_run: @count() - 1,
+    start: Pair {},
+    end: @size(),
+  }
+}
+
+// Whether a point is the start of a run, or of one of its items.
+pub fn Runs.is_boundary(self, plan: Plan, position: Size, point: Pair) -> Bool {
+  claim if result and @tiling.shapes == plan.shapes { @tiling.is_boundary(position, point.point()) }
+
+  run = @at(position)
+  if point == run.start { return true }
+  if not run.start.source < point.source < @at(position + 1).start.source { return false }
+
+  size = plan.shapes[run.shape].size
+  count = (point.source - run.start.source) / size.source
+  proof counted_is_multiple(count, size)
+  point == run.start.plus(size.times(count))
 }
 
 // Cuts a piece into ones of at most `max_size` bytes in each file, or of one item if that's larger.
 pub fn Runs.cut(self, plan: Plan, whole: Piece, max_size: Size) -> List<Piece> {
+  // The pieces follow one another, from its start to its end.
+  claim lead_to(result, whole.start, whole.end)
+
   var pieces = List<Piece>(), start = whole.start, first_run = whole.first_run
   while start != whole.end {
+    invariant lead_to(pieces, whole.start, start)
+
     room = max(max_size, plan.shapes[@at(first_run).shape].size.larger())
     limit = start.plus(Pair { source: room, target: room }).capped_at(whole.end)
     last_run = @last_run_within(limit, first_run)
     last = @at(last_run)
     (size, left) = (plan.shapes[last.shape].size, limit.minus(last.start))
     end = last.start.plus(size.times(min(left.source / size.source, left.target / size.target)))
-    pieces.push(Piece { first_run, start, end })
+    pieces.push(Piece { first_run, last_run, start, end })
     (start, first_run) = (end, last_run)
   }
 
   pieces
+}
+
+pub spec fn lead_to(pieces: [Piece], start: Pair, end: Pair) -> Bool {
+  (pieces.last()?.end else start) == end and every i, piece in pieces {
+    piece.start == if i == 0 { start } else { pieces[i - 1].end }
+  }
 }
 
 // The search starts from an earlier run, since the answer is usually near it.

@@ -64,3 +64,10 @@ pub spec fn Tiling.item_at(self, offset: Int) -> Mark? {
     shape: run.shape,
   }
 }
+
+// Whether a point is the start of a run, or of one of its items.
+pub spec fn Tiling.is_boundary(self, position: Int, point: Point) -> Bool {
+  point == @start_of(position)
+    or (@runs.get(position) is some(run)
+      and is_among(@shapes, Mark { start: point, shape: run.shape }, run, @start_of(position + 1)))
+}

@@ -297,3 +297,86 @@ pub proof fn item_is_inside(tiling: Tiling, position: Int, item: Mark) {
 
   multiples_add(item.start.minus(start), end.minus(start), size)
 }
+
+// From one boundary, there are whole items up to the end of its run or a later boundary, whichever
+// comes first.
+pub proof fn boundaries_are_items_apart(
+  tiling: Tiling,
+  position: Int,
+  point: Point,
+  last: Int,
+  stop: Point,
+) {
+  require tiling.is_sound(), position >= 0, last >= 0, point.target < stop.target
+  require tiling.is_boundary(position, point), tiling.is_boundary(last, stop)
+
+  spec next = tiling.start_of(position + 1)
+  spec size = shape_size(tiling.shapes, tiling.runs.get(position)?.shape else 0)
+  claim position < tiling.runs.size and is_multiple(point.minus(tiling.start_of(position)), size)
+  claim (next.source <= stop.source
+      and next.target <= stop.target
+      and is_multiple(next.minus(point), size))
+    or (stop.source <= next.source
+      and stop.target <= next.target
+      and is_multiple(stop.minus(point), size))
+
+  boundary_is_inside(tiling, position, point)
+  boundary_is_inside(tiling, last, stop)
+  if last < position { runs_are_sorted(tiling, last + 1, position) }
+  if position < last { runs_are_sorted(tiling, position + 1, last) }
+  prove position <= last and position < tiling.runs.size
+
+  spec start = tiling.start_of(position)
+  multiples_add(point.minus(start), next.minus(start), size)
+  if position == last {
+    multiples_add(point.minus(start), stop.minus(start), size)
+    multiples_add(stop.minus(start), point.minus(start), size)
+  }
+}
+
+proof fn boundary_is_inside(tiling: Tiling, position: Int, point: Point) {
+  require tiling.is_sound(), position >= 0, tiling.is_boundary(position, point)
+
+  spec start = tiling.start_of(position)
+  spec next = tiling.start_of(position + 1)
+  claim start.source <= point.source <= next.source and start.target <= point.target <= next.target
+  claim if tiling.runs.get(position) is some(run) {
+    is_multiple(point.minus(start), shape_size(tiling.shapes, run.shape))
+  }
+
+  runs_are_sorted(tiling, position, position + 1)
+  if tiling.runs.get(position) is some(run) {
+    spec size = shape_size(tiling.shapes, run.shape)
+    prove is_multiple(next.minus(start), size) and size.source > 0
+    counted_is_multiple(0, size)
+    multiples_add(point.minus(start), next.minus(start), size)
+  }
+}
+
+// No two items share a byte of the target.
+pub proof fn items_never_overlap(tiling: Tiling, a: Mark, b: Mark) {
+  require tiling.is_sound(), tiling.has(a), tiling.has(b)
+
+  spec are_apart = a.start.target + shape_size(tiling.shapes, a.shape).target <= b.start.target
+    or b.start.target + shape_size(tiling.shapes, b.shape).target <= a.start.target
+  claim a == b or are_apart
+
+  prove every i in 0..tiling.runs.size {
+    every j in 0..tiling.runs.size {
+      if is_among(tiling.shapes, a, tiling.runs[i], tiling.start_of(i + 1))
+          and is_among(tiling.shapes, b, tiling.runs[j], tiling.start_of(j + 1)) {
+        a == b or are_apart
+      }
+    }
+  } by {
+    item_is_inside(tiling, i, a)
+    item_is_inside(tiling, j, b)
+    if i < j { runs_are_sorted(tiling, i + 1, j) }
+    if j < i { runs_are_sorted(tiling, j + 1, i) }
+    if i == j {
+      spec start = tiling.runs[i].start
+      multiples_add(a.start.minus(start), b.start.minus(start), shape_size(tiling.shapes, a.shape))
+      multiples_add(b.start.minus(start), a.start.minus(start), shape_size(tiling.shapes, a.shape))
+    }
+  }
+}
