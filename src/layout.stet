@@ -1,5 +1,7 @@
 // Works out where each field lies in one of the two layouts, by the rules that C compilers use.
-import ./schema { Alignment, Element, Field, Rules, Schema, Type, TypeId, Width }
+import ./schema { Alignment, Element, Field, Rules, Schema, TypeId, Width }
+
+part proofs/layout
 
 // No 64-bit processor gives a program more than 2^56 bytes of addresses.
 table address_space(width: Width) -> Size {
@@ -69,6 +71,14 @@ fn place(fields: [Extent], max_size: Size) -> Placement? {
     }
   }
 
+  // The whole is aligned just as its strictest field is, and has no more padding than that needs.
+  claim if result is some(placed) {
+    (placed.extent.alignment == 1
+        or any field in fields { field.alignment == placed.extent.alignment })
+      and placed.extent.size
+        == next_multiple(end_of(fields, placed.offsets, fields.size), placed.extent.alignment)
+  }
+
   var offsets = List<Size>(), end: Size = 0, alignment: Alignment = 1
   for at, field in fields {
     invariant offsets.size == at and end == end_of(fields, offsets, at)
@@ -95,18 +105,125 @@ spec fn end_of(fields: [Extent], offsets: [Size], count: Int) -> Int {
   }
 }
 
+// The rules, as README.md gives them.
+spec fn Layout.follows(self, schema: Schema) -> Bool {
+  rules = if @width is :narrow { schema.narrow } else { schema.wide }
+  @types.size == schema.types.size
+    and @base == rules.base
+    and @base % u64(@record_alignment) == 0
+    and (if rules.record_alignment is some(given) {
+      @record_alignment == given
+    } else {
+      is_strictest(@record_alignment, schema, @types)
+    })
+    and every id, declared in schema.types {
+      is_laid_out(
+        schema,
+        @width,
+        @types,
+        id,
+        if declared.tag is none { 1 } else { @record_alignment },
+      )
+    }
+}
+
+// Whether this is the strictest alignment of any record.
+spec fn is_strictest(alignment: Int, schema: Schema, types: [Placement]) -> Bool {
+  count = min(types.size, schema.types.size)
+  (every id in 0..count {
+    schema.types[id].tag is none or types[id].extent.alignment <= alignment
+  })
+    and (alignment == 1 or any id in 0..count {
+      schema.types[id].tag is not none and types[id].extent.alignment == alignment
+    })
+}
+
+spec fn is_laid_out(
+  schema: Schema,
+  width: Width,
+  types: [Placement],
+  id: Int,
+  padded_to: Int,
+) -> Bool {
+  types.get(id) is some(placed) and is_placed(needs_of(schema, width, types, id), placed, padded_to)
+}
+
+// The size and the alignment of a field.
+spec data Need { size: Int, alignment: Int }
+
+spec fn needs_of(schema: Schema, width: Width, types: [Placement], id: Int) -> [Need] {
+  declared = schema.types.get(id) else return []
+  rules = if width is :narrow { schema.narrow } else { schema.wide }
+  declared.fields.map(field => need_of(field, declared.is_packed, rules, width, types))
+}
+
+spec fn need_of(
+  field: Field,
+  is_packed: Bool,
+  rules: Rules,
+  width: Width,
+  types: [Placement],
+) -> Need {
+  item = match field.element {
+    :scalar(scalar) => Need {
+      size: scalar.size(width),
+      alignment: rules.alignments.get(scalar) else scalar.size(width),
+    }
+    :nested(id) => Need {
+      size: types.get(id)?.extent.size else 0,
+      alignment: types.get(id)?.extent.alignment else 1,
+    }
+  }
+
+  Need {
+    size: item.size * (field.length else 1),
+    alignment: if is_packed { field.alignment } else { max(field.alignment, item.alignment) },
+  }
+}
+
+// Each field is at the first offset after the one before it that suits its alignment. The whole is
+// aligned as its strictest field is, and is padded to that and then to a multiple of `padded_to`.
+spec fn is_placed(needs: [Need], placed: Placement, padded_to: Int) -> Bool {
+  alignment = placed.extent.alignment
+  placed.offsets.size == needs.size
+    and (every i, need in needs {
+      placed.offsets[i] == next_multiple(end_before(needs, placed, i), need.alignment)
+    })
+    and (every need in needs { need.alignment <= alignment })
+    and (alignment == 1 or any need in needs { need.alignment == alignment })
+    and placed.extent.size
+      == next_multiple(next_multiple(end_before(needs, placed, needs.size), alignment), padded_to)
+}
+
+spec fn end_before(needs: [Need], placed: Placement, count: Int) -> Int {
+  (placed.offsets.get(count - 1) else 0) + (needs.get(count - 1)?.size else 0)
+}
+
+spec fn next_multiple(offset: Int, step: Int) -> Int {
+  if step <= 1 or offset % step == 0 { offset } else { offset + step - offset % step }
+}
+
 pub fn Layout.new(schema: Schema, width: Width) -> Layout {
-  claim if succeeds { result.width == width }
+  require schema.nests_only_structs()
+  claim if succeeds { result.width == width and result.follows(schema) }
 
   rules = schema.rules(width)
   var layout = Layout { width, base: rules.base, record_alignment: 1, types: [] }
-  for declared in schema.types {
-    placed = layout.place_type(declared, rules) else fail Impossible.too_large(declared.name, width)
+  for id, declared in schema.types {
+    invariant layout.types.size == id and layout.width == width and layout.base == rules.base
+    invariant every done in 0..id { is_laid_out(schema, width, layout.types, done, 1) }
+    invariant is_strictest(layout.record_alignment, schema, layout.types)
+
+    spec before = layout.types
+    placed = layout.place_type(schema, id) else fail Impossible.too_large(declared.name, width)
     if declared.tag is not none and placed.extent.alignment > layout.record_alignment {
       layout.record_alignment = placed.extent.alignment
     }
 
     layout.types.push(placed)
+    prove every done in 0..id + 1 { is_laid_out(schema, width, layout.types, done, 1) } by {
+      same_needs(schema, width, before, layout.types, done)
+    }
   }
 
   if rules.record_alignment is some(given) { layout.record_alignment = given }
@@ -114,23 +231,62 @@ pub fn Layout.new(schema: Schema, width: Width) -> Layout {
     fail Impossible.misaligned_base(layout.record_alignment, width)
   }
 
+  spec unpadded = layout.types
   for id, declared in schema.types {
+    invariant layout.types.size == unpadded.size
+      and every i in id..unpadded.size { layout.types[i] == unpadded[i] }
+    invariant every i in 0..id {
+      is_padded(
+        unpadded[i],
+        layout.types[i],
+        if schema.types[i].tag is none { 1 } else { layout.record_alignment },
+      )
+    }
+
     if declared.tag is none { continue }
     layout.types[id].extent.size = layout.size_of(id).round_up(layout.record_alignment)
+  }
+
+  prove every id, declared in schema.types {
+    is_laid_out(
+      schema,
+      width,
+      layout.types,
+      id,
+      if declared.tag is none { 1 } else { layout.record_alignment },
+    )
+  } by {
+    same_needs(schema, width, unpadded, layout.types, id)
   }
 
   layout
 }
 
-fn Layout.place_type(self, declared: Type, rules: Rules) -> Placement? {
+fn Layout.place_type(self, schema: Schema, id: TypeId) -> Placement? {
+  claim if result is some(placed) { is_placed(needs_of(schema, @width, @types, id), placed, 1) }
+
+  declared = schema.types[id]
+  rules = schema.rules(@width)
+  spec needs = needs_of(schema, @width, @types, id)
   var extents = List<Extent>()
-  for field in declared.fields {
+  for i, field in declared.fields {
+    invariant extents.size == i and every j in 0..i {
+      extents[j].size == needs[j].size and extents[j].alignment == needs[j].alignment
+    }
+
     size = try Size.of(try Int(field.count()).checked_mul(@element_size(field.element)))
     usual = if declared.is_packed { Alignment(1) } else { @alignment_of(field.element, rules) }
     extents.push(Extent { size, alignment: max(usual, field.alignment) })
   }
 
-  place(extents, address_space(@width))
+  placed = try place(extents, address_space(@width))
+  prove every i in 0..needs.size {
+    placed.offsets[i] == next_multiple(end_before(needs, placed, i), needs[i].alignment)
+  } by {
+    only_one_multiple(end_before(needs, placed, i), needs[i].alignment, placed.offsets[i])
+  }
+
+  placed
 }
 
 fn Layout.alignment_of(self, element: Element, rules: Rules) -> Alignment {

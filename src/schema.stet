@@ -80,3 +80,11 @@ pub data Schema {
 pub fn Schema.rules(self, width: Width) -> edit Rules {
   if width is :narrow { @narrow } else { @wide }
 }
+
+pub fn Schema.nests_only_structs(self) -> Bool {
+  every id, declared in @types {
+    every _, field in declared.fields {
+      if field.element is :nested(inner) { inner < id and @types[inner].tag is none } else { true }
+    }
+  }
+}
