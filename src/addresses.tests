@@ -75,7 +75,8 @@ test "a crowd of short runs among long ones is searched too" {
 
 test "an offset in the longest run is divided exactly" (size: u32, position: u32, rest: u32) {
   source_size = max(Int(size) >> (size % 32), 1)
-  item = Item(Shape { size: Pair { source: source_size, target: 1 }, slots: [] })
+  slots: List<Slot> = [Slot { scalar: :u8, offset: Pair {} }]
+  item = Item(Shape { size: Pair { source: source_size, target: 1 }, slots })
   for in_item in [0, rest % source_size, source_size - 1] {
     count = min(Int(position), (1 << 56) / source_size - 1)
     expect item.locate(count * source_size + in_item) == (count, in_item)

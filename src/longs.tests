@@ -5,7 +5,7 @@ test "a group passes if its own longs fit, wherever they lie in a vector" (low: 
   at = each(0, 53, 57, 60, 61, 64)
   slots = [
     Slot { scalar, offset: Pair { source: at } },
-    Slot { scalar, offset: Pair { source: at + 8 } },
+    Slot { scalar, offset: Pair { source: at + 8, target: 4 } },
   ]
   upper: u64 = each(0, 0xffff_ffff)
   for bits in [(upper << 32) | u64(low), ((upper << 32) | u64(low)) ^ (u64(1) << (bit % 64))] {

@@ -4,11 +4,15 @@ import ./plan { Plan, Shape }
 import ./samples
 
 fn shuffle_of(shape: Shape, from: Width, count: Size) -> Shuffle {
+  proved require shape.is_sound(from)
+
   Shuffle(shape.repeated(count), from, shape.size.target * count)
 }
 
 // Converts `count` items, with a shuffle that was made for a larger group.
 fn shuffled(shape: Shape, from: Width, count: Size, source: [u8]) -> List<u8> {
+  proved require shape.is_sound(from)
+
   size = shape.size.target * count
   var target = List.filled(size + vector_size, u8(0xdd))
   shuffle_of(shape, from, count + 3).run(concat([source, [0xee; vector_size]]), edit target, size)
