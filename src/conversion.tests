@@ -78,6 +78,46 @@ test "a damaged snapshot has the plain version's first problem" (seed: u32, from
   expect convert(schema, from, input, any_sizes(edit rng)) == plain.convert(schema, from, input)
 }
 
+test "a file in which any byte could be a tag has the plain version's outcome" (seed: u32) {
+  var rng = random.new(seed)
+  schema = parser.parse(
+    `tag u8 record A = 0 { a: u8 } record B = 1 { b: u8[2] }`
+      + `packed record C = 2 { c: long, d: u8[30] }`
+  )
+  var input = List<u8>()
+  for _ in 0..rng.below(100) {
+    tag = rng.below(3)
+    input.push(u8(tag))
+    for _ in 0..[1, 2, 34][tag] {
+      input.push(u8(if rng.below(50) == 0 { 3 } else { rng.below(3) }))
+    }
+  }
+
+  // The real trail may meet an unknown tag too, or run off the end.
+  if rng.below(2) == 0 { input.insert(rng.below(input.size + 1), u8(rng.below(4))) }
+  expect convert(schema, :narrow, input, any_sizes(edit rng))
+    == plain.convert(schema, :narrow, input)
+}
+
+test "a workspace that a piece was refused in converts the next one" {
+  plan = Plan(parser.parse(`record A = 1 { a: ref }`), :narrow)
+  input: List<u8> = [1, 0, 0, 0, 99, 0, 0, 0, 1, 0, 0, 0, 8, 0, 0, 0]
+  found = samples.runs_of(plan, input)
+  conversion = Conversion(plan, found)
+  var space = Workspace(), refused = List<Int>()
+  for piece in found.cut(plan, found.whole(), 1) {
+    conversion.add_piece(
+      piece,
+      edit space,
+      (at, edit buffer) => buffer.copy_from(input[at..][..buffer.size]),
+    ) catch Refusal(e) {
+      refused.push(e.record)
+    }
+  }
+
+  expect refused == [1] and space.output() == concat([u64(1).le_bytes(), u64(16).le_bytes()])
+}
+
 // Narrows the shop after changing 8 of its bytes, and returns the reason that it's refused.
 fn narrow_shop_with(at: Size, value: i128) -> Text? {
   var input = copy shop_64

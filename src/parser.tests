@@ -58,5 +58,6 @@ test problem {
   `layout 32 { align int 4 }`             => "1:19 expected records or a scalar type"
   `layout 32 { align f64 4 align f64 8 }` => "1:25 the alignment of f64 is given twice"
   `layout 32 { base 0x100000000 }`        => "1:18 this address doesn't fit in 32 bits"
+  `layout 32 { base 8 } record A = 1 {}`  => "1:1 if one layout has a base other than 0, the other needs one too"
   `layout 64 { base 8 } record A = 1 {}`  => "1:1 if one layout has a base other than 0, the other needs one too"
 }

@@ -23,6 +23,7 @@ test "a record's segments have the plain version's fields and size" (seed: u32, 
     expect slots.size == source.leaves.size
     for i, leaf in source.leaves {
       expect slots[i].scalar == leaf.scalar
+      expect slots[i].points_to.map(record => copy schema.types[record].name) == leaf.points_to
       expect slots[i].offset == Pair { source: leaf.offset, target: target.leaves[i].offset }
     }
   }

@@ -1,9 +1,12 @@
 import file_details
+import random
 import sim
 import system { FakeDisk }
 import tasks
 import ./parser
+import ./plain
 import ./refusal { Refusal }
+import ./samples
 import ./schema { Width }
 
 with Fs, Disk, FileInfo, FileControl = FakeDisk.new()
@@ -43,6 +46,76 @@ test "a refusal in a late piece names the first bad value, and leaves no file" {
   Fs.files["wide"] = input
   expect convert(list_plan(:wide), "wide", "narrow", small) fails Refusal { record: 15_001, .. }
   expect Fs.files.keys() == ["wide"]
+}
+
+// Returns the path of the output, which is either a plain file or a link to one.
+fn any_output() -> Path {
+  io.save("out", "old")
+  file_details.make_symlink("out", "link")
+  each("out", "link")
+}
+
+test "in any order of the cores, a file has the plain version's outcome" (seed: u32, from: Width) {
+  var rng = random.new(seed)
+  schema = samples.any_schema(edit rng)
+  var input = samples.any_snapshot(edit rng, schema, from)
+  for _ in 0..min(rng.below(2) * 8, input.size) { input[rng.below(input.size)] ^= 0x40 }
+  io.save("in", input)
+  output = any_output()
+  sizes = Sizes { part: 500, piece: 100, write: 150, max_write: 300, sync: 700 }
+
+  var outcome: plain.Outcome? = none
+  simulate(only: [], () => {
+    _ = convert(Plan(schema, from), "in", output, sizes) catch Refusal(e) {
+      outcome = :refused("{e}")
+      return
+    }
+
+    outcome = :converted(io.read("out"))
+  })
+
+  expect outcome == plain.convert(schema, from, input)
+  expect io.read("in") == input and io.list_names(".") == ["in", "link", "out"]
+  expect outcome is some(:converted(_)) or io.read("out") == "old".bytes
+}
+
+test "in any order of the cores, the first bad value is the one that's named" {
+  var input = wide_list(20)
+  for i in [3, 4, 9, 19] { input.store_le64(i * 24 + 8, 1 << 40) }
+  io.save("in", input)
+  output = any_output()
+  simulate(only: [], () => {
+    expect convert(list_plan(:wide), "in", output, Sizes {
+      part: 96,
+      piece: 24,
+      write: 96,
+    }) fails Refusal { record: 4, .. }
+  })
+}
+
+test "a core that always finds another one writing still writes all of its part" {
+  plan = list_plan(:wide)
+  input = wide_list(each(1..12))
+  io.save("in", input)
+  found = samples.runs_of(plan, input)
+  started = draft.start("out") else panic("it's a new file")
+  sizes = Sizes { piece: 24, write: 20, max_write: 50 }
+  with Writers = WriterCount { count: 1 } {
+    started.save(() => {
+      pieces = found.cut(plan, found.whole(), sizes.piece)
+      write_part(Conversion(plan, found), pieces, io.open("in"), started, sizes)
+    })
+  }
+
+  expect plain.convert(plan.schema, :wide, input) == :converted(io.read("out"))
+}
+
+test "an input that's written to between the passes is an error" {
+  io.save("in", wide_list(20))
+  expect with_runs(list_plan(:wide), io.open("in"), _ => {
+    _ = tasks.sleep(2s)
+    io.open_to_write("in").write_at(8, [7])
+  }) fails io.Error { reason: :changed, .. }
 }
 
 test "an input that has shrunk is an error" {
