@@ -33,9 +33,10 @@ fn print_layouts(schema_path: Path) {
 }
 
 fn convert(from: Width, schema_path: Path, input: Path, output: Path) {
-  // A conversion only starts once its output is known to be a different file from its input.
+  // A conversion only starts once its output is known not to be its input or its schema.
   claim before snapshot.convert(_, source, target) {
     io.is_same_file(source, target) returned false
+      and io.is_same_file(schema_path, target) returned false
   }
 
   plan = Plan(read_schema(schema_path), from)

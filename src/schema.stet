@@ -7,6 +7,8 @@ pub table Width | bits: Int | long_size: Int {
 }
 
 pub fn Width.other(self) -> Width {
+  claim result != self
+
   if self is :narrow { :wide } else { :narrow }
 }
 
