@@ -48,10 +48,6 @@ fn Item.new(shape: Shape) -> Item {
   proved require any from: Width { shape.is_sound(from) }
   claim result.is_for(shape)
 
-  prove every j in 0..shape.slots.size {
-    every i in 0..j { shape.slots[i].offset.source < shape.slots[j].offset.source }
-  }
-
   var moves = List<Move>()
   for i, slot in shape.slots {
     invariant moves.size == if i == 0 { 0 } else { shape.slots[i - 1].offset.source + 1 }
@@ -312,7 +308,6 @@ inline fn AddressMap.find_runs(self, edit batch: Batch) {
 
   for i in 0..prefetch_distance { @blocks.prefetch(batch.blocks[i]) }
   for i in 0..batch.count {
-    invariant every j in i..batch.count { batch.offsets[j] == offsets[j] }
     invariant every j in 0..i {
       @is_code_for(offsets[j], batch.offsets[j], batch.codes[j], batch.block_targets[j])
     }
@@ -323,14 +318,9 @@ inline fn AddressMap.find_runs(self, edit batch: Batch) {
     batch.offsets[i] -= block.start.source
     batch.codes[i] = block.code_at(batch.offsets[i], @packing)
     batch.block_targets[i] = block.start.target
-    prove @is_code_for(offsets[i], batch.offsets[i], batch.codes[i], batch.block_targets[i])
   }
 
   for i in 0..batch.count {
-    invariant every j in 0..i {
-      @is_run_for(offsets[j], batch.shapes[j], batch.in_runs[j], batch.run_targets[j])
-    }
-
     start = @packing.offset_in(batch.codes[i])
     batch.shapes[i] = @packing.shape_in(batch.codes[i])
     batch.in_runs[i] = batch.offsets[i] - start.source
@@ -345,20 +335,10 @@ inline fn AddressMap.store_all(self, batch: Batch, width: Width, edit target: [u
   claim if result { are_stored(@model, batch.references, old target, target) }
 
   for i in 0..batch.count {
-    invariant every j in 0..i { batch.references[j].new_address(@model) is not none }
     invariant are_stored(@model, batch.references[..i], old target, target)
 
     offset = @new_offset(batch, i) else return false
-    spec before = target
     store(edit target, batch.destinations[i], @target_base + u64(offset), width)
-    proof one_more_is_stored(
-      @model,
-      batch.references[..i + 1],
-      old target,
-      before,
-      target,
-      @target_base + offset,
-    )
   }
 
   true

@@ -132,8 +132,6 @@ pub inline fn Block.code_at(self, in_block: Size, packing: Packing) -> u32 {
 
   prove every lane in 0..block_size {
     if @is_last_started(lane, in_block, packing) { (started >> 1).count_ones() == lane }
-  } by {
-    low_bits_count(started, lane)
   }
 
   @code((started >> 1).count_ones())  // The first run has always started.

@@ -8,10 +8,8 @@ import ./plan { Pair, Plan, Point, Shape, Slot, are_laid_out }
 import ./refusal { Problem, Refusal }
 import ./runs { Piece, Runs }
 import ./schema { Width }
-import ./shuffle { Shuffle, extended_byte, is_shuffled, vector_size }
-import ./tiling {
-  boundaries_are_items_apart, counted_is_multiple, is_among, is_multiple, multiples_add,
-}
+import ./shuffle { Shuffle, is_shuffled, vector_size }
+import ./tiling { boundaries_are_items_apart, counted_is_multiple, is_multiple, multiples_add }
 
 part proofs/conversion
 
@@ -165,7 +163,8 @@ inline fn Conversion.convert_from(
   spec tiling = @runs.tiling
   var position = piece.first_run, at = Pair {}
   while at.target < piece.end.target - piece.start.target {
-    invariant position >= 0 and is_under_way(part, target, batch.references, at.target)
+    // Each byte so far is right or waits in the batch, and `at` is between two items.
+    invariant is_under_way(part, target, batch.references, at.target)
     invariant part.start.plus(at.point()) == piece.end.point()
       or tiling.is_boundary(position, part.start.plus(at.point()))
 
@@ -181,7 +180,6 @@ inline fn Conversion.convert_from(
     position += 1
     end = @runs.at(position).start.capped_at(piece.end).minus(piece.start)
     while at.target < end.target {
-      invariant is_under_way(part, target, batch.references, at.target)
       invariant are_items(part, run, at.point(), end.point())
 
       size = recipe.group_size.capped_at(end.minus(at))

@@ -13,9 +13,7 @@ import ./records {
 import ./refusal { Problem, Refusal }
 import ./runs { Runs }
 import ./schema { TypeId }
-import ./tiling {
-  Tiling, adding_a_run, appending_runs, counted_is_multiple, is_among, is_multiple, multiples_add,
-}
+import ./tiling { Tiling, adding_a_run, appending_runs, is_among, is_multiple, multiples_add }
 
 part proofs/finder
 
@@ -129,11 +127,7 @@ fn Finder.new(plan: Plan, file_size: Size, sizes: Sizes) -> Finder {
   }
 
   var common_types = List.filled(1 << tag_table_bits, types.values()[0])
-  for tag, record in types {
-    invariant every common in common_types { common.is_in(plan) }
-
-    common_types[tag_hash(tag)] = record
-  }
+  for tag, record in types { common_types[tag_hash(tag)] = record }
 
   tag_size = plan.schema.tag.size(plan.source.width)
   Finder {
@@ -222,6 +216,7 @@ fn Finder.follow<E>(self, edit stretch: Stretch, limit: Int, read: fn(Size, edit
   end = min(limit, @file_size)
   var buffer = List<u8>()
   while stretch.end.source < end {
+    // A proof can't assume anything of a fold's accumulator, so each step keeps it right if it was.
     invariant if (old stretch).is_right(@plan) { stretch.is_right(@plan) }
 
     left = end - stretch.end.source
@@ -243,9 +238,6 @@ fn Stretch.read_next<E>(edit self, edit buffer: [u8], read: fn(Size, edit [u8]) 
 
   read(@end.source, edit buffer)
   @reads = proof_only(@reads + [Read { at: @end.source, bytes: buffer }])
-  prove every file: List<u8> {
-    if are_from(@reads, file) { are_from(old @reads, file) }
-  }
 }
 
 // Adds each record whose tag is in the chunk, at an offset of at most `last_tag`. The chunk begins
@@ -346,8 +338,6 @@ fn Finder.add_segments(self, edit packer: Packer, record: RecordType, start: Pai
       at = at.plus(@plan.shapes[segment.shape].size.times(segment.count))
       proof one_more_segment(@plan, runs, before, packer.runs, segments[..i + 1], record_start)
     }
-
-    proof one_more_record(@plan, old packer.runs, runs, packer.runs, record, start.point(), done)
   }
 }
 

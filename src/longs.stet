@@ -59,9 +59,7 @@ pub fn RangeCheck.new(slots: [Slot]) -> RangeCheck {
   claim result.slots == slots
 
   var rules = List<[u8; vector_size]>()
-  for i, slot in slots {
-    invariant are_rules_for(rules, slots[..i])
-
+  for slot in slots {
     if slot.scalar is not :long | :ulong { continue }
     spec before = rules
     for at in slot.offset.source + 3..slot.offset.source + 7 {

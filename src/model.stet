@@ -152,9 +152,4 @@ pub proof fn longs_keep_their_values(model: Model, slot: Slot, source: [u8], tar
   spec narrow = if model.from is :narrow { source.load_le32(0) } else { target.load_le32(0) }
   spec wide = if model.from is :narrow { target.load_le64(0) } else { source.load_le64(0) }
   claim if slot.scalar is :long { Int(i32.wrap(narrow)) == Int.wrap(wide) } else { narrow == wide }
-
-  prove model.is_field_byte(slot, source, 0, 0, target[0])
-  prove every at, byte in target {
-    byte == extended_byte(slot.scalar, model.from, source, 0, at)
-  }
 }

@@ -1,6 +1,6 @@
 // Finds the block of runs that an offset in the source belongs to, with one read and no search.
 import masks
-import ./blocks { Block, low_bits_count }
+import ./blocks { Block }
 
 part proofs/pages
 
@@ -116,18 +116,12 @@ pub inline fn Pages.block_at(self, blocks: [Block], offset: Size) -> Int {
   started = masks.bitmask_x16(lane => page.lanes[lane] <= wanted) & ((1 << max_starts) - 1)
   if started == (1 << max_starts) - 1 { return @search(blocks, offset) }
 
-  prove every lane in 0..16 {
-    has_bit(started, lane) == (lane < max_starts and page.lanes[lane] <= wanted)
-  }
-
-  prove any lane in 0..max_starts { page.lanes[lane] > wanted }
   prove every position in 0..blocks.size {
     if is_in_block(blocks, position, offset) {
       started.count_ones() == position + 1 - page.blocks_before()
     }
   } by {
     lanes_count_blocks(page, blocks, @bits, offset, position)
-    low_bits_count(started, position - page.blocks_before())
   }
 
   Int(page.blocks_before()) + started.count_ones() - 1
@@ -142,11 +136,6 @@ inline fn Pages.search(self, blocks: [Block], offset: Size) -> Int {
 
   number = page_of(offset, @bits)
   (first, end) = (@list[number].blocks_before(), @list[number + 1].blocks_before())
-  prove every i, block in blocks {
-    (i >= first or block.start.source <= offset) and (i < end or block.start.source > offset)
-  } by {
-    pages_keep_order(block.start.source, offset, @bits)
-  }
 
   Int(first) + blocks[first..end].partition_point(block => block.start.source <= offset) - 1
 }

@@ -4,7 +4,7 @@ import ./blocks { Block, Mark, Packer, Packing, Run, block_size, padded }
 import ./plan { Pair, Plan, Point }
 import ./records { Read }
 import ./schema { TypeId }
-import ./tiling { Tiling, counted_is_multiple, padding_changes_nothing, runs_are_sorted }
+import ./tiling { Tiling, padding_changes_nothing, runs_are_sorted }
 
 // The last block has no items, and starts at the end of both files.
 pub type Runs {
@@ -89,7 +89,6 @@ pub fn Runs.is_boundary(self, plan: Plan, position: Size, point: Pair) -> Bool {
 
   size = plan.shapes[run.shape].size
   count = (point.source - run.start.source) / size.source
-  proof counted_is_multiple(count, size)
   point == run.start.plus(size.times(count))
 }
 

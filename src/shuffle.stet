@@ -63,11 +63,9 @@ pub fn Shuffle.new(slots: [Slot], from: Width, target_size: Size) -> Shuffle {
       steps.push(Step { source: u32(slot.offset.source), target: u32(slot.offset.target) })
     }
 
-    prove are_steps_for(steps, slots[..i], from)
     spec before = steps
     steps[steps.size - 1].add(slot, from)
     proof adds_slot(before, steps, slots[..i], slot, from)
-    prove slots[..i + 1] == slots[..i] + [slot]
   }
 
   var reach = 0, has_gaps = false
@@ -122,8 +120,7 @@ pub inline fn Shuffle.run(self, source: [u8], edit target: [u8], target_size: Si
 
   if @has_gaps { target[..target_size].fill(0) }
   for i, step in @steps {
-    invariant min(reach_of(@steps[..i]), target_size) <= target.size
-      and (not @has_gaps or target_size <= target.size)
+    // The bytes before this step's start are finished, and it overwrites the last one's junk.
     invariant every at in 0..min(next_target(@steps, i, target_size), target_size) {
       at < target.size and is_shuffled(@slots, @from, source, at, target[at])
     }

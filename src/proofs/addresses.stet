@@ -42,18 +42,8 @@ proof fn estimate_is_close(offset: Int, size: Int, reciprocal: Int, estimate: In
 
   spec product = (offset + 1) * reciprocal
   prove (1 << 64) - size <= reciprocal * size < 1 << 64
-  mul_monotonic(reciprocal * size, (1 << 64) - 1, offset + 1)
-  mul_monotonic((1 << 64) - size, reciprocal * size, offset + 1)
-  mul_nonnegative(offset + 1, reciprocal)
   mul_monotonic(estimate * (1 << 64), product, size)
   mul_monotonic(product, (estimate + 1) * (1 << 64), size)
-  mul_monotonic(offset + 1, 1 << 64, size)
-  prove 0 <= rest < 2 * size
-  if rest < size {
-    division_is_unique(offset, size, estimate, rest)
-  } else {
-    division_is_unique(offset, size, estimate + 1, rest - size)
-  }
 }
 
 spec fn AddressMap.capped_offset(self, address: u64) -> Int {
@@ -112,16 +102,10 @@ proof fn run_is_in_its_block(map: AddressMap, offset: Int) {
   )
 
   prove tiling.is_in_run(run, offset)
-  runs_are_sorted(tiling, position * block_size, run)
-  runs_are_sorted(tiling, run + 1, (position + 1) * block_size)
   prove every lane in 0..block_size {
     (tiling.runs[position * block_size + lane].start.source <= offset) == (lane <= run % block_size)
   } by {
-    if lane <= run % block_size {
-      runs_are_sorted(tiling, position * block_size + lane, run)
-    } else {
-      runs_are_sorted(tiling, run + 1, position * block_size + lane)
-    }
+    if lane <= run % block_size { runs_are_sorted(tiling, position * block_size + lane, run) }
   }
 }
 
@@ -133,7 +117,6 @@ proof fn only_inside_is_mapped(model: Model, reference: Reference) {
   claim 0 <= offset < model.tiling.end.source
 
   spec run = model.tiling.run_at(offset)
-  prove model.tiling.is_in_run(run, offset)
   runs_are_sorted(model.tiling, 0, run)
   runs_are_sorted(model.tiling, run + 1, model.tiling.runs.size)
 }
@@ -171,22 +154,4 @@ spec fn is_stored_at(before: [u8], after: [u8], start: Int, number: Int, size: I
     after[at]
       == if start <= at < start + size { byte_of(number, at - start) } else { Int(before[at]) }
   }
-}
-
-proof fn one_more_is_stored(
-  model: Model,
-  references: [Reference],
-  first: [u8],
-  before: [u8],
-  after: [u8],
-  address: Int,
-) {
-  require references.size > 0, are_stored(model, references[..references.size - 1], first, before)
-
-  spec last = references[references.size - 1]
-
-  require last.new_address(model) == address, 0 <= address < 1 << model.from.other().bits
-  require is_stored_at(before, after, last.destination, address, model.from.other().long_size)
-
-  claim are_stored(model, references, first, after)
 }

@@ -15,10 +15,3 @@ proof fn upper_decides(packing: Packing, upper: u16, lower: u8, in_block: Size) 
   claim (upper <= u16.wrap((shifted | Int(packing.lower_mask)) >> 8))
     == (packing.offset_in((u32(upper) << 8) | u32(lower)).source <= in_block)
 }
-
-pub proof fn low_bits_count(mask: u16, last: Int) {
-  require -1 <= last < 16, every k in 0..16 { has_bit(mask, k) == (k <= last) }
-  claim mask == (1 << (last + 1)) - 1
-  claim mask.count_ones() == last + 1
-  claim last < 0 or (mask >> 1).count_ones() == last
-}

@@ -61,11 +61,6 @@ spec fn are_items(part: Part, position: Int, at: Point, end: Point) -> Bool {
 proof fn no_items_are_left(part: Part, position: Int, at: Point, end: Point) {
   require are_items(part, position, at, end), at.target >= end.target
   claim at == end
-
-  spec size = part.model.tiling.shapes[part.model.tiling.runs[position].shape].size
-  prove size.source > 0
-  counted_is_multiple(0, size)
-  multiples_add(Point {}, end.minus(at), size)
 }
 
 // The recipe's first `size` bytes are whole slots, and converting those gives the part's bytes.
@@ -106,11 +101,7 @@ proof fn group_is_items(
   claim is_group(part, recipe, at, size) and are_items(part, position, at.plus(size.point()), end)
 
   multiples_add(recipe.group_size.point(), end.minus(at), shape.size)
-  multiples_add(end.minus(at), recipe.group_size.point(), shape.size)
-  prove is_multiple(size.point(), shape.size)
-  multiples_add(size.point(), end.minus(at), shape.size)
   multiples_add(part.start.plus(at).minus(run.start), size.point(), shape.size)
-  prove are_items(part, position, at.plus(size.point()), end)
 
   spec items = recipe.group_size.source / shape.size.source
   prove every slot in recipe.slots() {
@@ -137,18 +128,6 @@ proof fn no_slot_is_cut(shape: Shape, from: Width, later: Slot, items: Int, size
   }
 
   claim later.ends_by(from, size) or size.is_within(later.offset)
-
-  prove every item in 0..items {
-    every slot in shape.slots {
-      if slot.repeats_as(later, shape.size, item) {
-        later.ends_by(from, size) or size.is_within(later.offset)
-      }
-    }
-  } by {
-    counted_is_multiple(item, shape.size)
-    multiples_add(Point {}.after(item, shape.size), size.point(), shape.size)
-    multiples_add(size.point(), Point {}.after(item, shape.size), shape.size)
-  }
 }
 
 proof fn group_gives_byte(
@@ -175,16 +154,9 @@ proof fn group_gives_byte(
   spec distance = Point {}.after(earlier, shape.size)
   spec items = recipe.group_size.source / shape.size.source
   spec item = Mark { start: part.start.plus(at).plus(distance), shape: run.shape }
-  prove 0 <= earlier and 0 <= offset - distance.target < shape.size.target
-  prove recipe.group_size.target == items * shape.size.target
-  quotient_bound(offset, shape.size.target, items)
-  counted_is_multiple(earlier, shape.size)
   multiples_add(part.start.plus(at).minus(run.start), distance, shape.size)
-  multiples_add(end.minus(at), distance, shape.size)
-  prove is_among(part.model.tiling.shapes, item, run, part.model.tiling.start_of(position + 1))
   prove part.model.tiling.has(item)
   item_is_converted(part, shape, recipe.slots(), items, earlier, at.source, offset, byte)
-  prove part.item_gives(item.seen_from(part.start), at.target + offset, byte)
 }
 
 // A byte of a group is a byte of one of its items.
@@ -213,36 +185,6 @@ proof fn item_is_converted(
     in_item,
     byte,
   )
-
-  prove every item in 0..items {
-    if 0 <= offset - item * shape.size.target < shape.size.target { item == earlier }
-  } by {
-    index_splits(item, offset - item * shape.size.target, shape.size.target)
-    index_splits(earlier, in_item, shape.size.target)
-  }
-
-  prove every slot in shape.slots {
-    every later in group {
-      if slot.repeats_as(later, shape.size, earlier) and slot.covers(part.model.from, in_item) {
-        part.model.is_field_byte(
-          slot,
-          part.source,
-          start + earlier * shape.size.source + slot.offset.source,
-          in_item - slot.offset.target,
-          byte,
-        )
-      }
-    }
-  } by {
-    prove later.covers(part.model.from, offset)
-    prove part.model.is_field_byte(
-      later,
-      part.source,
-      start + later.offset.source,
-      offset - later.offset.target,
-      byte,
-    )
-  }
 
   prove every slot in shape.slots {
     any later in group { slot.repeats_as(later, shape.size, earlier) }
@@ -301,23 +243,6 @@ proof fn link_is_fit(part: Part, recipe: Recipe, at: Point, size: Pair, link: Li
   spec reference = link.reference(part, at)
   claim is_fit(part, reference)
     and at.source + link.source + part.model.from.long_size <= part.source.size
-
-  if reference.new_address(part.model) is some(moved)
-      and 0 <= moved < 1 << part.model.from.other().bits {
-    prove every byte in reference.destination
-        ..reference.destination + part.model.from.other().long_size {
-      part.gives(byte, byte_of(moved, byte - reference.destination))
-    } by {
-      prove byte - at.target < size.target
-      prove part.model.is_converted(
-        recipe.slots(),
-        part.source,
-        at.source,
-        byte - at.target,
-        byte_of(moved, byte - reference.destination),
-      )
-    }
-  }
 }
 
 // After the shuffle and the range check, only the references that aren't null are left to do.
@@ -351,36 +276,6 @@ proof fn shuffle_leaves_references(
           output[offset],
         )
       }
-    } by {
-      prove slot.ends_by(part.model.from, size)
-      prove slot.scalar is not :ref
-        or (part.model.word_at(part.source, at.source + slot.offset.source) else 0) == 0
-      field_is_shuffled(part, slot, group, at.source, offset - slot.offset.target)
     }
-
-    prove part.model.is_converted(recipe.slots(), part.source, at.source, offset, output[offset])
   }
-}
-
-proof fn field_is_shuffled(part: Part, slot: Slot, group: [u8], start: Int, byte: Int) {
-  spec from = part.model.from
-  spec end = slot.offset.source + slot.scalar.size(from)
-
-  require 0 <= start, start + end <= part.source.size, end <= group.size, 0 <= byte < 8
-  require every i in 0..end { group[i] == part.source[start + i] }
-  require slot.scalar is not :ref
-    or (part.model.word_at(part.source, start + slot.offset.source) else 0) == 0
-  require if from is :wide and slot.scalar is :long | :ulong {
-    fits(slot.scalar, group.load_le64(slot.offset.source))
-  }
-
-  claim part.model.is_field_byte(
-    slot,
-    part.source,
-    start + slot.offset.source,
-    byte,
-    extended_byte(slot.scalar, from, group, slot.offset.source, byte),
-  )
-
-  prove part.model.new_address(0, slot.points_to) == 0
 }

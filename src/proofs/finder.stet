@@ -69,8 +69,6 @@ proof fn joined_is_right(first: Stretch, next: Stretch, both: Stretch, plan: Pla
       is_part_of(plan, file, both.start, both.tiling(plan), both.records)
     }
   } by {
-    prove are_from(first.reads, file) and are_from(next.reads, file)
-    prove is_part_of(plan, file, first.start, first.tiling(plan), first.records)
     prove is_part_of(plan, file, next.start, next.tiling(plan), next.records)
     prove every item: Mark {
       item.seen_from(first.end.point())
@@ -129,21 +127,6 @@ proof fn row_is_in_file(
 
   if count == 0 { return }
   row_is_in_file(plan, file, chunk, first, record, start, count - 1)
-  spec last = start.after(count - 1, record.size)
-  type_is_in_file(plan, file, chunk, last.source - chunk.at, record.id)
-  prove record_size(plan, record.id) == record.size.point()
-  prove every item: Mark {
-    item.seen_from(last).seen_from(record.size.point()) == item.seen_from(end)
-  }
-}
-
-proof fn type_is_in_file(plan: Plan, file: [u8], chunk: Read, at: Int, id: Int) {
-  require appears_at(file, chunk.bytes, chunk.at), type_at(plan, chunk.bytes, at) == id
-  claim type_at(plan, file, chunk.at + at) == id
-
-  spec size = plan.schema.tag.size(plan.source.width)
-  prove at + size <= chunk.bytes.size
-  prove chunk.bytes[at..at + size] == file[chunk.at + at..chunk.at + at + size]
 }
 
 // The runs `after` have the items of those `before`, which end at `start`, and then a row's.
@@ -204,29 +187,6 @@ proof fn one_more_segment(
   adding_a_run(tiling_of(plan, before, at), tiling_of(plan, after, end), last.shape, last.count)
 }
 
-proof fn one_more_record(
-  plan: Plan,
-  first: [Mark],
-  before: [Mark],
-  after: [Mark],
-  record: RecordType,
-  start: Point,
-  count: Int,
-) {
-  require record.is_in(plan), count >= 0, adds_row(plan, first, before, record, start, count)
-  require adds_segments(
-    plan,
-    before,
-    after,
-    plan.segments[record.id],
-    start.after(count, record.size),
-  )
-  claim adds_row(plan, first, after, record, start, count + 1)
-
-  prove start.after(count, record.size).plus(total_size(plan.shapes, plan.segments[record.id]))
-    == start.after(count + 1, record.size)
-}
-
 proof fn row_of_one_shape(
   plan: Plan,
   record: RecordType,
@@ -242,31 +202,17 @@ proof fn row_of_one_shape(
     == is_among(plan.shapes, item, Mark { start, shape }, start.after(count, record.size))
 
   spec size = record.size
-  prove total_size(plan.shapes, plan.segments[record.id][..0]) == Point {}
-  prove size == plan.shapes[shape].size
-  if count == 0 {
-    if is_multiple(item.start.minus(start), size) {
-      multiples_add(item.start.minus(start), item.start.minus(start), size)
-    }
-
-    return
-  }
+  if count == 0 { return }
 
   row_of_one_shape(plan, record, shape, start, count - 1, item)
   spec length = Point {}.after(count - 1, size)
   spec last = start.plus(length)
-  counted_is_multiple(count - 1, size)
-  if is_multiple(item.start.minus(start), size) {
-    multiples_add(length, item.start.minus(start), size)
-  }
 
   if is_multiple(item.start.minus(last), size) {
     multiples_add(item.start.minus(last), length, size)
   }
 
   prove not segments_have(plan.shapes, plan.segments[record.id][..0], item.seen_from(last))
-  prove segments_have(plan.shapes, plan.segments[record.id], item.seen_from(last))
-    == is_among(plan.shapes, item, Mark { start: last, shape }, start.after(count, size))
 }
 
 proof fn one_run_is_a_row(
@@ -283,7 +229,6 @@ proof fn one_run_is_a_row(
 
   spec shape = record.only_shape else 0
   spec end = start.after(count, record.size)
-  row_of_one_shape(plan, record, shape, start, count, Mark { start, shape })
   adding_a_run(tiling_of(plan, before, start), tiling_of(plan, after, end), shape, count)
   prove every item: Mark {
     row_has(plan, record, start, count, item)
@@ -315,14 +260,11 @@ proof fn longer_is_right(
 
   claim after.is_right(plan)
 
-  prove before.tiling(plan).is_sound()
-    and before.tiling(plan).start_of(0) == Point { source: before.start }
   prove every file: List<u8> {
     if are_from(after.reads, file) {
       is_part_of(plan, file, after.start, after.tiling(plan), after.records)
     }
   } by {
-    prove is_part_of(plan, file, before.start, before.tiling(plan), before.records)
     row_is_in_file(plan, file, chunk, first, record, before.end.point(), count)
   }
 }

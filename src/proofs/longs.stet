@@ -37,11 +37,6 @@ spec fn keeps_rules(scalar: Scalar, group: [u8], at: Int) -> Bool {
   every k in at + 3..at + 7 { breach(rule_for(scalar), group[k], group[k + 1]) == 0 }
 }
 
-proof fn fits_by_bytes(scalar: Scalar, group: [u8], at: Int) {
-  require 0 <= at, at + 8 <= group.size
-  claim fits(scalar, group.load_le64(at)) == keeps_rules(scalar, group, at)
-}
-
 proof fn kept_means_fit(rules: [[u8; vector_size]], slots: [Slot], group: [u8], size: Int) {
   require are_rules_for(rules, slots)
   claim if size < group.size and cuts_no_long(slots, size) {
@@ -53,7 +48,5 @@ proof fn kept_means_fit(rules: [[u8; vector_size]], slots: [Slot], group: [u8], 
       fits(slot.scalar, group.load_le64(slot.offset.source))
         == keeps_rules(slot.scalar, group, slot.offset.source)
     }
-  } by {
-    fits_by_bytes(slot.scalar, group, slot.offset.source)
   }
 }

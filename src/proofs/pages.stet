@@ -21,22 +21,12 @@ spec fn Page.describes(self, number: Int, blocks: [Block], bits: PageBits) -> Bo
   }
 }
 
-proof fn pages_keep_order(a: Size, b: Size, bits: PageBits) {
-  claim (a <= b)
-      == (page_of(a, bits) < page_of(b, bits)
-        or (page_of(a, bits) == page_of(b, bits) and in_page(a, bits) <= in_page(b, bits))) by {
-    cases bits
-  }
-}
-
 proof fn pages_are_sorted(blocks: [Block], bits: PageBits) {
   require are_sorted(blocks)
   claim every j in 0..blocks.size {
     every i in 0..j {
       page_of(blocks[i].start.source, bits) <= page_of(blocks[j].start.source, bits)
     }
-  } by {
-    pages_keep_order(blocks[i].start.source, blocks[j].start.source, bits)
   }
 }
 
@@ -64,7 +54,5 @@ proof fn lanes_count_blocks(
       == (page_of(block.start.source, bits) < number
         or (page_of(block.start.source, bits) == number
           and in_page(block.start.source, bits) <= in_page(offset, bits)))
-  } by {
-    pages_keep_order(block.start.source, offset, bits)
   }
 }

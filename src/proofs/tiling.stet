@@ -42,21 +42,7 @@ proof fn repeats_change_nothing(before: Tiling, count: Int) {
   claim after.is_sound()
   claim every item: Mark { after.has(item) == before.has(item) }
 
-  counted_is_multiple(0, shape_size(before.shapes, last.shape))
-  prove every position in 0..before.runs.size - 1 {
-    after.runs[position] == before.runs[position]
-      and after.start_of(position + 1) == before.start_of(position + 1)
-  }
-
-  prove every position in before.runs.size - 1..after.runs.size { after.runs[position] == last }
   prove after.runs[after.runs.size - 1] == last and after.start_of(after.runs.size) == before.end
-  prove every item: Mark {
-    if before.has(item) { after.has(item) }
-  }
-
-  prove every item: Mark {
-    if after.has(item) { before.has(item) }
-  }
 }
 
 proof fn joined_has_both(first: Tiling, second: Tiling) {
@@ -66,33 +52,6 @@ proof fn joined_has_both(first: Tiling, second: Tiling) {
   spec both = Tiling { ..second, runs: first.runs + second.runs }
   claim both.is_sound()
   claim every item: Mark { both.has(item) == (first.has(item) or second.has(item)) }
-
-  prove every position in 0..first.runs.size {
-    both.runs[position] == first.runs[position]
-      and both.start_of(position + 1) == first.start_of(position + 1)
-  }
-
-  prove every position in 0..second.runs.size {
-    both.runs[first.runs.size + position] == second.runs[position]
-      and both.start_of(first.runs.size + position + 1) == second.start_of(position + 1)
-  }
-
-  prove every position in first.runs.size..both.runs.size {
-    both.runs[position] == second.runs[position - first.runs.size]
-      and both.start_of(position + 1) == second.start_of(position - first.runs.size + 1)
-  }
-
-  prove every item: Mark {
-    if first.has(item) { both.has(item) }
-  }
-
-  prove every item: Mark {
-    if second.has(item) { both.has(item) }
-  }
-
-  prove every item: Mark {
-    if both.has(item) { first.has(item) or second.has(item) }
-  }
 }
 
 // `after` has the items of `before`, and then more of one shape.
@@ -125,14 +84,12 @@ pub proof fn adding_a_run(before: Tiling, after: Tiling, shape: Int, count: Int)
     return
   }
 
-  counted_is_multiple(count, size)
   if before.runs.last()?.shape == shape {
     lengthening_a_run(before, after.end)
     return
   }
 
   spec added = Tiling { ..after, runs: [run] }
-  prove added.is_sound()
   prove every item: Mark {
     added.has(item) == is_among(after.shapes, item, run, after.end)
   }
@@ -159,8 +116,6 @@ proof fn lengthening_a_run(before: Tiling, end: Point) {
   spec length = before.end.minus(last.start)
   spec next = Mark { start: before.end, shape: last.shape }
   multiples_add(length, end.minus(before.end), size)
-  multiples_add(end.minus(before.end), length, size)
-  prove after.is_sound()
   prove every item: Mark {
     is_among(before.shapes, item, last, end)
       == (is_among(before.shapes, item, last, before.end)
@@ -173,18 +128,6 @@ proof fn lengthening_a_run(before: Tiling, end: Point) {
     if is_multiple(item.start.minus(before.end), size) {
       multiples_add(item.start.minus(before.end), length, size)
     }
-  }
-
-  prove every item: Mark {
-    if before.has(item) { after.has(item) }
-  }
-
-  prove every item: Mark {
-    if is_among(before.shapes, item, next, end) { after.has(item) }
-  }
-
-  prove every item: Mark {
-    if after.has(item) { before.has(item) or is_among(before.shapes, item, next, end) }
   }
 }
 
@@ -213,19 +156,11 @@ pub proof fn appending_runs(before: Tiling, later: Tiling, after: Tiling, distan
       and moved.start_of(position + 1) == later.start_of(position + 1).moved(distance)
   }
 
-  prove moved.is_sound()
-  prove every item: Mark {
-    if moved.has(item) { later.has(item.moved(-distance)) }
-  }
-
   prove every item: Mark {
     if later.has(item.moved(-distance)) { moved.has(item) }
   }
 
-  if later.runs.is_empty() {
-    prove after == before
-    return
-  }
+  if later.runs.is_empty() { return }
 
   padding_changes_nothing(before)
   joined_has_both(Tiling { ..before, runs: padded(before.runs) }, moved)
@@ -239,10 +174,6 @@ pub proof fn runs_are_sorted(tiling: Tiling, first: Int, later: Int) {
 
   if first == later { return }
   runs_are_sorted(tiling, first, later - 1)
-  if tiling.runs.get(later - 1) is some(run) {
-    spec length = tiling.start_of(later).minus(run.start)
-    multiples_add(length, length, shape_size(tiling.shapes, run.shape))
-  }
 }
 
 // Each byte of the source belongs to just one item.
@@ -256,10 +187,7 @@ pub proof fn item_at_is_the_one(tiling: Tiling, item: Mark, offset: Int) {
   spec position = tiling.run_at(offset)
   if tiling.item_at(offset) == item {
     spec run = tiling.runs[position]
-    prove is_multiple(tiling.start_of(position + 1).minus(run.start), size)
-    prove size.source > 0
     counted_is_multiple((offset - run.start.source) / size.source, size)
-    prove is_among(tiling.shapes, item, run, tiling.start_of(position + 1))
     return
   }
 
@@ -269,15 +197,10 @@ pub proof fn item_at_is_the_one(tiling: Tiling, item: Mark, offset: Int) {
     }
   } by {
     item_is_inside(tiling, own, item)
-    runs_are_sorted(tiling, 0, own)
-    runs_are_sorted(tiling, own + 1, tiling.runs.size)
     if item.start.source <= offset < item.start.source + size.source {
       if own < position { runs_are_sorted(tiling, own + 1, position) }
-      if position < own { runs_are_sorted(tiling, position + 1, own) }
-      prove position == own
       spec distance = item.start.minus(tiling.runs[own].start)
       prove distance == Point {}.after(distance.source / size.source, size)
-      index_splits(distance.source / size.source, offset - item.start.source, size.source)
     }
   }
 }
@@ -294,8 +217,6 @@ pub proof fn item_is_inside(tiling: Tiling, position: Int, item: Mark) {
 
   claim start.source <= item.start.source and item.start.source + size.source <= end.source
   claim start.target <= item.start.target and item.start.target + size.target <= end.target
-
-  multiples_add(item.start.minus(start), end.minus(start), size)
 }
 
 // From one boundary, there are whole items up to the end of its run or a later boundary, whichever
@@ -320,18 +241,13 @@ pub proof fn boundaries_are_items_apart(
       and stop.target <= next.target
       and is_multiple(stop.minus(point), size))
 
-  boundary_is_inside(tiling, position, point)
   boundary_is_inside(tiling, last, stop)
   if last < position { runs_are_sorted(tiling, last + 1, position) }
   if position < last { runs_are_sorted(tiling, position + 1, last) }
-  prove position <= last and position < tiling.runs.size
 
   spec start = tiling.start_of(position)
   multiples_add(point.minus(start), next.minus(start), size)
-  if position == last {
-    multiples_add(point.minus(start), stop.minus(start), size)
-    multiples_add(stop.minus(start), point.minus(start), size)
-  }
+  if position == last { multiples_add(point.minus(start), stop.minus(start), size) }
 }
 
 proof fn boundary_is_inside(tiling: Tiling, position: Int, point: Point) {
@@ -342,14 +258,6 @@ proof fn boundary_is_inside(tiling: Tiling, position: Int, point: Point) {
   claim start.source <= point.source <= next.source and start.target <= point.target <= next.target
   claim if tiling.runs.get(position) is some(run) {
     is_multiple(point.minus(start), shape_size(tiling.shapes, run.shape))
-  }
-
-  runs_are_sorted(tiling, position, position + 1)
-  if tiling.runs.get(position) is some(run) {
-    spec size = shape_size(tiling.shapes, run.shape)
-    prove is_multiple(next.minus(start), size) and size.source > 0
-    counted_is_multiple(0, size)
-    multiples_add(point.minus(start), next.minus(start), size)
   }
 }
 
@@ -373,10 +281,5 @@ pub proof fn items_never_overlap(tiling: Tiling, a: Mark, b: Mark) {
     item_is_inside(tiling, j, b)
     if i < j { runs_are_sorted(tiling, i + 1, j) }
     if j < i { runs_are_sorted(tiling, j + 1, i) }
-    if i == j {
-      spec start = tiling.runs[i].start
-      multiples_add(a.start.minus(start), b.start.minus(start), shape_size(tiling.shapes, a.shape))
-      multiples_add(b.start.minus(start), a.start.minus(start), shape_size(tiling.shapes, a.shape))
-    }
   }
 }
