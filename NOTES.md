@@ -10,6 +10,8 @@ SPEC.md is a brief, and gives no file format. These are the choices that the own
   plain bytes or an integer, but only if it holds no `long` and no reference.
 - **Do any references point just past the end of an array?** That address can't be told from the
   address of what follows, so it moves with the next field, or is refused if it's in padding.
+- **May a run that's killed outright leave its hidden draft?** Rule 6 is taken to allow that, since
+  the run gets no chance to remove it. The output itself is never partial.
 
 ## Rules that must always hold
 1. Every reference reaches the same record and field afterward, and null stays null. A file with a
@@ -36,9 +38,8 @@ SPEC.md is a brief, and gives no file format. These are the choices that the own
 - An empty snapshot converts to an empty one.
 - The input and the output have to be regular files, and not pipes. An existing output is replaced,
   unless it's the input or the schema.
-- SIGINT, SIGTERM or SIGHUP stops a conversion and removes its draft. The program then ends by that
-  signal, and prints nothing.
-- A run that gets no chance to clean up leaves a hidden draft, `.NAME.….saving~`, beside the output
-  until the next run to that output. That's after SIGKILL, a second Ctrl-C, a panic or a power loss,
-  or if the disk holds it up for a minute after a signal.
+- After SIGINT, SIGTERM or SIGHUP, the program ends by that signal, and prints no message about it.
+  A signal that comes as the draft is being renamed may leave the whole new output.
+- A run has a minute to remove its draft after a signal. If the disk holds it up for longer, or the
+  run panics, the draft is left as it is after SIGKILL.
 - A record can't be nested in another type, and no field of a record can be named `tag`.

@@ -17,6 +17,10 @@ convert. A file that can't be converted is refused, and nothing is written:
 The exit code is 1 for a refusal, 2 for a mistake in the command or the schema, and 3 if a file
 can't be read or written.
 
+The output is written as a hidden draft beside it, and renamed once it's whole. Ctrl-C, SIGTERM and
+SIGHUP remove the draft. A run that can't clean up, as after SIGKILL, a second Ctrl-C or a power
+loss, leaves `.NAME.….saving~` there until the next run to that output. It's safe to delete.
+
 ## Snapshots
 A snapshot is a little-endian copy of memory, with no header. Its records follow one another, and
 each begins with a tag that gives its type. A reference is 0 for null, or else the address of a
@@ -69,22 +73,48 @@ about 1.3 seconds and narrows in about 1.2, with 36 MB. An output that's a symbo
 in order, and takes nearly twice as long.
 
 ## What's proved
-- Given each field's size and alignment, a type that's laid out has every field aligned and inside
-  it, with no overlap, and no more padding before a field than it needs. Working out those sizes and
-  alignments from the schema is only tested.
-- The rules that narrowing tests on a `long`'s or a `ulong`'s bytes accept it exactly when 32 bits
-  keep its value. That the vector code tests them on the right bytes of every such field is only
-  tested.
-- A conversion starts only after a check that its output isn't the same file as its input.
+A *plan* flattens each record type into *items*, which list where each scalar is in both files. The
+proofs cover the layouts that a plan is made from, and both passes that use it. Flattening is only
+tested, and so are reading and writing the files.
+
+- **Layouts** (src/layout.stet). Each field has the size and alignment that the parsed schema gives
+  it, and is at the first offset that suits it, so no two overlap. Each type has just the padding
+  that its alignment needs, and each record is then padded to the records' alignment.
+- **Guesses** (src/finder.stet). If the first pass succeeds, it has found just the items that
+  following the tags in order finds, at the same offsets in both files, and has counted the records.
+  That's so whatever was guessed, as long as each read gave the file's bytes.
+- **References** (src/addresses.stet). The address of a field becomes that of the same field of the
+  same item, and null stays null. Any other address is refused, and so is a `ref<Record>` that isn't
+  to where the plan says such a record starts. That covers the packing of the runs, the searches of
+  pages and blocks, and the division.
+- **Numbers** (src/longs.stet, src/model.stet). The vector check passes a group of items exactly
+  when every `long` and `ulong` in it fits in 32 bits. One that's converted keeps its value.
+- **Output** (src/conversion.stet). If a piece is converted, every value in it could be, and each
+  byte of its output is the field-by-field conversion (src/model.stet) of the bytes that were read.
+  Its padding is zero, whatever the buffer held before. The pieces that a file is cut into follow
+  one another, from its start to its end.
+- **The input** (src/main.stet). A conversion starts only after a check that its output isn't the
+  same file as its input or its schema.
+
+These are about calls that return. They don't rule out a panic, or show that a sound schema or file
+is never refused. The lemmas are in src/proofs/.
+
+## What's checked as it runs
+- Every tag, reference and narrowed value, and that the input's size and modification time haven't
+  changed meanwhile.
+- What the proofs need of the code that isn't proved: a plan's fields are in order and don't
+  overlap, a record's items add up to its size, the first pass ends at the file's end, and each
+  piece starts and ends between items. A failure there is a bug, and the program panics.
+- A piece is only refused if a field-by-field search of it finds a bad value too.
 
 ## What's only tested
-- Finding the records, the shuffles, the relocation, the zeroed padding, the refusals and the round
-  trip are compared with a plain field-by-field conversion (src/plain.tests), on random schemas and
-  snapshots, both sound and damaged.
+- Whole conversions are compared with a plain version that shares only the parser (src/plain.tests),
+  on random schemas and snapshots, both sound and damaged. That's what covers flattening, reading
+  and writing each piece at its own offset, accepting every sound file, the round trip, and which
+  problem a refusal names, whatever was guessed and whichever core finishes first.
+- The parser is tested on examples, and so is refusing a type or a file that's too large.
 - The example converts to just the bytes that gcc lays out, and gcc confirms the listed layouts of
   500 random structs.
-- A kill, a power loss or a failing disk leaves the old output or the whole new one.
+- A kill, a power loss or a failing disk leaves the old output or the whole new one. Ctrl-C, SIGTERM
+  and SIGHUP also leave no draft (test/interrupt.py).
 - Files that fill the 32-bit address space convert both ways (slow/largest.sh).
-
-As it runs, the program checks every tag, reference and narrowed value, and that the input's size
-and modification time haven't changed meanwhile.
