@@ -118,6 +118,18 @@ test "an input that's written to between the passes is an error" {
   }) fails io.Error { reason: :changed, .. }
 }
 
+test "an input that's saved again between the passes isn't blamed for a bad reference" {
+  io.save("in", wide_list(20))
+  input = io.open("in")
+  started = draft.start("out") else panic("it's a new file")
+
+  // Both versions are sound, but the longer one has references beyond the end of the shorter.
+  expect with_runs(list_plan(:wide), input, conversion => {
+    io.open_to_write("in").write_at(0, wide_list(30))
+    write_anywhere(conversion, input, started, small)
+  }) fails io.Error { reason: :changed, .. }
+}
+
 test "an input that has shrunk is an error" {
   Fs.files["short"] = [1, 2, 3]
   var buffer = [u8(0); 4]
