@@ -57,6 +57,9 @@ fn with_runs<E>(
   file: io.File,
   write: fn(Conversion) fails E | io.Error | Refusal,
 ) -> Runs {
+  // A snapshot is only converted or refused if it stayed the same throughout.
+  claim if succeeds or fails Refusal(_) { io.File.fail_if_changed returned _ }
+
   file.fail_if_changed(() => {
     found = finder.find(
       plan,
