@@ -51,6 +51,8 @@ pub fn convert(plan: Plan, input: Path, output: Path, sizes: Sizes = Sizes {}) -
   converted else panic("the save succeeded")
 }
 
+type Verdict = converted(Runs) | refused(Refusal)
+
 // Makes the first pass, and calls `write` to make the second. Both have to see the same bytes.
 fn with_runs<E>(
   plan: Plan,
@@ -60,16 +62,30 @@ fn with_runs<E>(
   // A snapshot is only converted or refused if it stayed the same throughout.
   claim if succeeds or fails Refusal(_) { io.File.fail_if_changed returned _ }
 
-  file.fail_if_changed(() => {
-    found = finder.find(
-      plan,
-      file.size(),
-      finder.Sizes {},
-      (at, edit buffer) => fill(file, at, edit buffer),
-    )
-    write(Conversion(plan, found))
-    found
+  // A file that changes can look damaged, so a refusal is held back until that's been ruled out.
+  verdict = file.fail_if_changed(() => {
+    Verdict.converted(make_passes(plan, file, write)) catch Refusal(e) { :refused(e) }
   })
+
+  match take verdict {
+    :converted(found) => found
+    :refused(refusal) => fail refusal
+  }
+}
+
+fn make_passes<E>(
+  plan: Plan,
+  file: io.File,
+  write: fn(Conversion) fails E | io.Error | Refusal,
+) -> Runs {
+  found = finder.find(
+    plan,
+    file.size(),
+    finder.Sizes {},
+    (at, edit buffer) => fill(file, at, edit buffer),
+  )
+  write(Conversion(plan, found))
+  found
 }
 
 fn write_anywhere(conversion: Conversion, input: io.File, output: Draft, sizes: Sizes) {
