@@ -15,6 +15,14 @@ cat narrow | "$PROGRAM" widen "$example/shop.schema" /dev/stdin piped || code=$?
 [ "$code" = 3 ]
 [ "$(ls -A | xargs)" = "narrow wide" ]
 
+# Nor may a file that reports a size of 0, but has bytes to read.
+if [ -f /proc/version ]; then
+  code=0
+  "$PROGRAM" widen "$example/shop.schema" /proc/version wide || code=$?
+  [ "$code" = 3 ]
+  cmp wide "$example/shop.64"
+fi
+
 # An output that's replaced keeps its mode, and one that's a link stays a link.
 chmod 640 narrow
 "$PROGRAM" widen "$example/shop.schema" "$example/shop.32" narrow
