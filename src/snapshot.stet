@@ -78,6 +78,13 @@ fn make_passes<E>(
   file: io.File,
   write: fn(Conversion) fails E | io.Error | Refusal,
 ) -> Runs {
+  // No bytes are left out: a read just after the last record found that the file ends there.
+  claim if succeeds {
+    any io.File.read_at(_, at, buffer) returned count {
+      at == result.size().source and count == 0 < buffer.size
+    }
+  }
+
   found = finder.find(
     plan,
     file.size(),
