@@ -85,12 +85,12 @@ fn make_passes<E>(
     }
   }
 
-  found = finder.find(
-    plan,
-    file.size(),
-    finder.Sizes {},
-    (at, edit buffer) => fill(file, at, edit buffer),
-  )
+  // Some files have more bytes than their size says, as those of procfs do.
+  size = file.size()
+  var beyond = [u8(0)]
+  if file.read_at(size, edit beyond) > 0 { fail file.error(:changed) }
+
+  found = finder.find(plan, size, finder.Sizes {}, (at, edit buffer) => fill(file, at, edit buffer))
   write(Conversion(plan, found))
   found
 }
