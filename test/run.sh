@@ -42,3 +42,15 @@ for output in folder pipe absent/file new/ narrow/; do
 done
 [ -p pipe ]
 [ "$(ls -A | xargs)" = "folder link narrow pipe wide" ]
+
+# Standard output that can't be written is like any other such file. The conversion still stands.
+if [ -c /dev/full ]; then
+  code=0
+  "$PROGRAM" layout "$example/shop.schema" > /dev/full || code=$?
+  [ "$code" = 3 ]
+
+  code=0
+  "$PROGRAM" widen "$example/shop.schema" "$example/shop.32" unreported > /dev/full || code=$?
+  [ "$code" = 3 ]
+  cmp unreported "$example/shop.64"
+fi
