@@ -1,5 +1,6 @@
 #!/usr/bin/env python3
 # A signal in the middle of a large conversion ends it, and leaves only the old output.
+import contextlib
 import os
 import signal
 import subprocess
@@ -48,3 +49,30 @@ for output in "out", "link":
     for kind in signal.SIGINT, signal.SIGTERM, signal.SIGHUP:
         for written in 0, 50_000_000:
             interrupt(output, kind, written)
+
+
+# Returns a pipe that nobody reads, and that has no room left.
+def full_pipe():
+    _, pipe = os.pipe()
+    os.set_blocking(pipe, False)
+    with contextlib.suppress(BlockingIOError):
+        while True:
+            os.write(pipe, bytes(4096))
+    os.set_blocking(pipe, True)
+    return pipe
+
+
+# A signal also ends a run that's waiting to print its summary, without a grace period.
+def interrupt_summary():
+    open("empty", "w").close()
+    command = [os.environ["PROGRAM"], "widen", "schema", "empty", "out"]
+    run = subprocess.Popen(command, preexec_fn=restore_signals, stdout=full_pipe())
+    try:
+        time.sleep(0.5)
+        run.terminate()
+        assert run.wait(timeout=20) == -signal.SIGTERM, run.returncode
+    finally:
+        run.kill()
+
+
+interrupt_summary()
