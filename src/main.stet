@@ -47,7 +47,7 @@ fn convert(from: Width, schema_path: Path, input: Path, output: Path) {
   converted = snapshot.convert(plan, input, output)
   size = converted.size()
   records = converted.records.with_noun("record", "records")
-  Console.print("converted {records}, from {size.source} bytes to {size.target}")
+  io.write_stdout("converted {records}, from {size.source} bytes to {size.target}\n")
 }
 
 fn run(command: Command) {
