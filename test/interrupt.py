@@ -2,10 +2,14 @@
 # A signal in the middle of a large conversion ends it, and leaves only the old output.
 import contextlib
 import os
+import resource
 import signal
 import subprocess
 import sys
 import time
+
+STOP_SIGNALS = signal.SIGINT, signal.SIGTERM, signal.SIGHUP, signal.SIGQUIT, signal.SIGXCPU
+resource.setrlimit(resource.RLIMIT_CORE, (0, 0))  # The last two would dump core.
 
 with open("schema", "w") as schema:
     schema.write("record Blank = 0 { value: long, next: ref, count: u32 }")
@@ -22,7 +26,7 @@ def drafts():
 
 # A script that's run in the background may start with some signals ignored.
 def restore_signals():
-    for kind in signal.SIGINT, signal.SIGTERM, signal.SIGHUP:
+    for kind in STOP_SIGNALS:
         signal.signal(kind, signal.SIG_DFL)
 
 
@@ -46,7 +50,7 @@ def interrupt(output, kind, written):
 
 
 for output in "out", "link":
-    for kind in signal.SIGINT, signal.SIGTERM, signal.SIGHUP:
+    for kind in STOP_SIGNALS:
         for written in 0, 50_000_000:
             interrupt(output, kind, written)
 
