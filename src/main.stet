@@ -4,6 +4,7 @@ import io
 import scan
 import sockets
 import system
+import unix
 import ./layout { Layout }
 import ./listing
 import ./parser
@@ -22,7 +23,9 @@ Command is cli.Cli
 
 type OutputIsInput {}
 
-// How long a run has to remove its draft after a signal. It may be waiting for a slow disk.
+const stop_signals: List<unix.SignalKind> = [:int, :term, :hup, :quit, :xcpu]
+
+// How long a run has to remove its draft after one of them. It may be waiting for a slow disk.
 const grace_period = 60s
 
 fn read_schema(path: Path) -> Schema { parser.parse(io.read_text(path)) }
@@ -80,7 +83,7 @@ fn run_and_report(command: Command) -> u8 {
 fn main() -> u8 {
   command = cli.read<Command>("widener") catch e { return cli.report(e) }
   (exit_code, received) =
-    sockets.until_signal([:int, :term, :hup], grace_period, () => run_and_report(command))
+    sockets.until_signal(stop_signals, grace_period, () => run_and_report(command))
   if received is some(signal) { Signals.exit_with_signal(signal) }
   exit_code
 }

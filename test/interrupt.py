@@ -45,7 +45,10 @@ def interrupt(output, kind, written):
     run.send_signal(kind)
     message = run.communicate(timeout=60)[1]
     case = (output, kind, written, run.returncode, message, drafts())
-    assert run.returncode == -kind and message == b"", case
+
+    # The runtime may catch the SIGXCPU that it sends itself, and then exits as a shell reports it.
+    endings = [-kind, 128 + kind] if kind == signal.SIGXCPU else [-kind]
+    assert run.returncode in endings and message == b"", case
     assert os.path.getsize("out") == 3 and not drafts(), case
 
 
