@@ -61,6 +61,14 @@ test "a mistake in the schema or command exits with 2, and a missing file with 3
   })
 }
 
+test "a schema that isn't UTF-8 is a mistake in the schema" with scenarios {
+  with_tool(() => {
+    write_file("latin-1", concat(["# Caf", [0xe9], "\n", list_schema]))
+    expect run_command(each("layout latin-1", "widen shop.32 shop out"))
+      == failure(2, "the schema isn't UTF-8 text")
+  })
+}
+
 test "widen and narrow convert the example" with scenarios {
   with_tool(() => {
     expect run_command("widen shop shop.32 wide")
