@@ -69,6 +69,18 @@ test "a schema that isn't UTF-8 is a mistake in the schema" with scenarios {
   })
 }
 
+test "a schema that can be read is either listed or blamed" (at: u8, bytes: [u8]) with scenarios {
+  with_tool(() => {
+    write_file("edited", concat([shop_schema.bytes[..at], bytes, shop_schema.bytes[at..]]))
+    ended = run_command("layout edited")
+    if ended.stdout.is_empty() {
+      expect ended.exit_code == 2 and ended.stderr.starts_with("widener: the schema")
+    } else {
+      expect ended.exit_code == 0 and ended.stderr.is_empty()
+    }
+  })
+}
+
 test "widen and narrow convert the example" with scenarios {
   with_tool(() => {
     expect run_command("widen shop shop.32 wide")
