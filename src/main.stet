@@ -71,6 +71,7 @@ fn run_and_report(command: Command) -> u8 {
       Refusal(e) => report(1, "{e}")
       scan.ParseError(e) => report(2, "the schema, line {e.line}, column {e.column}: {e.message}")
       layout.Impossible(e) => report(2, "the schema: {e}")
+      io.Error { reason: :not_utf8, .. } => report(2, "the schema isn't UTF-8 text")
       OutputIsInput(_) => report(2, "the output can't be the same file as the input or the schema")
       io.Error { reason: :canceled, .. } => 3  // The program ends by the signal instead.
       io.Error(e) => report(3, "{e}")
