@@ -6,7 +6,8 @@ import ./refusal { Refusal }
 import ./samples { runs_of }
 import ./schema { Width }
 
-test "the pieces cover both files with whole items" (seed: u32, from: Width, max_size: u8) {
+test "the pieces cover both files with whole items" (seed: u32, from: Width, drawn: u8) {
+  max_size: Size = each(Int(drawn), (1 << 56) - Int(drawn))
   var rng = random.new(seed)
   schema = samples.any_schema(edit rng)
   input = samples.any_snapshot(edit rng, schema, from)
@@ -24,7 +25,7 @@ test "the pieces cover both files with whole items" (seed: u32, from: Width, max
     size = plan.shapes[run.shape].size
     expect piece.start == end and end.source < runs.at(piece.first_run + 1).start.source
     expect end == run.start.plus(size.times((end.source - run.start.source) / size.source))
-    expect 0 < piece.end.minus(end).larger() <= max(Int(max_size), size.larger())
+    expect 0 < piece.end.minus(end).larger() <= max(max_size, size.larger())
     end = piece.end
   }
 
