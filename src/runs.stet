@@ -102,7 +102,7 @@ pub fn Runs.cut(self, plan: Plan, whole: Piece, max_size: Size) -> List<Piece> {
     invariant lead_to(pieces, whole.start, start)
 
     room = max(max_size, plan.shapes[@at(first_run).shape].size.larger())
-    limit = start.plus(Pair { source: room, target: room }).capped_at(whole.end)
+    limit = start.plus(Pair { source: room, target: room }.capped_at(whole.end.minus(start)))
     last_run = @last_run_within(limit, first_run)
     last = @at(last_run)
     (size, left) = (plan.shapes[last.shape].size, limit.minus(last.start))
