@@ -3,7 +3,8 @@
 ## Open questions
 SPEC.md is a brief, and gives no file format. These are the choices that the owner should confirm.
 
-- **Are the old servers little-endian?** Both layouts are taken to be.
+- **Are the old servers little-endian?** Both layouts are taken to be. With one-byte tags and no
+  references, a big-endian file isn't refused, and its longs come out wrong.
 - **Is a record's tag its first member, and are all records aligned alike?** The file is taken to be
   a copy of an arena: no header, and each record padded to one alignment that its layout gives.
 - **Do the records have unions or bit fields?** The schema has neither. Either can be described as
@@ -11,7 +12,18 @@ SPEC.md is a brief, and gives no file format. These are the choices that the own
 - **Do any references point just past the end of an array?** That address can't be told from the
   address of what follows, so it moves with the next field, or is refused if it's in padding.
 - **May a run that's killed outright leave its hidden draft?** Rule 6 is taken to allow that, since
-  the run gets no chance to remove it. The output itself is never partial.
+  the run gets no chance to remove it. The output itself is never partial. The same goes for a
+  panic, a lack of memory, and a signal that isn't a request to stop, such as SIGALRM. A draft with
+  no name would avoid that, but Stet's library has no way to give one a name afterward.
+- **Should a new output be as private as its input?** A snapshot of memory may hold secrets, but an
+  input of mode 600 gives an output with the usual mode, such as 644. One that's replaced keeps its
+  own. The alternative is to copy the input's mode.
+- **What's the largest alignment that's needed?** Up to 2^31 is accepted, for scalars too. A schema
+  with an alignment of gigabytes, or with a huge array of scalars that only one layout aligns to
+  kilobytes, can use up the machine's memory. The alternative is to refuse such alignments.
+- **Might a schema come from a Windows editor, or have numbers from C in octal?** A byte-order mark
+  is refused as a mistake at line 1, column 1, and `010` is ten. The alternatives are to skip the
+  mark, and to refuse a leading 0.
 
 ## Rules that must always hold
 1. Every reference reaches the same record and field afterward, and null stays null. A file with a
@@ -27,6 +39,8 @@ SPEC.md is a brief, and gives no file format. These are the choices that the own
 ## Other rules
 - A refusal names one problem. A bad tag, a record that's cut short or a record that's beyond the
   address space comes first, wherever it is. Otherwise it's the first bad field in the file.
+- An input that has changed during the run is reported as that, and not refused for what was read.
+  So is one that has more or fewer bytes than its size says, as a file of procfs does.
 - A reference into padding, into the middle of a number or outside the file is refused. That
   includes a marker such as `(void *) -1`, which can be kept by describing its field as a `long`
   if the field never holds a real address.
@@ -38,7 +52,11 @@ SPEC.md is a brief, and gives no file format. These are the choices that the own
 - An empty snapshot converts to an empty one.
 - The input and the output have to be regular files, and not pipes. An existing output is replaced,
   unless it's the input or the schema.
-- After SIGINT, SIGTERM or SIGHUP, the program ends by that signal, and prints no message about it.
+- A file that has the name of the output's draft is taken for a leftover and removed, even if it
+  was given as the input.
+- A schema has to be UTF-8, even in its comments.
+- After SIGINT, SIGTERM, SIGHUP, SIGQUIT or SIGXCPU, the program ends by that signal, and prints no
+  message about it. After SIGXCPU it may exit with 152 instead, which a shell shows the same way.
   A signal that comes as the draft is being renamed may leave the whole new output.
 - A run has a minute to remove its draft after a signal. If the disk holds it up for longer, or the
   run panics, the draft is left as it is after SIGKILL.

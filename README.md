@@ -15,11 +15,13 @@ convert. A file that can't be converted is refused, and nothing is written:
     widener: record 3 at byte 128: Order.lines[1].cents is -2147483649, which doesn't fit in a 32-bit long
 
 The exit code is 1 for a refusal, 2 for a mistake in the command or the schema, and 3 if a file
-can't be read or written.
+can't be read or written, or if the input changes meanwhile. The new output may be in place after a
+3, if all that failed was syncing its folder or printing the summary.
 
-The output is written as a hidden draft beside it, and renamed once it's whole. Ctrl-C, SIGTERM and
-SIGHUP remove the draft. A run that can't clean up, as after SIGKILL, a second Ctrl-C or a power
-loss, leaves `.NAME.….saving~` there until the next run to that output. It's safe to delete.
+The output is written as a hidden draft beside it, and renamed once it's whole. Ctrl-C, Ctrl-\,
+SIGTERM, SIGHUP and SIGXCPU remove the draft. A run that can't clean up, as after SIGKILL, a second
+Ctrl-C, a lack of memory or a power loss, leaves `.NAME.….saving~` there. It's safe to delete. The
+next run to that output removes it, unless it was written while another run had a draft there too.
 
 ## Snapshots
 A snapshot is a little-endian copy of memory, with no header. Its records follow one another, and
@@ -65,7 +67,9 @@ it end there. The second pass converts pieces on all cores, with a table of 64-b
 for each record type, and relocates the references in batches. The output is synced as it's written.
 
 Neither file is held in memory. With a dozen types, each run of short records takes about 5 bytes,
-and with hundreds of types or long records, it takes more.
+and with hundreds of types or long records, it takes more. A type's tables take up to 300 KB for
+each array of some 4,000 bytes in it. Each core also holds the padding after a field whole, which
+only matters for alignments of many megabytes.
 
 slow/timing.sh times a 1.9 GB file of 40 million records, half of them in runs of one to five, with
 three references each. On four cores with AVX-512 and a disk that writes 3 GB a second, it widens in
@@ -90,18 +94,20 @@ tested, and so are reading and writing the files.
 - **Numbers** (src/longs.stet, src/model.stet). The vector check passes a group of items exactly
   when every `long` and `ulong` in it fits in 32 bits. One that's converted keeps its value.
 - **Output** (src/conversion.stet). If a piece is converted, every value in it could be, and each
-  byte of its output is the field-by-field conversion (src/model.stet) of the bytes that were read.
-  Its padding is zero, whatever the buffer held before. The pieces that a file is cut into follow
-  one another, from its start to its end.
-- **The input** (src/main.stet). A conversion starts only after a check that its output isn't the
-  same file as its input or its schema.
+  byte of its output is the field-by-field conversion (src/model.stet) of the piece's input buffer.
+  That the buffer holds the file's bytes is only tested. The output's padding is zero, whatever was
+  there before. The pieces that a file is cut into follow one another, from its start to its end.
+- **The input** (src/main.stet, src/snapshot.stet). A conversion starts only after a check that its
+  output isn't the same file as its input or its schema. It succeeds only if a read found no more
+  bytes after the last record. It succeeds or refuses the input only after a check of the input's
+  size and modification time has passed. That this check spans both passes is only tested.
 
 These are about calls that return. They don't rule out a panic, or show that a sound schema or file
 is never refused. The lemmas are in src/proofs/.
 
 ## What's checked as it runs
 - Every tag, reference and narrowed value, and that the input's size and modification time haven't
-  changed meanwhile.
+  changed meanwhile. A write that keeps both, as one through a memory mapping can, isn't noticed.
 - What the proofs need of the code that isn't proved: a plan's fields are in order and don't
   overlap, a record's items add up to its size, the first pass ends at the file's end, and each
   piece starts and ends between items. A failure there is a bug, and the program panics.
@@ -112,9 +118,10 @@ is never refused. The lemmas are in src/proofs/.
   on random schemas and snapshots, both sound and damaged. That's what covers flattening, reading
   and writing each piece at its own offset, accepting every sound file, the round trip, and which
   problem a refusal names, whatever was guessed and whichever core finishes first.
-- The parser is tested on examples, and so is refusing a type or a file that's too large.
+- The parser is tested on examples, and so is refusing a type or a file that's too large. Only the
+  parser's rule that both bases are 0 or neither is keeps a reference from becoming null.
 - The example converts to just the bytes that gcc lays out, and gcc confirms the listed layouts of
   500 random structs.
-- A kill, a power loss or a failing disk leaves the old output or the whole new one. Ctrl-C, SIGTERM
-  and SIGHUP also leave no draft (test/interrupt.py).
+- A kill, a power loss or a failing disk leaves the old output or the whole new one. The five
+  signals above also leave no draft (test/interrupt.py).
 - Files that fill the 32-bit address space convert both ways (slow/largest.sh).
