@@ -1,7 +1,9 @@
 // These tests run the real main on a simulated machine.
+import file_details
+import io
 import server/scenarios {
-  CommandResult, check_all_or_nothing, check_concurrent, read_file, read_file_bytes, run_command,
-  write_file,
+  CommandResult, check_all_or_nothing, check_concurrent, main_host, read_file, read_file_bytes,
+  run_command, write_file,
 }
 import ./plain { shop_32, shop_64, shop_schema }
 
@@ -117,6 +119,74 @@ test "the output can't replace the input or the schema" with scenarios {
     expect run_command("widen shop shop.32 {each("shop.32", "./shop.32", "shop")}")
       == failure(2, "the output can't be the same file as the input or the schema")
     expect read_file_bytes("shop.32") == shop_32 and read_file("shop") == shop_schema
+  })
+}
+
+const long_schema = "record A = 1 \{ a: long }\n"
+const long_32: List<u8> = [1, 0, 0, 0, 7, 0, 0, 0]
+const long_64: List<u8> = [1, 0, 0, 0, 0, 0, 0, 0, 7, 0, 0, 0, 0, 0, 0, 0]
+const draft_of_out = ".out.19f79b1921bbcfff.saving~"
+
+fn make_link(target: Str, at: Path) {
+  main_host().run_function(() => file_details.make_symlink(system.any_path(target), at))
+}
+
+fn file_names() -> List<Text> { main_host().run_function(() => io.list_names(".")) }
+
+fn refused_draft(role: Str) -> CommandResult {
+  failure(2, "the {role} is named as a draft is (.*.saving~), so it may be partial")
+}
+
+test "an input that's a draft is refused, and kept" with scenarios {
+  with_tool(() => {
+    write_file("s", long_schema)
+    write_file(draft_of_out, long_32)
+    make_link(draft_of_out, "link")
+    input = each(draft_of_out, "link")
+    names = file_names()
+    ended = run_command("widen s {input} {each("out", "other", input)}")
+    expect read_file_bytes(draft_of_out) == long_32 and file_names() == names
+    expect ended == refused_draft("input")
+  })
+}
+
+test "a schema that's a draft is refused, and kept, even if it's cut short" with scenarios {
+  with_tool(() => {
+    text = each(long_schema, "record A =")
+    write_file(draft_of_out, text)
+    write_file("in", long_64)
+    make_link(draft_of_out, "link")
+    names = file_names()
+    ended = run_command("narrow {each(draft_of_out, "link")} in out")
+    expect read_file(draft_of_out) == text and file_names() == names
+    expect ended == refused_draft("schema")
+  })
+}
+
+const long_layout = """
+                32-bit  64-bit
+  record A = 1  size 8  size 16
+    tag: u32    0..4    0..4
+    a: long     4..8    8..16
+
+  """
+
+test "layout reads a schema that's a draft" with scenarios {
+  with_tool(() => {
+    write_file(draft_of_out, long_schema)
+    expect run_command("layout {draft_of_out}") == CommandResult { stdout: long_layout }
+  })
+}
+
+test "a name that's only partly like a draft's is converted" with scenarios {
+  with_tool(() => {
+    input = each(".old/in.saving~", ".in.saving~/in", "./in.saving~", ".in.saving", ".in.saving~1")
+    write_file("s", long_schema)
+    write_file(input.trim_prefix("./"), long_32)
+    make_link(input, "link")
+    expect run_command("widen s {each(input, "link")} out")
+      == CommandResult { stdout: "converted 1 record, from 8 bytes to 16\n" }
+    expect read_file_bytes("out") == long_64
   })
 }
 

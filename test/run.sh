@@ -54,3 +54,13 @@ if [ -c /dev/full ]; then
   [ "$code" = 3 ]
   cmp unreported "$example/shop.64"
 fi
+
+# A draft that's reached through an open descriptor is refused too, but a schema may be a pipe.
+draft=.out.19f79b1921bbcfff.saving~
+cp narrow $draft
+code=0
+"$PROGRAM" widen "$example/shop.schema" /dev/stdin out < $draft || code=$?
+cmp $draft narrow
+[ "$code" = 2 ]
+cat "$example/shop.schema" | "$PROGRAM" widen /dev/stdin narrow out
+cmp out "$example/shop.64"
