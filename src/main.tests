@@ -163,6 +163,61 @@ test "a schema that's a draft is refused, and kept, even if it's cut short" with
   })
 }
 
+// Asks the library, so that the names below follow its rule, whatever that is.
+fn name_of_draft(name: Str) -> Text {
+  before = file_names()
+  main_host().run_function(() => {
+    :ok(folder) = Disk.open_to_change(:path("./{name}")) else panic("the disk works")
+    :ok(file) = Disk.draft(folder, name.bytes, :writable, none) else panic("the disk works")
+    added = io.list_names(".").filter(each => not before.has(each))
+    _ = Disk.unlink(file)
+    added[0]
+  })
+}
+
+type Name = unrelated | output | outputs_draft | target | targets_draft
+type Route = direct | link | two_links | hard_link
+type Operand { name: Name, route: Route }
+
+// Writes a file, and returns the argument that leads to it.
+fn Operand.make(self, output: Str, contents: [u8]) -> Text {
+  name: Text = match @name {
+    :unrelated => "given"
+    :output => output
+    :outputs_draft => name_of_draft(output)
+    :target => "target"
+    :targets_draft => name_of_draft("target")
+  }
+
+  write_file(name, contents)
+  if @route is :hard_link {
+    main_host().run_function(() => file_details.make_hard_link("./{name}", "via.hard_link"))
+  }
+
+  make_link(name, "via.link")
+  make_link("via.link", "via.two_links")
+  if @route is :direct { name } else { "via.{@route.name}" }
+}
+
+test "no run changes or removes its input or its schema, whatever they're called" (
+  operand: Operand,
+  is_schema: Bool,
+  is_linked: Bool,
+  stem: u8,
+) with scenarios {
+  with_tool(() => {
+    output = "o".repeat(max(stem, 1))
+    contents = if is_schema { copy shop_schema.bytes } else { copy shop_32 }
+    given = operand.make(output, contents)
+    if is_linked and operand.name is not :output { make_link("target", "./{output}") }
+    _ = run_command(
+      if is_schema { "widen {given} shop.32 {output}" } else { "widen shop {given} {output}" }
+    )
+
+    expect main_host().run_function(() => io.read(system.any_path(given))) == contents
+  })
+}
+
 const long_layout = """
                 32-bit  64-bit
   record A = 1  size 8  size 16
