@@ -33,7 +33,8 @@ SPEC.md is a brief, and gives no file format. These are the choices that the own
 3. The output is exactly what a plain field-by-field conversion gives, and all its padding is zero.
 4. Narrowing is refused if any value won't fit, and the message says which value.
 5. Widening and then narrowing gives back the original file, with its padding zeroed.
-6. The input is never changed, and a run that's refused or interrupted leaves no partial output.
+6. No run changes or removes its input or its schema, whatever they're called. A run that's refused
+   or interrupted leaves no partial output, though one that's killed outright may leave its draft.
 7. Each field is where the alignment rules put it, and no two fields overlap.
 
 ## Other rules
@@ -52,8 +53,9 @@ SPEC.md is a brief, and gives no file format. These are the choices that the own
 - An empty snapshot converts to an empty one.
 - The input and the output have to be regular files, and not pipes. An existing output is replaced,
   unless it's the input or the schema.
-- A file that has the name of the output's draft is taken for a leftover and removed, even if it
-  was given as the input.
+- A draft is refused before the schema is read, and by its name alone if there's no such file. Only
+  the name that's given and the file at the end of its links count, and not a folder or a link on
+  the way. A second hard link that has a draft's name may still be removed as a leftover.
 - A schema has to be UTF-8, even in its comments.
 - After SIGINT, SIGTERM, SIGHUP, SIGQUIT or SIGXCPU, the program ends by that signal, and prints no
   message about it. After SIGXCPU it may exit with 152 instead, which a shell shows the same way.

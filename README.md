@@ -22,6 +22,8 @@ The output is written as a hidden draft beside it, and renamed once it's whole. 
 SIGTERM, SIGHUP and SIGXCPU remove the draft. A run that can't clean up, as after SIGKILL, a second
 Ctrl-C, a lack of memory or a power loss, leaves `.NAME.….saving~` there. It's safe to delete. The
 next run to that output removes it, unless it was written while another run had a draft there too.
+A draft may be partial, so `widen` and `narrow` exit with 2 for an input or a schema whose name
+begins with `.` and ends with `.saving~`, or that leads by links to such a file.
 
 ## Snapshots
 A snapshot is a little-endian copy of memory, with no header. Its records follow one another, and

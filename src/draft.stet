@@ -10,6 +10,21 @@ import tasks
 // A draft only works while its folder is open.
 pub type Draft { path: Path, folder: OpenFile, file: io.File }
 
+// Whether the path has a draft's name, or leads by links to a file that has one. Starting a draft
+// removes such a file, if it takes it for one that a killed run left.
+pub fn is_draft(path: Path) -> Bool {
+  if path.name() is some(name) and is_draft_name(name.bytes) { return true }
+  if not (io.stat_no_follow(path) is some(stat) and stat.kind is :link) { return false }
+
+  match Disk.real_path(path) {
+    :ok(real) => is_draft_name(real.cut_last('/').1 else real)
+    :failed(:missing) => false  // It leads to nothing, or to something with no name, as a pipe is.
+    :failed(reason) => fail io.error(path, reason)
+  }
+}
+
+fn is_draft_name(name: [u8]) -> Bool { name.starts_with(".") and name.ends_with(".saving~") }
+
 // Returns none unless the path plainly names a regular file or a new one, and a draft can be made.
 pub fn start(path: Path) -> Draft? {
   (name, text) = (try path.name(), path.display())

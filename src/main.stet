@@ -5,6 +5,7 @@ import scan
 import sockets
 import system
 import unix
+import ./draft
 import ./layout { Layout }
 import ./listing
 import ./parser
@@ -22,6 +23,7 @@ type Command =
 Command is cli.Cli
 
 type OutputIsInput {}
+type IsDraft { role: Text }
 
 const stop_signals: List<unix.SignalKind> = [:int, :term, :hup, :quit, :xcpu]
 
@@ -41,6 +43,14 @@ fn convert(from: Width, schema_path: Path, input: Path, output: Path) {
     io.is_same_file(source, target) returned false
       and io.is_same_file(schema_path, target) returned false
   }
+
+  // It also has to be known that neither of those is a draft, which the conversion might remove.
+  claim before snapshot.convert(_, source, _) {
+    draft.is_draft(source) returned false and draft.is_draft(schema_path) returned false
+  }
+
+  if draft.is_draft(schema_path) { fail IsDraft { role: "schema" } }
+  if draft.is_draft(input) { fail IsDraft { role: "input" } }
 
   plan = Plan(read_schema(schema_path), from)
   if io.is_same_file(input, output) or io.is_same_file(schema_path, output) {
@@ -73,6 +83,7 @@ fn run_and_report(command: Command) -> u8 {
       layout.Impossible(e) => report(2, "the schema: {e}")
       io.Error { reason: :not_utf8, .. } => report(2, "the schema isn't UTF-8 text")
       OutputIsInput(_) => report(2, "the output can't be the same file as the input or the schema")
+      IsDraft(e) => report(2, "the {e.role} has a draft's name, .*.saving~, and may be partial")
       io.Error { reason: :canceled, .. } => 3  // The program ends by the signal instead.
       io.Error(e) => report(3, "{e}")
     }

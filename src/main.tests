@@ -134,7 +134,7 @@ fn make_link(target: Str, at: Path) {
 fn file_names() -> List<Text> { main_host().run_function(() => io.list_names(".")) }
 
 fn refused_draft(role: Str) -> CommandResult {
-  failure(2, "the {role} is named as a draft is (.*.saving~), so it may be partial")
+  failure(2, "the {role} has a draft's name, .*.saving~, and may be partial")
 }
 
 test "an input that's a draft is refused, and kept" with scenarios {
