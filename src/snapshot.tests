@@ -168,6 +168,54 @@ test "an output that's a link stays one, and its file is replaced" {
   expect file_details.link_target("link") == "real".bytes and io.read("real") == io.read("plain")
 }
 
+type Permissions = Int where 0 <= it <= 0o777
+
+fn mode_of(name: Str) -> Int {
+  (file_details.metadata("./{name}", false) else panic("it exists")).mode
+}
+
+// Converts "in", and checks that its draft is never seen with a permission that "out" ends up
+// without. Returns the mode of "out".
+fn converted_mode(output: Path) -> Int {
+  var seen = 0
+  _ = tasks.cancel_when_with(
+    edit seen,
+    () => convert(list_plan(:wide), "in", output),
+    modes => {
+      while tasks.sleep(100us) is :woke {
+        for name in Fs.files.keys() {
+          if name != "in" and name != "out" { modes |= mode_of(name) }
+        }
+      }
+    },
+  )
+
+  expect seen != 0 and seen & ~mode_of("out") == 0
+  mode_of("out")
+}
+
+test "at no time is a new output or its draft more open than the input allows" (
+  permissions: Permissions,
+  umask: Permissions,
+) {
+  Fs.files["in"] = wide_list(2)
+  file_details.chmod("in", permissions | 0o400)
+  file_details.make_symlink("out", "link")
+  Fs.default_umask = umask & 0o077
+  expect converted_mode(each("out", "link")) == 0o600 | (permissions & 0o066 & ~umask)
+}
+
+test "an output that's replaced keeps its mode, and its draft is never more open" (
+  input: Permissions,
+  replaced: Permissions,
+) {
+  Fs.files["in"] = wide_list(2)
+  output = any_output()
+  file_details.chmod("in", input | 0o400)
+  file_details.chmod("out", replaced | 0o600)
+  expect converted_mode(output) == replaced | 0o600
+}
+
 test "a full disk leaves the old output, and no draft" {
   Fs.files["wide"] = wide_list(2000)
   Fs.files["narrow"] = "old"
