@@ -15,9 +15,6 @@ SPEC.md is a brief, and gives no file format. These are the choices that the own
   the run gets no chance to remove it. The output itself is never partial. The same goes for a
   panic, a lack of memory, and a signal that isn't a request to stop, such as SIGALRM. A draft with
   no name would avoid that, but Stet's library has no way to give one a name afterward.
-- **Should a new output be as private as its input?** A snapshot of memory may hold secrets, but an
-  input of mode 600 gives an output with the usual mode, such as 644. One that's replaced keeps its
-  own. The alternative is to copy the input's mode.
 - **What's the largest alignment that's needed?** Up to 2^31 is accepted, for scalars too. A schema
   with an alignment of gigabytes, or with a huge array of scalars that only one layout aligns to
   kilobytes, can use up the machine's memory. The alternative is to refuse such alignments.
@@ -36,6 +33,8 @@ SPEC.md is a brief, and gives no file format. These are the choices that the own
 6. No run changes or removes its input or its schema, whatever they're called. A run that's refused
    or interrupted leaves no partial output, though one that's killed outright may leave its draft.
 7. Each field is where the alignment rules put it, and no two fields overlap.
+8. A new output or its draft never gives its group or others a permission that the input withholds
+   from them.
 
 ## Other rules
 - A refusal names one problem. A bad tag, a record that's cut short or a record that's beyond the

@@ -25,6 +25,11 @@ next run to that output removes it, unless it was written while another run had 
 A draft may be partial, so `widen` and `narrow` exit with 2 for an input or a schema whose name
 begins with `.` and ends with `.saving~`, or that leads by links to such a file.
 
+A new output can be read and written by its owner. Its group and others get only the read and write
+permissions that the input gives its own, less the umask. So with a umask of 022, 600 gives 600, 640
+gives 640, and 444, 644 and 777 give 644. An output that's replaced keeps its mode. Links are
+followed at both ends, and the draft is never more open than the output will be.
+
 ## Snapshots
 A snapshot is a little-endian copy of memory, with no header. Its records follow one another, and
 each begins with a tag that gives its type. A reference is 0 for null, or else the address of a
@@ -75,8 +80,7 @@ only matters for alignments of many megabytes.
 
 slow/timing.sh times a 1.9 GB file of 40 million records, half of them in runs of one to five, with
 three references each. On four cores with AVX-512 and a disk that writes 3 GB a second, it widens in
-about 1.3 seconds and narrows in about 1.2, with 36 MB. An output that's a symbolic link is written
-in order, and takes nearly twice as long.
+about 1.3 seconds and narrows in about 1.2, with 36 MB.
 
 ## What's proved
 A *plan* flattens each record type into *items*, which list where each scalar is in both files. The

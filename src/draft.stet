@@ -3,9 +3,11 @@
 // It takes the same steps as `io.save`, whose writers only go in order: write a hidden draft beside
 // the file, sync it, rename it, and sync the folder. So the file is always the old one or the whole
 // new one.
+import file_details
 import io
 import system { OpenFile }
 import tasks
+import ./privacy { Mode }
 
 // A draft only works while its folder is open.
 pub type Draft { path: Path, folder: OpenFile, file: io.File }
@@ -25,18 +27,30 @@ pub fn is_draft(path: Path) -> Bool {
 
 fn is_draft_name(name: [u8]) -> Bool { name.starts_with(".") and name.ends_with(".saving~") }
 
-// Returns none unless the path plainly names a regular file or a new one, and a draft can be made.
-pub fn start(path: Path) -> Draft? {
-  (name, text) = (try path.name(), path.display())
-  is_device = text.starts_with("/dev/") and not text.starts_with("/dev/shm/")
-  if is_device or not text.bytes.ends_with(name.bytes) { return none }
+// Starts a draft of the regular file that the path names or leads to, which needn't exist. A new
+// file gets `mode` less the umask, and one that's replaced keeps its own.
+pub fn start(given: Path, mode: Mode) -> Draft {
+  path = file_details.resolve_link(given) catch io.Error { reason: :denied, .. } {
+    fail io.Error { path: "{given} (it's a link that this program can't follow)", reason: :denied }
+  }
 
-  existing = io.stat_no_follow(path) catch _ { return none }
-  if existing is some(stat) and stat.kind is not :file { return none }
+  text = path.display()
+  if text.starts_with("/dev/") and not text.starts_with("/dev/shm/") {
+    fail io.Error { path: "{text} (it's a pipe or a device)", reason: :invalid }
+  }
 
-  :ok(folder) = Disk.open_to_change(:path(path)) else return none
-  :ok(file) = Disk.draft(folder, name.bytes, :writable, none) else return none
-  Draft { path, folder, file: io.File.of(file, path.display()) }
+  name = path.name() else fail io.error(path, :invalid)
+  if text.ends_with("/") { fail io.error(path, :invalid) }
+
+  folder = match Disk.open_to_change(:path(path)) {
+    :ok(opened) => opened
+    :failed(reason) => fail io.error(path, reason)
+  }
+
+  match Disk.draft(folder, name.bytes, :writable, mode) {
+    :ok(file) => Draft { path, folder, file: io.File.of(file, text) }
+    :failed(reason) => fail io.error(path, reason)
+  }
 }
 
 // Calls `fill` to write the draft, and then puts it in the file's place. After a failure or a

@@ -1,11 +1,11 @@
 // Converts one file into another, without holding either of them in memory.
 import cores
-import file_changes
 import io
 import ./conversion { Conversion, Workspace }
 import ./draft { Draft }
 import ./finder
 import ./plan { Pair, Plan }
+import ./privacy
 import ./refusal { Refusal }
 import ./runs { Piece, Runs }
 
@@ -35,20 +35,10 @@ fn WriterCount.leave(edit self) { @count -= 1 }
 // Replaces the output only once the whole input has been converted.
 pub fn convert(plan: Plan, input: Path, output: Path, sizes: Sizes = Sizes {}) -> Runs {
   file = io.open(input)
-  if draft.start(output) is some(started) {
-    return started.save(
-      () => with_runs(plan, file, conversion => write_anywhere(conversion, file, started, sizes))
-    )
-  }
-
-  // This is slower, but it can save through a link, and it says why if a save is impossible.
-  var converted: Runs? = none
-  file_changes.save_by_writer(output, (edit writer) => {
-    converted =
-      with_runs(plan, file, conversion => write_in_order(conversion, file, edit writer, sizes))
-  })
-
-  converted else panic("the save succeeded")
+  started = draft.start(output, privacy.output_mode(file))
+  started.save(
+    () => with_runs(plan, file, conversion => write_anywhere(conversion, file, started, sizes))
+  )
 }
 
 type Verdict = converted(Runs) | refused(Refusal)
@@ -136,27 +126,6 @@ fn write_part(
       space.clear()
     }
   }
-}
-
-fn write_in_order(
-  conversion: Conversion,
-  input: io.File,
-  edit writer: file_changes.Writer,
-  sizes: Sizes,
-) {
-  plan = conversion.plan
-  found = conversion.runs
-  writer = cores.fold(
-    found.cut(plan, found.whole(), sizes.write),
-    :in_order,
-    writer.take(),
-    piece => {
-      var space = Workspace()
-      conversion.add_piece(piece, edit space, (at, edit buffer) => fill(input, at, edit buffer))
-      copy space.output()
-    },
-    (edit out, take bytes) => out.add(bytes),
-  )
 }
 
 fn fill(file: io.File, at: Size, edit buffer: [u8]) {

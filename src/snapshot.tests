@@ -98,7 +98,7 @@ test "a core that always finds another one writing still writes all of its part"
   input = wide_list(each(1..12))
   io.save("in", input)
   found = samples.runs_of(plan, input)
-  started = draft.start("out") else panic("it's a new file")
+  started = draft.start("out", 0o600)
   sizes = Sizes { piece: 24, write: 20, max_write: 50 }
   with Writers = WriterCount { count: 1 } {
     started.save(() => {
@@ -121,7 +121,7 @@ test "an input that's written to between the passes is an error" {
 test "an input that's saved again between the passes isn't blamed for a bad reference" {
   io.save("in", wide_list(20))
   input = io.open("in")
-  started = draft.start("out") else panic("it's a new file")
+  started = draft.start("out", 0o600)
 
   // Both versions are sound, but the longer one has references beyond the end of the shorter.
   expect with_runs(list_plan(:wide), input, conversion => {

@@ -43,6 +43,10 @@ done
 [ -p pipe ]
 [ "$(ls -A | xargs)" = "folder link narrow pipe wide" ]
 
+# An output's name needn't be UTF-8.
+"$PROGRAM" narrow "$example/shop.schema" wide "$(printf 'caf\351')"
+cmp "$(printf 'caf\351')" "$example/shop.32"
+
 # Standard output that can't be written is like any other such file. The conversion still stands.
 if [ -c /dev/full ]; then
   code=0
