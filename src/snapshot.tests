@@ -205,6 +205,33 @@ test "at no time is a new output or its draft more open than the input allows" (
   expect converted_mode(each("out", "link")) == 0o600 | (permissions & 0o066 & ~umask)
 }
 
+test "a new output lets in nobody whom the input keeps out, whatever their groups are" (
+  permissions: Permissions,
+  is_set_group_id: Bool,
+) {
+  Fs.files["in"] = wide_list(2)
+  (input_group, folder_group) = (each(0, 55), each(0, 55))
+  file_details.chown("in", none, input_group)
+  file_details.chmod("in", permissions | 0o400)
+  file_details.chown(".", none, folder_group)
+  file_details.chmod(".", if is_set_group_id { 0o2755 } else { 0o755 })
+  Fs.default_umask = 0
+  mode = converted_mode("out")
+  output_group = (file_details.metadata("out", false) else panic("it exists")).group
+
+  // A user may be in either group, in both or in neither.
+  for groups in [[0, 0], [55, 55], [0, 55], [7, 7]] {
+    before = if groups.has(input_group) { permissions >> 3 } else { permissions }
+    after = if groups.has(output_group) { mode >> 3 } else { mode }
+    expect after & ~before & 0o7 == 0
+  }
+
+  // Nothing is withheld if the group makes no difference.
+  if output_group == input_group or (permissions >> 3) & 0o6 == permissions & 0o6 {
+    expect mode == 0o600 | (permissions & 0o066)
+  }
+}
+
 test "an output that's replaced keeps its mode, and its draft is never more open" (
   input: Permissions,
   replaced: Permissions,

@@ -41,3 +41,25 @@ for output in plain link; do
   "$PROGRAM" widen schema input $output > /dev/null
   has_mode $output 754
 done
+
+# Gives the input an ACL, with these permissions for user 55, its group, the mask and others.
+set_acl() {
+  python3 - "$@" << 'END'
+import os, struct, sys
+entries = zip([1, 2, 4, 16, 32], [6, *map(int, sys.argv[1:])], [-1, 55, -1, -1, -1])
+acl = struct.pack("<I", 2) + b"".join(struct.pack("<HHi", *entry) for entry in entries)
+os.setxattr("input", "system.posix_acl_access", acl)
+END
+}
+
+# With an ACL, the mode shows more than the group has, and doesn't show who's kept out.
+umask 022
+if set_acl 4 0 4 0 2> /dev/null; then
+  gives 640 600
+  set_acl 4 4 4 0
+  gives 640 640
+  set_acl 4 4 4 4
+  gives 644 644
+  set_acl 0 4 4 4
+  gives 644 600
+fi
