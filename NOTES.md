@@ -3,6 +3,9 @@
 ## Open questions
 SPEC.md is a brief, and gives no file format. These are the choices that the owner should confirm.
 
+- **Should a new output take its input's group?** It keeps the group that any new file gets. Where
+  that isn't the input's, "640 gives 640" would let in a group that the input keeps out, so rule 8
+  wins and it gives 600. The alternative is to change the output's group, where the user may.
 - **Are the old servers little-endian?** Both layouts are taken to be. With one-byte tags and no
   references, a big-endian file isn't refused, and its longs come out wrong.
 - **Is a record's tag its first member, and are all records aligned alike?** The file is taken to be

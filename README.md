@@ -28,7 +28,9 @@ begins with `.` and ends with `.saving~`, or that leads by links to such a file.
 A new output can be read and written by its owner. Its group and others get only the read and write
 permissions that the input gives its own, less the umask. So with a umask of 022, 600 gives 600, 640
 gives 640, and 444, 644 and 777 give 644. An output that's replaced keeps its mode. Links are
-followed at both ends, and the draft is never more open than the output will be.
+followed at both ends, and the draft is never more open than the output will be. If the output
+lands in another group than the input's, its group and others get only what the input gives to both,
+so there 640 gives 600. If the input has an ACL, they get only what all of its users and groups have.
 
 ## Snapshots
 A snapshot is a little-endian copy of memory, with no header. Its records follow one another, and

@@ -7,7 +7,7 @@ import file_details
 import io
 import system { OpenFile }
 import tasks
-import ./privacy { Mode }
+import ./privacy
 
 // A draft only works while its folder is open.
 pub type Draft { path: Path, folder: OpenFile, file: io.File }
@@ -28,8 +28,8 @@ pub fn is_draft(path: Path) -> Bool {
 fn is_draft_name(name: [u8]) -> Bool { name.starts_with(".") and name.ends_with(".saving~") }
 
 // Starts a draft of the regular file that the path names or leads to, which needn't exist. A new
-// file gets `mode` less the umask, and one that's replaced keeps its own.
-pub fn start(given: Path, mode: Mode) -> Draft {
+// file is as private as `source`, and one that's replaced keeps its own mode.
+pub fn start(given: Path, source: io.File) -> Draft {
   path = file_details.resolve_link(given) catch io.Error { reason: :denied, .. } {
     fail io.Error { path: "{given} (it's a link that this program can't follow)", reason: :denied }
   }
@@ -47,7 +47,7 @@ pub fn start(given: Path, mode: Mode) -> Draft {
     :failed(reason) => fail io.error(path, reason)
   }
 
-  match Disk.draft(folder, name.bytes, :writable, mode) {
+  match Disk.draft(folder, name.bytes, :writable, privacy.output_mode(source, folder)) {
     :ok(file) => Draft { path, folder, file: io.File.of(file, text) }
     :failed(reason) => fail io.error(path, reason)
   }

@@ -5,7 +5,6 @@ import ./conversion { Conversion, Workspace }
 import ./draft { Draft }
 import ./finder
 import ./plan { Pair, Plan }
-import ./privacy
 import ./refusal { Refusal }
 import ./runs { Piece, Runs }
 
@@ -35,7 +34,7 @@ fn WriterCount.leave(edit self) { @count -= 1 }
 // Replaces the output only once the whole input has been converted.
 pub fn convert(plan: Plan, input: Path, output: Path, sizes: Sizes = Sizes {}) -> Runs {
   file = io.open(input)
-  started = draft.start(output, privacy.output_mode(file))
+  started = draft.start(output, file)
   started.save(
     () => with_runs(plan, file, conversion => write_anywhere(conversion, file, started, sizes))
   )

@@ -3,13 +3,14 @@ import random
 import sim
 import system { FakeDisk }
 import tasks
+import unix { FakeProcess }
 import ./parser
 import ./plain
 import ./refusal { Refusal }
 import ./samples
 import ./schema { Width }
 
-with Fs, Disk, FileInfo, FileControl = FakeDisk.new()
+with Fs, Disk, FileInfo, FileControl = FakeDisk.new(), Process = FakeProcess.new()
 
 // This many nodes make several parts, of several pieces each.
 const nodes = 30_000
@@ -98,7 +99,7 @@ test "a core that always finds another one writing still writes all of its part"
   input = wide_list(each(1..12))
   io.save("in", input)
   found = samples.runs_of(plan, input)
-  started = draft.start("out", 0o600)
+  started = draft.start("out", io.open("in"))
   sizes = Sizes { piece: 24, write: 20, max_write: 50 }
   with Writers = WriterCount { count: 1 } {
     started.save(() => {
@@ -121,7 +122,7 @@ test "an input that's written to between the passes is an error" {
 test "an input that's saved again between the passes isn't blamed for a bad reference" {
   io.save("in", wide_list(20))
   input = io.open("in")
-  started = draft.start("out", 0o600)
+  started = draft.start("out", input)
 
   // Both versions are sound, but the longer one has references beyond the end of the shorter.
   expect with_runs(list_plan(:wide), input, conversion => {
