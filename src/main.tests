@@ -71,6 +71,27 @@ test "a schema that isn't UTF-8 is a mistake in the schema" with scenarios {
   })
 }
 
+test "an array's length with a leading 0 is a mistake, unless it's in hex" with scenarios {
+  with_tool(() => {
+    write_file("s", "record A = 1 \{ a: u8[010], b: long }\n")
+    expect run_command("layout s") == failure(
+      2,
+      "the schema, line 1, column 22: a decimal number can't begin with 0, which in C means octal",
+    )
+
+    write_file("s", "record A = 0 \{ a: u8[0x010], b: long }\n")
+    expected = """
+                    32-bit   64-bit
+      record A = 0  size 24  size 32
+        tag: u32    0..4     0..4
+        a: u8[16]   4..20    4..20
+        b: long     20..24   24..32
+
+      """
+    expect run_command("layout s") == CommandResult { stdout: expected }
+  })
+}
+
 test "a schema that can be read is either listed or blamed" (at: u8, bytes: [u8]) with scenarios {
   with_tool(() => {
     write_file("edited", concat([shop_schema.bytes[..at], bytes, shop_schema.bytes[at..]]))
