@@ -61,3 +61,35 @@ test problem {
   `layout 32 { base 8 } record A = 1 {}`  => "1:1 if one layout has a base other than 0, the other needs one too"
   `layout 64 { base 8 } record A = 1 {}`  => "1:1 if one layout has a base other than 0, the other needs one too"
 }
+
+// The value that C gives to a number's digits, with the schema's underscores left out.
+fn value_in_c(written: Str) -> u64? {
+  digits = written.replace("_", "")
+  if digits.strip_prefix("0x") is some(hex) { return hex.parse_digits_u64(16) }
+  digits.parse_digits_u64(if digits.starts_with("0") { 8 } else { 10 })
+}
+
+test "a number that's accepted has the value that it has in C" {
+  var written = ""
+  for _ in 0..each(1..=4) { written.add(each("0", "1", "8", "_", "x")) }
+  parsed = parse("record A = {written} \{}") catch _ { return }
+  expect value_in_c(written) == u64(parsed.types[0].tag else panic("it's a record"))
+}
+
+const octal = "a decimal number can't begin with 0, which in C means octal"
+
+test "wherever a number goes, a leading 0 is a mistake at that number" {
+  (before, after) = each(
+    ("layout ", " \{} record A = 1 \{}"),
+    ("layout 32 \{ base ", " } layout 64 \{ base 64 } record A = 1 \{}"),
+    ("layout 32 \{ align f64 ", " } record A = 1 \{}"),
+    ("layout 64 \{ align records ", " } record A = 1 \{}"),
+    ("record A = ", " \{}"),
+    ("record A = 1 \{ a: u8[", "] }"),
+    ("record A = 1 \{ a: u8 @align ", " }"),
+  )
+
+  written = each("032", "00", "0_10", "_010", "08", "0777777777777777777777777")
+  expect problem("# 010\n{before}{written}{after}") == "2:{before.size + 1} {octal}"
+  expect problem("{before}{each("32", "3_2", "0x020")}{after}") == "accepted"
+}
