@@ -42,6 +42,10 @@ fn Parser.name(edit self, what: Str) -> (Text, Size) {
 fn Parser.number(edit self) -> (u64, Size) {
   at = @next_offset()
   word = @input.eat_word(word_bytes).replace("_", "")
+  if word.size > 1 and word[0] == '0' and word.bytes.all(c => c.is_digit()) {
+    fail @input.error_at(at, "a decimal number can't begin with 0, which in C means octal")
+  }
+
   number = if word.strip_prefix("0x") is some(hex) {
     hex.parse_digits_u64(16)
   } else {
