@@ -92,6 +92,19 @@ test "an array's length with a leading 0 is a mistake, unless it's in hex" with 
   })
 }
 
+test "a schema may begin with a byte-order mark, which takes no column" with scenarios {
+  with_tool(() => {
+    write_file("s", "\u{feff}record A = 1 \{\r\n  a: long\r\n}\r\n")
+    expect run_command("layout s") == CommandResult { stdout: long_layout }
+
+    write_file("s", "\u{feff}record A = 0_1 \{ a: long }\n")
+    expect run_command("layout s") == failure(
+      2,
+      "the schema, line 1, column 12: a decimal number can't begin with 0, which in C means octal",
+    )
+  })
+}
+
 test "a schema that can be read is either listed or blamed" (at: u8, bytes: [u8]) with scenarios {
   with_tool(() => {
     write_file("edited", concat([shop_schema.bytes[..at], bytes, shop_schema.bytes[at..]]))

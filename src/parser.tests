@@ -93,3 +93,18 @@ test "wherever a number goes, a leading 0 is a mistake at that number" {
   expect problem("# 010\n{before}{written}{after}") == "2:{before.size + 1} {octal}"
   expect problem("{before}{each("32", "3_2", "0x020")}{after}") == "accepted"
 }
+
+const mark = "\u{feff}"
+
+test "one byte-order mark is skipped at the start, and any other is a mistake outside a comment" {
+  (code, comment) = ("tag u8\nrecord A = 10 \{ a: ref<A>[2] } #", " Windows")
+  text = code + comment
+  at = each(0..=text.size)
+  marked = "{text[..at]}{mark}{text[at..]}"
+  expect (problem(marked) == "accepted") == (at == 0 or at >= code.size)
+  if at > 0 {
+    expect problem(mark + marked) == problem(marked)
+  } else {
+    expect problem(mark + marked) == "1:1 expected record or struct"
+  }
+}
