@@ -21,9 +21,6 @@ SPEC.md is a brief, and gives no file format. These are the choices that the own
 - **What's the largest alignment that's needed?** Up to 2^31 is accepted, for scalars too. A schema
   with an alignment of gigabytes, or with a huge array of scalars that only one layout aligns to
   kilobytes, can use up the machine's memory. The alternative is to refuse such alignments.
-- **Might a schema come from a Windows editor, or have numbers from C in octal?** A byte-order mark
-  is refused as a mistake at line 1, column 1, and `010` is ten. The alternatives are to skip the
-  mark, and to refuse a leading 0.
 
 ## Rules that must always hold
 1. Every reference reaches the same record and field afterward, and null stays null. A file with a
@@ -58,7 +55,8 @@ SPEC.md is a brief, and gives no file format. These are the choices that the own
 - A draft is refused before the schema is read, and by its name alone if there's no such file. Only
   the name that's given and the file at the end of its links count, and not a folder or a link on
   the way. A second hard link that has a draft's name may still be removed as a leftover.
-- A schema has to be UTF-8, even in its comments.
+- A schema has to be UTF-8, even in its comments. A byte-order mark at its start takes no column,
+  and any other is a mistake outside a comment.
 - After SIGINT, SIGTERM, SIGHUP, SIGQUIT or SIGXCPU, the program ends by that signal, and prints no
   message about it. After SIGXCPU it may exit with 152 instead, which a shell shows the same way.
   A signal that comes as the draft is being renamed may leave the whole new output.

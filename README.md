@@ -67,7 +67,7 @@ schema, and example/shop.c has the same types in C.
 | `ref`, `ref<Record>` | is relocated, and grows from 4 bytes to 8 |
 
 A number is decimal, or hex after `0x`. Apart from `0` itself, a decimal number can't begin with 0,
-since C would read it as octal.
+since C would read it as octal. One byte-order mark at the very start of a schema is skipped.
 
 `packed` and `@align` work as gcc's attributes do. For i386, align `i64`, `u64` and `f64` to 4. For
 records that were written back to back, use `align records 1`.

@@ -3,6 +3,7 @@ import scan
 import ./schema { Alignment, Field, Length, Rules, Scalar, Schema, Type, Width }
 
 const word_bytes = ascii_set_where(c => c is 'a'..='z' | 'A'..='Z' | '0'..='9' | '_')
+const byte_order_mark = "\u{feff}"
 
 type Parser {
   input: scan.Scanner,
@@ -13,7 +14,8 @@ type Parser {
 }
 
 pub fn parse(text: Str) -> Schema {
-  var parser = Parser { input: scan.new(text, scan.Comments { line: "#" }) }
+  unmarked = text.trim_prefix(byte_order_mark)
+  var parser = Parser { input: scan.new(unmarked, scan.Comments { line: "#" }) }
   if parser.eat("tag") { parser.tag_type() }
 
   var described = Set<Width>()
