@@ -184,6 +184,16 @@ test "an input that's a draft is refused, and kept" with scenarios {
   })
 }
 
+test "on a disk that ignores case, so is a draft whose name is in capitals" with scenarios {
+  with_tool(() => {
+    main_host().edit_disk(disk => { disk.ignores_case = true })
+    input = draft_of_out.upper_ascii()
+    write_file(input, shop_32)
+    ended = run_command("widen shop {input} out")
+    expect read_file_bytes(input) == shop_32 and ended == refused_draft("input")
+  })
+}
+
 test "a schema that's a draft is refused, and kept, even if it's cut short" with scenarios {
   with_tool(() => {
     text = each(long_schema, "record A =")
@@ -209,7 +219,7 @@ fn name_of_draft(name: Str) -> Text {
   })
 }
 
-type Name = unrelated | output | outputs_draft | target | targets_draft
+type Name = unrelated | output | outputs_draft | capital_draft | target | targets_draft
 type Route = direct | link | two_links | hard_link
 type Operand { name: Name, route: Route }
 
@@ -219,6 +229,7 @@ fn Operand.make(self, output: Str, contents: [u8]) -> Text {
     :unrelated => "given"
     :output => output
     :outputs_draft => name_of_draft(output)
+    :capital_draft => name_of_draft(output).upper_ascii()
     :target => "target"
     :targets_draft => name_of_draft("target")
   }
@@ -237,9 +248,11 @@ test "no run changes or removes its input or its schema, whatever they're called
   operand: Operand,
   is_schema: Bool,
   is_linked: Bool,
+  ignores_case: Bool,
   stem: u8,
 ) with scenarios {
   with_tool(() => {
+    main_host().edit_disk(disk => { disk.ignores_case = ignores_case })
     output = "o".repeat(max(stem, 1))
     contents = if is_schema { copy shop_schema.bytes } else { copy shop_32 }
     given = operand.make(output, contents)
@@ -269,7 +282,14 @@ test "layout reads a schema that's a draft" with scenarios {
 
 test "a name that's only partly like a draft's is converted" with scenarios {
   with_tool(() => {
-    input = each(".old/in.saving~", ".in.saving~/in", "./in.saving~", ".in.saving", ".in.saving~1")
+    input = each(
+      ".old/in.saving~",
+      ".in.saving~/in",
+      "./in.saving~",
+      ".in.saving",
+      ".in.SAVING~",
+      ".in.saving~1",
+    )
     write_file("s", long_schema)
     write_file(input.trim_prefix("./"), long_32)
     make_link(input, "link")
