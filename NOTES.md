@@ -55,6 +55,8 @@ SPEC.md is a brief, and gives no file format. These are the choices that the own
 - A draft is refused before the schema is read, and by its name alone if there's no such file. Only
   the name that's given and the file at the end of its links count, and not a folder or a link on
   the way. A second hard link that has a draft's name may still be removed as a leftover.
+- A draft's whole name, with its 16 hex digits, is refused in capitals too, since a disk that
+  ignores case would remove that file. Any other name has to end with `.saving~` exactly.
 - A schema has to be UTF-8, even in its comments. A byte-order mark at its start takes no column,
   and any other is a mistake outside a comment.
 - After SIGINT, SIGTERM, SIGHUP, SIGQUIT or SIGXCPU, the program ends by that signal, and prints no

@@ -25,7 +25,17 @@ pub fn is_draft(path: Path) -> Bool {
   }
 }
 
-fn is_draft_name(name: [u8]) -> Bool { name.starts_with(".") and name.ends_with(".saving~") }
+fn is_draft_name(name: [u8]) -> Bool {
+  if not name.starts_with(".") { return false }
+  if name.ends_with(".saving~") { return true }
+
+  // A disk may ignore case, so a whole draft's name, with its 16 digits, counts in capitals too.
+  lower = name.lower_ascii()
+  stem = lower.strip_suffix(".saving~") else return false
+  stem.cut_last('.').1 is some(digits)
+    and digits.size == 16
+    and digits.parse_digits_u64(16) is not none
+}
 
 // Starts a draft of the regular file that the path names or leads to, which needn't exist. A new
 // file is as private as `source`, and one that's replaced keeps its own mode.
