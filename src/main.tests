@@ -184,7 +184,19 @@ test "an input that's a draft is refused, and kept" with scenarios {
   })
 }
 
-test "on a disk that ignores case, so is a draft whose name is in capitals" with scenarios {
+test "the draft of the file that an output links to is refused, and kept" with scenarios {
+  with_tool(() => {
+    input = name_of_draft("target")
+    write_file(input, shop_32)
+    make_link(input, "in")
+    make_link("target", "out")
+    expect run_command("widen shop in out") == refused_draft("input")
+    expect read_file_bytes(input) == shop_32
+  })
+}
+
+test "on a disk that ignores case, a draft whose name is in capitals is refused, and kept"
+    with scenarios {
   with_tool(() => {
     main_host().edit_disk(disk => { disk.ignores_case = true })
     input = draft_of_out.upper_ascii()
