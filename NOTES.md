@@ -1,26 +1,9 @@
 # Notes
 
 ## Open questions
-SPEC.md is a brief, and gives no file format. These are the choices that the owner should confirm.
-
 - **Should a new output take its input's group?** It keeps the group that any new file gets. Where
   that isn't the input's, "640 gives 640" would let in a group that the input keeps out, so rule 8
   wins and it gives 600. The alternative is to change the output's group, where the user may.
-- **Are the old servers little-endian?** Both layouts are taken to be. With one-byte tags and no
-  references, a big-endian file isn't refused, and its longs come out wrong.
-- **Is a record's tag its first member, and are all records aligned alike?** The file is taken to be
-  a copy of an arena: no header, and each record padded to one alignment that its layout gives.
-- **Do the records have unions or bit fields?** The schema has neither. Either can be described as
-  plain bytes or an integer, but only if it holds no `long` and no reference.
-- **Do any references point just past the end of an array?** That address can't be told from the
-  address of what follows, so it moves with the next field, or is refused if it's in padding.
-- **May a run that's killed outright leave its hidden draft?** Rule 6 is taken to allow that, since
-  the run gets no chance to remove it. The output itself is never partial. The same goes for a
-  panic, a lack of memory, and a signal that isn't a request to stop, such as SIGALRM. A draft with
-  no name would avoid that, but Stet's library has no way to give one a name afterward.
-- **What's the largest alignment that's needed?** Up to 2^31 is accepted, for scalars too. A schema
-  with an alignment of gigabytes, or with a huge array of scalars that only one layout aligns to
-  kilobytes, can use up the machine's memory. The alternative is to refuse such alignments.
 
 ## Rules that must always hold
 1. Every reference reaches the same record and field afterward, and null stays null. A file with a
@@ -47,6 +30,10 @@ SPEC.md is a brief, and gives no file format. These are the choices that the own
 - Either both bases are 0 or neither is. When they're 0, references are offsets in the file, and
   one to the first record is the same as null.
 - A base has to be a multiple of the records' alignment.
+- A union or a bit field can be described as plain bytes or an integer, but only if it holds no
+  `long` and no reference.
+- An alignment can be up to 2^31, with no lower cap. One of gigabytes, or a huge array of scalars
+  that only one layout aligns to kilobytes, can use up the machine's memory.
 - A `ulong` of all ones is the number 4294967295, and stays that number.
 - The input's padding may hold anything. The last record has to have its padding too.
 - An empty snapshot converts to an empty one.
@@ -57,11 +44,14 @@ SPEC.md is a brief, and gives no file format. These are the choices that the own
   the way. A second hard link that has a draft's name may still be removed as a leftover.
 - A draft's whole name, with its 16 hex digits, is refused in capitals too, since a disk that
   ignores case would remove that file. Any other name has to end with `.saving~` exactly.
+- A folder's default ACL applies to a new output as to any new file, in place of the umask. A disk
+  that gives every file one mode, as exFAT does, gives the output that mode.
 - A schema has to be UTF-8, even in its comments. A byte-order mark at its start takes no column,
   and any other is a mistake outside a comment.
 - After SIGINT, SIGTERM, SIGHUP, SIGQUIT or SIGXCPU, the program ends by that signal, and prints no
   message about it. After SIGXCPU it may exit with 152 instead, which a shell shows the same way.
   A signal that comes as the draft is being renamed may leave the whole new output.
 - A run has a minute to remove its draft after a signal. If the disk holds it up for longer, or the
-  run panics, the draft is left as it is after SIGKILL.
+  run panics, the draft is left as it is after SIGKILL. So it is after a signal that isn't a
+  request to stop, such as SIGALRM.
 - A record can't be nested in another type, and no field of a record can be named `tag`.

@@ -35,7 +35,15 @@ so there 640 gives 600. If the input has an ACL, they get only what all of its u
 ## Snapshots
 A snapshot is a little-endian copy of memory, with no header. Its records follow one another, and
 each begins with a tag that gives its type. A reference is 0 for null, or else the address of a
-record, a field or an array's item: the layout's base, plus an offset in the file.
+record, a field or an array's item: the layout's base, plus an offset in the file. All records are
+aligned alike, and there are no unions or bit fields.
+
+**Warning: two limits can give wrong output with no refusal.**
+- **A big-endian file** isn't supported, and isn't always noticed. With one-byte tags and no
+  references, it's converted as if it were little-endian, and its longs come out wrong.
+- **A pointer just past an array** can't be told from a pointer to what follows. An address belongs
+  to the field that starts there, so the pointer moves with the next field, and may no longer be at
+  the array's end. If no field starts there, it's refused.
 
 ## Schemas
 The parts come in this order, and only the records are required. example/shop.schema is a whole
@@ -109,9 +117,15 @@ tested, and so are reading and writing the files.
   That the buffer holds the file's bytes is only tested. The output's padding is zero, whatever was
   there before. The pieces that a file is cut into follow one another, from its start to its end.
 - **The input** (src/main.stet, src/snapshot.stet). A conversion starts only after a check that its
-  output isn't the same file as its input or its schema. It succeeds only if a read found no more
-  bytes after the last record. It succeeds or refuses the input only after a check of the input's
-  size and modification time has passed. That this check spans both passes is only tested.
+  output isn't the same file as its input or its schema, and a check that neither of those is a
+  draft. Telling a draft by its name is only tested. It succeeds only if a read found no more bytes
+  after the last record. It succeeds or refuses the input only after a check of the input's size
+  and modification time has passed. That this check spans both passes is only tested.
+- **Permissions** (src/privacy.stet). The mode that's worked out for a new output lets its owner
+  read and write, and gives its group and others nothing that the input's mode withholds. If the
+  groups differ, it gives only what the input gives to both. With the same group and no ACL, it
+  passes on every read and write permission. Finding the input's mode, the groups and the ACL, and
+  creating the draft with that mode, are only tested.
 
 These are about calls that return. They don't rule out a panic, or show that a sound schema or file
 is never refused. The lemmas are in src/proofs/.
@@ -135,4 +149,7 @@ is never refused. The lemmas are in src/proofs/.
   500 random structs.
 - A kill, a power loss or a failing disk leaves the old output or the whole new one. The five
   signals above also leave no draft (test/interrupt.py).
+- No run removes or changes its input or its schema, under the names that a run touches, given
+  directly or by links. A new output and its draft are as private as the input, on random modes and
+  umasks, and with an ACL (test/modes.sh).
 - Files that fill the 32-bit address space convert both ways (slow/largest.sh).
