@@ -1,13 +1,11 @@
 # Notes
 
 ## Open questions
-- **Should a new output take its input's group?** It keeps the group that any new file gets. Where
-  that isn't the input's, "640 gives 640" would let in a group that the input keeps out, so rule 8
-  wins and it gives 600. The alternative is to change the output's group, where the user may.
+None.
 
 ## Rules that must always hold
-1. Every reference reaches the same record and field afterward, and null stays null. A file with a
-   reference that reaches no field is refused.
+1. Every reference reaches the same record, item and field afterward, and null stays null. A file
+   with a reference that reaches no field is refused.
 2. Every number means what it did: a negative value stays negative, and an unsigned one never
    becomes negative.
 3. The output is exactly what a plain field-by-field conversion gives, and all its padding is zero.
@@ -18,10 +16,20 @@
 7. Each field is where the alignment rules put it, and no two fields overlap.
 8. A new output or its draft never gives its group or others a permission that the input withholds
    from them.
+9. A record with n items in its counted array is converted, or refused, exactly as if that array had
+   the fixed length n.
+10. No count, however damaged, makes a run crash, hang or use up memory.
 
 ## Other rules
-- A refusal names one problem. A bad tag, a record that's cut short or a record that's beyond the
-  address space comes first, wherever it is. Otherwise it's the first bad field in the file.
+- A refusal names one problem. The earliest record that has a bad tag, has a negative count, is cut
+  short or is beyond the address space comes first, and within a record they apply in that order.
+  Otherwise it's the first bad field in the file.
+- A count is only negative if all of its bytes are in the file. The number that's added to it
+  doesn't excuse it, and the sum never wraps around.
+- A record that its count makes too large for an address space is refused, with exit code 1. The
+  schema is only at fault if the record is too large with no items at all.
+- An array's length that reads as a number, as `_10` does, is that number even if a field has that
+  name.
 - An input that has changed during the run is reported as that, and not refused for what was read.
   So is one that has more or fewer bytes than its size says, as a file of procfs does.
 - A reference into padding, into the middle of a number or outside the file is refused. That
@@ -44,6 +52,7 @@
   the way. A second hard link that has a draft's name may still be removed as a leftover.
 - A draft's whole name, with its 16 hex digits, is refused in capitals too, since a disk that
   ignores case would remove that file. Any other name has to end with `.saving~` exactly.
+- A new output has the group that any new file gets, and doesn't take its input's.
 - A folder's default ACL applies to a new output as to any new file, in place of the umask. A disk
   that gives every file one mode, as exFAT does, gives the output that mode.
 - A schema has to be UTF-8, even in its comments. A byte-order mark at its start takes no column,
