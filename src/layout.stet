@@ -19,7 +19,8 @@ pub type Layout {
   pub readonly base: u64,
   pub readonly record_alignment: Alignment,
 
-  // This is indexed by TypeId. A record's size includes the padding before the next record.
+  // This is indexed by TypeId. A record's size includes the padding before the next record, and is
+  // that with no items in its counted array.
   pub readonly types: List<Placement>,
 }
 
@@ -176,7 +177,11 @@ spec fn need_of(
   }
 
   Need {
-    size: item.size * (field.length else 1),
+    size: item.size * match field.length {
+      none => 1
+      some(:fixed(length)) => Int(length)
+      some(:counted(_)) => 0
+    },
     alignment: if is_packed { field.alignment } else { max(field.alignment, item.alignment) },
   }
 }
@@ -274,7 +279,7 @@ fn Layout.place_type(self, schema: Schema, id: TypeId) -> Placement? {
       extents[j].size == needs[j].size and extents[j].alignment == needs[j].alignment
     }
 
-    size = try Size.of(try Int(field.count()).checked_mul(@element_size(field.element)))
+    size = try Size.of(try Int(field.items(0)).checked_mul(@element_size(field.element)))
     usual = if declared.is_packed { Alignment(1) } else { @alignment_of(field.element, rules) }
     extents.push(Extent { size, alignment: max(usual, field.alignment) })
   }
@@ -306,7 +311,7 @@ pub fn Layout.element_size(self, element: Element) -> Size {
 }
 
 pub fn Layout.field_size(self, field: Field) -> Size {
-  field.count() * @element_size(field.element)
+  field.items(0) * @element_size(field.element)
 }
 
 // Returns the size of the largest file whose bytes all have addresses.

@@ -18,6 +18,9 @@ test last_type {
   `record A = 1 { a: u8 @align 16, b: long @align 2 }`, :wide          => [0, 16, 24, 32]
   `struct S { a: long, b: u8 } record A = 1 { s: S[2], c: u8 }`, :wide => [0, 8, 40, 48]
   `struct S { a: long, b: u8 } packed record A = 1 { s: S }`, :wide    => [0, 4, 20]
+  `record A = 1 { n: u8, a: long[n + 9] }`, :wide                      => [0, 4, 8, 8]
+  `record A = 1 { n: u8, a: u8[n] @align 16 }`, :narrow                => [0, 4, 16, 16]
+  `packed record A = 1 { n: u8, a: long[n] }`, :wide                   => [0, 4, 5, 5]
 }
 
 test "records share the strictest alignment among them, unless the layout gives one" {

@@ -43,6 +43,46 @@ test "layout shows both layouts" with scenarios {
   })
 }
 
+const counted_schema = """
+  layout 32 \{ base 0x1000 }
+  layout 64 \{ base 0x2000 }
+  struct Line \{ product: u16, cents: long }
+  record Name = 1 \{ length: u16, text: u8[length + 1] }
+  record Bill = 2 \{ name: ref<Name>, count: u8, lines: Line[count] }
+  record Route = 3 \{ count: long, stops: ref[count] }
+  """
+
+test "layout shows where a counted array starts, and the size of an item" with scenarios {
+  with_tool(() => {
+    write_file("s", counted_schema)
+    expected = """
+                              32-bit     64-bit
+      struct Line             size 8     size 16
+        product: u16          0..2       0..2
+        cents: long           4..8       8..16
+      record Name = 1         size 8+    size 8+
+        tag: u32              0..4       0..4
+        length: u16           4..6       4..6
+        text: u8[length + 1]  6.. by 1   6.. by 1
+      record Bill = 2         size 12+   size 24+
+        tag: u32              0..4       0..4
+        name: ref<Name>       4..8       8..16
+        count: u8             8..9       16..17
+        lines: Line[count]    12.. by 8  24.. by 16
+      record Route = 3        size 8+    size 16+
+        tag: u32              0..4       0..4
+        count: long           4..8       8..16
+        stops: ref[count]     8.. by 4   16.. by 8
+
+      """
+    expect run_command("layout s") == CommandResult { stdout: expected }
+
+    write_file("s", "record Name = 1 \{\n  length: u16\n  text: u8[length]\n  next: ref\n}\n")
+    expect run_command("layout s")
+      == failure(2, "the schema, line 4, column 3: no field can follow a counted array")
+  })
+}
+
 test "a mistake in the schema or command exits with 2, and a missing file with 3" with scenarios {
   with_tool(() => {
     write_file("bad", "record Node = 1 \{\n  value: int\n}")

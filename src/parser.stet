@@ -1,6 +1,6 @@
 // Reads a schema from its text. README.md describes the language.
 import scan
-import ./schema { Alignment, Field, Length, Rules, Scalar, Schema, Type, Width }
+import ./schema { Alignment, Count, Field, FixedLength, Length, Rules, Scalar, Schema, Type, Width }
 
 const word_bytes = ascii_set_where(c => c is 'a'..='z' | 'A'..='Z' | '0'..='9' | '_')
 const byte_order_mark = "\u{feff}"
@@ -48,13 +48,18 @@ fn Parser.number(edit self) -> (u64, Size) {
     fail @input.error_at(at, "a decimal number can't begin with 0, which in C means octal")
   }
 
-  number = if word.strip_prefix("0x") is some(hex) {
-    hex.parse_digits_u64(16)
-  } else {
-    word.to_u64()
-  }
+  (value_of(word) else fail @input.error_at(at, "expected a number that fits in 64 bits"), at)
+}
 
-  (number else fail @input.error_at(at, "expected a number that fits in 64 bits"), at)
+fn value_of(digits: Str) -> u64? {
+  if digits.strip_prefix("0x") is some(hex) { hex.parse_digits_u64(16) } else { digits.to_u64() }
+}
+
+// A number may begin with an underscore too, and isn't a name then.
+fn Parser.is_at_name(edit self) -> Bool {
+  _ = @input.skip_to_token()
+  word = @input.rest[..@input.rest.skip(0, word_bytes)]
+  not word.is_empty() and not word[0].is_digit() and value_of(word.replace("_", "")) is none
 }
 
 fn Parser.alignment(edit self) -> Alignment {
@@ -127,7 +132,7 @@ fn Parser.declaration(edit self) {
     declared.fields.push(Field { name: "tag", element: :scalar(@schema.tag) })
   }
 
-  @fields(edit declared.fields)
+  @fields(edit declared)
   if declared.fields.is_empty() { fail @input.error_at(at, "{name} has no fields") }
   @schema.ids[name] = @schema.types.size
   @schema.types.push(declared)
@@ -148,8 +153,8 @@ fn Parser.tag(edit self) -> u32 {
   tag
 }
 
-fn Parser.fields(edit self, edit fields: List<Field>) {
-  var names = Set.of(fields.map(field => field.name))
+fn Parser.fields(edit self, edit declared: Type) {
+  var names = Set.of(declared.fields.map(field => field.name))
   @input.expect_token("\{")
   while not @input.eat_token("}") {
     (name, at) = @name("a field or }")
@@ -157,14 +162,19 @@ fn Parser.fields(edit self, edit fields: List<Field>) {
       fail @input.error_at(at, "there's already a field named {name}")
     }
 
+    if declared.count() is not none {
+      fail @input.error_at(at, "no field can follow a counted array")
+    }
+
     @input.expect_token(":")
-    fields.push(@field(name))
+    field = @field(name, declared)
+    declared.fields.push(field)
     _ = @input.eat_token(",")
   }
 }
 
-// Reads what follows a field's name and colon.
-fn Parser.field(edit self, name: Str) -> Field {
+// Reads what follows a field's name and colon. `owner` has the fields before it.
+fn Parser.field(edit self, name: Str, owner: Type) -> Field {
   var field = Field { name, element: @element() }
   if field.element is :scalar(:ref) and @input.eat_token("<") {
     (target, at) = @name("a record's name")
@@ -174,17 +184,47 @@ fn Parser.field(edit self, name: Str) -> Field {
   }
 
   if @input.eat_token("[") {
-    (length, at) = @number()
-    if not 1 <= length <= 1 << 32 {
-      fail @input.error_at(at, "an array has from 1 to 2^32 items")
-    }
-
-    field.length = Length(length)
+    field.length = @length(owner)
     @input.expect_token("]")
   }
 
   if @input.eat_token("@align") { field.alignment = @alignment() }
   field
+}
+
+fn Parser.length(edit self, owner: Type) -> Length {
+  if @is_at_name() { return :counted(@count(owner)) }
+
+  (length, at) = @number()
+  if not 1 <= length <= 1 << 32 {
+    fail @input.error_at(at, "an array has from 1 to 2^32 items")
+  }
+
+  :fixed(FixedLength(length))
+}
+
+fn Parser.count(edit self, owner: Type) -> Count {
+  (name, at) = @name("a count")
+  if owner.tag is none {
+    fail @input.error_at(at, "only a record can have a counted array")
+  }
+
+  if name == "tag" { fail @input.error_at(at, "the tag can't be a count") }
+
+  field = owner.fields.find_where(each => each.name == name)
+    else fail @input.error_at(at, "there's no earlier field named {name}")
+  if owner.fields[field].length is not none
+      or not (owner.fields[field].element is :scalar(scalar) and scalar.is_integer()) {
+    fail @input.error_at(at, "{name} isn't an integer, so it can't be a count")
+  }
+
+  if not @input.eat_token("+") { return Count { field } }
+  (added, added_at) = @number()
+  if not 1 <= added <= 1 << 32 {
+    fail @input.error_at(added_at, "the number that's added to a count is from 1 to 2^32")
+  }
+
+  Count { field, added: Int(added) }
 }
 
 fn Parser.element(edit self) -> schema.Element {

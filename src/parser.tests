@@ -25,8 +25,8 @@ test "every part of the language is read" {
     is_packed: false,
     fields: [
       Field { name: "tag", element: :scalar(:u16) },
-      Field { name: "pairs", element: :nested(0), length: 3, alignment: 8 },
-      Field { name: "next", element: :scalar(:ref), length: 2, points_to: "Node" },
+      Field { name: "pairs", element: :nested(0), length: :fixed(3), alignment: 8 },
+      Field { name: "next", element: :scalar(:ref), length: :fixed(2), points_to: "Node" },
     ],
   }
 }
@@ -62,6 +62,43 @@ test problem {
   `layout 64 { base 8 } record A = 1 {}`  => "1:1 if one layout has a base other than 0, the other needs one too"
 }
 
+test "a counted array names its count, and what's added to it" {
+  parsed = parse(`record A = 1 { a: u8, n: long, b: ref<A>[n + 0x10] @align 8 }`)
+  expect parsed.types[0].count() == Count { field: 2, added: 16 }
+  expect parse(`record A = 1 { _n: u8, b: u8[_n], }`).types[0].count() == Count { field: 1 }
+  expect parse(`record A = 1 { _10: u8, b: u8[_10] }`).types[0].fields[2].length == :fixed(10)
+}
+
+test "any integer can be a count, and no other scalar" {
+  scalar = each(Scalar.all).name
+  is_integer = scalar[0] is 'i' | 'u' or scalar == "long"
+  expect problem("record A = 1 \{ n: {scalar}\na: u8[n] }")
+    == if is_integer { "accepted" } else { "2:7 n isn't an integer, so it can't be a count" }
+}
+
+fn count_problem(fields: Str) -> Text { problem("struct S \{ m: u8 } record A = 1 \{\n{fields} }") }
+
+test count_problem {
+  `n: u8, a: S[n+4294967296]`    => "accepted"
+  `n: u8, a: u8[n + 4294967297]` => "2:18 the number that's added to a count is from 1 to 2^32"
+  `n: u8, a: u8[n + 0]`          => "2:18 the number that's added to a count is from 1 to 2^32"
+  `n: u8, a: u8[n + n]`          => "2:18 expected a number that fits in 64 bits"
+  `n: u8, a: u8[n], b: u8`       => "2:18 no field can follow a counted array"
+  `n: u8, a: u8[n], b: u8[n]`    => "2:18 no field can follow a counted array"
+  `a: u8[n], n: u8`              => "2:7 there's no earlier field named n"
+  `a: u8[a]`                     => "2:7 there's no earlier field named a"
+  `s: S, a: u8[m]`               => "2:13 there's no earlier field named m"
+  `a: u8[tag]`                   => "2:7 the tag can't be a count"
+  `n: u8[1], a: u8[n]`           => "2:17 n isn't an integer, so it can't be a count"
+  `n: S, a: u8[n]`               => "2:13 n isn't an integer, so it can't be a count"
+  `a: u8[]`                      => "2:7 expected a number that fits in 64 bits"
+}
+
+test "a count is only a field and a sum, and only in a record" {
+  expect count_problem("n: u8, a: u8[{each("n - 1", "n * 2", "1 + n", "n + 1 + 1")}]") != "accepted"
+  expect problem(`struct S { n: u8, a: u8[n] }`) == "1:25 only a record can have a counted array"
+}
+
 // The value that C gives to a number's digits, with the schema's underscores left out.
 fn value_in_c(written: Str) -> u64? {
   digits = written.replace("_", "")
@@ -86,6 +123,7 @@ test "wherever a number goes, a leading 0 is a mistake at that number" {
     ("layout 64 \{ align records ", " } record A = 1 \{}"),
     ("record A = ", " \{}"),
     ("record A = 1 \{ a: u8[", "] }"),
+    ("record A = 1 \{ n: u8, a: u8[n + ", "] }"),
     ("record A = 1 \{ a: u8 @align ", " }"),
   )
 

@@ -32,7 +32,7 @@ fn flatten(schema: Schema, id: Int, width: Width) -> Flat {
       max(Int(field.alignment), if schema.types[id].is_packed { 1 } else { item.alignment })
     flat.alignment = max(flat.alignment, alignment)
     flat.size = aligned(flat.size, alignment)
-    for i in 0..(field.length else 1) {
+    for i in 0..field.items(0) {
       name = if field.length is none { ".{field.name}" } else { ".{field.name}[{i}]" }
       for leaf in item.leaves {
         flat.leaves.push(Leaf { ..leaf, path: name + leaf.path, offset: flat.size + leaf.offset })

@@ -231,14 +231,14 @@ fn Planner.flatten(edit self, id: TypeId, fields: [Field], max_flat_size: Size) 
 
     item = @item_segments(field)
     if not is_large {
-      add_copies(edit slots, @shapes[item[0].shape], offset.minus(start), field.count())
+      add_copies(edit slots, @shapes[item[0].shape], offset.minus(start), field.items(0))
       continue
     }
 
     if item is [only] {
-      segments.push(Segment { shape: only.shape, count: only.count * field.count() })
+      segments.push(Segment { shape: only.shape, count: only.count * field.items(0) })
     } else {
-      for _ in 0..field.count() { segments.extend(item) }
+      for _ in 0..field.items(0) { segments.extend(item) }
     }
 
     // The field's last item begins the next shape, so that no shape is only padding.

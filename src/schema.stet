@@ -42,8 +42,16 @@ pub fn Scalar.size(self, width: Width) -> Int {
   @fixed_size else width.long_size
 }
 
+pub fn Scalar.is_integer(self) -> Bool { self is not :f32 | :f64 | :ref }
+
 pub type Alignment = Int where 1 <= it <= 1 << 31 and it.is_power_of_two()
-pub type Length = Int where 1 <= it <= 1 << 32
+pub type FixedLength = Int where 1 <= it <= 1 << 32
+
+// A counted array has as many items as an earlier field says, plus `added`. `field` is a position
+// in `Type.fields`.
+pub data Count { field: Size, added: Int where 0 <= it <= 1 << 32 = 0 }
+
+pub type Length = fixed(FixedLength) | counted(Count)
 
 // A position in `Schema.types`.
 pub type TypeId = Size
@@ -58,11 +66,23 @@ pub data Field {
   alignment: Alignment = 1,  // The least alignment that the field asks for.
 }
 
-pub fn Field.count(self) -> Length { @length else 1 }
+// Returns how many items the field has, in a record whose counted array has `counted` of them.
+pub fn Field.items(self, counted: Size) -> Size {
+  match @length {
+    none => 1
+    some(:fixed(length)) => length
+    some(:counted(_)) => counted
+  }
+}
 
 // A record has a tag, which is also its first field. A struct has none, and is only found inside
 // other types.
 pub data Type { name: Text, tag: u32?, is_packed: Bool, fields: List<Field> }
+
+// Only a record's last field can be a counted array.
+pub fn Type.count(self) -> Count? {
+  if @fields.last()?.length is some(:counted(count)) { count } else { none }
+}
 
 pub data Rules {
   base: u64 = 0,                               // The address of the file's first byte.
