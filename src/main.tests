@@ -5,7 +5,7 @@ import server/scenarios {
   CommandResult, check_all_or_nothing, check_concurrent, main_host, read_file, read_file_bytes,
   run_command, write_file,
 }
-import ./plain { shop_32, shop_64, shop_schema }
+import ./plain { counted_schema, shop_32, shop_64, shop_schema }
 
 const list_schema = `record Node = 1 { value: long, next: ref<Node> }`
 
@@ -42,15 +42,6 @@ test "layout shows both layouts" with scenarios {
     expect rows.has("struct Line size 8 size 16") and rows.has("lines: Line[2] 32..48 48..80")
   })
 }
-
-const counted_schema = """
-  layout 32 \{ base 0x1000 }
-  layout 64 \{ base 0x2000 }
-  struct Line \{ product: u16, cents: long }
-  record Name = 1 \{ length: u16, text: u8[length + 1] }
-  record Bill = 2 \{ name: ref<Name>, count: u8, lines: Line[count] }
-  record Route = 3 \{ count: long, stops: ref[count] }
-  """
 
 test "layout shows where a counted array starts, and the size of an item" with scenarios {
   with_tool(() => {

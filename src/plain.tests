@@ -15,7 +15,8 @@ fn size_of(scalar: Scalar, bits: Int) -> Int {
 
 fn aligned(offset: Int, alignment: Int) -> Int { (offset + alignment - 1) / alignment * alignment }
 
-fn flatten(schema: Schema, id: Int, width: Width) -> Flat {
+// `items` is the length of the type's counted array, if it has one.
+fn flatten(schema: Schema, id: Int, width: Width, items: Int = 0) -> Flat {
   rules = if width is :narrow { schema.narrow } else { schema.wide }
   var flat = Flat { leaves: [], size: 0, alignment: 1 }
   for field in schema.types[id].fields {
@@ -32,7 +33,13 @@ fn flatten(schema: Schema, id: Int, width: Width) -> Flat {
       max(Int(field.alignment), if schema.types[id].is_packed { 1 } else { item.alignment })
     flat.alignment = max(flat.alignment, alignment)
     flat.size = aligned(flat.size, alignment)
-    for i in 0..field.items(0) {
+    length: Int = match field.length {
+      none => 1
+      some(:fixed(given)) => given
+      some(:counted(_)) => items
+    }
+
+    for i in 0..length {
       name = if field.length is none { ".{field.name}" } else { ".{field.name}[{i}]" }
       for leaf in item.leaves {
         flat.leaves.push(Leaf { ..leaf, path: name + leaf.path, offset: flat.size + leaf.offset })
@@ -46,7 +53,8 @@ fn flatten(schema: Schema, id: Int, width: Width) -> Flat {
   flat
 }
 
-// Returns each record type by its id, with the padding that follows it in a file.
+// Returns each record type by its id, with the padding that follows it in a file. A counted array
+// has no items.
 pub fn record_types(schema: Schema, width: Width) -> Map<Int, Flat> {
   var types = Map<Int, Flat>(), alignment = 1
   for id, declared in schema.types {
@@ -58,9 +66,64 @@ pub fn record_types(schema: Schema, width: Width) -> Map<Int, Flat> {
 
   rules = if width is :narrow { schema.narrow } else { schema.wide }
   if rules.record_alignment is some(given) { alignment = given }
-  for _, edit flat in types { flat.size = aligned(flat.size, alignment) }
+  for _, edit flat in types {
+    (flat.size, flat.alignment) = (aligned(flat.size, alignment), alignment)
+  }
+
   types
 }
+
+// Lays out each record that's asked for, and remembers it.
+pub type Flats { schema: Schema, width: Width, known: Map<(Int, Int), Flat> }
+
+pub fn Flats.new(schema: Schema, width: Width) -> Flats {
+  Flats {
+    schema,
+    width,
+    known: Map.of_pairs(record_types(schema, width).map((id, flat) => ((id, 0), flat))),
+  }
+}
+
+// Returns a record whose counted array has this many items, with the padding that follows it.
+pub fn Flats.of(edit self, id: Int, items: Int) -> Flat {
+  alignment = (@known.get((id, 0)) else panic("it's a record")).alignment
+  @known.get_or_insert_by((id, items), () => {
+    flat = flatten(@schema, id, @width, items)
+    Flat { ..flat, size: aligned(flat.size, alignment) }
+  })
+}
+
+// Returns the record's count and the number that's added to it, if it ends in a counted array.
+pub fn Flats.count_of(edit self, id: Int) -> (Leaf, Int)? {
+  fields = @schema.types[id].fields
+  some(:counted(count)) = fields[fields.size - 1].length else return none
+  path = ".{fields[count.field].name}"
+  (
+    @of(id, 0).leaves.first_where(leaf => leaf.path == path) else panic("it's a scalar"),
+    count.added,
+  )
+}
+
+// Returns the length of the counted array in the record at an offset, or 0 if it has none.
+pub fn Flats.items_at(edit self, id: Int, input: [u8], start: Int) -> Int {
+  (leaf, added) = @count_of(id) else return 0
+  if start + leaf.offset + leaf.size > input.size { fail BadCount { reason: ends_inside } }
+
+  is_signed = leaf.scalar is :i8 | :i16 | :i32 | :i64 | :long
+  count = read_number(input, start + leaf.offset, leaf.size, is_signed)
+  if count < 0 {
+    field = @schema.types[id].name + leaf.path
+    fail BadCount { reason: "{field} is {count}, which can't be a count" }
+  }
+
+  // Each item takes a byte at least.
+  if count + added > input.size { fail BadCount { reason: ends_inside } }
+  Int(count) + added
+}
+
+pub type BadCount { reason: Text }
+
+const ends_inside = "the file ends inside it"
 
 fn read_number(bytes: [u8], at: Int, size: Int, is_signed: Bool) -> i128 {
   var number = i128(0)
@@ -76,35 +139,37 @@ pub fn base(schema: Schema, width: Width) -> i128 {
   i128(if width is :narrow { schema.narrow.base } else { schema.wide.base })
 }
 
-data Record { id: Int, source: Int, target: Int }
+data Record { id: Int, items: Int, source: Int, target: Int }
 
 // Where a field moves to, and the name of its record if it's the start of one.
 data Destination { address: i128, starts: Text? }
 
 pub fn convert(schema: Schema, from: Width, input: [u8]) -> Outcome {
   to = if from is :narrow { Width.wide } else { Width.narrow }
-  (source_types, target_types) = (record_types(schema, from), record_types(schema, to))
+  var sources = Flats(schema, from), targets = Flats(schema, to)
   tag_size = size_of(schema.tag, from.bits)
 
   var records = List<Record>(), destinations = Map<i128, Destination>(), source = 0, target = 0
   while source < input.size {
     place = "record {records.size + 1} at byte {source}"
-    if source + tag_size > input.size { return :refused("{place}: the file ends inside it") }
+    if source + tag_size > input.size { return :refused("{place}: {ends_inside}") }
     tag = u32(read_number(input, source, tag_size, false))
     id = schema.types.find_where(each => each.tag == tag)
       else return :refused("{place}: no record type has the tag {tag}")
 
-    records.push(Record { id, source, target })
-    for i, leaf in source_types[id].leaves {
+    items = sources.items_at(id, input, source) catch e { return :refused("{place}: {e.reason}") }
+    (before, after) = (sources.of(id, items), targets.of(id, items))
+    records.push(Record { id, items, source, target })
+    for i, leaf in before.leaves {
       destinations[base(schema, from) + source + leaf.offset] = Destination {
-        address: base(schema, to) + target + target_types[id].leaves[i].offset,
+        address: base(schema, to) + target + after.leaves[i].offset,
         starts: if i == 0 { schema.types[id].name } else { none },
       }
     }
 
-    source += source_types[id].size
-    target += target_types[id].size
-    if source > input.size { return :refused("{place}: the file ends inside it") }
+    source += before.size
+    target += after.size
+    if source > input.size { return :refused("{place}: {ends_inside}") }
     for (width, end) in [(from, source), (to, target)] {
       if base(schema, width) + end > i128(1) << width.bits {
         return :refused("{place}: it doesn't fit in the {width.bits}-bit address space")
@@ -114,8 +179,9 @@ pub fn convert(schema: Schema, from: Width, input: [u8]) -> Outcome {
 
   var output = List.filled(target, u8(0))
   for number, record in records {
-    for i, leaf in source_types[record.id].leaves {
-      moved = target_types[record.id].leaves[i]
+    after = targets.of(record.id, record.items)
+    for i, leaf in sources.of(record.id, record.items).leaves {
+      moved = after.leaves[i]
       value = read_number(input, record.source + leaf.offset, leaf.size, leaf.scalar is :long)
       converted = convert_value(leaf, moved.size, value, destinations) catch Unconvertible(e) {
         field = schema.types[record.id].name + leaf.path
@@ -153,13 +219,12 @@ fn convert_value(leaf: Leaf, size: Int, value: i128, destinations: Map<i128, Des
 
 // Returns a well-formed snapshot with its padding zeroed.
 pub fn without_padding(schema: Schema, width: Width, input: [u8]) -> List<u8> {
-  types = record_types(schema, width)
-  var output = List<u8>()
+  var flats = Flats(schema, width), output = List<u8>()
   while output.size < input.size {
     start = output.size
     tag = u32(read_number(input, start, size_of(schema.tag, width.bits), false))
     id = schema.types.find_where(each => each.tag == tag) else panic("the tag is known")
-    flat = types.get(id) else panic("it's a record")
+    flat = flats.of(id, flats.items_at(id, input, start))
     output.grow_by(flat.size, 0)
     for leaf in flat.leaves {
       for at in start + leaf.offset..start + leaf.offset + leaf.size { output[at] = input[at] }
@@ -177,4 +242,46 @@ test "the plain version agrees with a C compiler" {
   shop = parser.parse(shop_schema)
   expect convert(shop, :narrow, shop_32) == :converted(shop_64)
   expect convert(shop, :wide, shop_64) == :converted(shop_32)
+}
+
+pub const counted_schema: Str = """
+  layout 32 \{ base 0x1000 }
+  layout 64 \{ base 0x2000 }
+  struct Line \{ product: u16, cents: long }
+  record Name = 1 \{ length: u16, text: u8[length + 1] }
+  record Bill = 2 \{ name: ref<Name>, count: u8, lines: Line[count] }
+  record Route = 3 \{ count: long, stops: ref[count] }
+  """
+
+// Returns bytes that are written as little-endian words of 32 bits.
+pub fn words(numbers: [u32]) -> List<u8> { numbers.flat_map(number => copy number.le_bytes()[..]) }
+
+// Two Names, a Bill and two Routes, laid out by hand. The last Route leads to the Bill's last
+// cents, to nothing, and to the 0 after "Al". `junk` is each byte of the padding.
+pub fn counted_32(junk: u8) -> List<u8> {
+  concat([
+    [1, 0, 0, 0, 2, 0, 'A', 'l', 0, junk, junk, junk],
+    [1, 0, 0, 0, 0, 0, 0, junk],
+    words([2, 0x1000]),
+    [2, junk, junk, junk, 7, 0, junk, junk, 100, 0, 0, 0, 8, 0, junk, junk, 25, 0, 0, 0],
+    words([3, 0]),
+    words([3, 3, 0x102c, 0, 0x1008]),
+  ])
+}
+
+pub fn counted_64() -> List<u8> {
+  concat([
+    [1, 0, 0, 0, 2, 0, 'A', 'l', 0, 0, 0, 0, 0, 0, 0, 0],
+    words([1, 0]),
+    words([2, 0, 0x2000, 0, 2, 0, 7, 0, 100, 0, 8, 0, 25, 0]),
+    words([3, 0, 0, 0]),
+    words([3, 0, 3, 0, 0x2048, 0, 0, 0, 0x2008, 0]),
+  ])
+}
+
+test "the plain version agrees with counted arrays that were laid out by hand" {
+  schema = parser.parse(counted_schema)
+  expect convert(schema, :narrow, counted_32('?')) == :converted(counted_64())
+  expect convert(schema, :wide, counted_64()) == :converted(counted_32(0))
+  expect without_padding(schema, :narrow, counted_32('?')) == counted_32(0)
 }
