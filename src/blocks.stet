@@ -36,7 +36,7 @@ pub data Block {
 }
 
 // How a code's bits are shared out. The offsets get what the shape leaves, and they drop the low
-// bits that are zero in the size of every record.
+// bits that are zero in the size of every record, and of each segment of a form.
 pub type Packing {
   max_source: u32,      // The largest offset in the source that a code can hold.
   source_shift: Shift,  // How far left it's moved, which is at least 8.
@@ -60,6 +60,14 @@ fn Packing.new(plan: Plan) -> Packing {
     if declared.tag is none { continue }
     source_sizes |= u64(plan.size_of(id).source)
     target_sizes |= u64(plan.size_of(id).target)
+  }
+
+  for _, flat in plan.forms {
+    for segment in flat.segments {
+      size = plan.shapes[segment.shape].size.times(segment.count)
+      source_sizes |= u64(size.source)
+      target_sizes |= u64(size.target)
+    }
   }
 
   shape_bits = u64(plan.shapes.size - 1).bit_width()

@@ -303,6 +303,15 @@ fn Layout.alignment_of(self, element: Element, rules: Rules) -> Alignment {
 
 pub fn Layout.size_of(self, id: TypeId) -> Size { @types[id].extent.size }
 
+// Returns the size of a record whose counted array has this many items, unless that's more than any
+// file's.
+pub fn Layout.size_with(self, schema: Schema, id: TypeId, items: Size) -> Size? {
+  (placed, fields) = (@types[id], schema.types[id].fields)
+  size = try Size.of(try items.checked_mul(@element_size(fields[fields.size - 1].element)))
+  end = placed.offsets[fields.size - 1] + size
+  Size.of(end.round_up(placed.extent.alignment).round_up(@record_alignment))
+}
+
 pub fn Layout.element_size(self, element: Element) -> Size {
   match element {
     :scalar(scalar) => scalar.size(@width)

@@ -3,6 +3,9 @@
 // Most records have a single shape. One with a large array is cut into segments, and the array
 // becomes a run of its items' shape. So a plan stays small however large the records are, and the
 // rest of the program only has to deal with runs of small items.
+//
+// A record that ends in a counted array is flattened for each length that the file has. There are
+// few of those, since it takes over 4 GB to hold arrays of 100,000 different lengths.
 import ./layout { Layout }
 import ./schema { Field, Scalar, Schema, TypeId, Width }
 
@@ -110,12 +113,20 @@ pub type ShapeId = Size
 
 pub data Segment { shape: ShapeId, count: Size }
 
+// A record type that ends in a counted array, and a length of that array.
+pub data Form { id: TypeId, items: Size }
+
+pub data FlatRecord { size: Pair, segments: List<Segment> }
+
+// The segments of a record with a counted array are those for no items.
 pub type Plan {
   pub readonly schema: Schema,
   pub readonly source: Layout,
   pub readonly target: Layout,
   pub readonly shapes: List<Shape>,
   pub readonly segments: List<List<Segment>>,  // By TypeId. A struct has none.
+  pub readonly forms: Map<Form, FlatRecord>,
+  max_flat_size: Size,
 }
   claim @target.width == @source.width.other()
   claim every shape in @shapes { shape.is_sound(@source.width) }
@@ -128,6 +139,7 @@ pub type Plan {
           target: @target.types[id].extent.size,
         }))
   }
+  claim every _, flat in @forms { make_record(@shapes, flat.segments, flat.size) }
 
 // Returns the size of some segments, which lie one after another.
 pub spec fn total_size(shapes: [Shape], segments: [Segment]) -> Point {
@@ -165,30 +177,46 @@ type Planner {
   schema: Schema,
   source: Layout,
   target: Layout,
+  max_flat_size: Size,
   shapes: List<Shape> = [],
   segments: List<List<Segment>> = [],
+  forms: Map<Form, FlatRecord> = Map(),
+  shared: Map<Span, List<Segment>> = Map(),  // What forms may have in common.
 }
+
+// The fields of a type from `first` on, with this many items in a counted array, and then padding
+// up to the offset `end`.
+data Span { id: TypeId, first: Size = 0, items: Size = 0, end: Pair }
+
+// A form of up to this many bytes has a shape of its own, so that a short string takes only one
+// run.
+const max_short_size = 128
+
+// The segments of a longer one start at multiples of this if they can, so that its runs pack well.
+const segment_step = 8
 
 // A shape takes no more fields once it has `max_flat_size` bytes, and a field that's larger than
 // that gets segments of its own.
-//
-// Flattening isn't proved, so this checks what the proofs of the conversion need from it.
 pub fn Plan.new(schema: Schema, from: Width, max_flat_size: Size = 4096) -> Plan {
-  var planner = Planner {
-    schema,
-    source: Layout(schema, from),
-    target: Layout(schema, from.other()),
-  }
+  (source, target) = (Layout(schema, from), Layout(schema, from.other()))
+  make_plan(Planner { schema, source, target, max_flat_size }, [])
+}
 
-  for id, declared in schema.types {
-    added = planner.flatten(id, declared.fields, max_flat_size)
-    if declared.tag is not none { planner.shapes[added[0].shape].starts = id }
-    planner.segments.push(added)
-  }
+// Returns a plan for just these forms, each of which has to have a size.
+pub fn Plan.with_forms(self, forms: [Form]) -> Plan {
+  make_plan(
+    Planner { schema: @schema, source: @source, target: @target, max_flat_size: @max_flat_size },
+    forms,
+  )
+}
 
-  planner.drop_unused_shapes()
-  Planner { source, target, shapes, segments, .. } = take planner
-  if not shapes.all(shape => shape.check(from)) { panic("a shape's fields are in order") }
+// Flattening isn't proved, so this checks what the proofs of the conversion need from it.
+fn make_plan(take planner: Planner, wanted: [Form]) -> Plan {
+  require planner.target.width == planner.source.width.other()
+
+  planner.flatten_all(wanted)
+  Planner { schema, source, target, max_flat_size, shapes, segments, forms, .. } = take planner
+  if not shapes.all(shape => shape.check(source.width)) { panic("a shape's fields are in order") }
   if segments.size != schema.types.size { panic("each type has its segments") }
   for id, declared in schema.types {
     size = Pair { source: source.size_of(id), target: target.size_of(id) }
@@ -197,7 +225,27 @@ pub fn Plan.new(schema: Schema, from: Width, max_flat_size: Size = 4096) -> Plan
     }
   }
 
-  Plan { schema, source, target, shapes, segments }
+  if not forms.all((_, flat) => check_record(shapes, flat.segments, flat.size)) {
+    panic("a form's segments add up to its size")
+  }
+
+  Plan { schema, source, target, shapes, segments, forms, max_flat_size }
+}
+
+fn Planner.flatten_all(edit self, forms: [Form]) {
+  for id in 0..@schema.types.size {
+    end = Pair { source: @source.size_of(id), target: @target.size_of(id) }
+    added = @flatten(Span { id, end })
+    @segments.push(added)
+  }
+
+  for form in forms {
+    size = form.size_in(@schema, @source, @target) else panic("each form has a size")
+    flat = FlatRecord { size, segments: @flatten_form(form, size) }
+    @forms[form] = flat
+  }
+
+  @drop_unused_shapes()
 }
 
 // Keeps only the shapes that records are made of, so that a ShapeId needs few bits.
@@ -205,52 +253,120 @@ fn Planner.drop_unused_shapes(edit self) {
   var new_ids = Map<ShapeId, ShapeId>()
   for id, edit segments in @segments {
     if @schema.types[id].tag is none { segments.clear() }
-    for edit segment in segments {
-      segment.shape = new_ids.get_or_insert(segment.shape, new_ids.size)
-    }
+    renumber(edit segments, edit new_ids)
   }
 
+  for _, edit flat in @forms { renumber(edit flat.segments, edit new_ids) }
   @shapes = new_ids.keys().map(old_id => @shapes[old_id])
+}
+
+fn renumber(edit segments: [Segment], edit new_ids: Map<ShapeId, ShapeId>) {
+  for edit segment in segments {
+    segment.shape = new_ids.get_or_insert(segment.shape, new_ids.size)
+  }
 }
 
 pub fn Plan.size_of(self, id: TypeId) -> Pair {
   Pair { source: @source.size_of(id), target: @target.size_of(id) }
 }
 
-fn Planner.flatten(edit self, id: TypeId, fields: [Field], max_flat_size: Size) -> List<Segment> {
+// Returns none if it's larger than any file.
+pub fn Form.size_in(self, schema: Schema, source: Layout, target: Layout) -> Pair? {
+  Pair {
+    source: try source.size_with(schema, @id, @items),
+    target: try target.size_with(schema, @id, @items),
+  }
+}
+
+fn Planner.offset_of(self, id: TypeId, field: Size) -> Pair {
+  Pair { source: @source.types[id].offsets[field], target: @target.types[id].offsets[field] }
+}
+
+fn Planner.item_size(self, field: Field) -> Pair {
+  Pair { source: @source.element_size(field.element), target: @target.element_size(field.element) }
+}
+
+// A long form is cut into a head that ends with its first few items, a run of items, and a tail
+// that has the last few and the padding. So the forms of a type share most of their shapes.
+fn Planner.flatten_form(edit self, form: Form, size: Pair) -> List<Segment> {
+  Form { id, items } = form
+  array = @schema.types[id].fields.size - 1
+  (start, item) = (@offset_of(id, array), @item_size(@schema.types[id].fields[array]))
+  head = @items_to_align(start, item)
+  if items <= head or size.larger() <= min(max_short_size, @max_flat_size) {
+    return @flatten(Span { id, items, end: size })
+  }
+
+  step = segment_step / item.source.gcd(item.target).gcd(segment_step)
+  middle = (items - head - 1) / step * step
+  var segments = @flatten_once(Span { id, items: head, end: start.plus(item.times(head)) })
+  one_item = @flatten_once(Span { id, first: array, items: 1, end: start.plus(item) })
+  add_items(edit segments, one_item, middle)
+
+  // The tail is flattened as if it were the whole array.
+  end = size.minus(item.times(head + middle))
+  segments + @flatten_once(Span { id, first: array, items: items - head - middle, end })
+}
+
+// Returns after how many items an array comes nearest to being aligned as records are.
+fn Planner.items_to_align(self, start: Pair, item: Pair) -> Size {
+  alignments = List.filled_by(segment_step, items => {
+    (start.source + items * item.source).gcd(@source.record_alignment)
+      * (start.target + items * item.target).gcd(@target.record_alignment)
+  })
+
+  alignments.find_max_by(alignment => alignment) else panic("there are several")
+}
+
+fn Planner.flatten_once(edit self, span: Span) -> List<Segment> {
+  if @shared.get(span) is some(known) { return known }
+  segments = @flatten(span)
+  @shared[span] = segments
+  segments
+}
+
+fn Planner.flatten(edit self, span: Span) -> List<Segment> {
   // `slots` is the unfinished shape, which begins at `start`.
-  var segments = List<Segment>(), slots = List<Slot>(), start = Pair {}
-  for at, field in fields {
-    offset = Pair { source: @source.types[id].offsets[at], target: @target.types[id].offsets[at] }
-    size = Pair { source: @source.field_size(field), target: @target.field_size(field) }
-    is_large = size.larger() > max_flat_size
-    if not slots.is_empty() and (is_large or offset.minus(start).larger() > max_flat_size) {
+  var segments = List<Segment>(), slots = List<Slot>(), start = @offset_of(span.id, span.first)
+  declared = copy @schema.types[span.id]
+  for at in span.first..declared.fields.size {
+    (field, offset) = (declared.fields[at], @offset_of(span.id, at))
+    count = field.items(span.items)
+    if count == 0 { continue }
+
+    size = @item_size(field).times(count)
+    is_large = size.larger() > @max_flat_size
+    if not slots.is_empty() and (is_large or offset.minus(start).larger() > @max_flat_size) {
       segments.push(@add_shape(offset.minus(start), replace(edit slots, [])))
       start = offset
     }
 
     item = @item_segments(field)
     if not is_large {
-      add_copies(edit slots, @shapes[item[0].shape], offset.minus(start), field.items(0))
+      add_copies(edit slots, @shapes[item[0].shape], offset.minus(start), count)
       continue
     }
 
-    if item is [only] {
-      segments.push(Segment { shape: only.shape, count: only.count * field.items(0) })
-    } else {
-      for _ in 0..field.items(0) { segments.extend(item) }
-    }
+    add_items(edit segments, item, count)
 
     // The field's last item begins the next shape, so that no shape is only padding.
-    last = segments.pop() else panic("a field has at least one item")
+    last = segments.pop() else panic("the field has an item")
     if last.count > 1 { segments.push(Segment { ..last, count: last.count - 1 }) }
     slots = @shapes[last.shape].slots
     start = offset.plus(size).minus(@shapes[last.shape].size)
   }
 
-  end = Pair { source: @source.size_of(id), target: @target.size_of(id) }
-  segments.push(@add_shape(end.minus(start), slots))
+  segments.push(@add_shape(span.end.minus(start), slots))
+  if declared.tag is not none and span.first == 0 { @shapes[segments[0].shape].starts = span.id }
   segments
+}
+
+fn add_items(edit segments: List<Segment>, item: [Segment], count: Size) {
+  if item is [only] and count > 0 {
+    segments.push(Segment { shape: only.shape, count: only.count * count })
+  } else {
+    for _ in 0..count { segments.extend(item) }
+  }
 }
 
 // Returns the segments of the field's type, or of one item if it's an array.
@@ -258,10 +374,9 @@ fn Planner.item_segments(edit self, field: Field) -> List<Segment> {
   match field.element {
     :nested(id) => @segments[id]
     :scalar(scalar) => {
-      size = Pair { source: scalar.size(@source.width), target: scalar.size(@target.width) }
       points_to =
         field.points_to.map(name => @schema.ids.get(name) else panic("the parser checks each ref"))
-      [@add_shape(size, [Slot { scalar, offset: Pair {}, points_to }])]
+      [@add_shape(@item_size(field), [Slot { scalar, offset: Pair {}, points_to }])]
     }
   }
 }

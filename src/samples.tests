@@ -21,17 +21,21 @@ fn any_rules(edit rng: Rng, base: Str) -> Text {
   rules
 }
 
-fn any_fields(edit rng: Rng, count: Int, structs: Int, records: Int) -> Text {
+// Returns a type, and the longest fixed array to make of it.
+fn any_element(edit rng: Rng, structs: Int, records: Int) -> (Text, Int) {
+  match rng.below(8) {
+    0 | 1 if structs > 0 => ("S{rng.below(structs)}", 3)
+    2 => ("ref<R{rng.below(records)}>", 3)
+    3 | 4 => ("{one_of(edit rng, Scalar.all[Int(Scalar.long)..]).name}", 10)
+    else => ("{one_of(edit rng, Scalar.all).name}", 40)
+  }
+}
+
+fn any_fields(edit rng: Rng, count: Int, structs: Int, records: Int, prefix: Str = "f") -> Text {
   var fields = ""
   for number in 0..count {
-    (element, max_length) = match rng.below(8) {
-      0 | 1 if structs > 0 => ("S{rng.below(structs)}", 3)
-      2 => ("ref<R{rng.below(records)}>", 3)
-      3 | 4 => ("{one_of(edit rng, Scalar.all[Int(Scalar.long)..]).name}", 10)
-      else => ("{one_of(edit rng, Scalar.all).name}", 40)
-    }
-
-    fields.add(" f{number}: {element}")
+    (element, max_length) = any_element(edit rng, structs, records)
+    fields.add(" {prefix}{number}: {element}")
     if rng.below(4) == 0 { fields.add("[{1 + rng.below(max_length)}]") }
     if rng.below(12) == 0 { fields.add(" @align {any_alignment(edit rng)}") }
   }
@@ -39,7 +43,19 @@ fn any_fields(edit rng: Rng, count: Int, structs: Int, records: Int) -> Text {
   fields
 }
 
-pub fn any_schema_text(edit rng: Rng) -> Text {
+// Returns a count, perhaps another field, and an array whose length is written `[n]` or `[n + 2]`.
+fn any_counted_array(edit rng: Rng, structs: Int, records: Int) -> Text {
+  integers = Scalar.all.filter(scalar => scalar is not :f32 | :f64 | :ref)
+  var fields = " n: {one_of(edit rng, integers).name}"
+  fields.add(any_fields(edit rng, rng.below(2), structs, records, "g"))
+  fields.add(" items: {any_element(edit rng, structs, records).0}")
+  fields.add(one_of(edit rng, ["[n]", "[n + 2]"]))
+  if rng.below(6) == 0 { fields.add(" @align {any_alignment(edit rng)}") }
+  fields
+}
+
+// With `has_counts`, the first record type ends in a counted array, and the others may.
+pub fn any_schema_text(edit rng: Rng, has_counts: Bool) -> Text {
   (tag, first_tag) =
     one_of(edit rng, [("u8", 0), ("u16", 0x7fff), ("u32", 1), ("u32", 0xffff_fffd)])
   (narrow_base, wide_base) = one_of(edit rng, [
@@ -61,13 +77,20 @@ pub fn any_schema_text(edit rng: Rng) -> Text {
       if is_struct { "struct S{id}" } else { "record R{id - structs} = {first_tag + id - structs}" }
     )
     count = rng.below(5) + Int(is_struct)
-    text.add(" \{{any_fields(edit rng, count, min(id, structs), records)} }\n")
+    text.add(" \{{any_fields(edit rng, count, min(id, structs), records)}")
+    if has_counts and not is_struct and (id == structs or rng.below(2) == 0) {
+      text.add(any_counted_array(edit rng, structs, records))
+    }
+
+    text.add(" }\n")
   }
 
   text
 }
 
-pub fn any_schema(edit rng: Rng) -> Schema { parser.parse(any_schema_text(edit rng)) }
+pub fn any_schema(edit rng: Rng, has_counts: Bool = false) -> Schema {
+  parser.parse(any_schema_text(edit rng, has_counts))
+}
 
 // Returns runs of records, with junk in their padding. Each long fits in 32 bits, and each
 // reference is null or reaches something that it's allowed to.
