@@ -29,21 +29,23 @@ test "a reference keeps its record and field, and no other address is accepted" 
 
 test "every byte of a file maps to its own field, or to nothing" (seed: u32, from: Width) {
   var rng = random.new(seed)
-  schema = samples.any_schema(edit rng)
+  schema = samples.any_schema(edit rng, has_counts: each(false, true))
   input = samples.any_snapshot(edit rng, schema, from)
-  plan = Plan(schema, from, max_flat_size: each(24, 4096))
-  found = samples.runs_of(plan, input) catch refusal.Refusal { problem: :no_address(_), .. } {
+  unfitted = Plan(schema, from, max_flat_size: each(24, 4096))
+  plan = samples.fitted(unfitted, input) catch refusal.Refusal { problem: :no_address(_), .. } {
     return
   }
 
+  found = samples.runs_of(plan, input)
   map = AddressMap(plan, found)
 
   var expected = Map<Int, Int>(), source = 0, target = 0
-  (sources, targets) = (plain.record_types(schema, from), plain.record_types(schema, from.other()))
+  var sources = plain.Flats(schema, from), targets = plain.Flats(schema, from.other())
   for _ in 0..found.records {
     id = schema.types.find_where(each => each.tag is some(tag) and u8.wrap(tag) == input[source])
       else panic("the samples' tags differ in their low byte")
-    (some(before), some(after)) = (sources.get(id), targets.get(id)) else panic("it's a record")
+    items = sources.items_at(id, input, source)
+    (before, after) = (sources.of(id, items), targets.of(id, items))
     for i, leaf in before.leaves {
       expected[source + leaf.offset] = target + after.leaves[i].offset
     }

@@ -9,15 +9,11 @@ import ./schema { Schema }
 data Sizes { flat: Size = 4096, piece: Size = 1 << 20, region: Size = 1 << 20, lead: Size = 0 }
 
 fn convert(schema: Schema, from: Width, input: [u8], sizes: Sizes = Sizes {}) -> Outcome {
-  plan = Plan(schema, from, sizes.flat)
+  finding = finder.Sizes { region: sizes.region, chunk: 64, lead: sizes.lead }
   var output = List<u8>(), space = Workspace()
   {
-    found = samples.runs_of(plan, input, finder.Sizes {
-      region: sizes.region,
-      chunk: 64,
-      lead: sizes.lead,
-    })
-
+    plan = samples.fitted(Plan(schema, from, sizes.flat), input, finding)
+    found = samples.runs_of(plan, input, finding)
     conversion = Conversion(plan, found)
     for piece in found.cut(plan, found.whole(), sizes.piece) {
       conversion.add_piece(
@@ -57,7 +53,7 @@ test "both directions give what a C compiler does" {
 
 test "any snapshot matches the plain version, and converts back" (seed: u32, from: Width) {
   var rng = random.new(seed)
-  schema = samples.any_schema(edit rng)
+  schema = samples.any_schema(edit rng, has_counts: each(false, true))
   input = samples.any_snapshot(edit rng, schema, from)
   outcome = convert(schema, from, input, any_sizes(edit rng))
   expect outcome == plain.convert(schema, from, input)
@@ -70,7 +66,7 @@ test "any snapshot matches the plain version, and converts back" (seed: u32, fro
 
 test "a damaged snapshot has the plain version's first problem" (seed: u32, from: Width) {
   var rng = random.new(seed)
-  schema = samples.any_schema(edit rng)
+  schema = samples.any_schema(edit rng, has_counts: each(false, true))
   var input = samples.any_snapshot(edit rng, schema, from)
   if input.is_empty() { return }
   for _ in 0..1 + rng.below(6) { input[rng.below(input.size)] ^= u8(1) << rng.below(8) }

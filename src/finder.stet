@@ -4,9 +4,12 @@
 // the file, guesses where its first record is, and follows the tags from there. The regions are
 // then joined in order. A guess is kept only if the records before it end exactly there, and
 // otherwise its region is followed again. So a guess can change the speed, and never the result.
+//
+// A plan only has shapes for the lengths of counted arrays that it was told of. So a file with such
+// arrays is followed twice: once to learn their lengths, and again with a plan that has them.
 import cores
 import ./blocks { Mark, Packer, adds_run, padded }
-import ./plan { Pair, Plan, Point, Segment, ShapeId, make_record, total_size }
+import ./plan { Form, Pair, Plan, Point, Segment, ShapeId, make_record, total_size }
 import ./records {
   Read, are_from, count_from, file_has, record_size, segments_have, type_at, type_with,
 }
@@ -27,8 +30,15 @@ pub data Sizes {
   lead: Size = 4096,         // A guess looks this far to each side of its region's start.
 } where region > 0, chunk >= max_tag_size
 
-// `only_shape` is none for a record that has several segments.
-data RecordType { tag: u32, id: TypeId, size: Pair, only_shape: ShapeId? }
+// The file's records are all whole and have room, but the plan lacks these forms of them.
+pub data Unplanned { forms: List<Form> }
+
+// `only_shape` is none for a record that has several segments. If a record `is_counted`, then that
+// and its size depend on its count.
+data RecordType { tag: u32, id: TypeId, size: Pair, only_shape: ShapeId?, is_counted: Bool }
+
+// Where a record's count is in the source, and how to read it.
+data Counter { offset: Size, size: Size, is_signed: Bool, added: Size }
 
 type Finder {
   plan: read Plan,
@@ -41,18 +51,20 @@ type Finder {
   // `common_types` is indexed by the hash of a tag, and lacks only the types that lost a collision.
   common_types: List<RecordType>,
   types: Map<u32, RecordType>,
+  counters: List<Counter?>,  // This is indexed by TypeId.
 }
   claim @tag_size == @plan.schema.tag.size(@plan.source.width)
   claim @tag_size <= max_tag_size and @tag_mask == (1 << (8 * @tag_size)) - 1
   claim every record in @common_types { record.is_in(@plan) }
   claim every tag, record in @types { record.tag == tag and record.is_in(@plan) }
 
-// The records from `start` in the source up to `end`.
+// The records from `start` in the source up to `end`. The packer lacks those that are `unplanned`.
 type Stretch {
   start: Size,
   end: Pair,
   records: Int = 0,
   packer: Packer,
+  unplanned: Set<Form> = Set(),
   reads: ProofOnly<List<Read>> = proof_only([]),
 }
 
@@ -83,6 +95,7 @@ pub fn find<E: Copy>(
   packer.reserve(min(file_size / 4096, 1 << 20))
   whole = finder.find_all(packer, read)
   if whole.end.source != file_size { panic("the last region reaches the file's end") }
+  if not whole.unplanned.is_empty() { fail Unplanned { forms: whole.unplanned.keys() } }
 
   Runs(whole.packer, whole.end, whole.records, proof_only(whole.tiling(plan)), whole.reads)
 }
@@ -123,7 +136,8 @@ fn Finder.new(plan: Plan, file_size: Size, sizes: Sizes) -> Finder {
     tag = declared.tag else continue
     if types.has(tag) { panic("the parser refuses a tag that's used twice") }
     only_shape: ShapeId? = if plan.segments[id] is [only] { only.shape } else { none }
-    types[tag] = RecordType { tag, id, size: plan.size_of(id), only_shape }
+    is_counted = declared.count() is not none
+    types[tag] = RecordType { tag, id, size: plan.size_of(id), only_shape, is_counted }
   }
 
   var common_types = List.filled(1 << tag_table_bits, types.values()[0])
@@ -142,7 +156,44 @@ fn Finder.new(plan: Plan, file_size: Size, sizes: Sizes) -> Finder {
     },
     common_types,
     types,
+    counters: List.filled_by(plan.schema.types.size, id => counter_for(plan, id)),
   }
+}
+
+fn counter_for(plan: Plan, id: TypeId) -> Counter? {
+  declared = plan.schema.types[id]
+  count = try declared.count()
+  :scalar(scalar) = declared.fields[count.field].element else panic("the parser checks each count")
+  Counter {
+    offset: plan.source.types[id].offsets[count.field],
+    size: scalar.size(plan.source.width),
+    is_signed: scalar.is_signed_integer(),
+    added: count.added,
+  }
+}
+
+// Returns the count's bytes, if they're all among those of a record's start.
+inline fn Counter.bytes_in(self, record: [u8]) -> [u8]? { record.slice(@offset, @offset + @size) }
+
+inline fn Counter.value_of(self, bytes: [u8]) -> i128 {
+  bits: u64 = match @size {
+    1 => bytes[0]
+    2 => bytes.load_le16(0)
+    4 => bytes.load_le32(0)
+    else => bytes.load_le64(0)
+  }
+
+  is_negative = @is_signed and bytes[@size - 1] >= 128
+  if is_negative { i128(bits) - (i128(1) << (8 * @size)) } else { i128(bits) }
+}
+
+// Returns the length of the array, unless the count is negative or too large for any file.
+inline fn Counter.items_for(self, count: i128) -> Size? {
+  if count < 0 { none } else { Size.of(count + @added) }
+}
+
+inline fn Finder.counter(self, id: TypeId) -> read Counter {
+  @counters[id] else panic("the record has a count")
 }
 
 inline fn tag_hash(tag: u32) -> Size { (tag *% 0x9e37_79b9) >> (32 - tag_table_bits) }
@@ -179,12 +230,23 @@ fn Finder.likely_start<E>(self, region: Size, read: fn(Size, edit [u8]) fails E)
   while at + @tag_size <= size {
     match @type_of(buffer.load_le32(at) & @tag_mask) {
       some(_) if first + at >= region => return first + at
-      some(record) => at += record.size.source
+      some(record) => at += @likely_size(record, buffer[at..size], first + at) else alignment
       none => at += alignment
     }
   }
 
   none
+}
+
+// Returns the size of what looks like a record at an offset in the source, and begins with these
+// bytes. Returns none if its count isn't among them, or can't be right.
+fn Finder.likely_size(self, record: RecordType, bytes: [u8], at: Size) -> Size? {
+  if not record.is_counted { return record.size.source }
+
+  counter = @counter(record.id)
+  items = try counter.items_for(counter.value_of(try counter.bytes_in(bytes)))
+  size = try @plan.source.size_with(@plan.schema, record.id, items)
+  if size <= @file_size - at { size } else { none }
 }
 
 // Adds the next region's records, unless they don't start at the stretch's end, or don't fit.
@@ -200,6 +262,7 @@ fn Finder.join(self, edit stretch: Stretch, next: Stretch) -> Bool {
   stretch.packer.append(next.packer, distance)
   stretch.end = Pair { source: next.end.source, target: distance + next.end.target }
   stretch.records += next.records
+  stretch.unplanned.add_all(next.unplanned)
   stretch.reads = proof_only(stretch.reads + next.reads)
   proof if (old stretch).is_right(@plan) and next.is_right(@plan) {
     joined_is_right(old stretch, next, stretch, @plan)
@@ -224,25 +287,44 @@ fn Finder.follow<E>(self, edit stretch: Stretch, limit: Int, read: fn(Size, edit
     if size < @tag_size { fail stretch.refusal(:cut_short) }
 
     buffer.grow_to(size + max_tag_size, 0)
-    stretch.read_next(edit buffer[..size], read)
-    @follow_chunk(edit stretch, buffer, size - @tag_size)
+    stretch.read_at(stretch.end.source, edit buffer[..size], read)
+    if @follow_chunk(edit stretch, buffer, size - @tag_size) is some(id) {
+      @read_counted(edit stretch, id, read)
+    }
   }
 }
 
-// Fills the buffer from the stretch's end, and notes for the proof that the file has those bytes.
-fn Stretch.read_next<E>(edit self, edit buffer: [u8], read: fn(Size, edit [u8]) fails E) {
+// Adds the next record, whose count has to be read by itself. It may be gigabytes after the tag.
+fn Finder.read_counted<E>(
+  self,
+  edit stretch: Stretch,
+  id: TypeId,
+  read: fn(Size, edit [u8]) fails E,
+) {
+  counter = @counter(id)
+  at = stretch.end.source + counter.offset
+  if at + counter.size > @file_size { fail stretch.refusal(:cut_short) }
+
+  var bytes = List.filled(counter.size, u8(0))
+  stretch.read_at(at, edit bytes, read)
+  @add_counted(edit stretch, id, counter.value_of(bytes))
+}
+
+// Fills the buffer from an offset, and notes for the proof that the file has those bytes.
+fn Stretch.read_at<E>(edit self, at: Size, edit buffer: [u8], read: fn(Size, edit [u8]) fails E) {
   claim if succeeds { @start == old @start and @has_just_read(buffer) }
   claim every plan: Plan {
     if succeeds and (old self).is_right(plan) { @is_right(plan) }
   }
 
-  read(@end.source, edit buffer)
-  @reads = proof_only(@reads + [Read { at: @end.source, bytes: buffer }])
+  read(at, edit buffer)
+  @reads = proof_only(@reads + [Read { at, bytes: buffer }])
 }
 
 // Adds each record whose tag is in the chunk, at an offset of at most `last_tag`. The chunk begins
-// with the next record.
-simd fn Finder.follow_chunk(self, edit stretch: Stretch, chunk: [u8], last_tag: Size) {
+// with the next record. If a record's count isn't in the chunk, this stops there and returns its
+// type.
+simd fn Finder.follow_chunk(self, edit stretch: Stretch, chunk: [u8], last_tag: Size) -> TypeId? {
   proved require last_tag + @tag_size <= chunk.size
     and stretch.has_just_read(chunk[..last_tag + @tag_size])
   claim if succeeds { stretch.start == old stretch.start }
@@ -257,6 +339,15 @@ simd fn Finder.follow_chunk(self, edit stretch: Stretch, chunk: [u8], last_tag: 
 
     tag = @tag_at(chunk, at)
     record = @type_of(tag) else fail stretch.refusal(:unknown_tag(tag))
+    if record.is_counted {
+      counter = @counter(record.id)
+      count = counter.bytes_in(chunk[at..last_tag + @tag_size]) else return record.id
+      start = stretch.end.source
+      @add_counted(edit stretch, record.id, counter.value_of(count))
+      at += stretch.end.source - start
+      continue
+    }
+
     spec before = stretch
     spec first = at
     var count = 0
@@ -278,6 +369,25 @@ simd fn Finder.follow_chunk(self, edit stretch: Stretch, chunk: [u8], last_tag: 
       longer_is_right(before, stretch, @plan, record, count, first)
     }
   }
+
+  none
+}
+
+// Adds the next record, which has this type and this count.
+inline fn Finder.add_counted(self, edit stretch: Stretch, id: TypeId, count: i128) {
+  items = @counter(id).items_for(count) else fail stretch.refusal(@bad_count(id, count))
+  (form, start) = (Form { id, items }, stretch.end)
+  if @plan.forms.get(form) is some(flat) {
+    stretch.end = @end_of(start, flat.size, 1) else fail @no_room_for(stretch, form)
+    @add_record(edit stretch.packer, flat.segments, start)
+  } else {
+    size =
+      form.size_in(@plan.schema, @plan.source, @plan.target) else fail @no_room_for(stretch, form)
+    stretch.end = @end_of(start, size, 1) else fail @no_room_for(stretch, form)
+    _ = stretch.unplanned.add(form)
+  }
+
+  stretch.records += 1
 }
 
 inline fn Finder.tag_at(self, chunk: [u8], at: Int) -> u32 {
@@ -321,23 +431,35 @@ fn Finder.add_segments(self, edit packer: Packer, record: RecordType, start: Pai
   proved require record.is_in(@plan)
   claim adds_row(@plan, old packer.runs, packer.runs, record, start.point(), count)
 
-  segments = @plan.segments[record.id]
   var at = start
   for done in 0..count {
     invariant at.point() == start.point().after(done, record.size)
     invariant adds_row(@plan, old packer.runs, packer.runs, record, start.point(), done)
 
-    spec runs = packer.runs
-    spec record_start = at.point()
-    for i, segment in segments {
-      invariant at.point() == record_start.plus(total_size(@plan.shapes, segments[..i]))
-      invariant adds_segments(@plan, runs, packer.runs, segments[..i], record_start)
+    @add_record(edit packer, @plan.segments[record.id], at)
+    at = at.plus(record.size)
+  }
+}
 
-      spec before = packer.runs
-      packer.add(at, segment.shape)
-      at = at.plus(@plan.shapes[segment.shape].size.times(segment.count))
-      proof one_more_segment(@plan, runs, before, packer.runs, segments[..i + 1], record_start)
-    }
+inline fn Finder.add_record(self, edit packer: Packer, segments: [Segment], start: Pair) {
+  claim adds_segments(@plan, old packer.runs, packer.runs, segments, start.point())
+
+  var at = start
+  for i, segment in segments {
+    invariant at.point() == start.point().plus(total_size(@plan.shapes, segments[..i]))
+    invariant adds_segments(@plan, old packer.runs, packer.runs, segments[..i], start.point())
+
+    spec before = packer.runs
+    packer.add(at, segment.shape)
+    at = at.plus(@plan.shapes[segment.shape].size.times(segment.count))
+    proof one_more_segment(
+      @plan,
+      old packer.runs,
+      before,
+      packer.runs,
+      segments[..i + 1],
+      start.point(),
+    )
   }
 }
 
@@ -347,11 +469,29 @@ fn Finder.no_room(self, edit stretch: Stretch, size: Pair) -> Refusal {
   count = min(room.source / size.source, room.target / size.target)
   stretch.end = stretch.end.plus(size.times(count))
   stretch.records += count
+  @beyond_the_end(stretch, size.source)
+}
 
-  end = stretch.end.source + size.source
+// Explains why the next record, which has this form, has no room.
+fn Finder.no_room_for(self, stretch: Stretch, form: Form) -> Refusal {
+  size = @plan.source.size_with(@plan.schema, form.id, form.items)
+    else return stretch.refusal(:cut_short)
+  @beyond_the_end(stretch, size)
+}
+
+// Says which end the next record passes, given that it has no room and has this size in the source.
+fn Finder.beyond_the_end(self, stretch: Stretch, size: Size) -> Refusal {
+  end = stretch.end.source + size
   if end > @file_size { return stretch.refusal(:cut_short) }
   layout = if end > @plan.source.max_file_size() { @plan.source } else { @plan.target }
   stretch.refusal(:no_address(layout.width))
+}
+
+// Explains a count that gives no length.
+fn Finder.bad_count(self, id: TypeId, count: i128) -> Problem {
+  if count >= 0 { return :cut_short }
+  (path, _) = @plan.source.field_at(@plan.schema, id, @counter(id).offset)
+  :negative_count(path, count)
 }
 
 fn Stretch.refusal(self, take problem: Problem) -> Refusal {

@@ -5,7 +5,7 @@ import server/scenarios {
   CommandResult, check_all_or_nothing, check_concurrent, main_host, read_file, read_file_bytes,
   run_command, write_file,
 }
-import ./plain { counted_schema, shop_32, shop_64, shop_schema }
+import ./plain { counted_32, counted_64, counted_schema, shop_32, shop_64, shop_schema }
 
 const list_schema = `record Node = 1 { value: long, next: ref<Node> }`
 
@@ -155,6 +155,18 @@ test "widen and narrow convert the example" with scenarios {
     expect run_command("narrow shop wide back")
       == CommandResult { stdout: "converted 5 records, from 344 bytes to 212\n" }
     expect read_file_bytes("wide") == shop_64 and read_file_bytes("back") == shop_32
+  })
+}
+
+test "widen and narrow convert records that end in counted arrays" with scenarios {
+  with_tool(() => {
+    write_file("s", counted_schema)
+    write_file("in", counted_32('?'))
+    expect run_command("widen s in wide")
+      == CommandResult { stdout: "converted 5 records, from 76 bytes to 136\n" }
+    expect run_command("narrow s wide back")
+      == CommandResult { stdout: "converted 5 records, from 136 bytes to 76\n" }
+    expect read_file_bytes("wide") == counted_64() and read_file_bytes("back") == counted_32(0)
   })
 }
 

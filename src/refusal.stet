@@ -8,6 +8,7 @@ pub data Refusal { record: Int, offset: Size, problem: Problem }
 pub type Problem =
   | cut_short
   | unknown_tag(u32)
+  | negative_count(field: Text, value: i128)
   | no_address(Width)
   | misfit(field: Text, value: i128, scalar: Scalar)
   | stray_reference(field: Text, address: u64, wanted: Text?)
@@ -20,6 +21,7 @@ fn describe(problem: Problem) -> Text {
   match problem {
     :cut_short => "the file ends inside it"
     :unknown_tag(tag) => "no record type has the tag {tag}"
+    :negative_count(field, value) => "{field} is {value}, which can't be a count"
     :no_address(width) => "it doesn't fit in the {width.bits}-bit address space"
     :misfit(field, value, scalar) =>
       "{field} is {value}, which doesn't fit in a 32-bit {scalar.name}"

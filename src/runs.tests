@@ -9,14 +9,15 @@ import ./schema { Width }
 test "the pieces cover both files with whole items" (seed: u32, from: Width, drawn: u8) {
   max_size: Size = each(Int(drawn), (1 << 56) - Int(drawn))
   var rng = random.new(seed)
-  schema = samples.any_schema(edit rng)
+  schema = samples.any_schema(edit rng, has_counts: each(false, true))
   input = samples.any_snapshot(edit rng, schema, from)
-  plan = Plan(schema, from, max_flat_size: 24)
+  unfitted = Plan(schema, from, max_flat_size: 24)
   :converted(output) = plain.convert(schema, from, input) else {
-    expect runs_of(plan, input) fails Refusal { problem: :no_address(:narrow), .. }
+    expect runs_of(unfitted, input) fails Refusal { problem: :no_address(:narrow), .. }
     return
   }
 
+  plan = samples.fitted(unfitted, input)
   runs = runs_of(plan, input)
   var end = Pair {}
   for piece in runs.cut(plan, runs.whole(), each(300, 1 << 20))

@@ -88,34 +88,43 @@ pub fn any_schema_text(edit rng: Rng, has_counts: Bool) -> Text {
   text
 }
 
-pub fn any_schema(edit rng: Rng, has_counts: Bool = false) -> Schema {
+pub fn any_schema(edit rng: Rng, has_counts: Bool) -> Schema {
   parser.parse(any_schema_text(edit rng, has_counts))
 }
 
 // Returns runs of records, with junk in their padding. Each long fits in 32 bits, and each
-// reference is null or reaches something that it's allowed to.
-pub fn any_snapshot(edit rng: Rng, schema: Schema, width: Width) -> List<u8> {
-  types = plain.record_types(schema, width)
-  var records = List<(Int, Int)>(), size = 0
+// reference is null or reaches something that it's allowed to. If `length` is given, then every
+// counted array has that length.
+pub fn any_snapshot(edit rng: Rng, schema: Schema, width: Width, length: Int? = none) -> List<u8> {
+  ids = plain.record_types(schema, width).keys()
+  var flats = plain.Flats(schema, width), records = List<(Int, Int, Int)>(), size = 0
   for _ in 0..rng.below(8) {
-    id = one_of(edit rng, types.keys())
+    id = one_of(edit rng, ids)
     for _ in 0..one_of(edit rng, [1, 1, 2, 3, 40]) {
-      records.push((id, size))
-      size += (types.get(id) else panic("it's a key")).size
+      var items = 0
+      if flats.count_of(id) is some((_, added)) {
+        limit = one_of(edit rng, [1, 4, 12, 1 + min(127, 1000 / item_size(edit flats, id))])
+        items = length else (added + rng.below(limit))
+      }
+
+      records.push((id, items, size))
+      size += flats.of(id, items).size
       if size > 2000 { break }
     }
   }
 
   var bytes = List.filled_by(size, _ => u8(rng.below(256)))
-  for (id, start) in records {
-    for i, leaf in (types.get(id) else panic("it's a key")).leaves {
+  for (id, items, start) in records {
+    (flat, count) = (flats.of(id, items), flats.count_of(id))
+    for i, leaf in flat.leaves {
       value: i128 = match leaf.scalar {
         _ if i == 0 => schema.types[id].tag else panic("it's a record")
+        _ if count is some((field, added)) and field == leaf => items - added
         :long => any_u32(edit rng) - (1 << 31)
         :ulong => any_u32(edit rng)
         :ref => {
-          (other, other_start) = one_of(edit rng, records)
-          leaves = (types.get(other) else panic("it's a key")).leaves
+          (other, other_items, other_start) = one_of(edit rng, records)
+          leaves = flats.of(other, other_items).leaves
           offset = if leaf.points_to is none { leaves[rng.below(leaves.size)].offset } else { 0 }
           is_allowed = leaf.points_to is none or leaf.points_to == schema.types[other].name
           if is_allowed and rng.below(8) > 0 {
@@ -134,6 +143,11 @@ pub fn any_snapshot(edit rng: Rng, schema: Schema, width: Width) -> List<u8> {
   bytes
 }
 
+// This may include some of the record's padding.
+fn item_size(edit flats: plain.Flats, id: Int) -> Int {
+  max(flats.of(id, 1).size - flats.of(id, 0).size, 1)
+}
+
 fn any_u32(edit rng: Rng) -> Int {
   drawn = rng.below(1 << 32)
   one_of(edit rng, [0, (1 << 31) - 1, 1 << 31, (1 << 32) - 1, drawn, drawn, drawn])
@@ -146,6 +160,12 @@ pub fn runs_of(plan: Plan, bytes: [u8], sizes: finder.Sizes = finder.Sizes { chu
     sizes,
     (at, edit buffer) => buffer.copy_from(bytes[at..][..buffer.size]),
   )
+}
+
+// Returns a plan that has the forms of a snapshot's records.
+pub fn fitted(plan: Plan, bytes: [u8], sizes: finder.Sizes = finder.Sizes { chunk: 64 }) -> Plan {
+  _ = runs_of(plan, bytes, sizes) catch finder.Unplanned(e) { return plan.with_forms(e.forms) }
+  plan
 }
 
 // Returns the runs that have items, and then one that starts at the end of both files.

@@ -44,6 +44,8 @@ pub fn Scalar.size(self, width: Width) -> Int {
 
 pub fn Scalar.is_integer(self) -> Bool { self is not :f32 | :f64 | :ref }
 
+pub fn Scalar.is_signed_integer(self) -> Bool { self is :i8 | :i16 | :i32 | :i64 | :long }
+
 pub type Alignment = Int where 1 <= it <= 1 << 31 and it.is_power_of_two()
 pub type FixedLength = Int where 1 <= it <= 1 << 32
 

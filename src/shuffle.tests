@@ -41,7 +41,11 @@ test "small records share a vector" {
 
 test "a run matches a copy of each field" (seed: u32, from: Width, count: u8) {
   var rng = random.new(seed)
-  for shape in Plan(samples.any_schema(edit rng), from, max_flat_size: each(0, 4096)).shapes {
+  for shape in Plan(
+    samples.any_schema(edit rng, has_counts: false),
+    from,
+    max_flat_size: each(0, 4096),
+  ).shapes {
     items = 1 + count % (1 + 1500 / shape.size.larger())
     source = List.filled_by(shape.size.source * items, _ => u8(rng.below(256)))
     var expected = List.filled(shape.size.target * items, u8(0))

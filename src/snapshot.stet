@@ -3,7 +3,7 @@ import cores
 import io
 import ./conversion { Conversion, Workspace }
 import ./draft { Draft }
-import ./finder
+import ./finder { Unplanned }
 import ./plan { Pair, Plan }
 import ./refusal { Refusal }
 import ./runs { Piece, Runs }
@@ -79,9 +79,18 @@ fn make_passes<E>(
   var beyond = [u8(0)]
   if file.read_at(size, edit beyond) > 0 { fail file.error(:changed) }
 
-  found = finder.find(plan, size, finder.Sizes {}, (at, edit buffer) => fill(file, at, edit buffer))
-  write(Conversion(plan, found))
+  var fitted = plan
+  found = find_runs(plan, file, size) catch Unplanned(lacking) {
+    fitted = plan.with_forms(lacking.forms)
+    find_runs(fitted, file, size) catch Unplanned(_) { fail file.error(:changed) }
+  }
+
+  write(Conversion(fitted, found))
   found
+}
+
+fn find_runs(plan: Plan, file: io.File, size: Size) -> Runs {
+  finder.find(plan, size, finder.Sizes {}, (at, edit buffer) => fill(file, at, edit buffer))
 }
 
 fn write_anywhere(conversion: Conversion, input: io.File, output: Draft, sizes: Sizes) {

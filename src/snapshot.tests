@@ -58,7 +58,7 @@ fn any_output() -> Path {
 
 test "in any order of the cores, a file has the plain version's outcome" (seed: u32, from: Width) {
   var rng = random.new(seed)
-  schema = samples.any_schema(edit rng)
+  schema = samples.any_schema(edit rng, has_counts: each(false, true))
   var input = samples.any_snapshot(edit rng, schema, from)
   for _ in 0..min(rng.below(2) * 8, input.size) { input[rng.below(input.size)] ^= 0x40 }
   io.save("in", input)
