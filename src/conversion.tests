@@ -3,7 +3,7 @@ import ./finder
 import ./parser
 import ./plain { Outcome, shop_32, shop_64, shop_schema }
 import ./samples
-import ./schema { Schema }
+import ./schema { Scalar, Schema }
 
 // Small sizes put the edges of segments, regions and pieces inside small files.
 data Sizes { flat: Size = 4096, piece: Size = 1 << 20, region: Size = 1 << 20, lead: Size = 0 }
@@ -151,4 +151,76 @@ test "a bad reference is found wherever it is in a batch" {
   input.store_le32(4 + 4 * each(0, 7, 8, 511, 512, 599), each(15, 21, 2420))
   outcome = convert(schema, :narrow, input)
   expect outcome is :refused(_) and outcome == plain.convert(schema, :narrow, input)
+}
+
+test "a record with n items has the outcome of one with the fixed length n" (
+  seed: u32,
+  from: Width,
+) {
+  var rng = random.new(seed)
+  (text, length) = (samples.any_schema_text(edit rng, has_counts: true), 2 + rng.below(20))
+  counted = parser.parse(text)
+  fixed = parser.parse(text.replace("[n]", "[{length}]").replace("[n + 2]", "[{length}]"))
+  input = samples.any_snapshot(edit rng, counted, from, length)
+  sizes = any_sizes(edit rng)
+  expect convert(counted, from, input, sizes) == convert(fixed, from, input)
+
+  if input.is_empty() { return }
+  short = input[..rng.below(input.size)]
+  expect convert(counted, from, short, sizes) == convert(fixed, from, short)
+}
+
+test "any count has the plain version's outcome" (from: Width) {
+  scalar = each(Scalar.all.filter(scalar => scalar is not :f32 | :f64 | :ref))
+  added = each("", "+ 1", "+ 0x1_0000_0000")
+  schema = parser.parse("tag u8 packed record A = 0 \{ n: {scalar.name}, a: long[n {added}] }")
+  var input = List.filled(40, u8(0))
+
+  // Some of these wrap around to a small size when they're added to, or multiplied by 4 or 8.
+  for bits in [0, 1, 7, 8, 15, 16, 30, 31, 32, 54, 56, 61, 62, 63, 64] {
+    for near in [-(1 << 32), -1, 0, 1] {
+      plain.write_number(edit input, 1, scalar.size(from), (i128(1) << bits) + near)
+      expect convert(schema, from, input) == plain.convert(schema, from, input)
+    }
+  }
+}
+
+test "a count is found however far it is from the tag, and wherever the file ends" (from: Width) {
+  schema = parser.parse(`tag u8 packed record A = 0 { a: u8[70], n: i16, b: u8[9], c: long[n] }`)
+  var input = List.filled(82 + 82 + 2 * from.long_size, u8(0))
+  plain.write_number(edit input, 82 + 71, 2, each(2, -2))
+  sizes = Sizes { region: each(7, 1 << 20), lead: 100 }
+  for size in 0..=input.size {
+    expect convert(schema, from, input[..size], sizes) == plain.convert(schema, from, input[..size])
+  }
+}
+
+// Widens some words of 32 bits, and returns the output's words of 64 bits, or the refusal.
+fn widen_routes(base: Str, words: [u32]) -> Text {
+  schema = parser.parse(
+    "layout 32 \{ base {base} } layout 64 \{ base 1000 }"
+      + `record Route = 3 { count: long, stops: ref[count] }`
+  )
+
+  match convert(schema, :narrow, plain.words(words)) {
+    :converted(bytes) => "{List.filled_by(bytes.size / 8, i => bytes.load_le64(8 * i))}"
+    :refused(reason) => reason
+  }
+}
+
+test widen_routes {
+  // The address of an empty array, or one beyond the items, is that of whatever starts there.
+  "100", [3, 0, 3, 2, 108, 120]               => "[3, 0, 3, 2, 1016, 1040]"
+  "100", [3, 1, 112, 3, 0]                    => "[3, 1, 1024, 3, 0]"
+  "100", [3, 1, 120, 3, 0]                    => "record 1 at byte 0: Route.stops[0] is 0x78, which isn't the address of a record or a field"
+
+  // A bad count comes before any bad value, and before the record's other problems.
+  "100", [3, 1, 1, 3, 0xffff_ffc3]            => "record 2 at byte 12: Route.count is -61, which can't be a count"
+  "100", [3, 1, 1, 3, 1]                      => "record 2 at byte 12: the file ends inside it"
+  "100", [3, 1, 1, 3]                         => "record 2 at byte 12: the file ends inside it"
+  "100", [4, 0, 3, 0xffff_ffff]               => "record 1 at byte 0: no record type has the tag 4"
+  "0xffff_fff4", [3, 1, 0]                    => "[3, 1, 0]"
+  "0xffff_fff4", [3, 1, 0, 3, 0xffff_ffff]    => "record 2 at byte 12: Route.count is -1, which can't be a count"
+  "0xffff_fff4", [3, 3, 0, 0]                 => "record 1 at byte 0: the file ends inside it"
+  "0xffff_fff4", [3, 2, 0, 0, 3, 0xffff_ffff] => "record 1 at byte 0: it doesn't fit in the 32-bit address space"
 }

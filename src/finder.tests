@@ -1,4 +1,5 @@
 import ./parser
+import ./plain
 import ./samples { runs_of }
 import ./schema { Width }
 
@@ -69,4 +70,38 @@ test "a tag is found even if others share its hash" {
   input = tags[1..].flat_map(tag => copy tag.le_bytes()[..])
   expect tags.size > 3 and runs_of(plan, input).records == tags.size - 1
   expect runs_of(plan, [0, 0, 0, 0]) fails Refusal { problem: :unknown_tag(0), .. }
+}
+
+test "each length that the plan lacks is reported once, and none that only a guess met" {
+  plan = Plan(parser.parse(`tag u8 record A = 1 { n: u8, a: u8[n] }`), :narrow)
+  input: List<u8> = [1, 3, 1, 1, 1, 1, 0, 1, 3, 1, 1, 1, 1, 2, 1, 4]
+  sizes = Sizes { region: each(1..=16), lead: each(0, 3), chunk: each(4, 64) }
+  forms = [3, 0, 2].map(items => Form { id: 0, items })
+  expect runs_of(plan, input, sizes) fails Unplanned(e) and e.forms == forms
+  expect runs_of(plan.with_forms(forms[..2]), input, sizes) fails Unplanned(e)
+    and e.forms == forms[2..]
+  expect runs_of(plan.with_forms(forms), input, sizes).records == 4
+}
+
+test "a guess follows the counts, and passes over one that can't be right" {
+  plan = Plan(parser.parse(`record A = 1 { n: i32, a: u32[n] }`), :narrow)
+  input = List.filled(10, plain.words([1, 4, 1, 0xffff_ffff, 1, 9999])).join([])
+  finder = Finder(plan, input.size, Sizes { lead: 48 })
+  region = each(1..=216)
+  expect finder.likely_start(
+    region,
+    (at, edit buffer) => buffer.copy_from(input[at..][..buffer.size]),
+  ) == region.round_up(24)
+}
+
+test "a count may make a record too large for any 64-bit file" {
+  text = `layout 64 { align u8 0x8000_0000 } struct S { a: u8 } record A = 0 { n: u32, a: S[n] }`
+  count: u32 = each(1 << 25, (1 << 32) - 8)
+  head = plain.words([0, count])
+  expect find(
+    Plan(parser.parse(text), :narrow),
+    8 + Int(count),
+    Sizes { region: 1 << 32 },
+    (_, edit buffer) => buffer[..8].copy_from(head),
+  ) fails Refusal { record: 1, problem: :no_address(:wide), .. }
 }

@@ -5,7 +5,7 @@ import server/scenarios {
   CommandResult, check_all_or_nothing, check_concurrent, main_host, read_file, read_file_bytes,
   run_command, write_file,
 }
-import ./plain { counted_32, counted_64, counted_schema, shop_32, shop_64, shop_schema }
+import ./plain { counted_32, counted_64, counted_schema, shop_32, shop_64, shop_schema, words }
 
 const list_schema = `record Node = 1 { value: long, next: ref<Node> }`
 
@@ -167,6 +167,37 @@ test "widen and narrow convert records that end in counted arrays" with scenario
     expect run_command("narrow s wide back")
       == CommandResult { stdout: "converted 5 records, from 136 bytes to 76\n" }
     expect read_file_bytes("wide") == counted_64() and read_file_bytes("back") == counted_32(0)
+  })
+}
+
+test "a bad item or a bad count is named, and nothing is written" with scenarios {
+  with_tool(() => {
+    write_file("s", counted_schema)
+    write_file("in", words([2, 0, 0, 0, 2, 0, 7, 0, 100, 0, 8, 0, 0, 1]))
+    expect run_command("narrow s in out") == failure(
+      1,
+      "record 1 at byte 0: Bill.lines[1].cents is 4294967296, which doesn't fit in a 32-bit long",
+    )
+
+    write_file("in", concat([counted_32('?')[..12], words([3, 2, 0x1008, 0x1009])]))
+    expect run_command("widen s in out") == failure(
+      1,
+      "record 2 at byte 12: Route.stops[1] is 0x1009, which isn't the address of a record or a field",
+    )
+
+    write_file(
+      "s",
+      `record Link = 1 { next: ref } record Note = 2 { length: i8, text: u8[length + 64] }`,
+    )
+    write_file("in", concat([words([1, 5, 2]), "éab"]))
+    expect run_command("widen s in out")
+      == failure(1, "record 2 at byte 8: Note.length is -61, which can't be a count")
+
+    write_file("s", `record List = 1 { count: u64, items: long[count] }`)
+    write_file("in", words([1, 0, 1, 0x4000_0000, 5, 0]))
+    expect run_command("widen s in out")
+      == failure(1, "record 1 at byte 0: the file ends inside it")
+    expect read_file("out") is none
   })
 }
 

@@ -131,6 +131,27 @@ test "an input that's saved again between the passes isn't blamed for a bad refe
   }) fails io.Error { reason: :changed, .. }
 }
 
+test "a count that changes between the two times that it's read is an error" {
+  plan = Plan(parser.parse(`tag u8 record A = 1 { n: u8, a: u8[n] }`), :narrow)
+  var changes = 0
+  for delay in 0..40 {
+    io.save("in", [1, 2, 1, 0])
+    _ = tasks.cancel_when(
+      () => make_passes(plan, io.open("in"), _ => {}),
+      () => {
+        _ = tasks.sleep(100us * delay)
+        io.open_to_write("in").write_at(1, [0]) catch _ {}
+        _ = tasks.sleep(1h)
+      },
+    ) catch io.Error { reason: :changed, .. } {
+      changes += 1
+      continue
+    }
+  }
+
+  expect changes > 0
+}
+
 test "an input that has shrunk is an error" {
   Fs.files["short"] = [1, 2, 3]
   var buffer = [u8(0); 4]
