@@ -33,4 +33,30 @@ echo 'record Extra = 2 {}' >> big.schema
 printf '\002\000\000\000\000\000\000\000' >> big.64
 "$PROGRAM" narrow big.schema big.64 out 2>&1 | grep "record 2 at byte 8589934592: it doesn't fit"
 [ ! -e out ]
-rm big.32 big.64 big.schema generate
+
+# The same record with a counted array, and then with one item too many.
+echo 'record Table = 1 { count: ulong, slots: ref[count] }' > big.schema
+printf '\001\000\000\000\376\377\377\077' > big.32
+printf '\001\000\000\000\000\000\000\000\376\377\377\077' > big.64
+truncate -s $((0xfffffffc)) big.32
+truncate -s $((0x1fffffff8)) big.64
+printf '\374\377\377\377' >> big.32
+printf '\370\377\377\377\001\000\000\000' >> big.64
+convert_both_ways
+
+printf '\377' | dd of=big.64 bs=1 seek=8 conv=notrunc 2> /dev/null
+"$PROGRAM" narrow big.schema big.64 out 2>&1 | grep "record 1 at byte 0: the file ends inside it"
+truncate -s +8 big.64
+"$PROGRAM" narrow big.schema big.64 out 2>&1 | grep "record 1 at byte 0: it doesn't fit"
+[ ! -e out ]
+
+# Short strings of mixed lengths, and then strings of every length that a u16 can count.
+cc -O2 "$(dirname "$0")/../test/counted.c" -o counted
+for sizes in "165000000 30 10000000" "143000 65535 1000000"; do
+  rm big.32 big.64
+  ./counted $sizes
+  for suffix in schema 32 64; do mv counted.$suffix big.$suffix; done
+  convert_both_ways
+done
+
+rm big.32 big.64 big.schema generate counted

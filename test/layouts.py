@@ -20,20 +20,26 @@ def compile_c(bits, source):
 
 
 def random_types(rng):
-    """Returns the same structs as a schema and as C."""
-    schema = "layout 32 { align i64 4 align u64 4 align f64 4 }\n"
+    """Returns the same types as a schema and as C: 500 structs, and 200 records with counted arrays."""
+    schema = "layout 32 { align i64 4 align u64 4 align f64 4 align records 1 }\n"
+    schema += "layout 64 { align records 1 }\n"
     source = ""
-    for number in range(500):
+    for number in range(700):
         is_packed = rng.random() < 0.25
-        schema += f"{'packed ' * is_packed}struct S{number} {{\n"
+        is_record = number >= 500
+        title = f"record S{number} = {number}" if is_record else f"struct S{number}"
+        schema += f"{'packed ' * is_packed}{title} {{ {'n: u8' * is_record}\n"
         source += f"struct {'__attribute__((packed)) ' * is_packed}S{number} {{\n"
-        for field in range(rng.randint(1, 6)):
+        source += "unsigned tag; unsigned char n;\n" * is_record
+        fields = rng.randint(1, 6)
+        for field in range(fields):
             name = rng.choice(list(SCALARS))
             if number > 0 and rng.random() < 0.15:
-                name = f"S{rng.randrange(number)}"
+                name = f"S{rng.randrange(min(number, 500))}"
             length = rng.choice(["", "", "", "[1]", "[3]"])
-            schema += f"f{field}: {name}{length}"
-            source += f"{SCALARS.get(name, f'struct {name}')} f{field}{length}"
+            is_counted = is_record and field == fields - 1
+            schema += f"f{field}: {name}{'[n + 1]' if is_counted else length}"
+            source += f"{SCALARS.get(name, f'struct {name}')} f{field}{'[]' if is_counted else length}"
             if rng.random() < 0.1:
                 alignment = rng.choice([1, 2, 4, 8, 16, 64])
                 schema += f" @align {alignment}"
@@ -42,16 +48,16 @@ def random_types(rng):
             source += ";\n"
         schema += "}\n"
         source += "};\n"
-    return schema + "record R = 1 {}\n", source
+    return schema, source
 
 
 def assertions(listing, column):
     """Turns one column of the listing into C's static assertions."""
     for line in listing.splitlines():
-        if title := re.match(r"struct (\w+) +size (\d+) +size (\d+)", line):
+        if title := re.match(r"\w+ (\w+)(?: = \d+)? +size (\d+)\+? +size (\d+)", line):
             struct = f"struct {title[1]}"
             yield f'_Static_assert(sizeof({struct}) == {title[2 + column]}, "");\n'
-        elif field := re.match(r"  (f\d): \S+ +(\d+)\.\.\d+ +(\d+)\.\.", line):
+        elif field := re.match(r"  (\w+): .+? +(\d+)\.\.(?: by )?\d+ +(\d+)\.\.", line):
             yield f'_Static_assert(__builtin_offsetof({struct}, {field[1]}) == {field[2 + column]}, "");\n'
 
 
