@@ -11,7 +11,8 @@ import cores
 import ./blocks { Mark, Packer, adds_run, padded }
 import ./plan { Form, Pair, Plan, Point, Segment, ShapeId, make_record, total_size }
 import ./records {
-  Read, are_from, count_from, file_has, record_size, segments_have, type_at, type_with,
+  Read, are_from, count_at, count_from, file_has, integer_in, record_size, segments_at,
+  segments_have, type_at, type_with,
 }
 import ./refusal { Problem, Refusal }
 import ./runs { Runs }
@@ -57,6 +58,9 @@ type Finder {
   claim @tag_size <= max_tag_size and @tag_mask == (1 << (8 * @tag_size)) - 1
   claim every record in @common_types { record.is_in(@plan) }
   claim every tag, record in @types { record.tag == tag and record.is_in(@plan) }
+  claim every id, entry in @counters {
+    if entry is some(counter) { counter.is_for(@plan, id) }
+  }
 
 // The records from `start` in the source up to `end`. The packer lacks those that are `unplanned`.
 type Stretch {
@@ -79,7 +83,7 @@ pub fn find<E: Copy>(
     result.size().source == file_size and result.tiling.shapes == plan.shapes
   }
 
-  // Whatever was guessed, the runs have just the items that following the tags in order finds.
+  // Whatever was guessed, the runs have just the items that following the tags and counts finds.
   claim every file: List<u8> {
     if succeeds and file.size == file_size and are_from(result.reads, file) {
       result.records == count_from(plan, file, 0)
@@ -161,6 +165,8 @@ fn Finder.new(plan: Plan, file_size: Size, sizes: Sizes) -> Finder {
 }
 
 fn counter_for(plan: Plan, id: TypeId) -> Counter? {
+  claim if result is some(counter) { counter.is_for(plan, id) }
+
   declared = plan.schema.types[id]
   count = try declared.count()
   :scalar(scalar) = declared.fields[count.field].element else panic("the parser checks each count")
@@ -176,6 +182,9 @@ fn counter_for(plan: Plan, id: TypeId) -> Counter? {
 inline fn Counter.bytes_in(self, record: [u8]) -> [u8]? { record.slice(@offset, @offset + @size) }
 
 inline fn Counter.value_of(self, bytes: [u8]) -> i128 {
+  proved require bytes.size == @size and @size is 1 | 2 | 4 | 8
+  claim result == integer_in(bytes, @is_signed)
+
   bits: u64 = match @size {
     1 => bytes[0]
     2 => bytes.load_le16(0)
@@ -193,6 +202,8 @@ inline fn Counter.items_for(self, count: i128) -> Size? {
 }
 
 inline fn Finder.counter(self, id: TypeId) -> read Counter {
+  claim result.is_for(@plan, id)
+
   @counters[id] else panic("the record has a count")
 }
 
@@ -301,18 +312,27 @@ fn Finder.read_counted<E>(
   id: TypeId,
   read: fn(Size, edit [u8]) fails E,
 ) {
+  proved require stretch.is_at_type(@plan, id)
+  claim if succeeds { stretch.start == old stretch.start }
+  claim if succeeds and (old stretch).is_right(@plan) { stretch.is_right(@plan) }
+
   counter = @counter(id)
   at = stretch.end.source + counter.offset
   if at + counter.size > @file_size { fail stretch.refusal(:cut_short) }
 
   var bytes = List.filled(counter.size, u8(0))
   stretch.read_at(at, edit bytes, read)
+  proof count_was_read(stretch, @plan, bytes, 0, id, counter)
   @add_counted(edit stretch, id, counter.value_of(bytes))
 }
 
 // Fills the buffer from an offset, and notes for the proof that the file has those bytes.
 fn Stretch.read_at<E>(edit self, at: Size, edit buffer: [u8], read: fn(Size, edit [u8]) fails E) {
-  claim if succeeds { @start == old @start and @has_just_read(buffer) }
+  claim if succeeds {
+    @start == old @start and @end == old @end and @has_just_read(at, buffer)
+  }
+
+  claim if succeeds { @reads[..@reads.size - 1] == old @reads }
   claim every plan: Plan {
     if succeeds and (old self).is_right(plan) { @is_right(plan) }
   }
@@ -326,7 +346,8 @@ fn Stretch.read_at<E>(edit self, at: Size, edit buffer: [u8], read: fn(Size, edi
 // type.
 simd fn Finder.follow_chunk(self, edit stretch: Stretch, chunk: [u8], last_tag: Size) -> TypeId? {
   proved require last_tag + @tag_size <= chunk.size
-    and stretch.has_just_read(chunk[..last_tag + @tag_size])
+    and stretch.has_just_read(stretch.end.source, chunk[..last_tag + @tag_size])
+  claim if succeeds and result is some(id) { stretch.is_at_type(@plan, id) }
   claim if succeeds { stretch.start == old stretch.start }
   claim if succeeds and (old stretch).is_right(@plan) { stretch.is_right(@plan) }
 
@@ -340,8 +361,10 @@ simd fn Finder.follow_chunk(self, edit stretch: Stretch, chunk: [u8], last_tag: 
     tag = @tag_at(chunk, at)
     record = @type_of(tag) else fail stretch.refusal(:unknown_tag(tag))
     if record.is_counted {
+      proof tag_was_read(stretch, @plan, bytes, at, record)
       counter = @counter(record.id)
       count = counter.bytes_in(chunk[at..last_tag + @tag_size]) else return record.id
+      proof count_was_read(stretch, @plan, bytes, at + counter.offset, record.id, counter)
       start = stretch.end.source
       @add_counted(edit stretch, record.id, counter.value_of(count))
       at += stretch.end.source - start
@@ -374,7 +397,15 @@ simd fn Finder.follow_chunk(self, edit stretch: Stretch, chunk: [u8], last_tag: 
 }
 
 // Adds the next record, which has this type and this count.
-inline fn Finder.add_counted(self, edit stretch: Stretch, id: TypeId, count: i128) {
+fn Finder.add_counted(self, edit stretch: Stretch, id: TypeId, count: i128) {
+  proved require stretch.is_at_type(@plan, id) and stretch.is_at_count(@plan, id, count)
+  claim if succeeds {
+    stretch.start == old stretch.start and stretch.reads == old stretch.reads
+  }
+
+  claim if succeeds { stretch.end.source >= old stretch.end.source }
+  claim if succeeds and (old stretch).is_right(@plan) { stretch.is_right(@plan) }
+
   items = @counter(id).items_for(count) else fail stretch.refusal(@bad_count(id, count))
   (form, start) = (Form { id, items }, stretch.end)
   if @plan.forms.get(form) is some(flat) {
@@ -388,6 +419,9 @@ inline fn Finder.add_counted(self, edit stretch: Stretch, id: TypeId, count: i12
   }
 
   stretch.records += 1
+  proof if (old stretch).is_right(@plan) and @plan.forms.has(form) {
+    counted_is_right(old stretch, stretch, @plan, form, count)
+  }
 }
 
 inline fn Finder.tag_at(self, chunk: [u8], at: Int) -> u32 {
@@ -442,6 +476,7 @@ fn Finder.add_segments(self, edit packer: Packer, record: RecordType, start: Pai
 }
 
 inline fn Finder.add_record(self, edit packer: Packer, segments: [Segment], start: Pair) {
+  proved require every segment in segments { segment.shape < @plan.shapes.size }
   claim adds_segments(@plan, old packer.runs, packer.runs, segments, start.point())
 
   var at = start

@@ -1,5 +1,5 @@
 // Works out where each field lies in one of the two layouts, by the rules that C compilers use.
-import ./schema { Alignment, Element, Field, Rules, Schema, TypeId, Width }
+import ./schema { Alignment, Element, Field, FixedLength, Rules, Schema, TypeId, Width }
 
 part proofs/layout
 
@@ -306,10 +306,53 @@ pub fn Layout.size_of(self, id: TypeId) -> Size { @types[id].extent.size }
 // Returns the size of a record whose counted array has this many items, unless that's more than any
 // file's.
 pub fn Layout.size_with(self, schema: Schema, id: TypeId, items: Size) -> Size? {
+  claim if result is some(size) { size == @counted_size(schema, id, items) }
+
   (placed, fields) = (@types[id], schema.types[id].fields)
   size = try Size.of(try items.checked_mul(@element_size(fields[fields.size - 1].element)))
   end = placed.offsets[fields.size - 1] + size
   Size.of(end.round_up(placed.extent.alignment).round_up(@record_alignment))
+}
+
+pub spec fn Layout.counted_size(self, schema: Schema, id: Int, items: Int) -> Int {
+  placed = @types.get(id) else return 0
+  fields = schema.types.get(id)?.fields else return 0
+  item_size: Int = match fields.last()?.element {
+    some(:scalar(scalar)) => scalar.size(@width)
+    some(:nested(inner)) => @types.get(inner)?.extent.size else 0
+    none => 0
+  }
+
+  end = (placed.offsets.get(fields.size - 1) else 0) + items * item_size
+  next_multiple(next_multiple(end, placed.extent.alignment), @record_alignment)
+}
+
+// A record with n items lies just as if its array had the fixed length n: with its fields where
+// they are, and with the size that `size_with` gives, it follows the rules for such a record.
+pub proof fn counted_lies_as_fixed(
+  layout: Layout,
+  schema: Schema,
+  id: TypeId,
+  items: FixedLength,
+  size: Size,
+) {
+  require layout.follows(schema), id < schema.types.size
+
+  spec declared = schema.types[id]
+
+  require declared.tag is not none, declared.count() is not none
+  require size == layout.counted_size(schema, id, items)
+
+  spec last = declared.fields.size - 1
+  spec fixed = Field { ..declared.fields[last], length: :fixed(items) }
+  spec rules = if layout.width is :narrow { schema.narrow } else { schema.wide }
+  spec placed = layout.types[id]
+  claim is_placed(
+    needs_of(schema, layout.width, layout.types, id)[..last]
+      + [need_of(fixed, declared.is_packed, rules, layout.width, layout.types)],
+    Placement { ..placed, extent: Extent { ..placed.extent, size } },
+    layout.record_alignment,
+  )
 }
 
 pub fn Layout.element_size(self, element: Element) -> Size {

@@ -139,7 +139,11 @@ pub type Plan {
           target: @target.types[id].extent.size,
         }))
   }
-  claim every _, flat in @forms { make_record(@shapes, flat.segments, flat.size) }
+  claim every form, flat in @forms {
+    flat.size.source == @source.counted_size(@schema, form.id, form.items)
+      and flat.size.target == @target.counted_size(@schema, form.id, form.items)
+      and make_record(@shapes, flat.segments, flat.size)
+  }
 
 // Returns the size of some segments, which lie one after another.
 pub spec fn total_size(shapes: [Shape], segments: [Segment]) -> Point {
@@ -225,8 +229,11 @@ fn make_plan(take planner: Planner, wanted: [Form]) -> Plan {
     }
   }
 
-  if not forms.all((_, flat) => check_record(shapes, flat.segments, flat.size)) {
-    panic("a form's segments add up to its size")
+  for form, flat in forms {
+    if form.size_in(schema, source, target) != flat.size
+        or not check_record(shapes, flat.segments, flat.size) {
+      panic("a form's segments add up to its size")
+    }
   }
 
   Plan { schema, source, target, shapes, segments, forms, max_flat_size }

@@ -1,6 +1,7 @@
-// What a snapshot holds, if its tags are followed one at a time. This is only for proofs.
+// What a snapshot holds, if its tags and counts are followed one at a time. This is only for
+// proofs.
 import ./blocks { Mark }
-import ./plan { Plan, Point, Segment, Shape, total_size }
+import ./plan { Form, Plan, Point, Segment, Shape, total_size }
 import ./schema { TypeId }
 import ./tiling { is_among }
 
@@ -34,13 +35,45 @@ pub spec fn record_size(plan: Plan, id: Int) -> Point {
   total_size(plan.shapes, plan.segments.get(id) else [])
 }
 
+// Returns the count of a record of this type, if it has one and that's inside the file.
+pub spec fn count_at(plan: Plan, file: [u8], at: Int, id: Int) -> Int? {
+  opaque
+  declared = try plan.schema.types.get(id)
+  count = try declared.count()
+  :scalar(scalar) = (try declared.fields.get(count.field)).element else return none
+  start = at + try (try plan.source.types.get(id)).offsets.get(count.field)
+  end = start + scalar.size(plan.source.width)
+  if start < 0 or end > file.size { return none }
+  integer_in(file[start..end], scalar is :i8 | :i16 | :i32 | :i64 | :long)
+}
+
+pub spec fn integer_in(bytes: [u8], is_signed: Bool) -> Int {
+  is_negative = is_signed and (bytes.last() else 0) >= 128
+  little_endian(bytes) - if is_negative { 1 << (8 * min(bytes.size, 8)) } else { 0 }
+}
+
+// Returns the segments of the record at an offset.
+pub spec fn segments_at(plan: Plan, file: [u8], at: Int) -> [Segment]? {
+  opaque
+
+  claim if result is some(segments) {
+    0 <= at < file.size and total_size(plan.shapes, segments).source > 0
+  }
+
+  id = try type_at(plan, file, at)
+  rule = plan.schema.types[id].count() else return plan.segments[id]
+  count = try count_at(plan, file, at, id)
+  if count < 0 { return none }
+  (try plan.forms.get(Form { id, items: try Size.of(count + rule.added) })).segments
+}
+
 // Whether the records from an offset on have an item, which is measured from the first one's start.
 pub spec fn file_has(plan: Plan, file: [u8], at: Int, item: Mark) -> Bool {
   decreases max(file.size - at, 0)
 
-  id = type_at(plan, file, at) else return false
-  size = record_size(plan, id)
-  segments_have(plan.shapes, plan.segments[id], item)
+  segments = segments_at(plan, file, at) else return false
+  size = total_size(plan.shapes, segments)
+  segments_have(plan.shapes, segments, item)
     or file_has(plan, file, at + size.source, item.seen_from(size))
 }
 
@@ -48,8 +81,8 @@ pub spec fn file_has(plan: Plan, file: [u8], at: Int, item: Mark) -> Bool {
 pub spec fn count_from(plan: Plan, file: [u8], at: Int) -> Int {
   decreases max(file.size - at, 0)
 
-  id = type_at(plan, file, at) else return 0
-  1 + count_from(plan, file, at + record_size(plan, id).source)
+  segments = segments_at(plan, file, at) else return 0
+  1 + count_from(plan, file, at + total_size(plan.shapes, segments).source)
 }
 
 // The bytes that were read from an offset in the file.

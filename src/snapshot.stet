@@ -67,17 +67,13 @@ fn make_passes<E>(
   file: io.File,
   write: fn(Conversion) fails E | io.Error | Refusal,
 ) -> Runs {
-  // No bytes are left out: a read just after the last record found that the file ends there.
+  // No bytes are left out: the file was found to end just after the last record.
   claim if succeeds {
-    any io.File.read_at(_, at, buffer) returned count {
-      at == result.size().source and count == 0 < buffer.size
-    }
+    any check_end(_, at) returned _ { at == result.size().source }
   }
 
-  // Some files have more bytes than their size says, as those of procfs do.
   size = file.size()
-  var beyond = [u8(0)]
-  if file.read_at(size, edit beyond) > 0 { fail file.error(:changed) }
+  check_end(file, size)
 
   var fitted = plan
   found = find_runs(plan, file, size) catch Unplanned(lacking) {
@@ -87,6 +83,16 @@ fn make_passes<E>(
 
   write(Conversion(fitted, found))
   found
+}
+
+// Some files have more bytes than their size says, as those of procfs do.
+fn check_end(file: io.File, size: Size) {
+  claim if succeeds {
+    any io.File.read_at(_, at, buffer) returned count { at == size and count == 0 < buffer.size }
+  }
+
+  var beyond = [u8(0)]
+  if file.read_at(size, edit beyond) > 0 { fail file.error(:changed) }
 }
 
 fn find_runs(plan: Plan, file: io.File, size: Size) -> Runs {

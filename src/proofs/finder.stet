@@ -6,9 +6,21 @@ spec fn RecordType.is_in(self, plan: Plan) -> Bool {
   type_with(plan, @tag) == @id
     and @id < plan.segments.size
     and make_record(plan.shapes, plan.segments[@id], @size)
+    and @is_counted == (plan.schema.types[@id].count() is not none)
     and if @only_shape is some(shape) {
       plan.segments[@id].size == 1 and plan.segments[@id][0].shape == shape
     }
+}
+
+spec fn Counter.is_for(self, plan: Plan, id: Int) -> Bool {
+  plan.schema.types.get(id) is some(declared)
+    and declared.count() is some(count)
+    and declared.fields.get(count.field)?.element is some(:scalar(scalar))
+    and plan.source.types.get(id) is some(placed)
+    and placed.offsets.get(count.field) == @offset
+    and @size == scalar.size(plan.source.width)
+    and @is_signed == (scalar is :i8 | :i16 | :i32 | :i64 | :long)
+    and @added == count.added
 }
 
 spec fn tiling_of(plan: Plan, runs: [Mark], end: Point) -> Tiling {
@@ -17,10 +29,45 @@ spec fn tiling_of(plan: Plan, runs: [Mark], end: Point) -> Tiling {
 
 spec fn Stretch.tiling(self, plan: Plan) -> Tiling { tiling_of(plan, @packer.runs, @end.point()) }
 
-spec fn Stretch.has_just_read(self, bytes: [u8]) -> Bool {
-  @reads.size > 0
-    and @reads[@reads.size - 1].at == @end.source
-    and @reads[@reads.size - 1].bytes == bytes
+spec fn Stretch.has_just_read(self, at: Int, bytes: [u8]) -> Bool {
+  @reads.size > 0 and @reads[@reads.size - 1].at == at and @reads[@reads.size - 1].bytes == bytes
+}
+
+// What's been read shows that the next record has this type.
+spec fn Stretch.is_at_type(self, plan: Plan, id: Int) -> Bool {
+  every file: List<u8> {
+    if are_from(@reads, file) { type_at(plan, file, @end.source) == id }
+  }
+}
+
+spec fn Stretch.is_at_count(self, plan: Plan, id: Int, count: Int) -> Bool {
+  every file: List<u8> {
+    if are_from(@reads, file) { count_at(plan, file, @end.source, id) == count }
+  }
+}
+
+proof fn tag_was_read(stretch: Stretch, plan: Plan, chunk: [u8], at: Int, record: RecordType) {
+  spec end = at + plan.schema.tag.size(plan.source.width)
+
+  require stretch.has_just_read(stretch.end.source - at, chunk), record.is_in(plan)
+  require 0 <= at, end <= chunk.size, little_endian(chunk[at..end]) == record.tag
+
+  claim stretch.is_at_type(plan, record.id)
+}
+
+// The count is at the offset `at` in the chunk.
+proof fn count_was_read(
+  stretch: Stretch,
+  plan: Plan,
+  chunk: [u8],
+  at: Int,
+  id: Int,
+  counter: Counter,
+) {
+  require stretch.has_just_read(stretch.end.source + counter.offset - at, chunk)
+  require counter.is_for(plan, id), 0 <= at, at + counter.size <= chunk.size
+
+  claim stretch.is_at_count(plan, id, integer_in(chunk[at..at + counter.size], counter.is_signed))
 }
 
 // The file's records from `start` on are those of the tiling, and then those from its end on.
@@ -32,8 +79,10 @@ spec fn is_part_of(plan: Plan, file: [u8], start: Int, tiling: Tiling, records: 
     }
 }
 
+// A stretch with unplanned records is only used for their forms.
 spec fn Stretch.is_right(self, plan: Plan) -> Bool {
   opaque
+  if not @unplanned.is_empty() { return true }
   @tiling(plan).is_sound()
     and @tiling(plan).start_of(0) == Point { source: @start }
     and every file: List<u8> {
@@ -54,6 +103,7 @@ proof fn joined_is_right(first: Stretch, next: Stretch, both: Stretch, plan: Pla
   require first.is_right(plan), next.is_right(plan), next.start == first.end.source
   require both.start == first.start, both.end.point() == next.end.point().moved(distance)
   require both.records == first.records + next.records, both.reads == first.reads + next.reads
+  require both.unplanned.is_empty() == (first.unplanned.is_empty() and next.unplanned.is_empty())
   require both.packer.runs
     == if next.packer.runs.is_empty() {
       first.packer.runs
@@ -63,6 +113,7 @@ proof fn joined_is_right(first: Stretch, next: Stretch, both: Stretch, plan: Pla
 
   claim both.is_right(plan)
 
+  if not both.unplanned.is_empty() { return }
   appending_runs(first.tiling(plan), next.tiling(plan), both.tiling(plan), distance)
   prove every file: List<u8> {
     if are_from(both.reads, file) {
@@ -113,7 +164,8 @@ proof fn row_is_in_file(
   start: Point,
   count: Int,
 ) {
-  require record.is_in(plan), count >= 0, appears_at(file, chunk.bytes, chunk.at)
+  require record.is_in(plan), not record.is_counted
+  require count >= 0, appears_at(file, chunk.bytes, chunk.at)
   require starts_row(plan, chunk.bytes, first, record.id, count), start.source == chunk.at + first
   decreases count
 
@@ -246,7 +298,8 @@ proof fn longer_is_right(
   count: Int,
   first: Int,
 ) {
-  require before.is_right(plan), record.is_in(plan), count >= 0, before.reads.size > 0
+  require before.is_right(plan), record.is_in(plan), not record.is_counted
+  require count >= 0, before.reads.size > 0, after.unplanned == before.unplanned
 
   spec chunk = before.reads[before.reads.size - 1]
 
@@ -260,11 +313,47 @@ proof fn longer_is_right(
 
   claim after.is_right(plan)
 
+  if not after.unplanned.is_empty() { return }
   prove every file: List<u8> {
     if are_from(after.reads, file) {
       is_part_of(plan, file, after.start, after.tiling(plan), after.records)
     }
   } by {
     row_is_in_file(plan, file, chunk, first, record, before.end.point(), count)
+  }
+}
+
+proof fn counted_is_right(before: Stretch, after: Stretch, plan: Plan, form: Form, count: Int) {
+  require before.is_right(plan),
+    before.is_at_type(plan, form.id),
+    before.is_at_count(plan, form.id, count)
+  require plan.schema.types.get(form.id) is some(declared)
+    and declared.count() is some(rule)
+    and count >= 0
+    and form.items == count + rule.added
+  require after.start == before.start,
+    after.reads == before.reads,
+    after.records == before.records + 1
+  require after.unplanned == before.unplanned
+  require plan.forms.get(form) is some(flat)
+    and after.end.point() == before.end.point().plus(flat.size.point())
+    and adds_segments(
+      plan,
+      before.packer.runs,
+      after.packer.runs,
+      flat.segments,
+      before.end.point(),
+    )
+
+  claim after.is_right(plan)
+
+  if not after.unplanned.is_empty() { return }
+  prove every file: List<u8> {
+    if are_from(after.reads, file) {
+      is_part_of(plan, file, after.start, after.tiling(plan), after.records)
+    }
+  } by {
+    prove plan.forms.get(form) is some(flat)
+      and segments_at(plan, file, before.end.source) == flat.segments
   }
 }
