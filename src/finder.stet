@@ -322,7 +322,6 @@ fn Finder.read_counted<E>(
 
   var bytes = List.filled(counter.size, u8(0))
   stretch.read_at(at, edit bytes, read)
-  proof count_was_read(stretch, @plan, bytes, 0, id, counter)
   @add_counted(edit stretch, id, counter.value_of(bytes))
 }
 
@@ -481,6 +480,7 @@ inline fn Finder.add_record(self, edit packer: Packer, segments: [Segment], star
 
   var at = start
   for i, segment in segments {
+    // The runs have gained just the items of the segments so far, which end at `at`.
     invariant at.point() == start.point().plus(total_size(@plan.shapes, segments[..i]))
     invariant adds_segments(@plan, old packer.runs, packer.runs, segments[..i], start.point())
 
