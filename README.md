@@ -38,12 +38,18 @@ each begins with a tag that gives its type. A reference is 0 for null, or else t
 record, a field or an array's item: the layout's base, plus an offset in the file. All records are
 aligned alike, and there are no unions or bit fields.
 
-**Warning: two limits can give wrong output with no refusal.**
+**Warning: four limits can give wrong output with no refusal.**
 - **A big-endian file** isn't supported, and isn't always noticed. With one-byte tags and no
   references, it's converted as if it were little-endian, and its longs come out wrong.
 - **A pointer just past an array** can't be told from a pointer to what follows. An address belongs
   to the field that starts there, so the pointer moves with the next field, and may no longer be at
   the array's end. If no field starts there, it's refused.
+- **A pointer to an empty array** moves with whatever starts there, which is often the next record.
+  So it may no longer be at the array. If nothing starts there, it's refused.
+- **A program that allocates `sizeof` plus its items** can make larger records than these, if a
+  counted array starts inside the struct's end padding. A Name, below, has a `sizeof` of 8 and its
+  text at 6. With 2 items it takes 8 bytes here, but such a program gives it 10, padded to 12. The
+  extra bytes are read as the next record, and are only refused if they don't look like one.
 
 ## Schemas
 The parts come in this order, and only the records are required. example/shop.schema is a whole
@@ -80,20 +86,54 @@ since C would read it as octal. One byte-order mark at the very start of a schem
 `packed` and `@align` work as gcc's attributes do. For i386, align `i64`, `u64` and `f64` to 4. For
 records that were written back to back, use `align records 1`.
 
+### Counted arrays
+A record's last field may be an array whose length is an earlier field, the *count*, or the count
+plus a number from 1 to 2^32. That's C's flexible array member.
+
+    record Name = 1 { length: u16, text: u8[length + 1] }
+    record Route = 3 { count: long, stops: ref[count] }
+
+The count is an integer field of the record itself, `long` and `ulong` included, but not an array or
+the tag. The items may have any type that a fixed array's may. A struct can't have a counted array.
+
+A record with n items lies, converts and is refused just as if its array had the fixed length n. So
+a Name of length 2 takes 12 bytes, and widens to 16. With no items, a record ends where the first
+would start, and is then padded as usual. The array counts toward the alignment even then. `layout`
+gives the size with no items and a plus sign, and then the array's start and an item's size:
+
+                            32-bit    64-bit
+    record Name = 1         size 8+   size 8+
+      tag: u32              0..4      0..4
+      length: u16           4..6      4..6
+      text: u8[length + 1]  6.. by 1  6.. by 1
+
+A reference may lead to the record, to any of its n items, or to any field of one. A negative count
+is refused, whatever is added to it, and so is one that takes its record past the file's end:
+
+    widener: record 2 at byte 12: Route.count is -61, which can't be a count
+
 ## How it works
-The first pass follows the tags and notes where each run of like records starts in both files. Each
-core guesses where the first record of its region is, and a guess is kept only if the records before
-it end there. The second pass converts pieces on all cores, with a table of 64-byte vector shuffles
-for each record type, and relocates the references in batches. The output is synced as it's written.
+The first pass follows the tags and counts, and notes where each run of like records starts in both
+files. Each core guesses where the first record of its region is, and a guess is kept only if the
+records before it end there. The second pass converts pieces on all cores, with a table of 64-byte
+vector shuffles for each record type, and relocates the references in batches. The output is synced
+as it's written. With counted arrays, the first pass is made twice: once to learn which lengths the
+file has, so that tables can be made for them, and once to note the runs.
 
 Neither file is held in memory. With a dozen types, each run of short records takes about 5 bytes,
 and with hundreds of types or long records, it takes more. A type's tables take up to 300 KB for
 each array of some 4,000 bytes in it. Each core also holds the padding after a field whole, which
 only matters for alignments of many megabytes.
 
+A short string takes about 4 bytes too, and a single array next to nothing, however long it is. It's
+more with many types of string, above all if records aren't aligned: with `tag u8` and no padding,
+eight such types took nearly half of the file's size, and forty took 60%.
+
 slow/timing.sh times a 1.9 GB file of 40 million records, half of them in runs of one to five, with
 three references each. On four cores with AVX-512 and a disk that writes 3 GB a second, it widens in
-about 1.3 seconds and narrows in about 1.2, with 36 MB.
+about 1.3 seconds and narrows in about 1.2, with 36 MB. There, 50 million strings and short lists
+(1.3 GB, from test/counted.c) take 2 to 4 seconds and 213 MB. One array of 500 million references (2
+GB) takes 2 to 6 seconds and 7 MB.
 
 ## What's proved
 A *plan* flattens each record type into *items*, which list where each scalar is in both files. The
@@ -102,10 +142,12 @@ tested, and so are reading and writing the files.
 
 - **Layouts** (src/layout.stet). Each field has the size and alignment that the parsed schema gives
   it, and is at the first offset that suits it, so no two overlap. Each type has just the padding
-  that its alignment needs, and each record is then padded to the records' alignment.
+  that its alignment needs, and each record is then padded to the records' alignment. A record with
+  n items in a counted array has the offsets and the size that it would with the fixed length n.
 - **Guesses** (src/finder.stet). If the first pass succeeds, it has found just the items that
-  following the tags in order finds, at the same offsets in both files, and has counted the records.
-  That's so whatever was guessed, as long as each read gave the file's bytes.
+  following the tags and counts in order finds, at the same offsets in both files, and has counted
+  the records. That's so whatever was guessed, as long as each read gave the file's bytes. A record
+  with a counted array is taken to have the plan's items for the length that its count gives.
 - **References** (src/addresses.stet). The address of a field becomes that of the same field of the
   same item, and null stays null. Any other address is refused, and so is a `ref<Record>` that isn't
   to where the plan says such a record starts. That covers the packing of the runs, the searches of
@@ -143,13 +185,16 @@ is never refused. The lemmas are in src/proofs/.
   on random schemas and snapshots, both sound and damaged. That's what covers flattening, reading
   and writing each piece at its own offset, accepting every sound file, the round trip, and which
   problem a refusal names, whatever was guessed and whichever core finishes first.
+- Those tests have counted arrays too, and also compare them with fixed arrays of the same length.
+  That no count makes a run crash or hang is tested on the extreme values of each type of count.
 - The parser is tested on examples, and so is refusing a type or a file that's too large. Only the
   parser's rule that both bases are 0 or neither is keeps a reference from becoming null.
 - The example converts to just the bytes that gcc lays out, and gcc confirms the listed layouts of
-  500 random structs.
+  500 random structs, and of 200 records with counted arrays.
 - A kill, a power loss or a failing disk leaves the old output or the whole new one. The five
   signals above also leave no draft (test/interrupt.py).
 - No run removes or changes its input or its schema, under the names that a run touches, given
   directly or by links. A new output and its draft are as private as the input, on random modes and
   umasks, and with an ACL (test/modes.sh).
-- Files that fill the 32-bit address space convert both ways (slow/largest.sh).
+- Files that fill the 32-bit address space convert both ways, with fixed records, with strings and
+  with one counted array (slow/largest.sh). Memory is only measured by hand.
