@@ -72,6 +72,15 @@ type Stretch {
   reads: ProofOnly<List<Read>> = proof_only([]),
 }
 
+// How far the regions have been joined. No guess is needed inside a record that's been passed, and
+// the items of a long array could look like a billion small records.
+locked port Progress = Joined { reach, has_passed }
+
+type Joined { end: Size = 0 }
+
+fn Joined.reach(edit self, end: Size) { @end = end }
+fn Joined.has_passed(self, offset: Int) -> Bool { offset <= @end }
+
 // `read` has to fill its buffer with the file's bytes from an offset.
 pub fn find<E: Copy>(
   plan: Plan,
@@ -114,17 +123,24 @@ fn Finder.find_all<E: Copy>(
 
   first = Stretch { start: 0, end: Pair {}, packer }
   proof empty_is_right(first, @plan)
-  cores.fold(
-    List.filled_by(@file_size.ceil_div(@sizes.region), i => Size(i * @sizes.region)),
-    :in_order,
-    first,
-    start => (start, @guess(start, read)),
-    (edit found, take region) => {
-      if not (region.1 is some(guess) and @join(edit found, guess)) {
-        @follow(edit found, region.0 + @sizes.region, read)
-      }
-    },
-  )
+  with Progress = Joined {} {
+    cores.fold(
+      List.filled_by(@file_size.ceil_div(@sizes.region), i => Size(i * @sizes.region)),
+      :in_order,
+      first,
+      start => (
+        start,
+        if Progress.has_passed(start + @sizes.region) { none } else { @guess(start, read) },
+      ),
+      (edit found, take region) => {
+        if not (region.1 is some(guess) and @join(edit found, guess)) {
+          @follow(edit found, region.0 + @sizes.region, read)
+        }
+
+        Progress.reach(found.end.source)
+      },
+    )
+  }
 }
 
 fn Finder.new(plan: Plan, file_size: Size, sizes: Sizes) -> Finder {

@@ -105,3 +105,20 @@ test "a count may make a record too large for any 64-bit file" {
     (_, edit buffer) => buffer[..8].copy_from(head),
   ) fails Refusal { record: 1, problem: :no_address(:wide), .. }
 }
+
+test "the first pass doesn't read far into a long array" {
+  plan = Plan(parser.parse(`record A = 0 { n: u32, a: u8[n] }`), :narrow)
+  (count, region) = (1 << 20, 256)
+  runs = find(
+    plan.with_forms([Form { id: 0, items: count }]),
+    8 + count,
+    Sizes { region, lead: 16 },
+    (at, edit buffer) => {
+      expect at < count / 2 or at > count - region
+      buffer.fill(0)
+      if at == 0 { buffer.store_le32(4, u32(count)) }
+    },
+  )
+
+  expect runs.records == 1
+}
