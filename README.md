@@ -173,8 +173,9 @@ These are about calls that return. They don't rule out a panic, or show that a s
 is never refused. The lemmas are in src/proofs/.
 
 ## What's checked as it runs
-- Every tag, reference and narrowed value, and that the input's size and modification time haven't
-  changed meanwhile. A write that keeps both, as one through a memory mapping can, isn't noticed.
+- Every tag, count, reference and narrowed value, and that the input's size and modification time
+  haven't changed meanwhile. A write that keeps both, as one through a memory mapping can, may not be
+  noticed.
 - What the proofs need of the code that isn't proved: a plan's fields are in order and don't
   overlap, a record's items add up to its size, the first pass ends at the file's end, and each
   piece starts and ends between items. A failure there is a bug, and the program panics.
