@@ -1,11 +1,14 @@
 # Notes
 
 ## Open questions
-None.
+- What should happen where a marker is also a real address? The ticket doesn't say. Keeping such a
+  value could cut a reference off from its field, and relocating it could lose a marker. So the file
+  is refused (rule 12), and only if one of its references is affected.
 
 ## Rules that must always hold
 1. Every reference reaches the same record, item and field afterward, and null stays null. A file
-   with a reference that reaches no field is refused.
+   with a reference that reaches no field, and is neither null nor a marker, is refused, and the
+   message says which reference.
 2. Every number means what it did: a negative value stays negative, and an unsigned one never
    becomes negative.
 3. The output is exactly what a plain field-by-field conversion gives, and all its padding is zero.
@@ -19,6 +22,9 @@ None.
 9. A record with n items in its counted array is converted, or refused, exactly as if that array had
    the fixed length n.
 10. No count, however damaged, makes a run crash, hang or use up memory.
+11. In a converted file, each marker is still the same marker, and no other reference has become one.
+12. A reference is refused if it could be read as a marker and as an address, in the input or in the
+    output, unless both readings convert alike. Rules 1, 5 and 11 couldn't all hold otherwise.
 
 ## Other rules
 - A refusal names one problem. The earliest record that has a bad tag, has a negative count, is cut
@@ -32,9 +38,10 @@ None.
   name.
 - An input that has changed during the run is reported as that, and not refused for what was read.
   So is one that has more or fewer bytes than its size says, as a file of procfs does.
-- A reference into padding, into the middle of a number or outside the file is refused. That
-  includes a marker such as `(void *) -1`, which can be kept by describing its field as a `long`
-  if the field never holds a real address.
+- A reference into padding, into the middle of a number or outside the file is refused, unless
+  it's a marker.
+- For rule 12, a `ref<Record>` can only be read as the address of such a record.
+- A marker line that comes before a `tag` or a layout is the mistake, and not what follows it.
 - Either both bases are 0 or neither is. When they're 0, references are offsets in the file, and
   one to the first record is the same as null.
 - A base has to be a multiple of the records' alignment.
