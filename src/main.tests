@@ -74,6 +74,27 @@ test "layout shows where a counted array starts, and the size of an item" with s
   })
 }
 
+test "markers aren't listed, and two can't have the same 32 bits" with scenarios {
+  with_tool(() => {
+    write_file(
+      "s",
+      "marker -0x8000_0000\nmarker 0xffff_ffff\nrecord marker = 1 \{ marker: ref<marker> }\n",
+    )
+    expected = """
+                             32-bit  64-bit
+      record marker = 1      size 8  size 16
+        tag: u32             0..4    0..4
+        marker: ref<marker>  4..8    8..16
+
+      """
+    expect run_command("layout s") == CommandResult { stdout: expected }
+
+    write_file("s", "marker -1\nmarker 0xffff_ffff\nrecord Node = 1 \{ next: ref }\n")
+    expect run_command("layout s")
+      == failure(2, "the schema, line 2, column 8: the marker -1 already has these 32 bits")
+  })
+}
+
 test "a mistake in the schema or command exits with 2, and a missing file with 3" with scenarios {
   with_tool(() => {
     write_file("bad", "record Node = 1 \{\n  value: int\n}")

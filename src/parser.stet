@@ -1,9 +1,14 @@
 // Reads a schema from its text. README.md describes the language.
 import scan
-import ./schema { Alignment, Count, Field, FixedLength, Length, Rules, Scalar, Schema, Type, Width }
+import ./schema {
+  Alignment, Count, Field, FixedLength, Length, Marker, Rules, Scalar, Schema, Type, Width,
+  marker_bits,
+}
 
 const word_bytes = ascii_set_where(c => c is 'a'..='z' | 'A'..='Z' | '0'..='9' | '_')
 const byte_order_mark = "\u{feff}"
+const max_markers = 16
+const misplaced_marker = "a marker goes after the layouts, and before the first struct or record"
 
 type Parser {
   input: scan.Scanner,
@@ -20,6 +25,7 @@ pub fn parse(text: Str) -> Schema {
 
   var described = Set<Width>()
   while parser.eat("layout") { parser.layout(edit described) }
+  parser.markers()
   while parser.input.skip_to_token() is not none { parser.declaration() }
 
   parser.check_whole()
@@ -116,7 +122,40 @@ fn Parser.rule(edit self, width: Width, edit rules: Rules) -> Text {
   "the alignment of {name}"
 }
 
+fn Parser.markers(edit self) {
+  start = @next_offset()
+  while @eat("marker") { @marker() }
+  if not @schema.markers.is_empty() and (@eat("tag") or @eat("layout")) {
+    fail @input.error_at(start, misplaced_marker)
+  }
+}
+
+fn Parser.marker(edit self) {
+  at = @next_offset()
+  if @schema.markers.size == max_markers {
+    fail @input.error_at(at, "a schema can't have more than {max_markers} markers")
+  }
+
+  is_negative = @input.eat("-")
+  (digits, digits_at) = @number()
+  if is_negative and digits_at != at + 1 {
+    fail @input.error_at(at, "a minus sign goes just before its number")
+  }
+
+  marker = Marker.of(if is_negative { -i128(digits) } else { i128(digits) })
+    else fail @input.error_at(at, "a marker is a number from -2^31 to 2^32 - 1, other than 0")
+  bits = marker_bits(marker, :narrow)
+  if @schema.markers.first_where(each => marker_bits(each, :narrow) == bits) is some(other) {
+    fail @input.error_at(at, "the marker {other} already has these 32 bits")
+  }
+
+  @schema.markers.push(marker)
+}
+
 fn Parser.declaration(edit self) {
+  start = @next_offset()
+  if @eat("marker") { fail @input.error_at(start, misplaced_marker) }
+
   is_packed = @eat("packed")
   is_record = @eat("record")
   if not is_record and not @eat("struct") { fail @input.error("expected record or struct") }

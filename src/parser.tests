@@ -99,6 +99,60 @@ test "a count is only a field and a sum, and only in a record" {
   expect problem(`struct S { n: u8, a: u8[n] }`) == "1:25 only a record can have a counted array"
 }
 
+test "markers are read in order, and anything may still be named marker" {
+  parsed = parse("""
+    layout 32 \{}
+    marker -1  # The end of a list.
+    marker 0xdead_beef
+    marker -0x8000_0000
+    struct marker \{ marker: ref }
+    record A = 1 \{ marker: u8, all: marker[marker] }
+    """)
+
+  expect parsed.markers == [-1, 0xdead_beef, -0x8000_0000]
+}
+
+fn marker_problem(lines: Str) -> Text { problem("{lines}\nrecord Z = 9 \{}") }
+
+test marker_problem {
+  "marker -2147483648 marker 4294967295"   => "accepted"
+  "marker 1 marker -1"                     => "accepted"
+  "marker 0"                               => "1:8 a marker is a number from -2^31 to 2^32 - 1, other than 0"
+  "marker -0"                              => "1:8 a marker is a number from -2^31 to 2^32 - 1, other than 0"
+  "marker -2147483649"                     => "1:8 a marker is a number from -2^31 to 2^32 - 1, other than 0"
+  "marker 0x1_0000_0000"                   => "1:8 a marker is a number from -2^31 to 2^32 - 1, other than 0"
+  "marker 0xffff_ffff_ffff_ffff"           => "1:8 a marker is a number from -2^31 to 2^32 - 1, other than 0"
+  "marker -0xffff_ffff_ffff_ffff"          => "1:8 a marker is a number from -2^31 to 2^32 - 1, other than 0"
+  "marker - 1"                             => "1:8 a minus sign goes just before its number"
+  "marker -#\n1"                           => "1:8 a minus sign goes just before its number"
+  "marker --1"                             => "1:9 expected a number that fits in 64 bits"
+  "marker +1"                              => "1:8 expected a number that fits in 64 bits"
+  "marker"                                 => "2:1 expected a number that fits in 64 bits"
+  "marker -1\nmarker 0xffff_ffff"          => "2:8 the marker -1 already has these 32 bits"
+  "marker 0x8000_0000\nmarker -2147483648" => "2:8 the marker 2147483648 already has these 32 bits"
+  "marker 7\nmarker 0x7"                   => "2:8 the marker 7 already has these 32 bits"
+  "layout 32 \{ marker 1 }"                => "1:13 expected base, align or }"
+}
+
+test "a marker anywhere else is a mistake at its own line" {
+  (before, after) = each(
+    ("", "tag u8"),
+    ("", "layout 32 \{}"),
+    ("layout 32 \{}", "layout 64 \{}"),
+    ("struct S \{ a: u8 }", ""),
+    ("marker 2 record A = 1 \{}", ""),
+  )
+
+  expect marker_problem("{before}\nmarker 1\n{after}")
+    == "2:1 a marker goes after the layouts, and before the first struct or record"
+}
+
+test "a 17th marker is a mistake" {
+  lines = List.filled_by(17, i => "marker {i + 1}")
+  expect marker_problem(lines[..16].join("\n")) == "accepted"
+  expect marker_problem(lines.join("\n")) == "17:8 a schema can't have more than 16 markers"
+}
+
 // The value that C gives to a number's digits, with the schema's underscores left out.
 fn value_in_c(written: Str) -> u64? {
   digits = written.replace("_", "")
@@ -121,6 +175,8 @@ test "wherever a number goes, a leading 0 is a mistake at that number" {
     ("layout 32 \{ base ", " } layout 64 \{ base 64 } record A = 1 \{}"),
     ("layout 32 \{ align f64 ", " } record A = 1 \{}"),
     ("layout 64 \{ align records ", " } record A = 1 \{}"),
+    ("marker ", " record A = 1 \{}"),
+    ("marker -", " record A = 1 \{}"),
     ("record A = ", " \{}"),
     ("record A = 1 \{ a: u8[", "] }"),
     ("record A = 1 \{ n: u8, a: u8[n + ", "] }"),

@@ -92,6 +92,16 @@ pub data Rules {
   record_alignment: Alignment? = none,
 }
 
+// A value that a reference may hold in place of an address, as C's `(void *) -1` is.
+pub type Marker = Int where -(1 << 31) <= it < 1 << 32 and it != 0
+
+// Returns what a reference that holds the marker reads as, without a sign.
+pub fn marker_bits(marker: Marker, width: Width) -> u64 {
+  claim result == if marker < 0 { marker + (1 << width.bits) } else { marker }
+
+  if width is :narrow { u32.wrap(marker) } else { u64.wrap(marker) }
+}
+
 // A nested struct always comes before the types that contain it.
 pub data Schema {
   tag: Scalar = :u32,
@@ -99,6 +109,7 @@ pub data Schema {
   ids: Map<Text, TypeId> = Map(),
   narrow: Rules = Rules {},
   wide: Rules = Rules {},
+  markers: List<Marker> = [],  // No two have the same 32 bits.
 }
 
 pub fn Schema.rules(self, width: Width) -> edit Rules {
