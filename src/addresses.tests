@@ -1,8 +1,9 @@
 import random
 import ./parser
 import ./plain
-import ./plan { Pair }
+import ./plan { Pair, Side }
 import ./refusal
+import ./runs { Place }
 import ./samples
 import ./schema { Width }
 
@@ -39,7 +40,7 @@ test "every byte of a file maps to its own field, or to nothing" (seed: u32, fro
   found = samples.runs_of(plan, input)
   map = AddressMap(plan, found)
 
-  var expected = Map<Int, Int>(), source = 0, target = 0
+  var expected = Map<Int, Int>(), places = List<Place>(), source = 0, target = 0
   var sources = plain.Flats(schema, from), targets = plain.Flats(schema, from.other())
   for _ in 0..found.records {
     id = schema.types.find_where(each => each.tag is some(tag) and u8.wrap(tag) == input[source])
@@ -48,6 +49,8 @@ test "every byte of a file maps to its own field, or to nothing" (seed: u32, fro
     (before, after) = (sources.of(id, items), targets.of(id, items))
     for i, leaf in before.leaves {
       expected[source + leaf.offset] = target + after.leaves[i].offset
+      offset = Pair { source: source + leaf.offset, target: target + after.leaves[i].offset }
+      places.push(Place { offset, starts: if i == 0 { id } else { none } })
     }
 
     source += before.size
@@ -57,6 +60,13 @@ test "every byte of a file maps to its own field, or to nothing" (seed: u32, fro
   for offset in 0..input.size {
     expect map.relocate(plan.source.base + u64(offset), none)
       == expected.get(offset).map(moved => plan.target.base + u64(moved))
+  }
+
+  for side in Side.all {
+    by_offset = Map.of(places, place => (place.offset.on(side), place))
+    for offset in 0..=found.size().on(side) {
+      expect found.field_at(plan, side, offset) == by_offset.get(offset)
+    }
   }
 }
 

@@ -34,6 +34,13 @@ pub fn Pair.capped_at(self, limit: Pair) -> Pair {
 
 pub fn Pair.larger(self) -> Size { max(@source, @target) }
 
+// The file that's read, or the one that's written.
+pub type Side = source | target
+
+pub fn Pair.on(self, side: Side) -> Size {
+  if side is :source { @source } else { @target }
+}
+
 // A Pair for proofs, whose numbers have no limits.
 pub spec data Point { source: Int = 0, target: Int = 0 }
 

@@ -1,7 +1,7 @@
 // A snapshot's runs of like items, and where each starts in both files. That's all that's needed to
 // convert any part of the file by itself.
 import ./blocks { Block, Mark, Packer, Packing, Run, block_size, padded }
-import ./plan { Pair, Plan, Point }
+import ./plan { Pair, Plan, Point, Side }
 import ./records { Read }
 import ./schema { TypeId }
 import ./tiling { Tiling, padding_changes_nothing, runs_are_sorted }
@@ -130,6 +130,28 @@ fn Runs.last_run_within(self, limit: Pair, earlier: Size) -> Size {
   var position = (first + within - 1) * block_size
   while position + 1 < @count() and @at(position + 1).start.is_within(limit) { position += 1 }
   position
+}
+
+// Where a scalar field is in both files. If it's a record's tag, `starts` is that record's type.
+pub data Place { offset: Pair, starts: TypeId? }
+
+// Returns the field that starts at an offset in one of the files.
+pub fn Runs.field_at(self, plan: Plan, side: Side, offset: Size) -> Place? {
+  if offset >= @size().on(side) { return none }
+
+  limit = match side {
+    :source => Pair { ..@size(), source: offset }
+    :target => Pair { ..@size(), target: offset }
+  }
+
+  run = @at(@last_run_within(limit, 0))
+  shape = plan.shapes[run.shape]
+  item = run.start.plus(shape.size.times((offset - run.start.on(side)) / shape.size.on(side)))
+  slot = try shape.slots.first_where(each => each.offset.on(side) == offset - item.on(side))
+  Place {
+    offset: item.plus(slot.offset),
+    starts: if slot.offset.source == 0 { shape.starts } else { none },
+  }
 }
 
 // `number` counts from 1, and `offset` is where the record starts in the source.
