@@ -144,6 +144,16 @@ data Record { id: Int, items: Int, source: Int, target: Int }
 // Where a field moves to, and the name of its record if it's the start of one.
 data Destination { address: i128, starts: Text? }
 
+// `destinations` is by a field's old address and `arrivals` by its new one. `markers` gives each
+// marker's new bits by its old ones.
+data Meanings {
+  destinations: Map<i128, Destination>,
+  arrivals: Map<i128, Destination>,
+  markers: Map<i128, i128>,
+}
+
+pub fn unsigned(number: Int, width: Width) -> i128 { i128(number).floor_mod(i128(1) << width.bits) }
+
 pub fn convert(schema: Schema, from: Width, input: [u8]) -> Outcome {
   to = if from is :narrow { Width.wide } else { Width.narrow }
   var sources = Flats(schema, from), targets = Flats(schema, to)
@@ -177,13 +187,19 @@ pub fn convert(schema: Schema, from: Width, input: [u8]) -> Outcome {
     }
   }
 
+  meanings = Meanings {
+    destinations,
+    arrivals: Map.of(destinations.values(), each => (each.address, each)),
+    markers: Map.of(schema.markers, marker => (unsigned(marker, from), unsigned(marker, to))),
+  }
+
   var output = List.filled(target, u8(0))
   for number, record in records {
     after = targets.of(record.id, record.items)
     for i, leaf in sources.of(record.id, record.items).leaves {
       moved = after.leaves[i]
       value = read_number(input, record.source + leaf.offset, leaf.size, leaf.scalar is :long)
-      converted = convert_value(leaf, moved.size, value, destinations) catch Unconvertible(e) {
+      converted = convert_value(leaf, moved.size, value, meanings) catch Unconvertible(e) {
         field = schema.types[record.id].name + leaf.path
         return :refused("record {number + 1} at byte {record.source}: {field} is {e.reason}")
       }
@@ -197,16 +213,38 @@ pub fn convert(schema: Schema, from: Width, input: [u8]) -> Outcome {
 
 type Unconvertible { reason: Text }
 
-fn convert_value(leaf: Leaf, size: Int, value: i128, destinations: Map<i128, Destination>) -> i128 {
-  if leaf.scalar is :ref and value != 0 {
-    if destinations.get(value) is some(found)
-        and (leaf.points_to is none or leaf.points_to == found.starts) {
-      return found.address
+fn Leaf.may_reach(self, field: Destination) -> Bool {
+  @points_to is none or @points_to == field.starts
+}
+
+fn convert_reference(leaf: Leaf, value: i128, meanings: Meanings) -> i128 {
+  shown = "0x{u64(value).hex(0)}"
+  marker = meanings.markers.get(value)
+  if meanings.destinations.get(value) is some(found) and leaf.may_reach(found) {
+    if marker == found.address { return found.address }
+    if marker is not none {
+      fail Unconvertible { reason: "{shown}, which is both a marker and an address" }
     }
 
-    wanted = if leaf.points_to is some(name) { "any {name}" } else { "a record or a field" }
-    fail Unconvertible { reason: "0x{u64(value).hex(0)}, which isn't the address of {wanted}" }
+    if meanings.markers.values().has(found.address) {
+      moved = "0x{u64(found.address).hex(0)}"
+      fail Unconvertible { reason: "{shown}, an address that would become the marker {moved}" }
+    }
+
+    return found.address
   }
+
+  wanted = if leaf.points_to is some(name) { "any {name}" } else { "a record or a field" }
+  kept = marker else fail Unconvertible { reason: "{shown}, which isn't the address of {wanted}" }
+  if meanings.arrivals.get(kept) is some(found) and leaf.may_reach(found) {
+    fail Unconvertible { reason: "{shown}, a marker that would also be an address in the output" }
+  }
+
+  kept
+}
+
+fn convert_value(leaf: Leaf, size: Int, value: i128, meanings: Meanings) -> i128 {
+  if leaf.scalar is :ref and value != 0 { return convert_reference(leaf, value, meanings) }
 
   values = i128(1) << (8 * size)
   lowest = if leaf.scalar is :long { -values / 2 } else { i128(0) }
@@ -284,4 +322,35 @@ test "the plain version agrees with counted arrays that were laid out by hand" {
   expect convert(schema, :narrow, counted_32('?')) == :converted(counted_64())
   expect convert(schema, :wide, counted_64()) == :converted(counted_32(0))
   expect without_padding(schema, :narrow, counted_32('?')) == counted_32(0)
+}
+
+pub const marked_schema: Str = """
+  layout 32 \{ base 0x1000 }
+  layout 64 \{ base 0x7f00_0000_0000 }
+  marker 1
+  marker 2
+  struct Slot \{ hash: u32, entry: ref<Node> }
+  record Node = 1 \{ next: ref<Node>, marker: long }
+  record Table = 2 \{ cursor: ref, spare: ref[2], count: ulong, slots: Slot[count] }
+  """
+
+// Returns bytes that are written as little-endian words of 64 bits.
+pub fn long_words(numbers: [u64]) -> List<u8> {
+  numbers.flat_map(number => copy number.le_bytes()[..])
+}
+
+// Two Nodes and a Table of three slots, laid out by hand.
+pub fn marked_32() -> List<u8> {
+  words([1, 0x100c, 1, 1, 2, 7, 2, 1, 0x1008, 2, 3, 5, 0x1000, 6, 1, 0, 0])
+}
+
+pub fn marked_64() -> List<u8> {
+  start: u64 = 0x7f00_0000_0000
+  long_words([1, start + 24, 1, 1, 2, 7, 2, 1, start + 16, 2, 3, 5, start, 6, 1, 0, 0])
+}
+
+test "the plain version agrees with markers that were laid out by hand" {
+  schema = parser.parse(marked_schema)
+  expect convert(schema, :narrow, marked_32()) == :converted(marked_64())
+  expect convert(schema, :wide, marked_64()) == :converted(marked_32())
 }
