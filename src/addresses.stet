@@ -38,6 +38,13 @@ pub fn Wanted.new(record: TypeId?) -> Wanted {
   }
 }
 
+// Whether it may lead to a field, which `starts` a record if it's a tag.
+pub inline fn Wanted.allows(self, starts: TypeId?) -> Bool {
+  claim result == (@record is none or @record == starts)
+
+  kind_of_field(starts) & @mask == @kind
+}
+
 // `offset` is where the field is in the target's item.
 data Move { kind: Kind = 0, offset: u32 = 0 }
 
@@ -369,7 +376,7 @@ inline fn AddressMap.new_offset(self, batch: Batch, i: Int) -> Int? {
   batch.run_targets[i] + position * item.target_size + moved.offset
 }
 
-inline fn store(edit target: [u8], at: Size, address: u64, width: Width) {
+pub inline fn store(edit target: [u8], at: Size, address: u64, width: Width) {
   claim address < 1 << width.bits and is_stored_at(old target, target, at, address, width.long_size)
 
   if width is :narrow {

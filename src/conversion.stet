@@ -1,13 +1,14 @@
 // The second pass over a snapshot, which converts it a piece at a time. The pieces don't depend on
 // each other, so they can be converted on all cores.
-import ./addresses { AddressMap, Batch, Reference, Wanted }
+import ./addresses { AddressMap, Batch, Reference, Wanted, store }
 import ./blocks { Mark }
 import ./longs { RangeCheck, all_fit, fits }
+import ./markers { Markers }
 import ./model { Part, byte_of, model_of }
 import ./plan { Pair, Plan, Point, Shape, Slot, are_laid_out }
 import ./refusal { Problem, Refusal }
 import ./runs { Piece, Runs }
-import ./schema { Width }
+import ./schema { Field, Width }
 import ./shuffle { Shuffle, is_shuffled, vector_size }
 import ./tiling { boundaries_are_items_apart, counted_is_multiple, is_multiple, multiples_add }
 
@@ -27,6 +28,7 @@ pub type Conversion {
   pub readonly plan: read Plan,
   pub readonly runs: read Runs,
   addresses: AddressMap,
+  markers: Markers,
   recipes: List<Recipe>,  // This is indexed by ShapeId.
 }
   claim @addresses.model == model_of(@plan, @runs.tiling) and @runs.tiling.shapes == @plan.shapes
@@ -37,7 +39,13 @@ pub fn Conversion.new(plan: Plan, runs: Runs) -> Conversion {
   proved require runs.tiling.shapes == plan.shapes
 
   recipes = plan.shapes.map(shape => Recipe(shape, plan.source.width))
-  Conversion { plan, runs, addresses: AddressMap(plan, runs), recipes }
+  Conversion {
+    plan,
+    runs,
+    addresses: AddressMap(plan, runs),
+    markers: Markers(plan, runs),
+    recipes,
+  }
 }
 
 fn Recipe.new(shape: Shape, from: Width) -> Recipe {
@@ -243,10 +251,16 @@ inline fn Conversion.convert_group(
     if link.source >= size.source { break }
     if batch.is_full() and not @addresses.relocate_all(edit batch, edit target) { return false }
     address = load(group, link.source, width)
-    @addresses.prefetch(address)
     proof link_is_fit(part, recipe, at.point(), size, link)
     prove link.reference(part, at.point()).address == address
-    batch.add(address, at.target + link.target, link.wanted)
+    match @markers.read(address, link.wanted) {
+      :address => {
+        @addresses.prefetch(address)
+        batch.add(address, at.target + link.target, link.wanted)
+      }
+      :marker(bits) => store(edit target, at.target + link.target, bits, width.other())
+      :ambiguous => return false
+    }
   }
 
   true
@@ -272,7 +286,11 @@ fn Conversion.first_bad_field(self, piece: Piece, source: [u8]) -> Size {
 fn Conversion.can_convert(self, slot: Slot, value: [u8]) -> Bool {
   width = @plan.source.width
   match slot.scalar {
-    :ref => @addresses.relocate(load(value, 0, width), slot.points_to) is not none
+    :ref => match @markers.read(load(value, 0, width), Wanted(slot.points_to)) {
+      :address => @addresses.relocate(load(value, 0, width), slot.points_to) is not none
+      :marker(_) => true
+      :ambiguous => false
+    }
     :long | :ulong => fits(slot.scalar, load(value, 0, width)) or width is :narrow
     else => true
   }
@@ -288,11 +306,21 @@ fn Conversion.refusal(self, offset: Size, value: [u8]) -> Refusal {
   (path, field) = @plan.source.field_at(@plan.schema, record.id, offset - record.offset)
   bits = load(value, 0, @plan.source.width)
   problem: Problem = match field.element {
-    :scalar(:ref) => :stray_reference(path, bits, field.points_to)
+    :scalar(:ref) => @reference_problem(path, field, bits)
     :scalar(:long) => :misfit(path, Int.wrap(bits), :long)
     :scalar(:ulong) => :misfit(path, bits, :ulong)
     else => panic("no other field changes its size")
   }
 
   Refusal { record: record.number, offset: record.offset, problem }
+}
+
+fn Conversion.reference_problem(self, path: Text, field: Field, value: u64) -> Problem {
+  is_marker = @markers.has(value)
+  match @addresses.relocate(value, @plan.schema.record_wanted_by(field)) {
+    some(_) if is_marker => :marker_is_address(path, value)
+    some(moved) => :address_becomes_marker(path, value, moved)
+    none if is_marker => :marker_becomes_address(path, value)
+    none => :stray_reference(path, value, field.points_to)
+  }
 }

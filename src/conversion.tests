@@ -224,3 +224,62 @@ test widen_routes {
   "0xffff_fff4", [3, 3, 0, 0]                 => "record 1 at byte 0: the file ends inside it"
   "0xffff_fff4", [3, 2, 0, 0, 3, 0xffff_ffff] => "record 1 at byte 0: it doesn't fit in the 32-bit address space"
 }
+
+// Converts records whose fields all take one word, and returns the output's words or the refusal.
+// The files start at 100 and at 1000.
+fn convert_words(from: Width, markers: [Int], fields: Str, words: [Int]) -> Text {
+  lines = markers.map(marker => "marker {marker}").join("\n")
+  schema = parser.parse(
+    "layout 32 \{ base 100 } layout 64 \{ base 1000 } {lines} record A = 1 \{ {fields} }"
+  )
+
+  var input = List.filled(words.size * from.long_size, u8(0))
+  for i, word in words {
+    plain.write_number(edit input, i * from.long_size, from.long_size, word)
+  }
+
+  outcome = convert(schema, from, input)
+  expect outcome == plain.convert(schema, from, input)
+
+  match outcome {
+    :converted(bytes) => {
+      size = from.other().long_size
+      List.filled_by(bytes.size / size, i => "{load(bytes, size * i, from.other())}").join(" ")
+    }
+    :refused(reason) => reason.trim_prefix("record ")
+  }
+}
+
+test convert_words {
+  :narrow, [-1], "a: ref", [1, -1]                            => "1 18446744073709551615"
+  :narrow, [0xffff_ffff], "a: ref", [1, -1]                   => "1 4294967295"
+  :narrow, [-0x8000_0000], "a: ref", [1, 0x8000_0000]         => "1 18446744071562067968"
+  :narrow, [-1], "a: ulong", [1, -1]                          => "1 4294967295"
+  :wide, [-1], "a: ref", [1, -1]                              => "1 4294967295"
+  :wide, [-1], "a: ref", [1, 0xffff_ffff]                     => "1 at byte 0: A.a is 0xffffffff, which isn't the address of a record or a field"
+  :wide, [1], "a: ref", [1, 0x1_0000_0001]                    => "1 at byte 0: A.a is 0x100000001, which isn't the address of a record or a field"
+  :wide, [-1], "a: ulong", [1, -1]                            => "1 at byte 0: A.a is 18446744073709551615, which doesn't fit in a 32-bit ulong"
+
+  // A marker is also an address, in the input or in the output.
+  :narrow, [108], "a: ref", [1, 0, 1, 108]                    => "2 at byte 8: A.a is 0x6c, which is both a marker and an address"
+  :narrow, [1016], "a: ref", [1, 1016, 1, 0]                  => "1 at byte 0: A.a is 0x3f8, a marker that would also be an address in the output"
+  :narrow, [1016], "a: ref", [1, 108, 1, 0]                   => "1 at byte 0: A.a is 0x6c, an address that would become the marker 0x3f8"
+  :wide, [1016], "a: ref", [1, 1016, 1, 0]                    => "1 at byte 0: A.a is 0x3f8, which is both a marker and an address"
+  :wide, [108], "a: ref", [1, 108, 1, 0]                      => "1 at byte 0: A.a is 0x6c, a marker that would also be an address in the output"
+  :wide, [108], "a: ref<A>", [1, 1016, 1, 0]                  => "1 at byte 0: A.a is 0x3f8, an address that would become the marker 0x6c"
+  :narrow, [108, 1016], "a: ref", [1, 108, 1, 0]              => "1 at byte 0: A.a is 0x6c, which is both a marker and an address"
+
+  // That doesn't matter if no reference holds either, or if none that does could lead there.
+  :narrow, [108, 1016], "a: ref", [1, 100, 1, 112]            => "1 1000 1 1024"
+  :narrow, [104, 1008], "a: ref<A>[2]", [1, 104, 1008]        => "1 104 1008"
+  :narrow, [1008], "a: ref<A>", [1, 104]                      => "1 at byte 0: A.a is 0x68, which isn't the address of any A"
+
+  // Padding, the middle of a field and the file's end aren't addresses.
+  :narrow, [101, 1004, 116], "a: ref[3]", [1, 101, 1004, 116] => "1 101 1004 116"
+}
+
+test "a marker may be the address of a field that doesn't move" {
+  schema = parser.parse(`marker 4 record A = 1 { a: u32, b: ref }`)
+  expect convert(schema, :narrow, plain.words([1, 7, 4])) == :converted(plain.words([1, 7, 4, 0]))
+  expect convert(schema, :wide, plain.words([1, 7, 4, 0])) == :converted(plain.words([1, 7, 4]))
+}

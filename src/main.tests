@@ -5,7 +5,10 @@ import server/scenarios {
   CommandResult, check_all_or_nothing, check_concurrent, main_host, read_file, read_file_bytes,
   run_command, write_file,
 }
-import ./plain { counted_32, counted_64, counted_schema, shop_32, shop_64, shop_schema, words }
+import ./plain {
+  counted_32, counted_64, counted_schema, long_words, marked_32, marked_64, marked_schema, shop_32,
+  shop_64, shop_schema, words,
+}
 
 const list_schema = `record Node = 1 { value: long, next: ref<Node> }`
 
@@ -219,6 +222,51 @@ test "a bad item or a bad count is named, and nothing is written" with scenarios
     expect run_command("widen s in out")
       == failure(1, "record 1 at byte 0: the file ends inside it")
     expect read_file("out") is none
+  })
+}
+
+test "widen and narrow keep markers, and refuse any other stray reference" with scenarios {
+  with_tool(() => {
+    write_file("s", marked_schema)
+    write_file("in", marked_32())
+    expect run_command("widen s in wide")
+      == CommandResult { stdout: "converted 3 records, from 68 bytes to 136\n" }
+    expect run_command("narrow s wide back")
+      == CommandResult { stdout: "converted 3 records, from 136 bytes to 68\n" }
+    expect read_file_bytes("wide") == marked_64() and read_file_bytes("back") == marked_32()
+
+    write_file("in", words([2, 1, 2, 0, 3, 5, 1, 6, 2, 7, 3]))
+    expect run_command("widen s in out") == failure(
+      1,
+      "record 1 at byte 0: Table.slots[2].entry is 0x3, which isn't the address of any Node",
+    )
+    expect read_file("out") is none
+  })
+}
+
+fn nodes_with(markers: Str) -> Text {
+  "layout 32 \{ base 0x1000 }\nlayout 64 \{ base 0x7f00_0000_0000 }\n{markers}\n"
+    + `record Node = 1 { next: ref }`
+}
+
+test "only a negative marker is sign-extended, and all 64 bits have to match" with scenarios {
+  with_tool(() => {
+    write_file("negative", nodes_with("marker -0x563d_0000"))
+    write_file("positive", nodes_with("marker 0xa9c3_0000"))
+    write_file("in", words([1, 0xa9c3_0000]))
+    expect run_command("widen negative in wide")
+      == CommandResult { stdout: "converted 1 record, from 8 bytes to 16\n" }
+    expect run_command("narrow positive wide back") == failure(
+      1,
+      "record 1 at byte 0: Node.next is 0xffffffffa9c30000, "
+        + "which isn't the address of a record or a field",
+    )
+
+    write_file("s", nodes_with("marker -1\nmarker 1\nmarker 0xa9c3_0000\nmarker -2147483648"))
+    write_file("in", long_words([1, 0xa9c3_0000, 1, 0x7f00_0000_0000, 1, 1]))
+    expect run_command("narrow s in out")
+      == CommandResult { stdout: "converted 3 records, from 48 bytes to 24\n" }
+    expect read_file_bytes("out") == words([1, 0xa9c3_0000, 1, 0x1000, 1, 1])
   })
 }
 

@@ -388,8 +388,7 @@ fn Planner.item_segments(edit self, field: Field) -> List<Segment> {
   match field.element {
     :nested(id) => @segments[id]
     :scalar(scalar) => {
-      points_to =
-        field.points_to.map(name => @schema.ids.get(name) else panic("the parser checks each ref"))
+      points_to = @schema.record_wanted_by(field)
       [@add_shape(@item_size(field), [Slot { scalar, offset: Pair {}, points_to }])]
     }
   }

@@ -12,6 +12,9 @@ pub type Problem =
   | no_address(Width)
   | misfit(field: Text, value: i128, scalar: Scalar)
   | stray_reference(field: Text, address: u64, wanted: Text?)
+  | marker_is_address(field: Text, marker: u64)
+  | marker_becomes_address(field: Text, marker: u64)
+  | address_becomes_marker(field: Text, address: u64, marker: u64)
 
 pub Refusal is Shown {
   fn text(self) -> Text { "record {@record} at byte {@offset}: {describe(@problem)}" }
@@ -29,5 +32,11 @@ fn describe(problem: Problem) -> Text {
       target = if wanted is some(name) { "any {name}" } else { "a record or a field" }
       "{field} is 0x{address.hex(0)}, which isn't the address of {target}"
     }
+    :marker_is_address(field, marker) =>
+      "{field} is 0x{marker.hex(0)}, which is both a marker and an address"
+    :marker_becomes_address(field, marker) =>
+      "{field} is 0x{marker.hex(0)}, a marker that would also be an address in the output"
+    :address_becomes_marker(field, address, marker) =>
+      "{field} is 0x{address.hex(0)}, an address that would become the marker 0x{marker.hex(0)}"
   }
 }

@@ -116,6 +116,10 @@ pub fn Schema.rules(self, width: Width) -> edit Rules {
   if width is :narrow { @narrow } else { @wide }
 }
 
+pub fn Schema.record_wanted_by(self, field: Field) -> TypeId? {
+  field.points_to.map(name => @ids.get(name) else panic("the parser checks each ref"))
+}
+
 pub fn Schema.nests_only_structs(self) -> Bool {
   every id, declared in @types {
     every _, field in declared.fields {
