@@ -283,3 +283,26 @@ test "a marker may be the address of a field that doesn't move" {
   expect convert(schema, :narrow, plain.words([1, 7, 4])) == :converted(plain.words([1, 7, 4, 0]))
   expect convert(schema, :wide, plain.words([1, 7, 4, 0])) == :converted(plain.words([1, 7, 4]))
 }
+
+test "a snapshot with markers has the plain version's outcome" (seed: u32, from: Width) {
+  var rng = random.new(seed)
+  schema = samples.any_schema_with_markers(edit rng)
+  var input = samples.any_snapshot(edit rng, schema, from)
+  if input.is_empty() { return }
+  for _ in 0..each(0, 3) { input[rng.below(input.size)] ^= u8(1) << rng.below(8) }
+  expect convert(schema, from, input, any_sizes(edit rng)) == plain.convert(schema, from, input)
+}
+
+test "markers never spoil the round trip, or change where an address leads" (
+  seed: u32,
+  from: Width,
+) {
+  var rng = random.new(seed)
+  schema = samples.any_schema_with_markers(edit rng)
+  unmarked = Schema { ..schema, markers: [] }
+  input = samples.any_snapshot(edit rng, each(schema, unmarked), from)
+  :converted(output) = convert(schema, from, input, any_sizes(edit rng)) else return
+  expect convert(schema, from.other(), output, any_sizes(edit rng))
+    == :converted(plain.without_padding(schema, from, input))
+  if convert(unmarked, from, input) is :converted(relocated) { expect output == relocated }
+}

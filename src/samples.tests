@@ -6,7 +6,7 @@ import ./blocks { Run }
 import ./finder
 import ./plan { Plan }
 import ./runs { Runs }
-import ./schema { Scalar, Schema, Width }
+import ./schema { Marker, Scalar, Schema, Width }
 
 fn one_of<T: Copy>(edit rng: Rng, choices: [T]) -> T { choices[rng.below(choices.size)] }
 
@@ -92,9 +92,30 @@ pub fn any_schema(edit rng: Rng, has_counts: Bool) -> Schema {
   parser.parse(any_schema_text(edit rng, has_counts))
 }
 
+// Some of its markers are near the start of either file, where they may be real addresses too.
+pub fn any_schema_with_markers(edit rng: Rng) -> Schema {
+  var schema = any_schema(edit rng, has_counts: rng.below(2) == 0)
+  (narrow_base, wide_base) = one_of(edit rng, [
+    (0, 0),
+    (0x1000, 0x1040),
+    (0xc000_0000, 0x7f00_0000_0000),
+    (0xc000_0000, -0x4000_0000),
+  ])
+
+  (schema.narrow.base, schema.wide.base) = (u64(narrow_base), u64.wrap(wide_base))
+  for _ in 0..one_of(edit rng, [1, 2, 16]) {
+    offset = rng.below(32) * one_of(edit rng, [1, 4, 8])
+    near = one_of(edit rng, [narrow_base, narrow_base - (1 << 32), wide_base, -32, 0xdead_0000])
+    marker = Marker.of(near + offset) else continue
+    if schema.markers.all(each => (each - marker) % (1 << 32) != 0) { schema.markers.push(marker) }
+  }
+
+  schema
+}
+
 // Returns runs of records, with junk in their padding. Each long fits in 32 bits, and each
-// reference is null or reaches something that it's allowed to. If `length` is given, then every
-// counted array has that length.
+// reference is null, is a marker or reaches something that it's allowed to. If `length` is given,
+// then every counted array has that length.
 pub fn any_snapshot(edit rng: Rng, schema: Schema, width: Width, length: Int? = none) -> List<u8> {
   ids = plain.record_types(schema, width).keys()
   var flats = plain.Flats(schema, width), records = List<(Int, Int, Int)>(), size = 0
@@ -122,6 +143,8 @@ pub fn any_snapshot(edit rng: Rng, schema: Schema, width: Width, length: Int? = 
         _ if count is some((field, added)) and field == leaf => items - added
         :long => any_u32(edit rng) - (1 << 31)
         :ulong => any_u32(edit rng)
+        :ref if not schema.markers.is_empty() and rng.below(4) == 0 =>
+          plain.unsigned(one_of(edit rng, schema.markers), width)
         :ref => {
           (other, other_items, other_start) = one_of(edit rng, records)
           leaves = flats.of(other, other_items).leaves
