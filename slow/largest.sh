@@ -13,8 +13,8 @@ convert_both_ways() {
   rm out
 }
 
-for run_length in 10000 1; do
-  ./generate 238000000 $run_length
+for options in 10000 1 "1 16"; do
+  ./generate 238000000 $options
   convert_both_ways
 done
 
@@ -27,6 +27,14 @@ truncate -s $((0x1fffffff8)) big.64
 printf '\374\377\377\377' >> big.32
 printf '\370\377\377\377\001\000\000\000' >> big.64
 convert_both_ways
+
+# The marker -4 would be that field's address too.
+mv big.schema plain.schema
+echo 'marker -4' | cat - plain.schema > big.schema
+"$PROGRAM" widen big.schema big.32 out 2>&1 | grep "is 0xfffffffc, which is both a marker and an"
+"$PROGRAM" narrow big.schema big.64 out 2>&1 | grep "would become the marker 0xfffffffc"
+[ ! -e out ]
+mv plain.schema big.schema
 
 # There's no room for one more record in 32 bits.
 echo 'record Extra = 2 {}' >> big.schema

@@ -1,11 +1,11 @@
 #!/bin/sh
-# Converts millions of linked records on all cores, in long runs and in short ones.
+# Converts millions of linked records on all cores, in long runs and in short ones, and with markers.
 set -e
 command -v cc > /dev/null || { echo "it needs a C compiler" > "$SKIP_FILE"; exit 0; }
 cc -O2 "$(dirname "$0")/generate.c" -o generate
 
-for run_length in 1 7 100000; do
-  ./generate 3000000 $run_length
+for options in 1 7 100000 "7 16"; do
+  ./generate 3000000 $options
   "$PROGRAM" widen big.schema big.32 out
   cmp out big.64
   "$PROGRAM" narrow big.schema big.64 out
