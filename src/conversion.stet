@@ -3,7 +3,7 @@
 import ./addresses { AddressMap, Batch, Reference, Wanted, store }
 import ./blocks { Mark }
 import ./longs { RangeCheck, all_fit, fits }
-import ./markers { Markers }
+import ./markers { Markers, Reading }
 import ./model { Part, byte_of, model_of }
 import ./plan { Pair, Plan, Point, Shape, Slot, are_laid_out }
 import ./refusal { Problem, Refusal }
@@ -147,16 +147,20 @@ simd fn Conversion.convert(
   proved require @can_hold(piece, source)
   claim if result { @is_output(piece, source, target) }
 
+  // Each case gets its own loops, so a schema with no markers spends no time on them.
   batch.clear()
-  match @plan.source.width {
-    :narrow => @convert_from(:narrow, piece, source, edit target, edit batch)
-    :wide => @convert_from(:wide, piece, source, edit target, edit batch)
+  match (@plan.source.width, not @markers.is_empty()) {
+    (:narrow, false) => @convert_from(:narrow, false, piece, source, edit target, edit batch)
+    (:narrow, true) => @convert_from(:narrow, true, piece, source, edit target, edit batch)
+    (:wide, false) => @convert_from(:wide, false, piece, source, edit target, edit batch)
+    (:wide, true) => @convert_from(:wide, true, piece, source, edit target, edit batch)
   }
 }
 
 inline fn Conversion.convert_from(
   self,
   width: Width,
+  has_markers: Bool,
   piece: Piece,
   source: [u8],
   edit target: [u8],
@@ -194,6 +198,7 @@ inline fn Conversion.convert_from(
       proof group_is_items(part, run, recipe, at.point(), end.point(), size)
       if not @convert_group(
         width,
+        has_markers,
         recipe,
         source,
         at,
@@ -219,6 +224,7 @@ inline fn Conversion.convert_from(
 inline fn Conversion.convert_group(
   self,
   width: Width,
+  has_markers: Bool,
   recipe: Recipe,
   source: [u8],
   at: Pair,
@@ -253,7 +259,8 @@ inline fn Conversion.convert_group(
     address = load(group, link.source, width)
     proof link_is_fit(part, recipe, at.point(), size, link)
     prove link.reference(part, at.point()).address == address
-    match @markers.read(address, link.wanted) {
+    reading: Reading = if has_markers { @markers.read(address, link.wanted) } else { :address }
+    match reading {
       :address => {
         @addresses.prefetch(address)
         batch.add(address, at.target + link.target, link.wanted)

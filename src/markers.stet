@@ -60,7 +60,6 @@ fn field_with(address: u64, side: Side, plan: Plan, runs: Runs) -> Field? {
 pub type Reading = address | marker(u64) | ambiguous
 
 pub inline fn Markers.read(self, value: u64, wanted: Wanted) -> Reading {
-  if @bits.is_empty() { return :address }
   if @clashes.any(clash => clash.value == value and wanted.allows(clash.starts)) {
     return :ambiguous
   }
@@ -69,4 +68,5 @@ pub inline fn Markers.read(self, value: u64, wanted: Wanted) -> Reading {
   :marker(marker.target)
 }
 
+pub fn Markers.is_empty(self) -> Bool { @bits.is_empty() }
 pub fn Markers.has(self, value: u64) -> Bool { @bits.any(marker => marker.source == value) }
