@@ -32,6 +32,7 @@ pub type Conversion {
   recipes: List<Recipe>,  // This is indexed by ShapeId.
 }
   claim @addresses.model == model_of(@plan, @runs.tiling) and @runs.tiling.shapes == @plan.shapes
+  claim @markers.model == @addresses.model
   claim @recipes.size == @plan.shapes.size
   claim every id, shape in @plan.shapes { @recipes[id].is_for(shape, @plan.source.width) }
 
@@ -169,6 +170,7 @@ inline fn Conversion.convert_from(
   proved require @can_hold(piece, source)
     and width == @plan.source.width
     and batch.references.is_empty()
+  proved require has_markers or @addresses.model.markers.is_empty()
   claim if result { @is_output(piece, source, target) }
 
   spec part = @part(piece, source)
@@ -234,6 +236,7 @@ inline fn Conversion.convert_group(
   part: ProofOnly<Part>,
 ) -> Bool {
   proved require part.model == @addresses.model and width == part.model.from
+  proved require has_markers or part.model.markers.is_empty()
   proved require part.source.size < source.size and part.source == source[..part.source.size]
   proved require is_group(part, recipe, at.point(), size)
     and is_under_way(part, target, batch.references, at.target)

@@ -2,17 +2,24 @@
 import ./blocks { Mark }
 import ./longs { fits, is_long }
 import ./plan { Plan, Point, Shape, Slot }
-import ./schema { TypeId, Width }
+import ./schema { Marker, TypeId, Width }
 import ./shuffle { extended_byte }
 import ./tiling { Tiling, item_at_is_the_one }
 
-pub spec data Model { from: Width, source_base: Int, target_base: Int, tiling: Tiling }
+pub spec data Model {
+  from: Width,
+  source_base: Int,
+  target_base: Int,
+  markers: List<Marker>,
+  tiling: Tiling,
+}
 
 pub spec fn model_of(plan: Plan, tiling: Tiling) -> Model {
   Model {
     from: plan.source.width,
     source_base: plan.source.base,
     target_base: plan.target.base,
+    markers: plan.schema.markers,
     tiling,
   }
 }
@@ -80,6 +87,82 @@ pub proof fn other_references_are_refused(model: Model, address: Int, record: Ty
   }
 }
 
+// Returns a number's bits in a reference of this width, without a sign.
+pub spec fn unsigned(number: Int, width: Width) -> Int {
+  if number >= 0 {
+    number
+  } else if width is :narrow {
+    number + (1 << 32)
+  } else {
+    number + (1 << 64)
+  }
+}
+
+// Whether the value is the marker or an address, and those two are alike in just one of the files.
+pub spec fn Model.confuses(self, marker: Int, value: Int, record: TypeId?) -> Bool {
+  (before, after) = (unsigned(marker, @from), unsigned(marker, @from.other()))
+  any address: u64 {
+    @new_address(address, record) is some(moved)
+      and (value == before or value == address)
+      and (address == before) != (moved == after)
+  }
+}
+
+// Returns what a reference holds once it's converted, or none if it's refused.
+pub spec fn Model.new_value(self, value: Int, record: TypeId?) -> Int? {
+  opaque
+
+  claim if value == 0 { result == 0 }
+
+  if any marker in @markers { @confuses(marker, value, record) } { return none }
+  marker = @markers.first_where(each => unsigned(each, @from) == value)
+    else return @new_address(value, record)
+  unsigned(marker, @from.other())
+}
+
+// A reference holds a marker afterward exactly if it held that marker before.
+pub proof fn markers_stay_themselves(model: Model, value: u64, record: TypeId?, marker: Marker) {
+  require model.markers.has(marker)
+  require every a in model.markers {
+    every b in model.markers { a == b or unsigned(a, :narrow) != unsigned(b, :narrow) }
+  }
+
+  claim if model.new_value(value, record) is some(new) {
+    (new == unsigned(marker, model.from.other())) == (value == unsigned(marker, model.from))
+  }
+}
+
+// Whatever the markers are, an address is relocated or refused, and never just kept. A value that
+// leads nowhere is only accepted if it's a marker, and then it still leads nowhere.
+pub proof fn markers_redirect_nothing(model: Model, value: u64, record: TypeId?) {
+  claim if model.new_value(value, record) is some(new) {
+    if model.new_address(value, record) is some(moved) {
+      new == moved
+    } else {
+      (any marker in model.markers { value == unsigned(marker, model.from) })
+        and every address: u64 { model.new_address(address, record) != new }
+    }
+  }
+}
+
+// A marker is accepted if it's no address in either file, and so is an address that's no marker in
+// either file.
+pub proof fn only_clashes_are_refused(model: Model, value: u64, record: TypeId?) {
+  spec (from, to) = (model.from, model.from.other())
+  claim if model.new_address(value, record) is some(moved) {
+    model.new_value(value, record) == moved or any marker in model.markers {
+      unsigned(marker, from) == value or unsigned(marker, to) == moved
+    }
+  } else {
+    (model.new_value(value, record) is not none)
+      == ((any marker in model.markers { unsigned(marker, from) == value })
+        and every marker in model.markers {
+          unsigned(marker, from) != value
+            or every address: u64 { model.new_address(address, record) != unsigned(marker, to) }
+        })
+  }
+}
+
 // Returns the long, ulong or reference at an offset in the source, without a sign.
 pub spec fn Model.word_at(self, source: [u8], at: Int) -> u64? {
   if at < 0 or at + @from.long_size > source.size { return none }
@@ -97,8 +180,8 @@ pub spec fn Model.is_field_byte(
 ) -> Bool {
   if start < 0 or start + slot.scalar.size(@from) > source.size { return false }
   if slot.scalar is :ref {
-    address = @word_at(source, start) else return false
-    moved = @new_address(address, slot.points_to) else return false
+    value = @word_at(source, start) else return false
+    moved = @new_value(value, slot.points_to) else return false
     return 0 <= moved < 1 << @from.other().bits and byte == byte_of(moved, at)
   }
 

@@ -46,6 +46,10 @@ pub spec data Point { source: Int = 0, target: Int = 0 }
 
 pub spec fn Pair.point(self) -> Point { Point { source: @source, target: @target } }
 
+pub spec fn Point.on(self, side: Side) -> Int {
+  if side is :source { @source } else { @target }
+}
+
 pub spec fn Point.moved(self, distance: Int) -> Point {
   Point { source: @source, target: @target + distance }
 }

@@ -1,10 +1,15 @@
 // A snapshot's runs of like items, and where each starts in both files. That's all that's needed to
 // convert any part of the file by itself.
 import ./blocks { Block, Mark, Packer, Packing, Run, block_size, padded }
-import ./plan { Pair, Plan, Point, Side }
+import ./plan { Pair, Plan, Point, Shape, Side, Slot, shape_size }
 import ./records { Read }
-import ./schema { TypeId }
-import ./tiling { Tiling, padding_changes_nothing, runs_are_sorted }
+import ./schema { TypeId, Width }
+import ./tiling {
+  Tiling, counted_is_multiple, item_at_is_the_one, item_is_inside, items_never_overlap,
+  padding_changes_nothing, runs_are_sorted,
+}
+
+part proofs/runs
 
 // The last block has no items, and starts at the end of both files.
 pub type Runs {
@@ -122,6 +127,10 @@ pub spec fn lead_to(pieces: [Piece], start: Pair, end: Pair) -> Bool {
 
 // The search starts from an earlier run, since the answer is usually near it.
 fn Runs.last_run_within(self, limit: Pair, earlier: Size) -> Size {
+  claim result + 1 >= @count()
+    or @tiling.start_of(result + 1).source > limit.source
+    or @tiling.start_of(result + 1).target > limit.target
+
   first = earlier / block_size
   var span = 1
   while @blocks.get(first + span) is some(block) and block.start.is_within(limit) { span *= 2 }
@@ -135,18 +144,44 @@ fn Runs.last_run_within(self, limit: Pair, earlier: Size) -> Size {
 // Where a scalar field is in both files. If it's a record's tag, `starts` is that record's type.
 pub data Place { offset: Pair, starts: TypeId? }
 
+pub spec fn Place.is_slot(self, item: Mark, shape: Shape, slot: Slot) -> Bool {
+  @offset.point() == item.start.plus(slot.offset.point())
+    and @starts == if slot.offset.source == 0 { shape.starts } else { none }
+}
+
+pub spec fn is_field(tiling: Tiling, place: Place) -> Bool {
+  opaque
+  item = tiling.item_at(place.offset.source) else return false
+  shape = tiling.shapes.get(item.shape) else return false
+  any slot in shape.slots { place.is_slot(item, shape, slot) }
+}
+
 // Returns the field that starts at an offset in one of the files.
 pub fn Runs.field_at(self, plan: Plan, side: Side, offset: Size) -> Place? {
-  if offset >= @size().on(side) { return none }
+  proved require @tiling.shapes == plan.shapes
+  claim every place: Place {
+    (result == place) == (is_field(@tiling, place) and place.offset.on(side) == offset)
+  }
+
+  if offset >= @size().on(side) {
+    proof fields_are_inside(@tiling, plan.source.width)
+    return none
+  }
 
   limit = match side {
     :source => Pair { ..@size(), source: offset }
     :target => Pair { ..@size(), target: offset }
   }
 
-  run = @at(@last_run_within(limit, 0))
+  position = @last_run_within(limit, 0)
+  run = @at(position)
   shape = plan.shapes[run.shape]
-  item = run.start.plus(shape.size.times((offset - run.start.on(side)) / shape.size.on(side)))
+  in_run: Size = offset - run.start.on(side)
+  item = run.start.plus(shape.size.times(in_run / shape.size.on(side)))
+  spec mark = Mark { start: item.point(), shape: run.shape }
+  proof runs_are_sorted(@tiling, position + 1, @count())
+  proof offset_is_in_item(@tiling, plan.source.width, position, side, offset, mark)
+  proof fields_are_slots(@tiling, plan.source.width, mark, side, offset)
   slot = try shape.slots.first_where(each => each.offset.on(side) == offset - item.on(side))
   Place {
     offset: item.plus(slot.offset),

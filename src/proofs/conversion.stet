@@ -202,9 +202,9 @@ spec fn is_in_hand(part: Part, references: [Reference], at: Int, byte: Int) -> B
   part.gives(at, byte) or any reference in references { reference.covers(part.model, at) }
 }
 
-// Storing a reference's new address, if it has one, gives the right bytes.
-spec fn is_fit(part: Part, reference: Reference) -> Bool {
-  moved = reference.new_address(part.model) else return true
+// Storing this new value for a reference, if there is one, gives the right bytes.
+spec fn is_fit(part: Part, reference: Reference, new_value: Int?) -> Bool {
+  moved = new_value else return true
   not 0 <= moved < 1 << part.model.from.other().bits
     or every at in reference.destination
         ..reference.destination + part.model.from.other().long_size {
@@ -213,7 +213,7 @@ spec fn is_fit(part: Part, reference: Reference) -> Bool {
 }
 
 spec fn are_fit(part: Part, references: [Reference]) -> Bool {
-  every reference in references { is_fit(part, reference) }
+  every reference in references { is_fit(part, reference, reference.new_address(part.model)) }
 }
 
 spec fn is_under_way(part: Part, target: [u8], references: [Reference], done: Int) -> Bool {
@@ -241,7 +241,7 @@ proof fn link_is_fit(part: Part, recipe: Recipe, at: Point, size: Pair, link: Li
   require is_group(part, recipe, at, size), recipe.links.has(link), link.source < size.source
 
   spec reference = link.reference(part, at)
-  claim is_fit(part, reference)
+  claim is_fit(part, reference, part.model.new_value(reference.address, reference.record))
     and at.source + link.source + part.model.from.long_size <= part.source.size
 }
 
