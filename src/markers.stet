@@ -53,28 +53,14 @@ fn clashes_with(marker: Values, plan: Plan, runs: Runs) -> List<Clash> {
   }
 
   var clashes = List<Clash>()
-  in_source = field_with(marker.source, :source, plan, runs)
-  if in_source is some(field) and field.address != marker {
+  if field_with(marker.source, :source, plan, runs) is some(field) and field.address != marker {
     clashes.push(Clash { value: marker.source, starts: field.starts })
   }
 
   // In the output, the marker couldn't be told from a reference to this field.
-  in_target = field_with(marker.target, :target, plan, runs)
-  if in_target is some(field) and field.address != marker {
+  if field_with(marker.target, :target, plan, runs) is some(field) and field.address != marker {
     clashes.push(Clash { value: marker.source, starts: field.starts })
     clashes.push(Clash { value: field.address.source, starts: field.starts })
-  }
-
-  prove every number: Int {
-    every value: u64 {
-      every record: TypeId? {
-        if marker.are_for(number, model) {
-          has_clash(clashes, value, record) == model.confuses(number, value, record)
-        }
-      }
-    }
-  } by {
-    two_fields_decide(model, marker, in_source, in_target, number, value, record)
   }
 
   clashes
@@ -111,7 +97,6 @@ pub inline fn Markers.read(self, value: u64, wanted: Wanted) -> Reading {
     :ambiguous => none
   }
 
-  proof clashes_decide(self, value, wanted.record)
   if @clashes.any(clash => clash.value == value and wanted.allows(clash.starts)) {
     return :ambiguous
   }

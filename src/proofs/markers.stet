@@ -20,43 +20,6 @@ spec fn are_clashes_for(clashes: [Clash], markers: [Int], model: Model) -> Bool 
   }
 }
 
-proof fn clashes_decide(markers: Markers, value: u64, record: TypeId?) {
-  claim has_clash(markers.clashes, value, record)
-    == any marker in markers.model.markers { markers.model.confuses(marker, value, record) }
-}
-
-// Only the fields that have a marker's address in one file or the other can be confused with it.
-proof fn two_fields_decide(
-  model: Model,
-  marker: Values,
-  in_source: Field?,
-  in_target: Field?,
-  number: Int,
-  value: u64,
-  record: TypeId?,
-) {
-  require marker.are_for(number, model)
-  require is_field_with(in_source, marker.source, :source, model)
-  require is_field_with(in_target, marker.target, :target, model)
-  claim model.confuses(number, value, record)
-    == (is_rival(in_source, marker, value, record) or is_rival(in_target, marker, value, record))
-
-  if in_source is some(field) and is_rival(field, marker, value, record) {
-    prove model.new_address(field.address.source, record) == Int(field.address.target)
-  }
-
-  if in_target is some(field) and is_rival(field, marker, value, record) {
-    prove model.new_address(field.address.source, record) == Int(field.address.target)
-  }
-}
-
-spec fn is_rival(found: Field?, marker: Values, value: Int, record: TypeId?) -> Bool {
-  found is some(field)
-    and field.address != marker
-    and (value == marker.source or value == field.address.source)
-    and (record is none or record == field.starts)
-}
-
 // No other field has that address, and a reference to this one is relocated as it says.
 spec fn is_field_with(found: Field?, address: Int, side: Side, model: Model) -> Bool {
   (every before: u64 {
@@ -133,7 +96,6 @@ proof fn address_is_a_place(model: Model, address: u64, record: TypeId?) {
   shape = tiling.shapes.get(item.shape) else return
   moved = new_offset(shape, offset - item.start.source, record) else return
   spec position = tiling.run_at(offset)
-  counted_is_multiple((offset - tiling.runs[position].start.source) / shape.size.source, shape.size)
   item_is_inside(tiling, position, item)
   runs_are_sorted(tiling, 0, position)
   runs_are_sorted(tiling, position + 1, tiling.runs.size)

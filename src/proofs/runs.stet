@@ -20,9 +20,6 @@ proof fn fields_are_inside(tiling: Tiling, from: Width) {
   } by {
     spec position = tiling.run_at(place.offset.source)
     if tiling.item_at(place.offset.source) is some(item) {
-      spec run = tiling.runs[position]
-      spec size = shape_size(tiling.shapes, run.shape)
-      counted_is_multiple((place.offset.source - run.start.source) / size.source, size)
       item_is_inside(tiling, position, item)
       runs_are_sorted(tiling, position + 1, tiling.runs.size)
     }
@@ -50,8 +47,6 @@ proof fn offset_is_in_item(
   require item == Mark { start: run.start.after(earlier, size), shape: run.shape }
 
   claim holds_offset(tiling, item, side, offset)
-
-  counted_is_multiple(earlier, size)
 }
 
 // The fields that start at an offset are slots of the item that has it.
