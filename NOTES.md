@@ -22,7 +22,7 @@
 9. A record with n items in its counted array is converted, or refused, exactly as if that array had
    the fixed length n.
 10. No count, however damaged, makes a run crash, hang or use up memory.
-11. In a converted file, each marker is still the same marker, and no other reference has become one.
+11. In a converted file, each marker is still the same marker, and no address has become one.
 12. A reference is refused if it could be read as a marker and as an address, in the input or in the
     output, unless both readings convert alike. Rules 1, 5 and 11 couldn't all hold otherwise.
 

@@ -34,9 +34,9 @@ so there 640 gives 600. If the input has an ACL, they get only what all of its u
 
 ## Snapshots
 A snapshot is a little-endian copy of memory, with no header. Its records follow one another, and
-each begins with a tag that gives its type. A reference is 0 for null, or else the address of a
-record, a field or an array's item: the layout's base, plus an offset in the file. All records are
-aligned alike, and there are no unions or bit fields.
+each begins with a tag that gives its type. A reference is 0 for null, one of the schema's markers,
+or else the address of a record, a field or an array's item: the layout's base, plus an offset in
+the file. All records are aligned alike, and there are no unions or bit fields.
 
 **Warning: four limits can give wrong output with no refusal.**
 - **A big-endian file** isn't supported, and isn't always noticed. With one-byte tags and no
@@ -63,6 +63,8 @@ schema, and example/shop.c has the same types in C.
       align records 8       # by default, the strictest alignment of any record type
     }
     layout 64 { base 0x7f00_0000_0000 }
+
+    marker -1               # a value that a reference may hold in place of an address
 
     packed struct Line { product: u16, cents: long }
 
@@ -112,6 +114,29 @@ is refused, whatever is added to it, and so is one that takes its record past th
 
     widener: record 2 at byte 12: Route.count is -61, which can't be a count
 
+### Markers
+Many C programs put a special value in a pointer, such as `(void *) -1` for a list's end. A schema
+may name up to 16 of them, after its layouts and before its first struct or record.
+
+    marker -1               # 0xffffffff in 32 bits, and 0xffffffffffffffff in 64
+    marker 1
+    marker 0xdead_beef      # 0xdeadbeef in 32 bits, and 0x00000000deadbeef in 64
+
+A marker is a number from -2^31 to 2^32 - 1, other than 0, and no two may have the same 32 bits. Any
+`ref` or `ref<Record>` may hold one, in a struct or an array too, and it's written as the same
+marker in the other width. All of its bits have to match, so with these markers a 64-bit
+`0x00000000ffffffff` or `0xffffffffdeadbeef` is still refused. Other fields aren't affected.
+
+A marker that lies inside either file may be a real address too, and then nothing says which one a
+reference means. So a reference is refused in these three cases:
+
+    widener: record 2 at byte 8: A.a is 0x6c, which is both a marker and an address
+    widener: record 1 at byte 0: A.a is 0x3f8, a marker that would also be an address in the output
+    widener: record 1 at byte 0: A.a is 0x6c, an address that would become the marker 0x3f8
+
+Another base for the output avoids the last two. Only an address that the reference is allowed to
+hold counts, and not that of a field which has the same marker as its address in both files.
+
 ## How it works
 The first pass follows the tags and counts, and notes where each run of like records starts in both
 files. Each core guesses where the first record of its region is, and a guess is kept only if the
@@ -149,9 +174,13 @@ tested, and so are reading and writing the files.
   the records. That's so whatever was guessed, as long as each read gave the file's bytes. A record
   with a counted array is taken to have the plan's items for the length that its count gives.
 - **References** (src/addresses.stet). The address of a field becomes that of the same field of the
-  same item, and null stays null. Any other address is refused, and so is a `ref<Record>` that isn't
-  to where the plan says such a record starts. That covers the packing of the runs, the searches of
-  pages and blocks, and the division.
+  same item, and null stays null. Any other address is refused unless it's a marker, and so is a
+  `ref<Record>` that isn't to where the plan says such a record starts. That covers the packing of
+  the runs, the searches of pages and blocks, and the division.
+- **Markers** (src/markers.stet, src/model.stet). A converted reference holds a marker exactly if it
+  held the same one before, given that no two markers have the same 32 bits. One that led to a field
+  still leads there, whatever the markers are, and a marker that led nowhere still doesn't. The
+  check of each reference refuses a marker or a field's address only in the three cases above.
 - **Numbers** (src/longs.stet, src/model.stet). The vector check passes a group of items exactly
   when every `long` and `ulong` in it fits in 32 bits. One that's converted keeps its value.
 - **Output** (src/conversion.stet). If a piece is converted, every value in it could be, and each
@@ -188,8 +217,10 @@ is never refused. The lemmas are in src/proofs/.
   problem a refusal names, whatever was guessed and whichever core finishes first.
 - Those tests have counted arrays too, and also compare them with fixed arrays of the same length.
   That no count makes a run crash or hang is tested on the extreme values of each type of count.
+- They have markers as well, some of which are real addresses in one file or both.
 - The parser is tested on examples, and so is refusing a type or a file that's too large. Only the
-  parser's rule that both bases are 0 or neither is keeps a reference from becoming null.
+  parser's rule that both bases are 0 or neither is keeps a reference from becoming null, and only
+  the parser keeps two markers from having the same 32 bits.
 - The example converts to just the bytes that gcc lays out, and gcc confirms the listed layouts of
   500 random structs, and of 200 records with counted arrays.
 - A kill, a power loss or a failing disk leaves the old output or the whole new one. The five
@@ -197,5 +228,5 @@ is never refused. The lemmas are in src/proofs/.
 - No run removes or changes its input or its schema, under the names that a run touches, given
   directly or by links. A new output and its draft are as private as the input, on random modes and
   umasks, and with an ACL (test/modes.sh).
-- Files that fill the 32-bit address space convert both ways, with fixed records, with strings and
-  with one counted array (slow/largest.sh). Memory is only measured by hand.
+- Files that fill the 32-bit address space convert both ways, with fixed records, with markers, with
+  strings and with one counted array (slow/largest.sh). Memory is only measured by hand.
