@@ -134,8 +134,9 @@ reference means. So a reference is refused in these three cases:
     widener: record 1 at byte 0: A.a is 0x3f8, a marker that would also be an address in the output
     widener: record 1 at byte 0: A.a is 0x6c, an address that would become the marker 0x3f8
 
-Another base for the output avoids the last two. Only an address that the reference is allowed to
-hold counts, and not that of a field which has the same marker as its address in both files.
+Another base for the output avoids the last two, unless the input's base is 0, since the output's
+then has to be 0 too. Only an address that the reference is allowed to hold counts, and not that of
+a field which has the same marker as its address in both files.
 
 ## How it works
 The first pass follows the tags and counts, and notes where each run of like records starts in both
@@ -161,66 +162,65 @@ about 1.3 seconds and narrows in about 1.2, with 36 MB. There, 50 million string
 GB) takes 2 to 6 seconds and 7 MB.
 
 ## What's proved
-A *plan* flattens each record type into *items*, which list where each scalar is in both files. The
-proofs cover the layouts that a plan is made from, and both passes that use it. Flattening is only
-tested, and so are reading and writing the files.
+Both passes work from a *plan*, which is made from the two layouts and lists each number and
+reference in a record, with its type and its place in both files. The rules below take the plan as
+given. Making the plan is only tested, and so are parsing the schema and reading and writing the
+files. The rules are about runs that give an answer: they don't rule out a panic, or show that a
+sound schema or file is never refused.
 
-- **Layouts** (src/layout.stet). Each field has the size and alignment that the parsed schema gives
-  it, and is at the first offset that suits it, so no two overlap. Each type has just the padding
-  that its alignment needs, and each record is then padded to the records' alignment. A record with
-  n items in a counted array has the offsets and the size that it would with the fixed length n.
-- **Guesses** (src/finder.stet). If the first pass succeeds, it has found just the items that
-  following the tags and counts in order finds, at the same offsets in both files, and has counted
-  the records. That's so whatever was guessed, as long as each read gave the file's bytes. A record
-  with a counted array is taken to have the plan's items for the length that its count gives.
-- **References** (src/addresses.stet). The address of a field becomes that of the same field of the
-  same item, and null stays null. Any other address is refused unless it's a marker, and so is a
-  `ref<Record>` that isn't to where the plan says such a record starts. That covers the packing of
-  the runs, the searches of pages and blocks, and the division.
+- **Layouts** (src/layout.stet). Each field has the size and alignment that the schema gives it, and
+  is at the first offset that suits it, so no two overlap. Each type has just the padding that its
+  alignment needs, and each record is then padded to the records' alignment. A record with n items
+  in a counted array has the offsets and the size that it would with the fixed length n.
+- **Finding the records** (src/finder.stet). Whatever the cores guess, a first pass that succeeds
+  finds the same fields, at the same offsets in both files, as following the tags and counts from
+  the start would. It counts the same number of records too.
+- **References** (src/addresses.stet). A converted reference leads to the same field of the same
+  record, and null stays null. One that's neither null nor a marker is refused if it leads to no
+  field, or if it's a `ref<Record>` and doesn't lead to the start of such a record.
 - **Markers** (src/markers.stet, src/model.stet). A converted reference holds a marker exactly if it
-  held the same one before, given that no two markers have the same 32 bits. One that led to a field
-  still leads there, whatever the markers are, and a marker that led nowhere still doesn't. The
-  check of each reference refuses a marker or a field's address only in the three cases above.
-- **Numbers** (src/longs.stet, src/model.stet). The vector check passes a group of items exactly
-  when every `long` and `ulong` in it fits in 32 bits. One that's converted keeps its value.
-- **Output** (src/conversion.stet). If a piece is converted, every value in it could be, and each
-  byte of its output is the field-by-field conversion (src/model.stet) of the piece's input buffer.
-  That the buffer holds the file's bytes is only tested. The output's padding is zero, whatever was
-  there before. The pieces that a file is cut into follow one another, from its start to its end.
-- **The input** (src/main.stet, src/snapshot.stet). A conversion starts only after a check that its
-  output isn't the same file as its input or its schema, and a check that neither of those is a
-  draft. Telling a draft by its name is only tested. It succeeds only if a read found no more bytes
-  after the last record. It succeeds or refuses the input only after a check of the input's size
-  and modification time has passed. That this check spans both passes is only tested.
+  held the same one before. Markers never cut a reference off from its field, or make one lead
+  somewhere if it led nowhere. A reference is only judged to clash with a marker in the three cases
+  above. Throughout, a `ref<Record>` can only lead to such a record.
+- **Numbers** (src/longs.stet, src/model.stet). A converted `long` or `ulong` keeps its value. The
+  check for narrowing passes exactly when all of them fit in 32 bits.
+- **Output** (src/conversion.stet). A file is converted in pieces, which follow one another from its
+  start to its end. Each converted piece is, byte for byte, what a plain field-by-field conversion
+  (src/model.stet) gives for the bytes that were read, and its padding is zero. A piece that has a
+  bad value is never converted.
+- **The input** (src/main.stet, src/snapshot.stet). A conversion starts only after checking that the
+  output isn't the same file as the input or the schema, and that neither of those is a draft. It
+  succeeds only if it found no bytes after the last record. It converts or refuses the input only
+  after checking that its size and modification time haven't changed. Telling a draft by its name is
+  only tested, and so is that the check for changes spans both passes.
 - **Permissions** (src/privacy.stet). The mode that's worked out for a new output lets its owner
   read and write, and gives its group and others nothing that the input's mode withholds. If the
   groups differ, it gives only what the input gives to both. With the same group and no ACL, it
-  passes on every read and write permission. Finding the input's mode, the groups and the ACL, and
-  creating the draft with that mode, are only tested.
+  passes on every read and write permission. That it also withholds what the input's ACL does is
+  only tested. So are finding the input's mode and the groups, and giving the draft its mode.
 
-These are about calls that return. They don't rule out a panic, or show that a sound schema or file
-is never refused. The lemmas are in src/proofs/.
+The lemmas are in src/proofs/.
 
 ## What's checked as it runs
 - Every tag, count, reference and narrowed value, and that the input's size and modification time
   haven't changed meanwhile. A write that keeps both, as one through a memory mapping can, may not be
   noticed.
 - What the proofs need of the code that isn't proved: a plan's fields are in order and don't
-  overlap, a record's items add up to its size, the first pass ends at the file's end, and each
-  piece starts and ends between items. A failure there is a bug, and the program panics.
+  overlap, a record's parts add up to its size, the first pass ends at the file's end, and each
+  piece starts and ends between such parts. A failure there is a bug, and the program panics.
 - A piece is only refused if a field-by-field search of it finds a bad value too.
 
 ## What's only tested
 - Whole conversions are compared with a plain version that shares only the parser (src/plain.tests),
-  on random schemas and snapshots, both sound and damaged. That's what covers flattening, reading
-  and writing each piece at its own offset, accepting every sound file, the round trip, and which
-  problem a refusal names, whatever was guessed and whichever core finishes first.
+  on random schemas and snapshots, both sound and damaged. That's what covers making the plan,
+  reading and writing each piece at its own offset, accepting every sound file, the round trip, and
+  which problem a refusal names, whatever was guessed and whichever core finishes first.
 - Those tests have counted arrays too, and also compare them with fixed arrays of the same length.
   That no count makes a run crash or hang is tested on the extreme values of each type of count.
 - They have markers as well, some of which are real addresses in one file or both.
 - The parser is tested on examples, and so is refusing a type or a file that's too large. Only the
   parser's rule that both bases are 0 or neither is keeps a reference from becoming null, and only
-  the parser keeps two markers from having the same 32 bits.
+  the parser keeps two markers from having the same 32 bits, which the proof of markers assumes.
 - The example converts to just the bytes that gcc lays out, and gcc confirms the listed layouts of
   500 random structs, and of 200 records with counted arrays.
 - A kill, a power loss or a failing disk leaves the old output or the whole new one. The five
