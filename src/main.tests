@@ -160,6 +160,50 @@ test "a schema may begin with a byte-order mark, which takes no column" with sce
   })
 }
 
+test "a field after a comment that ends with a carriage return is kept" with scenarios {
+  with_tool(() => {
+    write_file("s", "record A = 1 \{ a: u16 # first\rb: u16\n}\n")
+    write_file("in", words([1, 0x0007_0005]))
+    expect run_command("widen s in out").exit_code == 0
+    expect read_file_bytes("out") == words([1, 0x0007_0005])
+
+    expected = """
+                    32-bit  64-bit
+      record A = 1  size 8  size 8
+        tag: u32    0..4    0..4
+        a: u16      4..6    4..6
+        b: u16      6..8    6..8
+
+      """
+    expect run_command("layout s") == CommandResult { stdout: expected }
+  })
+}
+
+test "a schema's lines may all end with carriage returns" with scenarios {
+  with_tool(() => {
+    write_file(
+      "s",
+      "# Orders\rrecord A = 1 \{ a: long }\r"
+        + "# Added later\rrecord B = 2 \{\r  a: long # cents\r  b: long\r}\r",
+    )
+    write_file("in", words([1, 5, 2, 6, 7]))
+    expect run_command("widen s in out")
+      == CommandResult { stdout: "converted 2 records, from 20 bytes to 40\n" }
+    expect read_file_bytes("out") == long_words([1, 5, 2, 6, 7])
+  })
+}
+
+test "a mistake's line counts each kind of line end once" with scenarios {
+  with_tool(() => {
+    comments = "# a\r\n".repeat(4) + "# b\r".repeat(4) + "# c\n".repeat(4)
+    write_file("s", "{comments}\rrecord A = 1 \{ a: word }\n")
+    expect run_command("layout s") == failure(
+      2,
+      "the schema, line 14, column 19: word isn't a scalar type, or a struct that's declared above",
+    )
+  })
+}
+
 test "a schema that can be read is either listed or blamed" (at: u8, bytes: [u8]) with scenarios {
   with_tool(() => {
     write_file("edited", concat([shop_schema.bytes[..at], bytes, shop_schema.bytes[at..]]))
