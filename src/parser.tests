@@ -1,3 +1,5 @@
+import ./plain { shop_schema }
+
 fn problem(text: Str) -> Text {
   _ = parse(text) catch e { return "{e.line}:{e.column} {e.message}" }
   "accepted"
@@ -201,4 +203,56 @@ test "one byte-order mark is skipped at the start, and any other is a mistake ou
   } else {
     expect problem(mark + marked) == "1:1 expected record or struct"
   }
+}
+
+table LineEnd | text: Str {
+  lf          | "\n"
+  cr          | "\r"
+  cr_lf       | "\r\n"
+}
+
+// Other programs end a line at some of these.
+const odd_chars: List<Text> = [
+  "\u{0}",
+  "\t",
+  "\u{b}",
+  "\u{c}",
+  "\u{1a}",
+  "\u{1c}",
+  "\u{1e}",
+  "\u{85}",
+  "\u{2028}",
+  "\u{2029}",
+]
+
+// `comment` picks an odd character for the line's comment.
+type Line { has_field: Bool, comment: u8?, end: LineEnd }
+
+test "fields and mistakes are on the lines that an editor shows, however they end" (
+  lines: List<Line>,
+) {
+  var text = "record A = 1 \{ ", names: List<Text> = ["tag"]
+  for i, line in lines {
+    if line.has_field {
+      text.add("f{i}: u8")
+      names.push("f{i}")
+    }
+
+    if line.comment is some(pick) { text.add("#{odd_chars[pick % odd_chars.size]}hidden: u8") }
+    if text.ends_with("\r") and line.end is :lf { text.add(" ") }  // Those would make one CR LF.
+    text.add(line.end.text)
+  }
+
+  expect parse("{text}}").types[0].fields.map(field => field.name) == names
+  if not lines.is_empty() {
+    expect problem("{text}  ?") == "{lines.size + 1}:3 expected a field or }"
+  }
+}
+
+test "any schema means the same with each kind of line end" (at: u8, inserted: Text) {
+  end = each(LineEnd.cr, LineEnd.cr_lf).text
+  text = "{shop_schema[..at]}{inserted.replace("\r", "\n")}{shop_schema[at..]}"
+  expect problem(text.replace("\n", end)) == problem(text)
+  parsed = parse(text) catch _ { return }
+  expect parse(text.replace("\n", end)) == parsed
 }
