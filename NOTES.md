@@ -25,6 +25,7 @@
 11. In a converted file, each marker is still the same marker, and no address has become one.
 12. A reference is refused if it could be read as a marker and as an address, in the input or in the
     output, unless both readings convert alike. Rules 1, 5 and 11 couldn't all hold otherwise.
+13. A schema means the same, whichever line ends it has.
 
 ## Other rules
 - A refusal names one problem. The earliest record that has a bad tag, has a negative count, is cut

@@ -83,7 +83,9 @@ schema, and example/shop.c has the same types in C.
 | `ref`, `ref<Record>` | is relocated, and grows from 4 bytes to 8 |
 
 A number is decimal, or hex after `0x`. Apart from `0` itself, a decimal number can't begin with 0,
-since C would read it as octal. One byte-order mark at the very start of a schema is skipped.
+since C would read it as octal. One byte-order mark at the very start of a schema is skipped. A
+line ends at a line feed, a carriage return or the pair CR LF, and at nothing else. That goes for a
+`#` comment, and for the line and column in a message.
 
 `packed` and `@align` work as gcc's attributes do. For i386, align `i64`, `u64` and `f64` to 4. For
 records that were written back to back, use `align records 1`.
@@ -218,9 +220,10 @@ The lemmas are in src/proofs/.
 - Those tests have counted arrays too, and also compare them with fixed arrays of the same length.
   That no count makes a run crash or hang is tested on the extreme values of each type of count.
 - They have markers as well, some of which are real addresses in one file or both.
-- The parser is tested on examples, and so is refusing a type or a file that's too large. Only the
-  parser's rule that both bases are 0 or neither is keeps a reference from becoming null, and only
-  the parser keeps two markers from having the same 32 bits, which the proof of markers assumes.
+- The parser is tested on examples and on random line ends. Refusing a type or a file that's too
+  large is tested on examples. Only the parser's rule that both bases are 0 or neither is keeps a
+  reference from becoming null, and only the parser keeps two markers from having the same 32 bits,
+  which the proof of markers assumes.
 - The example converts to just the bytes that gcc lays out, and gcc confirms the listed layouts of
   500 random structs, and of 200 records with counted arrays.
 - A kill, a power loss or a failing disk leaves the old output or the whole new one. The five

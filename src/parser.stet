@@ -19,8 +19,9 @@ type Parser {
 }
 
 pub fn parse(text: Str) -> Schema {
-  unmarked = text.trim_prefix(byte_order_mark)
-  var parser = Parser { input: scan.new(unmarked, scan.Comments { line: "#" }) }
+  // The scanner only ends a line at a line feed, both in a comment and as it counts lines.
+  lines = text.trim_prefix(byte_order_mark).replace("\r\n", "\n").replace("\r", "\n")
+  var parser = Parser { input: scan.new(lines, scan.Comments { line: "#" }) }
   if parser.eat("tag") { parser.tag_type() }
 
   var described = Set<Width>()
