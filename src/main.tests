@@ -1,6 +1,7 @@
 // These tests run the real main on a simulated machine.
 import file_details
 import io
+import sim
 import server/scenarios {
   CommandResult, check_all_or_nothing, check_concurrent, main_host, read_file, read_file_bytes,
   run_command, write_file,
@@ -462,6 +463,76 @@ test "no run changes or removes its input or its schema, whatever they're called
 
     expect main_host().run_function(() => io.read(system.any_path(given))) == contents
   })
+}
+
+// Where a file is moved during a run whose output is d/out, or a link to that.
+type Move = to_output | to_output_in_moved_folder | to_draft | away | away_with_link_at_output
+
+// Moves a file, and returns its new path.
+fn Move.make(self, from: Path) -> Text {
+  to: Text = match self {
+    :to_output => "d/out"
+    :to_output_in_moved_folder => "moved/out"
+    :to_draft => "d/{draft_of_out}"
+    :away | :away_with_link_at_output => "d/away"
+  }
+
+  if self is :to_output_in_moved_folder { io.rename("d", "moved") }
+  io.rename(from, system.any_path(to))
+  if self is :away_with_link_at_output {
+    io.remove("d/out")
+    file_details.make_symlink("away", "d/out")
+  }
+
+  to
+}
+
+fn has_draft(folder: Path) -> Bool { io.list_names(folder).has(draft_of_out) }
+
+test "an input or a schema that's moved at any point in a run is kept" with scenarios {
+  (name, contents) = each(("shop.32", copy shop_32), ("shop", copy shop_schema.bytes))
+  (move, output) = (each(Move.all), each("d/out", "link"))
+  var operation = 0, is_past_the_end = false, losses = 0, drafts_seen = 0
+  while not is_past_the_end {
+    operation += 1
+    with_tool(() => {
+      write_file("d/out", "old")
+      make_link("d/out", "link")
+      (ended, moved) = sim.pause_at_file_operation(
+        operation,
+        1m,
+        () => run_command("widen shop shop.32 {output}"),
+        _ => main_host().run_function(() => (has_draft("d"), move.make("./{name}"))),
+      )
+
+      (had_draft, path) = moved else {
+        is_past_the_end = true
+        return
+      }
+
+      if read_file_bytes(path) != contents {
+        losses += 1
+        return
+      }
+
+      if not had_draft { return }
+      drafts_seen += 1
+      match move {
+        :to_output | :to_output_in_moved_folder => {
+          expect ended
+            == failure(3, "the output has become the same file as the input or the schema")
+          expect read_file_bytes(path.replace("out", draft_of_out)) is none
+        }
+        :to_draft => expect ended.exit_code == 3 and read_file("d/out") == "old"
+        :away | :away_with_link_at_output =>
+          expect ended.exit_code == 0 and read_file_bytes("d/out") == shop_64
+      }
+    })
+  }
+
+  // No check can see a move that comes just before the very operation that replaces the file.
+  expect losses <= if move is :away | :away_with_link_at_output { 0 } else { 1 }
+  expect drafts_seen > 0
 }
 
 const long_layout = """
