@@ -14,8 +14,9 @@
 3. The output is exactly what a plain field-by-field conversion gives, and all its padding is zero.
 4. Narrowing is refused if any value won't fit, and the message says which value.
 5. Widening and then narrowing gives back the original file, with its padding zeroed.
-6. No run changes or removes its input or its schema, whatever they're called. A run that's refused
-   or interrupted leaves no partial output, though one that's killed outright may leave its draft.
+6. No run changes or removes its input or its schema, whatever they're called or renamed to, short
+   of the last-instant renames that README.md gives. A run that's refused or interrupted leaves no
+   partial output, though one that's killed outright may leave its draft.
 7. Each field is where the alignment rules put it, and no two fields overlap.
 8. A new output or its draft never gives its group or others a permission that the input withholds
    from them.
@@ -58,6 +59,10 @@
 - A draft is refused before the schema is read, and by its name alone if there's no such file. Only
   the name that's given and the file at the end of its links count, and not a folder or a link on
   the way. A second hard link that has a draft's name may still be removed as a leftover.
+- An input or a schema that's given a draft's name after that, but before the run's own draft is
+  made, is reported as changed, with exit code 3. On Linux it takes /proc to notice.
+- A symbolic link that's put at the output's name during a run is replaced, even if it leads to the
+  input or the schema. The file that it leads to isn't touched.
 - A draft's whole name, with its 16 hex digits, is refused in capitals too, since a disk that
   ignores case would remove that file. Any other name has to end with `.saving~` exactly.
 - A new output has the group that any new file gets, and doesn't take its input's.

@@ -25,6 +25,13 @@ next run to that output removes it, unless it was written while another run had 
 A draft may be partial, so `widen` and `narrow` exit with 2 for an input or a schema whose name
 begins with `.` and ends with `.saving~`, or that leads by links to such a file.
 
+The output can't be the input or the schema. If it is at the start, the exit code is 2. If either is
+renamed or linked to the output's name during the run, it's left as it is, the draft is removed, and
+the exit code is 3. That's checked just before the draft is renamed, but the two aren't one step. So
+**a rename in that last instant can't be caught, and the file is replaced.** Likewise, a file that's
+given the draft's own hidden name just as the draft is made is removed as a leftover. Renaming either
+file to any other name does no harm.
+
 A new output can be read and written by its owner. Its group and others get only the read and write
 permissions that the input gives its own, less the umask. So with a umask of 022, 600 gives 600, 640
 gives 640, and 444, 644 and 777 give 644. An output that's replaced keeps its mode. Links are
@@ -190,11 +197,13 @@ sound schema or file is never refused.
   start to its end. Each converted piece is, byte for byte, what a plain field-by-field conversion
   (src/model.stet) gives for the bytes that were read, and its padding is zero. A piece that has a
   bad value is never converted.
-- **The input** (src/main.stet, src/snapshot.stet). A conversion starts only after checking that the
-  output isn't the same file as the input or the schema, and that neither of those is a draft. It
-  succeeds only if it found no bytes after the last record. It converts or refuses the input only
-  after checking that its size and modification time haven't changed. Telling a draft by its name is
-  only tested, and so is that the check for changes spans both passes.
+- **The input** (src/main.stet, src/snapshot.stet, src/draft.stet). A conversion starts only after
+  checking that the output isn't the same file as the input or the schema, and that neither of those
+  is a draft. The draft is renamed only if a last check, after its sync, finds no clash. That this
+  check compares the right files is only tested. A conversion succeeds only if it found no bytes
+  after the last record. It converts or refuses the input only after checking that its size and
+  modification time haven't changed. Telling a draft by its name is only tested, and so is that the
+  check for changes spans both passes.
 - **Permissions** (src/privacy.stet). The mode that's worked out for a new output lets its owner
   read and write, and gives its group and others nothing that the input's mode withholds. If the
   groups differ, it gives only what the input gives to both. With the same group and no ACL, it
@@ -229,7 +238,9 @@ The lemmas are in src/proofs/.
 - A kill, a power loss or a failing disk leaves the old output or the whole new one. The five
   signals above also leave no draft (test/interrupt.py).
 - No run removes or changes its input or its schema, under the names that a run touches, given
-  directly or by links. A new output and its draft are as private as the input, on random modes and
-  umasks, and with an ACL (test/modes.sh).
+  directly or by links. Nor does it if one is moved before any of its file operations, apart from
+  the instants above.
+- A new output and its draft are as private as the input, on random modes and umasks, and with an
+  ACL (test/modes.sh).
 - Files that fill the 32-bit address space convert both ways, with fixed records, with markers, with
   strings and with one counted array (slow/largest.sh). Memory is only measured by hand.

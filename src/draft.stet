@@ -9,8 +9,11 @@ import system { OpenFile }
 import tasks
 import ./privacy
 
-// A draft only works while its folder is open.
-pub type Draft { path: Path, folder: OpenFile, file: io.File }
+// A draft only works while its folder is open. `originals` are the files that it's made from. They
+// stay open, so that they're known under any name, and so that no new file gets their inodes.
+pub type Draft { path: Path, folder: OpenFile, file: io.File, originals: List<read io.File> }
+
+pub type WouldReplaceOriginal {}
 
 // Whether the path has a draft's name, or leads by links to a file that has one. Starting a draft
 // removes such a file, if it takes it for one that a killed run left.
@@ -38,8 +41,8 @@ fn is_draft_name(name: [u8]) -> Bool {
 }
 
 // Starts a draft of the regular file that the path names or leads to, which needn't exist. A new
-// file is as private as `source`, and one that's replaced keeps its own mode.
-pub fn start(given: Path, source: io.File) -> Draft {
+// file is as private as `input`, and one that's replaced keeps its own mode.
+pub fn start(given: Path, input: io.File, schema: read io.File? = none) -> Draft {
   path = file_details.resolve_link(given) catch io.Error { reason: :denied, .. } {
     fail io.Error { path: "{given} (it's a link that this program can't follow)", reason: :denied }
   }
@@ -57,18 +60,34 @@ pub fn start(given: Path, source: io.File) -> Draft {
     :failed(reason) => fail io.error(path, reason)
   }
 
-  match Disk.draft(folder, name.bytes, :writable, privacy.output_mode(source, folder)) {
-    :ok(file) => Draft { path, folder, file: io.File.of(file, text) }
+  mode = privacy.output_mode(input, folder)
+  var originals: List<read io.File> = [input]
+  if schema is some(file) { originals.push(file) }
+  for original in originals { check_not_draft(original) }
+  match Disk.draft(folder, name.bytes, :writable, mode) {
+    :ok(file) => Draft { path, folder, file: io.File.of(file, text), originals }
     :failed(reason) => fail io.error(path, reason)
   }
+}
+
+// A file may have been given a draft's name since `is_draft` was asked. A pipe has no name, and a
+// system without /proc can't tell.
+fn check_not_draft(file: io.File) {
+  :ok(real) = FileInfo.real_path_of(file.handle) else return
+  if is_draft_name(real.cut_last('/').1 else real) { fail file.error(:changed) }
 }
 
 // Calls `fill` to write the draft, and then puts it in the file's place. After a failure or a
 // cancel, the draft is removed.
 pub fn Draft.save<T: Owned, E>(self, fill: fn() -> T fails E | io.Error) -> T {
+  // The file is only replaced if it's found not to be an original, once the slow work is over.
+  claim before Disk.publish(_, _, _) { last Draft.would_replace_original returned false }
+  claim before Draft.would_replace_original(_) { io.File.sync returned _ }
+
   filled = {
     value = fill()
     @file.sync()
+    if @would_replace_original() { fail WouldReplaceOriginal {} }
     value
   } catch failure {
     @discard()
@@ -87,6 +106,17 @@ pub fn Draft.save<T: Owned, E>(self, fill: fn() -> T fails E | io.Error) -> T {
   }
 
   filled
+}
+
+// This looks where the rename will: in the open folder, which may have moved, and not through a
+// link.
+fn Draft.would_replace_original(self) -> Bool {
+  originals = @originals.map(file => file_details.metadata_of(file))
+  match FileInfo.stat(:in_parent(@folder.id(), @path), false) {
+    :ok(replaced) => originals.any(original => original.is_same_file(replaced))
+    :failed(:missing) => false
+    :failed(reason) => fail io.error(@path, reason)
+  }
 }
 
 fn Draft.discard(self) {

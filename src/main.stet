@@ -30,10 +30,12 @@ const stop_signals: List<unix.SignalKind> = [:int, :term, :hup, :quit, :xcpu]
 // How long a run has to remove its draft after one of them. It may be waiting for a slow disk.
 const grace_period = 60s
 
-fn read_schema(path: Path) -> Schema { parser.parse(io.read_text(path)) }
+fn read_schema(file: io.File) -> Schema {
+  parser.parse(file.read_all().into_text() else fail file.error(:not_utf8))
+}
 
 fn print_layouts(schema_path: Path) {
-  schema = read_schema(schema_path)
+  schema = read_schema(io.open(schema_path))
   io.write_stdout(listing.text(schema, Layout(schema, :narrow), Layout(schema, :wide)))
 }
 
@@ -52,12 +54,13 @@ fn convert(from: Width, schema_path: Path, input: Path, output: Path) {
   if draft.is_draft(schema_path) { fail IsDraft { role: "schema" } }
   if draft.is_draft(input) { fail IsDraft { role: "input" } }
 
-  plan = Plan(read_schema(schema_path), from)
+  schema_file = io.open(schema_path)
+  plan = Plan(read_schema(schema_file), from)
   if io.is_same_file(input, output) or io.is_same_file(schema_path, output) {
     fail OutputIsInput {}
   }
 
-  converted = snapshot.convert(plan, input, output)
+  converted = snapshot.convert(plan, input, output, schema_file: schema_file)
   size = converted.size()
   records = converted.records.with_noun("record", "records")
   io.write_stdout("converted {records}, from {size.source} bytes to {size.target}\n")
@@ -83,6 +86,8 @@ fn run_and_report(command: Command) -> u8 {
       layout.Impossible(e) => report(2, "the schema: {e}")
       io.Error { reason: :not_utf8, .. } => report(2, "the schema isn't UTF-8 text")
       OutputIsInput(_) => report(2, "the output can't be the same file as the input or the schema")
+      draft.WouldReplaceOriginal(_) =>
+        report(3, "the output has become the same file as the input or the schema")
       IsDraft(e) => report(2, "the {e.role} has a draft's name, .*.saving~, and may be partial")
       io.Error { reason: :canceled, .. } => 3  // The program ends by the signal instead.
       io.Error(e) => report(3, "{e}")

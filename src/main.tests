@@ -465,8 +465,16 @@ test "no run changes or removes its input or its schema, whatever they're called
   })
 }
 
-// Where a file is moved during a run whose output is d/out, or a link to that.
-type Move = to_output | to_output_in_moved_folder | to_draft | away | away_with_link_at_output
+// Where a file is moved during a run whose output is d/out, or a link to that. No check can see a
+// move that comes just before the very operation that replaces or removes the file. A draft's name
+// is looked for in one file and then the other, so that leaves one more such point.
+table Move                  | blind_spots: Int {
+  to_output                 | 1
+  to_output_in_moved_folder | 1
+  to_draft                  | 2
+  away                      | 0
+  away_with_link_at_output  | 0
+}
 
 // Moves a file, and returns its new path.
 fn Move.make(self, from: Path) -> Text {
@@ -530,9 +538,7 @@ test "an input or a schema that's moved at any point in a run is kept" with scen
     })
   }
 
-  // No check can see a move that comes just before the very operation that replaces the file.
-  expect losses <= if move is :away | :away_with_link_at_output { 0 } else { 1 }
-  expect drafts_seen > 0
+  expect losses <= move.blind_spots and drafts_seen > 0
 }
 
 const long_layout = """

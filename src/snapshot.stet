@@ -31,10 +31,17 @@ fn WriterCount.enter(edit self, will_wait: Bool) -> Bool {
 
 fn WriterCount.leave(edit self) { @count -= 1 }
 
-// Replaces the output only once the whole input has been converted.
-pub fn convert(plan: Plan, input: Path, output: Path, sizes: Sizes = Sizes {}) -> Runs {
+// Replaces the output only once the whole input has been converted, and not if it has become the
+// input or the file that the schema was read from.
+pub fn convert(
+  plan: Plan,
+  input: Path,
+  output: Path,
+  sizes: Sizes = Sizes {},
+  schema_file: read io.File? = none,
+) -> Runs {
   file = io.open(input)
-  started = draft.start(output, file)
+  started = draft.start(output, file, schema_file)
   started.save(
     () => with_runs(plan, file, conversion => write_anywhere(conversion, file, started, sizes))
   )

@@ -99,12 +99,13 @@ test "a core that always finds another one writing still writes all of its part"
   input = wide_list(each(1..12))
   io.save("in", input)
   found = samples.runs_of(plan, input)
-  started = draft.start("out", io.open("in"))
+  file = io.open("in")
+  started = draft.start("out", file)
   sizes = Sizes { piece: 24, write: 20, max_write: 50 }
   with Writers = WriterCount { count: 1 } {
     started.save(() => {
       pieces = found.cut(plan, found.whole(), sizes.piece)
-      write_part(Conversion(plan, found), pieces, io.open("in"), started, sizes)
+      write_part(Conversion(plan, found), pieces, file, started, sizes)
     })
   }
 
