@@ -42,24 +42,38 @@ for output in plain link; do
   has_mode $output 754
 done
 
-# Gives the input an ACL, with these permissions for user 55, its group, the mask and others.
+# Takes a file, a kind of ACL, and the permissions for user 55, its group, the mask and others.
 set_acl() {
   python3 - "$@" << 'END'
 import os, struct, sys
-entries = zip([1, 2, 4, 16, 32], [6, *map(int, sys.argv[1:])], [-1, 55, -1, -1, -1])
+entries = zip([1, 2, 4, 16, 32], [6, *map(int, sys.argv[3:])], [-1, 55, -1, -1, -1])
 acl = struct.pack("<I", 2) + b"".join(struct.pack("<HHi", *entry) for entry in entries)
-os.setxattr("input", "system.posix_acl_access", acl)
+os.setxattr(sys.argv[1], "system.posix_acl_" + sys.argv[2], acl)
 END
 }
 
 # With an ACL, the mode shows more than the group has, and doesn't show who's kept out.
 umask 022
-if set_acl 4 0 4 0 2> /dev/null; then
+if set_acl input access 4 0 4 0 2> /dev/null; then
   gives 640 600
-  set_acl 4 4 4 0
+  set_acl input access 4 4 4 0
   gives 640 640
-  set_acl 4 4 4 4
+  set_acl input access 4 4 4 4
   gives 644 644
-  set_acl 0 4 4 4
+  set_acl input access 0 4 4 4
   gives 644 600
+fi
+
+# A folder's default ACL passes the group's permissions on to the users that it names.
+if set_acl . default 4 4 4 4 2> /dev/null; then
+  set_acl folder default 4 4 4 4
+  python3 -c 'import os; os.removexattr("input", "system.posix_acl_access")'
+  gives 640 600
+  gives 604 600
+  gives 644 644
+
+  chmod 600 input
+  chmod 754 plain
+  "$PROGRAM" widen schema input plain > /dev/null
+  has_mode plain 754
 fi
