@@ -18,8 +18,8 @@
    of the last-instant renames that README.md gives. A run that's refused or interrupted leaves no
    partial output, though one that's killed outright may leave its draft.
 7. Each field is where the alignment rules put it, and no two fields overlap.
-8. A new output or its draft never gives its group or others a permission that the input withholds
-   from them.
+8. A new output or its draft is never more open than its input: it gives nobody but its owner a
+   permission that the input withholds from them, whether by its mode or by an ACL that it inherits.
 9. A record with n items in its counted array is converted, or refused, exactly as if that array had
    the fixed length n.
 10. No count, however damaged, makes a run crash, hang or use up memory.
@@ -66,8 +66,11 @@
 - A draft's whole name, with its 16 hex digits, is refused in capitals too, since a disk that
   ignores case would remove that file. Any other name has to end with `.saving~` exactly.
 - A new output has the group that any new file gets, and doesn't take its input's.
-- A folder's default ACL applies to a new output as to any new file, in place of the umask. A disk
-  that gives every file one mode, as exFAT does, gives the output that mode.
+- A folder's default ACL takes the place of the umask, as for any new file. Only POSIX ACLs are
+  looked at, and not those of NFSv4 or SMB. A disk that gives every file one mode, as exFAT does,
+  gives the output that mode.
+- If the input gives its group and others different permissions, an empty, private draft is made and
+  removed before the real one, to learn which group and ACL a new file gets.
 - A schema has to be UTF-8, even in its comments. A byte-order mark at its start takes no column,
   and any other is a mistake outside a comment.
 - After SIGINT, SIGTERM, SIGHUP, SIGQUIT or SIGXCPU, the program ends by that signal, and prints no

@@ -29,7 +29,7 @@ The output can't be the input or the schema. If it is at the start, the exit cod
 renamed or linked to the output's name during the run, it's left as it is, the draft is removed, and
 the exit code is 3. That's checked just before the draft is renamed, but the two aren't one step. So
 **a rename in that last instant can't be caught, and the file is replaced.** Likewise, a file that's
-given the draft's own hidden name just as the draft is made is removed as a leftover. Renaming either
+given the draft's own hidden name just as a draft is made is removed as a leftover. Renaming either
 file to any other name does no harm.
 
 A new output can be read and written by its owner. Its group and others get only the read and write
@@ -37,7 +37,9 @@ permissions that the input gives its own, less the umask. So with a umask of 022
 gives 640, and 444, 644 and 777 give 644. An output that's replaced keeps its mode. Links are
 followed at both ends, and the draft is never more open than the output will be. If the output
 lands in another group than the input's, its group and others get only what the input gives to both,
-so there 640 gives 600. If the input has an ACL, they get only what all of its users and groups have.
+so there 640 gives 600. The same goes for a folder whose default ACL names any user or group, and
+those that it names get no more than that either. If the input has an ACL, they all get only what
+all of its users and groups have.
 
 ## Snapshots
 A snapshot is a little-endian copy of memory, with no header. Its records follow one another, and
@@ -208,7 +210,8 @@ sound schema or file is never refused.
   read and write, and gives its group and others nothing that the input's mode withholds. If the
   groups differ, it gives only what the input gives to both. With the same group and no ACL, it
   passes on every read and write permission. That it also withholds what the input's ACL does is
-  only tested. So are finding the input's mode and the groups, and giving the draft its mode.
+  only tested. So are finding the input's mode, telling whether the groups differ or the folder's
+  ACL names anyone, choosing the mode by that, and giving it to the draft.
 
 The lemmas are in src/proofs/.
 
@@ -240,7 +243,8 @@ The lemmas are in src/proofs/.
 - No run removes or changes its input or its schema, under the names that a run touches, given
   directly or by links. Nor does it if one is moved before any of its file operations, apart from
   the instants above.
-- A new output and its draft are as private as the input, on random modes and umasks, and with an
-  ACL (test/modes.sh).
+- A new output and its draft are as private as the input, on random modes and umasks. A new output
+  lets in no user whom the input keeps out, on random groups and ACLs of both the input and the
+  folder (test/access.py).
 - Files that fill the 32-bit address space convert both ways, with fixed records, with markers, with
   strings and with one counted array (slow/largest.sh). Memory is only measured by hand.

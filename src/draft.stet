@@ -5,7 +5,7 @@
 // new one.
 import file_details
 import io
-import system { OpenFile }
+import system { OpenFile, Overwrite }
 import tasks
 import ./privacy
 
@@ -52,20 +52,45 @@ pub fn start(given: Path, input: io.File, schema: read io.File? = none) -> Draft
     fail io.Error { path: "{text} (it's a pipe or a device)", reason: :invalid }
   }
 
-  name = path.name() else fail io.error(path, :invalid)
-  if text.ends_with("/") { fail io.error(path, :invalid) }
+  if path.name() is none or text.ends_with("/") { fail io.error(path, :invalid) }
 
   folder = match Disk.open_to_change(:path(path)) {
     :ok(opened) => opened
     :failed(reason) => fail io.error(path, reason)
   }
 
-  mode = privacy.output_mode(input, folder)
   var originals: List<read io.File> = [input]
   if schema is some(file) { originals.push(file) }
+
+  // The program's limits don't let it read the folder's default ACL, and the user may not be
+  // allowed to either. So an empty, private draft shows which group and ACL a new file gets there.
+  // With :any_file, it takes neither from an old output.
+  mode = privacy.output_mode(input, () => {
+    trial = create(path, folder, originals, :any_file, 0o600)
+    has_same_group = privacy.shares_group(trial, input) catch failure {
+      discard(trial)
+      fail failure
+    }
+
+    discard(trial)
+    has_same_group
+  })
+
+  file = create(path, folder, originals, :writable, mode)
+  Draft { path, folder, file, originals }
+}
+
+fn create(
+  path: Path,
+  folder: OpenFile,
+  originals: [read io.File],
+  overwrite: Overwrite,
+  mode: Int,
+) -> io.File {
+  name = path.name() else fail io.error(path, :invalid)
   for original in originals { check_not_draft(original) }
-  match Disk.draft(folder, name.bytes, :writable, mode) {
-    :ok(file) => Draft { path, folder, file: io.File.of(file, text), originals }
+  match Disk.draft(folder, name.bytes, overwrite, mode) {
+    :ok(file) => io.File.of(file, path.display())
     :failed(reason) => fail io.error(path, reason)
   }
 }
@@ -90,7 +115,7 @@ pub fn Draft.save<T: Owned, E>(self, fill: fn() -> T fails E | io.Error) -> T {
     if @would_replace_original() { fail WouldReplaceOriginal {} }
     value
   } catch failure {
-    @discard()
+    discard(@file)
     fail failure
   }
 
@@ -99,7 +124,7 @@ pub fn Draft.save<T: Owned, E>(self, fill: fn() -> T fails E | io.Error) -> T {
     :done => io.sync_parent(@path)
     :failed(reason) => fail @file.error(reason)
     :canceled => {
-      @discard()
+      discard(@file)
       fail @file.error(:canceled)
     }
     :timed_out | :malformed => fail @file.error(:other)
@@ -119,10 +144,10 @@ fn Draft.would_replace_original(self) -> Bool {
   }
 }
 
-fn Draft.discard(self) {
+fn discard(file: io.File) {
   tasks.uncanceled(60s, () => {
-    _ = Disk.unlink(@file.handle)
-    _ = Disk.close(@file.handle)
+    _ = Disk.unlink(file.handle)
+    _ = Disk.close(file.handle)
   })
 }
 

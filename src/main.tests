@@ -495,22 +495,27 @@ fn Move.make(self, from: Path) -> Text {
   to
 }
 
-fn has_draft(folder: Path) -> Bool { io.list_names(folder).has(draft_of_out) }
+// A trial draft, which is private, doesn't count.
+fn has_draft() -> Bool {
+  file_details.metadata("d/{draft_of_out}", false) is some(draft) and draft.mode != 0o600
+}
 
 test "an input or a schema that's moved at any point in a run is kept" with scenarios {
   (name, contents) = each(("shop.32", copy shop_32), ("shop", copy shop_schema.bytes))
   (move, output) = (each(Move.all), each("d/out", "link"))
+  (mode, drafts_made) = each((0o644, 1), (0o640, 2))
   var operation = 0, is_past_the_end = false, losses = 0, drafts_seen = 0
   while not is_past_the_end {
     operation += 1
     with_tool(() => {
       write_file("d/out", "old")
       make_link("d/out", "link")
+      main_host().run_function(() => file_details.chmod("shop.32", mode))
       (ended, moved) = sim.pause_at_file_operation(
         operation,
         1m,
         () => run_command("widen shop shop.32 {output}"),
-        _ => main_host().run_function(() => (has_draft("d"), move.make("./{name}"))),
+        _ => main_host().run_function(() => (has_draft(), move.make("./{name}"))),
       )
 
       (had_draft, path) = moved else {
@@ -538,7 +543,8 @@ test "an input or a schema that's moved at any point in a run is kept" with scen
     })
   }
 
-  expect losses <= move.blind_spots and drafts_seen > 0
+  expect losses <= move.blind_spots * (if move is :to_draft { drafts_made } else { 1 })
+    and drafts_seen > 0
 }
 
 const long_layout = """
@@ -575,13 +581,24 @@ test "a name that's only partly like a draft's is converted" with scenarios {
   })
 }
 
+// Only an input that gives its group more than others needs a trial draft.
+fn give_any_mode(input: Path) {
+  mode = each(0o644, 0o640)
+  main_host().run_function(() => file_details.chmod(input, mode))
+}
+
 test "whatever fails, the output is the old one or the whole new one" with scenarios {
   with_tool(() => {
+    give_any_mode("shop.32")
     write_file("out", "old")
     check_all_or_nothing("widen shop shop.32 out")
   })
 }
 
 test "two runs with one output act as if one ran after the other" with scenarios {
-  with_tool(() => check_concurrent("widen shop shop.32 out", "narrow shop shop.64 out"))
+  with_tool(() => {
+    give_any_mode("shop.32")
+    give_any_mode("shop.64")
+    check_concurrent("widen shop shop.32 out", "narrow shop shop.64 out")
+  })
 }

@@ -1,20 +1,31 @@
 // Decides who may read and write a new output, which holds the same data as its input.
 import file_details
 import io
-import system { OpenFile }
 import unix
 
 type Mode = Int where 0 <= it <= 0o777
+type AclEntry { tag: u16, permissions: u16 }
 
-const set_group_id = 0o2000
+// Linux's tags for an ACL's entries.
+const owner_tag = 0x01
+const named_user_tag = 0x02
+const named_group_tag = 0x08
+const others_tag = 0x20
 
-// Returns the mode that a new output is created with in this folder. The system takes the umask
-// off.
-pub fn output_mode(input: io.File, folder: OpenFile) -> Mode {
-  details = file_details.metadata_of(input)
-  place = file_details.metadata_of(folder)
-  group = if place.mode & set_group_id != 0 { place.group } else { unix.Process.group() }
-  mode_for(u16(details.mode), group == details.group, acl_limit(input))
+// Returns the mode that a new output is created with. The system takes the umask off.
+// `has_same_group` finds out whether a new file there `shares_group` with the input, and is only
+// called if that matters.
+pub fn output_mode(input: io.File, has_same_group: fn() -> Bool fails io.Error) -> Mode {
+  (mode, limit) = (u16(file_details.metadata_of(input).mode), acl_limit(input))
+  (usual, strict) = (mode_for(mode, true, limit), mode_for(mode, false, limit))
+  if usual == strict or has_same_group() { usual } else { strict }
+}
+
+// Whether the file's group permissions go to the input's group, and to nobody else. They also go to
+// each user and group that its ACL names.
+pub fn shares_group(file: io.File, input: io.File) -> Bool {
+  file_details.metadata_of(file).group == file_details.metadata_of(input).group
+    and not read_acl(file).any(entry => entry.tag == named_user_tag or entry.tag == named_group_tag)
 }
 
 // `limit` has the permissions, from 0 to 7, that the group and others may have at most.
@@ -41,19 +52,22 @@ fn mode_for(input: u16, has_same_group: Bool, limit: u16) -> Mode {
 // Returns the permissions that every user and group in the file's ACL has, apart from its owner.
 // The output won't have the ACL, so any of them may be among its group or its others.
 fn acl_limit(file: io.File) -> u16 {
+  var limit = u16(0o7)
+  for entry in read_acl(file) {
+    if entry.tag != owner_tag and entry.tag != others_tag { limit &= entry.permissions }
+  }
+
+  limit
+}
+
+fn read_acl(file: io.File) -> List<AclEntry> {
   acl = match FileInfo.get_attribute(file.handle, "system.posix_acl_access") {
     :ok(bytes) => bytes
-    :failed(:missing | :unsupported) => return 0o7
+    :failed(:missing | :unsupported) => return []
     :failed(reason) => fail file.error(reason)
   }
 
   // After a version, each entry has a tag, permissions and an id.
-  (owner_tag, others_tag) = (0x01, 0x20)
-  var limit = u16(0o7)
-  for entry in acl[4..].chunks(8) {
-    tag = entry.load_le16(0)
-    if tag != owner_tag and tag != others_tag { limit &= entry.load_le16(2) }
-  }
-
-  limit
+  acl[4..].chunks(8)
+    .map(entry => AclEntry { tag: entry.load_le16(0), permissions: entry.load_le16(2) })
 }

@@ -3,14 +3,13 @@ import random
 import sim
 import system { FakeDisk }
 import tasks
-import unix { FakeProcess }
 import ./parser
 import ./plain
 import ./refusal { Refusal }
 import ./samples
 import ./schema { Width }
 
-with Fs, Disk, FileInfo, FileControl = FakeDisk.new(), Process = FakeProcess.new()
+with Fs, Disk, FileInfo, FileControl = FakeDisk.new()
 
 // This many nodes make several parts, of several pieces each.
 const nodes = 30_000
@@ -276,6 +275,7 @@ test "a full disk leaves the old output, and no draft" {
 
 test "a cancel at any wait leaves the old output or the new one, and no draft" {
   Fs.files["wide"] = wide_list(20)
+  file_details.chmod("wide", each(0o644, 0o640))
   _ = convert(list_plan(:wide), "wide", "expected")
   file_details.make_symlink("narrow", "link")
   output: Path = each("narrow", "link")
