@@ -315,6 +315,32 @@ test "only a negative marker is sign-extended, and all 64 bits have to match" wi
   })
 }
 
+test "a refusal of a small negative reference names the marker that would keep it" with scenarios {
+  with_tool(() => {
+    write_file("long", long_schema)
+    write_file("plain", `record A = 1 { x: u32, y: u32, next: ref }`)
+    write_file("marked", `marker -1 record A = 1 { x: u32, y: u32, next: ref }`)
+    write_file("odd", `packed record A = 1 { skip: u8[7], next: ref<A>, last: u8 }`)
+    write_file("in", words([1, 0xa9c3_0000]))
+    expect run_command("widen long in ones")
+      == CommandResult { stdout: "converted 1 record, from 8 bytes to 16\n" }
+
+    stray = "which isn't the address of a record or a field"
+    hint = "(if the program means -1, write marker -1)"
+    expect run_command("widen plain ones wide")
+      == failure(1, "record 1 at byte 0: A.next is 0xffffffff, {stray} {hint}")
+    expect run_command("widen marked ones wide")
+      == CommandResult { stdout: "converted 1 record, from 16 bytes to 24\n" }
+    expect run_command("narrow plain wide back")
+      == failure(1, "record 1 at byte 0: A.next is 0xffffffffffffffff, {stray} {hint}")
+    expect run_command("widen odd ones out") == failure(
+      1,
+      "record 1 at byte 0: A.next is 0xffffffa9, which isn't the address of any A "
+        + "(if the program means -87, write marker -87)",
+    )
+  })
+}
+
 test "an empty snapshot stays empty" with scenarios {
   with_tool(() => {
     write_file("empty", "")
