@@ -278,6 +278,37 @@ test convert_words {
   :narrow, [101, 1004, 116], "a: ref[3]", [1, 101, 1004, 116] => "1 101 1004 116"
 }
 
+// A 32-bit file holds only the low bits of `number`.
+fn check_hint(from: Width, number: Int) {
+  meant = if from is :narrow { Int(i32.wrap(number)) } else { number }
+  field = each("a: ref", "a: ref<A>")
+  hint = convert_words(from, [], field, [1, number]).cut('(').1
+  if not -4096 <= meant <= -1 {
+    expect hint is none
+    return
+  }
+
+  // Following the hint gives an output that holds the same signed number.
+  expect hint == "if the program means {meant}, write marker {meant})"
+  expect convert_words(from, [meant], field, [1, number])
+    == "1 {plain.unsigned(meant, from.other())}"
+}
+
+test "only a small negative reference gets a hint, and its marker keeps the meaning" (
+  from: Width,
+  high: i32,
+  low: i16,
+) {
+  check_hint(from, (each(0, Int(high)) << 32) +% Int(low))
+}
+
+test "the hints stop at -4096 and at -1, and go by all of a reference's bits" {
+  check_hint(
+    each(Width.all),
+    each(-4097, -4096, -1, 1, 0xffff_f000, 0xffff_ffff, -0x1_0000_0001, Int.max_value()),
+  )
+}
+
 test "a marker may be the address of a field that doesn't move" {
   schema = parser.parse(`marker 4 record A = 1 { a: u32, b: ref }`)
   expect convert(schema, :narrow, plain.words([1, 7, 4])) == :converted(plain.words([1, 7, 4, 0]))

@@ -235,7 +235,15 @@ fn convert_reference(leaf: Leaf, value: i128, meanings: Meanings) -> i128 {
   }
 
   wanted = if leaf.points_to is some(name) { "any {name}" } else { "a record or a field" }
-  kept = marker else fail Unconvertible { reason: "{shown}, which isn't the address of {wanted}" }
+  signed = value - (i128(1) << (8 * leaf.size))
+  hint = if signed >= -4096 {
+    " (if the program means {signed}, write marker {signed})"
+  } else {
+    ""
+  }
+
+  kept = marker
+    else fail Unconvertible { reason: "{shown}, which isn't the address of {wanted}{hint}" }
   if meanings.arrivals.get(kept) is some(found) and leaf.may_reach(found) {
     fail Unconvertible { reason: "{shown}, a marker that would also be an address in the output" }
   }
