@@ -1,9 +1,7 @@
 # Notes
 
 ## Open questions
-- What should happen where a marker is also a real address? The ticket doesn't say. Keeping such a
-  value could cut a reference off from its field, and relocating it could lose a marker. So the file
-  is refused (rule 12), and only if one of its references is affected.
+None.
 
 ## Rules that must always hold
 1. Every reference reaches the same record, item and field afterward, and null stays null. A file
@@ -42,6 +40,7 @@
   So is one that has more or fewer bytes than its size says, as a file of procfs does.
 - A reference into padding, into the middle of a number or outside the file is refused, unless
   it's a marker.
+- A `ref<Record>` that leads to some other field gets the same hint as one that leads to no field.
 - For rule 12, a `ref<Record>` can only be read as the address of such a record.
 - A marker line that comes before a `tag` or a layout is the mistake, and not what follows it.
 - Either both bases are 0 or neither is. When they're 0, references are offsets in the file, and

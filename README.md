@@ -138,6 +138,11 @@ A marker is a number from -2^31 to 2^32 - 1, other than 0, and no two may have t
 marker in the other width. All of its bits have to match, so with these markers a 64-bit
 `0x00000000ffffffff` or `0xffffffffdeadbeef` is still refused. Other fields aren't affected.
 
+A refusal shows a reference in hex, and copying that into a `marker` line would lose its sign. So if
+a reference leads nowhere, and is from -4096 to -1 in the input's width, the message has a hint:
+
+    widener: record 1 at byte 0: A.next is 0xffffffff, which isn't the address of a record or a field (if the program means -1, write marker -1)
+
 A marker that lies inside either file may be a real address too, and then nothing says which one a
 reference means. So a reference is refused in these three cases:
 
@@ -231,7 +236,8 @@ The lemmas are in src/proofs/.
   which problem a refusal names, whatever was guessed and whichever core finishes first.
 - Those tests have counted arrays too, and also compare them with fixed arrays of the same length.
   That no count makes a run crash or hang is tested on the extreme values of each type of count.
-- They have markers as well, some of which are real addresses in one file or both.
+- They have markers as well, some of which are real addresses in one file or both. Following a
+  refusal's hint is tested on random values.
 - The parser is tested on examples and on random line ends. Refusing a type or a file that's too
   large is tested on examples. Only the parser's rule that both bases are 0 or neither is keeps a
   reference from becoming null, and only the parser keeps two markers from having the same 32 bits,

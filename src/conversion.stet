@@ -331,6 +331,6 @@ fn Conversion.reference_problem(self, path: Text, field: Field, value: u64) -> P
     some(_) if is_marker => :marker_is_address(path, value)
     some(moved) => :address_becomes_marker(path, value, moved)
     none if is_marker => :marker_becomes_address(path, value)
-    none => :stray_reference(path, value, field.points_to)
+    none => :stray_reference(path, value, @plan.source.width, field.points_to)
   }
 }

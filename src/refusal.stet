@@ -11,7 +11,7 @@ pub type Problem =
   | negative_count(field: Text, value: i128)
   | no_address(Width)
   | misfit(field: Text, value: i128, scalar: Scalar)
-  | stray_reference(field: Text, address: u64, wanted: Text?)
+  | stray_reference(field: Text, address: u64, width: Width, wanted: Text?)
   | marker_is_address(field: Text, marker: u64)
   | marker_becomes_address(field: Text, marker: u64)
   | address_becomes_marker(field: Text, address: u64, marker: u64)
@@ -28,9 +28,9 @@ fn describe(problem: Problem) -> Text {
     :no_address(width) => "it doesn't fit in the {width.bits}-bit address space"
     :misfit(field, value, scalar) =>
       "{field} is {value}, which doesn't fit in a 32-bit {scalar.name}"
-    :stray_reference(field, address, wanted) => {
+    :stray_reference(field, address, width, wanted) => {
       target = if wanted is some(name) { "any {name}" } else { "a record or a field" }
-      "{field} is 0x{address.hex(0)}, which isn't the address of {target}"
+      "{field} is 0x{address.hex(0)}, which isn't the address of {target}{hint(address, width)}"
     }
     :marker_is_address(field, marker) =>
       "{field} is 0x{marker.hex(0)}, which is both a marker and an address"
@@ -39,4 +39,11 @@ fn describe(problem: Problem) -> Text {
     :address_becomes_marker(field, address, marker) =>
       "{field} is 0x{address.hex(0)}, an address that would become the marker 0x{marker.hex(0)}"
   }
+}
+
+// A small negative number is likely to be a marker. Its hex would name another one, which isn't
+// sign-extended.
+fn hint(address: u64, width: Width) -> Text {
+  signed = if width is :narrow { Int(i32.wrap(address)) } else { Int.wrap(address) }
+  if -4096 <= signed <= -1 { " (if the program means {signed}, write marker {signed})" } else { "" }
 }
