@@ -47,7 +47,10 @@ each begins with a tag that gives its type. A reference is 0 for null, one of th
 or else the address of a record, a field or an array's item: the layout's base, plus an offset in
 the file. All records are aligned alike, and there are no unions or bit fields.
 
-**Warning: four limits can give wrong output with no refusal.**
+**Warning: five limits can give wrong output with no refusal.**
+- **A copy that stopped early** converts as if it were whole, if it ends between two records and no
+  reference leads into the lost part. Nothing in the file can show this, so check the input's size
+  against the original's before you convert it.
 - **A big-endian file** isn't supported, and isn't always noticed. With one-byte tags and no
   references, it's converted as if it were little-endian, and its longs come out wrong.
 - **A pointer just past an array** can't be told from a pointer to what follows. An address belongs

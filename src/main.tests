@@ -341,6 +341,16 @@ test "a refusal of a small negative reference names the marker that would keep i
   })
 }
 
+test "a copy that stopped between two records is converted, and its size is shown" with scenarios {
+  with_tool(() => {
+    write_file("s", `record A = 1 { prev: ref, a: long, b: long }`)
+    whole = List.filled_by(1000, i => words([1, u32(16 * max(i - 1, 0)), 5, 6])).join([])
+    write_file("in", whole[..4096])
+    expect run_command("widen s in out")
+      == CommandResult { stdout: "converted 256 records, from 4096 bytes to 8192\n" }
+  })
+}
+
 test "an empty snapshot stays empty" with scenarios {
   with_tool(() => {
     write_file("empty", "")
