@@ -26,11 +26,11 @@ A draft may be partial, so `widen` and `narrow` exit with 2 for an input or a sc
 begins with `.` and ends with `.saving~`, or that leads by links to such a file.
 
 The output can't be the input or the schema. If it is at the start, the exit code is 2. If either is
-renamed or linked to the output's name during the run, it's left as it is, the draft is removed, and
-the exit code is 3. That's checked just before the draft is renamed, but the two aren't one step. So
-**a rename in that last instant can't be caught, and the file is replaced.** Likewise, a file that's
-given the draft's own hidden name just as a draft is made is removed as a leftover. Renaming either
-file to any other name does no harm.
+renamed or hard-linked to the output's name during the run, it's left as it is, the draft is
+removed, and the exit code is 3. That's checked just before the draft is renamed, but the two aren't
+one step. So **a rename in that last instant can't be caught, and the file is replaced.** Likewise,
+a file that's given the draft's own hidden name, just as a draft is made or removed, is taken for a
+draft and removed. Renaming either file to any other name does no harm.
 
 A new output can be read and written by its owner. Its group and others get only the read and write
 permissions that the input gives its own, less the umask. So with a umask of 022, 600 gives 600, 640
