@@ -47,7 +47,12 @@ each begins with a tag that gives its type. A reference is 0 for null, one of th
 or else the address of a record, a field or an array's item: the layout's base, plus an offset in
 the file. All records are aligned alike, and there are no unions or bit fields.
 
-**Warning: five limits can give wrong output with no refusal.**
+**Warning: these limits can give wrong output with no refusal.**
+- **A file that's already wide** may be widened again, since it has no header that gives its width.
+- **A write that's under way** can go unnoticed, and the output then mixes old records with new
+  ones. Stop whatever writes the input before you convert it.
+- **`(size_t) -1` becomes 4294967295,** since a `ulong` keeps its value. A 64-bit program won't take
+  that for `SIZE_MAX`, and markers only apply to references.
 - **A copy that stopped early** converts as if it were whole, if it ends between two records and no
   reference leads into the lost part. Nothing in the file can show this, so check the input's size
   against the original's before you convert it.
@@ -62,6 +67,12 @@ the file. All records are aligned alike, and there are no unions or bit fields.
   counted array starts inside the struct's end padding. A Name, below, has a `sizeof` of 8 and its
   text at 6. With 2 items it takes 8 bytes here, but such a program gives it 10, padded to 12. The
   extra bytes are read as the next record, and are only refused if they don't look like one.
+
+Two more limits can stop a conversion.
+- **A pointer to the file's end** is refused, as an arena's "next free byte" would be. A marker is
+  no cure, since it wouldn't move to the new end.
+- **Hundreds of types of string** can take more memory than the file's size. With 200 of them, a
+  file of 6.6 MB took 113 MB.
 
 ## Schemas
 The parts come in this order, and only the records are required. example/shop.schema is a whole
