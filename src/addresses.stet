@@ -2,7 +2,8 @@
 import ./blocks { Block, Packing, block_size }
 import ./model { Model, byte_of, model_of, new_offset }
 import ./pages { Pages, is_in_block }
-import ./plan { Plan, Point, Shape, Slot }
+import ./pairs { Point }
+import ./plan { Plan, Shape, Slot }
 import ./runs { Runs, blocks_are_sorted, stand_for }
 import ./schema { TypeId, Width }
 import ./tiling { runs_are_sorted }

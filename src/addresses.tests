@@ -1,7 +1,7 @@
 import random
+import ./pairs { Pair, Side }
 import ./parser
 import ./plain
-import ./plan { Pair, Side }
 import ./refusal
 import ./runs { Place }
 import ./samples

@@ -1,7 +1,8 @@
 // Packs runs sixteen to a cache line. A file may have hundreds of millions of runs, and they're
 // looked up at random, so their size sets both the program's memory and its speed.
 import masks
-import ./plan { Pair, Plan, Point, ShapeId }
+import ./pairs { Pair, Point }
+import ./plan { Plan, ShapeId }
 
 part proofs/blocks
 

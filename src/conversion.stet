@@ -5,7 +5,8 @@ import ./blocks { Mark }
 import ./longs { RangeCheck, all_fit, fits }
 import ./markers { Markers, Reading }
 import ./model { Part, byte_of, model_of }
-import ./plan { Pair, Plan, Point, Shape, Slot, are_laid_out }
+import ./pairs { Pair, Point }
+import ./plan { Plan, Shape, Slot, are_laid_out }
 import ./refusal { Problem, Refusal }
 import ./runs { Piece, Runs }
 import ./schema { Field, Width }

@@ -9,7 +9,8 @@
 // arrays is followed twice: once to learn their lengths, and again with a plan that has them.
 import cores
 import ./blocks { Mark, Packer, adds_run, padded }
-import ./plan { Form, Pair, Plan, Point, Segment, ShapeId, make_record, total_size }
+import ./pairs { Pair, Point }
+import ./plan { Form, Plan, Segment, ShapeId, make_record, total_size }
 import ./records {
   Read, are_from, count_at, count_from, file_has, integer_in, record_size, segments_at,
   segments_have, type_at, type_with,

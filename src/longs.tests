@@ -1,4 +1,4 @@
-import ./plan { Pair }
+import ./pairs { Pair }
 
 test "a group passes if its own longs fit, wherever they lie in a vector" (low: u32, bit: u8) {
   scalar: Scalar = each(:long, :ulong)

@@ -1,7 +1,8 @@
 // Tells a marker from an address, and finds the references that could be taken for either.
 import ./addresses { Wanted }
 import ./model { Model, model_of, new_offset, unsigned }
-import ./plan { Pair, Plan, Point, Side }
+import ./pairs { Pair, Point, Side }
+import ./plan { Plan }
 import ./runs { Place, Runs, is_field }
 import ./schema { TypeId, marker_bits }
 import ./tiling { counted_is_multiple, item_is_inside, runs_are_sorted }

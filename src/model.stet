@@ -1,7 +1,8 @@
 // The plain conversion that the fast one is proved to match. This is only for proofs.
 import ./blocks { Mark }
 import ./longs { fits, is_long }
-import ./plan { Plan, Point, Shape, Slot }
+import ./pairs { Point }
+import ./plan { Plan, Shape, Slot }
 import ./schema { Marker, TypeId, Width }
 import ./shuffle { extended_byte }
 import ./tiling { Tiling, item_at_is_the_one }

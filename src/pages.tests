@@ -1,5 +1,5 @@
 import random
-import ./plan { Pair }
+import ./pairs { Pair }
 
 test "every offset leads to its own block, however the blocks are spread" (seed: u32) {
   var rng = random.new(seed)

@@ -1,7 +1,8 @@
 // What a snapshot holds, if its tags and counts are followed one at a time. This is only for
 // proofs.
 import ./blocks { Mark }
-import ./plan { Form, Plan, Point, Segment, Shape, total_size }
+import ./pairs { Point }
+import ./plan { Form, Plan, Segment, Shape, total_size }
 import ./schema { TypeId }
 import ./tiling { is_among }
 

@@ -1,7 +1,8 @@
 // A snapshot's runs of like items, and where each starts in both files. That's all that's needed to
 // convert any part of the file by itself.
 import ./blocks { Block, Mark, Packer, Packing, Run, block_size, padded }
-import ./plan { Pair, Plan, Point, Shape, Side, Slot, shape_size }
+import ./pairs { Pair, Point, Side }
+import ./plan { Plan, Shape, Slot, shape_size }
 import ./records { Read }
 import ./schema { TypeId, Width }
 import ./tiling {

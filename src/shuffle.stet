@@ -3,7 +3,8 @@
 // One shuffle spreads a window of the source over a vector of the target, or gathers it when
 // narrowing. The same shuffle copies each long's top byte into its new upper half, where a compare
 // turns it into the sign extension, and a mask clears the padding.
-import ./plan { Pair, Slot, are_in_order }
+import ./pairs { Pair }
+import ./plan { Slot, are_in_order }
 import ./schema { Scalar, Width }
 
 part proofs/shuffle

@@ -4,7 +4,8 @@ import io
 import ./conversion { Conversion, Workspace }
 import ./draft { Draft }
 import ./finder { Unplanned }
-import ./plan { Pair, Plan }
+import ./pairs { Pair }
+import ./plan { Plan }
 import ./refusal { Refusal }
 import ./runs { Piece, Runs }
 

@@ -1,6 +1,7 @@
 // What a list of runs means: the items that it stands for. This is only for proofs.
 import ./blocks { Mark, adds_run, padded }
-import ./plan { Pair, Point, Shape, shape_size }
+import ./pairs { Pair, Point }
+import ./plan { Shape, shape_size }
 
 part proofs/tiling
 
