@@ -3,9 +3,10 @@ import ./blocks { Block, Packing, block_size }
 import ./model { Model, byte_of, model_of, new_offset }
 import ./pages { Pages, is_in_block }
 import ./pairs { Point }
-import ./plan { Plan, Shape, Slot }
+import ./plan { Plan }
 import ./runs { Runs, blocks_are_sorted, stand_for }
 import ./schema { TypeId, Width }
+import ./shapes { Shape, Slot }
 import ./tiling { runs_are_sorted }
 
 part proofs/addresses

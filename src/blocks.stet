@@ -2,7 +2,8 @@
 // looked up at random, so their size sets both the program's memory and its speed.
 import masks
 import ./pairs { Pair, Point }
-import ./plan { Plan, ShapeId }
+import ./plan { Plan }
+import ./shapes { ShapeId }
 
 part proofs/blocks
 

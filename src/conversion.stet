@@ -6,10 +6,11 @@ import ./longs { RangeCheck, all_fit, fits }
 import ./markers { Markers, Reading }
 import ./model { Part, byte_of, model_of }
 import ./pairs { Pair, Point }
-import ./plan { Plan, Shape, Slot, are_laid_out }
+import ./plan { Plan }
 import ./refusal { Problem, Refusal }
 import ./runs { Piece, Runs }
 import ./schema { Field, Width }
+import ./shapes { Shape, Slot, are_laid_out }
 import ./shuffle { Shuffle, is_shuffled, vector_size }
 import ./tiling { boundaries_are_items_apart, counted_is_multiple, is_multiple, multiples_add }
 

@@ -10,7 +10,7 @@
 import cores
 import ./blocks { Mark, Packer, adds_run, padded }
 import ./pairs { Pair, Point }
-import ./plan { Form, Plan, Segment, ShapeId, make_record, total_size }
+import ./plan { Plan }
 import ./records {
   Read, are_from, count_at, count_from, file_has, integer_in, record_size, segments_at,
   segments_have, type_at, type_with,
@@ -18,6 +18,8 @@ import ./records {
 import ./refusal { Problem, Refusal }
 import ./runs { Runs }
 import ./schema { TypeId }
+import ./segments { Form, Segment, make_record, total_size }
+import ./shapes { ShapeId }
 import ./tiling { Tiling, adding_a_run, appending_runs, is_among, is_multiple, multiples_add }
 
 part proofs/finder

@@ -1,7 +1,7 @@
 // Checks that longs and ulongs fit in 32 bits, so that they can be narrowed.
 import masks
-import ./plan { Slot, are_in_order }
 import ./schema { Scalar }
+import ./shapes { Slot, are_in_order }
 import ./shuffle { vector_size }
 
 part proofs/longs

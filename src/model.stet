@@ -2,8 +2,9 @@
 import ./blocks { Mark }
 import ./longs { fits, is_long }
 import ./pairs { Point }
-import ./plan { Plan, Shape, Slot }
+import ./plan { Plan }
 import ./schema { Marker, TypeId, Width }
+import ./shapes { Shape, Slot }
 import ./shuffle { extended_byte }
 import ./tiling { Tiling, item_at_is_the_one }
 

@@ -7,70 +7,10 @@
 // A record that ends in a counted array is flattened for each length that the file has. There are
 // few of those, since it takes over 4 GB to hold arrays of 100,000 different lengths.
 import ./layout { Layout }
-import ./pairs { Pair, Point }
-import ./schema { Field, Scalar, Schema, TypeId, Width }
-
-pub data Slot { scalar: Scalar, offset: Pair, points_to: TypeId? = none }
-
-pub fn Slot.size(self, from: Width) -> Pair {
-  Pair { source: @scalar.size(from), target: @scalar.size(from.other()) }
-}
-
-fn Slot.moved(self, distance: Pair) -> Slot { Slot { ..self, offset: @offset.plus(distance) } }
-
-pub fn Slot.ends_by(self, from: Width, limit: Pair) -> Bool {
-  @offset.source + @size(from).source <= limit.source
-    and @offset.target + @size(from).target <= limit.target
-}
-
-pub spec fn Slot.covers(self, from: Width, target_at: Int) -> Bool {
-  @offset.target <= target_at < @offset.target + @size(from).target
-}
-
-// In both files, each slot ends before the later ones start.
-pub spec fn are_in_order(slots: [Slot], from: Width) -> Bool {
-  every j in 0..slots.size {
-    every i in 0..j { slots[i].ends_by(from, slots[j].offset) }
-  }
-}
-
-pub spec fn are_laid_out(slots: [Slot], from: Width, size: Pair) -> Bool {
-  are_in_order(slots, from) and every slot in slots { slot.ends_by(from, size) }
-}
-
-// `starts` is the record type that begins with this shape, if there is one.
-pub data Shape { size: Pair, slots: List<Slot>, starts: TypeId? = none }
-
-// The slots are in order, and the first is at the shape's start in both files.
-pub spec fn Shape.is_sound(self, from: Width) -> Bool {
-  @slots.size > 0
-    and @slots[0].offset == Pair {}
-    and are_laid_out(@slots, from, @size)
-    and @size.source > 0
-    and @size.target > 0
-}
-
-fn Shape.check(self, from: Width) -> Bool {
-  claim if result { @is_sound(from) }
-
-  for i, slot in @slots {
-    invariant i == 0 or are_laid_out(@slots[..i], from, @slots.get(i)?.offset else @size)
-
-    if not slot.ends_by(from, @slots.get(i + 1)?.offset else @size) { return false }
-  }
-
-  @slots.first() is some(first) and first.offset == Pair {}
-}
-
-// A position in `Plan.shapes`.
-pub type ShapeId = Size
-
-pub data Segment { shape: ShapeId, count: Size }
-
-// A record type that ends in a counted array, and a length of that array.
-pub data Form { id: TypeId, items: Size }
-
-pub data FlatRecord { size: Pair, segments: List<Segment> }
+import ./pairs { Pair }
+import ./schema { Field, Schema, TypeId, Width }
+import ./segments { FlatRecord, Form, Segment, check_record, make_record }
+import ./shapes { Shape, ShapeId, Slot, add_copies }
 
 // The segments of a record with a counted array are those for no items.
 pub type Plan {
@@ -98,37 +38,6 @@ pub type Plan {
       and flat.size.target == @target.counted_size(@schema, form.id, form.items)
       and make_record(@shapes, flat.segments, flat.size)
   }
-
-// Returns the size of some segments, which lie one after another.
-pub spec fn total_size(shapes: [Shape], segments: [Segment]) -> Point {
-  last = segments.last() else return Point {}
-  total_size(shapes, segments[..segments.size - 1])
-    .after(last.count, shape_size(shapes, last.shape))
-}
-
-pub spec fn shape_size(shapes: [Shape], shape: Int) -> Pair { shapes.get(shape)?.size else Pair {} }
-
-// Whether the segments begin with a single item, and add up to a record's size.
-pub spec fn make_record(shapes: [Shape], segments: [Segment], size: Pair) -> Bool {
-  segments.size > 0
-    and segments[0].count == 1
-    and size.source > 0
-    and total_size(shapes, segments) == size.point()
-    and every segment in segments { segment.shape < shapes.size }
-}
-
-fn check_record(shapes: [Shape], segments: [Segment], size: Pair) -> Bool {
-  claim if result { make_record(shapes, segments, size) }
-
-  var end = Pair {}
-  for i, segment in segments {
-    invariant end.point() == total_size(shapes, segments[..i])
-
-    end = end.plus(shapes[segment.shape].size.times(segment.count))
-  }
-
-  segments.first()?.count == 1 and size.source > 0 and end == size
-}
 
 // A plan that's being made.
 type Planner {
@@ -229,14 +138,6 @@ fn renumber(edit segments: [Segment], edit new_ids: Map<ShapeId, ShapeId>) {
 
 pub fn Plan.size_of(self, id: TypeId) -> Pair {
   Pair { source: @source.size_of(id), target: @target.size_of(id) }
-}
-
-// Returns none if it's larger than any file.
-pub fn Form.size_in(self, schema: Schema, source: Layout, target: Layout) -> Pair? {
-  Pair {
-    source: try source.size_with(schema, @id, @items),
-    target: try target.size_with(schema, @id, @items),
-  }
 }
 
 fn Planner.offset_of(self, id: TypeId, field: Size) -> Pair {
@@ -344,63 +245,4 @@ fn Planner.item_segments(edit self, field: Field) -> List<Segment> {
 fn Planner.add_shape(edit self, size: Pair, take slots: List<Slot>) -> Segment {
   @shapes.push(Shape { size, slots })
   Segment { shape: @shapes.size - 1, count: 1 }
-}
-
-// Adds the slots of `count` items of a shape, which lie one after another from `start`.
-pub fn add_copies(edit slots: List<Slot>, shape: Shape, start: Pair, count: Size) {
-  for slot in shape.repeated(count) { slots.push(slot.moved(start)) }
-}
-
-// Whether `later` is this slot in the item that has `earlier` items of this size before it.
-pub spec fn Slot.repeats_as(self, later: Slot, size: Pair, earlier: Int) -> Bool {
-  later.scalar == @scalar
-    and later.points_to == @points_to
-    and later.offset.source == @offset.source + earlier * size.source
-    and later.offset.target == @offset.target + earlier * size.target
-}
-
-// Whether these are the slots of `count` items of the shape, and no others.
-pub spec fn Shape.repeats_as(self, group: [Slot], count: Int) -> Bool {
-  (every item in 0..count {
-    every slot in @slots {
-      any later in group { slot.repeats_as(later, @size, item) }
-    }
-  })
-    and (every later in group {
-      any item in 0..count {
-        any slot in @slots { slot.repeats_as(later, @size, item) }
-      }
-    })
-}
-
-// Returns the slots of `count` items.
-pub fn Shape.repeated(self, count: Size) -> List<Slot> {
-  claim @repeats_as(result, count)
-  claim every from: Width {
-    if @is_sound(from) { are_laid_out(result, from, @size.times(count)) }
-  }
-
-  var group = List<Slot>(), start = Pair {}
-  for item in 0..count {
-    invariant start.source == item * @size.source and start.target == item * @size.target
-    invariant @repeats_as(group, item)
-    invariant every from: Width {
-      if @is_sound(from) { are_laid_out(group, from, start) }
-    }
-
-    spec before = group
-    for j, slot in @slots {
-      invariant group.size == before.size + j and group[..before.size] == before
-      invariant every i in 0..j { @slots[i].repeats_as(group[before.size + i], @size, item) }
-      invariant every i in before.size..group.size {
-        @slots[i - before.size].repeats_as(group[i], @size, item)
-      }
-
-      group.push(slot.moved(start))
-    }
-
-    start = start.plus(@size)
-  }
-
-  group
 }

@@ -2,8 +2,10 @@
 // proofs.
 import ./blocks { Mark }
 import ./pairs { Point }
-import ./plan { Form, Plan, Segment, Shape, total_size }
+import ./plan { Plan }
 import ./schema { TypeId }
+import ./segments { Form, Segment, total_size }
+import ./shapes { Shape }
 import ./tiling { is_among }
 
 // Whether some segments that start at 0 have an item.

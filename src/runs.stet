@@ -2,9 +2,11 @@
 // convert any part of the file by itself.
 import ./blocks { Block, Mark, Packer, Packing, Run, block_size, padded }
 import ./pairs { Pair, Point, Side }
-import ./plan { Plan, Shape, Slot, shape_size }
+import ./plan { Plan }
 import ./records { Read }
 import ./schema { TypeId, Width }
+import ./segments { shape_size }
+import ./shapes { Shape, Slot }
 import ./tiling {
   Tiling, counted_is_multiple, item_at_is_the_one, item_is_inside, items_never_overlap,
   padding_changes_nothing, runs_are_sorted,

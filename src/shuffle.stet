@@ -4,7 +4,7 @@
 // narrowing. The same shuffle copies each long's top byte into its new upper half, where a compare
 // turns it into the sign extension, and a mask clears the padding.
 import ./pairs { Pair }
-import ./plan { Slot, are_in_order }
+import ./shapes { Slot, are_in_order }
 import ./schema { Scalar, Width }
 
 part proofs/shuffle

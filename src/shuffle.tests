@@ -1,7 +1,8 @@
 import random
 import ./parser
-import ./plan { Plan, Shape }
+import ./plan { Plan }
 import ./samples
+import ./shapes { Shape }
 
 fn shuffle_of(shape: Shape, from: Width, count: Size) -> Shuffle {
   proved require shape.is_sound(from)

@@ -1,7 +1,8 @@
 // What a list of runs means: the items that it stands for. This is only for proofs.
 import ./blocks { Mark, adds_run, padded }
 import ./pairs { Pair, Point }
-import ./plan { Shape, shape_size }
+import ./segments { shape_size }
+import ./shapes { Shape }
 
 part proofs/tiling
 
