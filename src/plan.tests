@@ -2,6 +2,7 @@ import random
 import ./parser
 import ./plain
 import ./samples
+import ./shapes { Slot, add_copies }
 
 fn expect_plain(
   plan: Plan,

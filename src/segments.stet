@@ -12,6 +12,11 @@ pub data Form { id: TypeId, items: Size }
 
 pub data FlatRecord { size: Pair, segments: List<Segment> }
 
+// A counted array has no items here.
+pub fn type_size(id: TypeId, source: Layout, target: Layout) -> Pair {
+  Pair { source: source.size_of(id), target: target.size_of(id) }
+}
+
 // Returns none if it's larger than any file.
 pub fn Form.size_in(self, schema: Schema, source: Layout, target: Layout) -> Pair? {
   Pair {
