@@ -65,7 +65,7 @@ test "every byte of a file maps to its own field, or to nothing" (seed: u32, fro
   for side in Side.all {
     by_offset = Map.of(places, place => (place.offset.on(side), place))
     for offset in 0..=found.size().on(side) {
-      expect found.field_at(plan, side, offset) == by_offset.get(offset)
+      expect found.place_at(plan, side, offset) == by_offset.get(offset)
     }
   }
 }

@@ -315,7 +315,7 @@ inline fn load(bytes: [u8], at: Size, width: Width) -> u64 {
 // Explains what's wrong with the field at an offset in the source. `value` starts with its bytes.
 fn Conversion.refusal(self, offset: Size, value: [u8]) -> Refusal {
   record = @runs.record_at(@plan, offset)
-  (path, field) = @plan.source.field_at(@plan.schema, record.id, offset - record.offset)
+  (path, field) = @plan.source.path_to(@plan.schema, record.id, offset - record.offset)
   bits = load(value, 0, @plan.source.width)
   problem: Problem = match field.element {
     :scalar(:ref) => @reference_problem(path, field, bits)

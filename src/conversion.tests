@@ -6,10 +6,10 @@ import ./samples
 import ./schema { Scalar, Schema }
 
 // Small sizes put the edges of segments, regions and pieces inside small files.
-data Sizes { flat: Size = 4096, piece: Size = 1 << 20, region: Size = 1 << 20, lead: Size = 0 }
+data TestSizes { flat: Size = 4096, piece: Size = 1 << 20, region: Size = 1 << 20, lead: Size = 0 }
 
-fn convert(schema: Schema, from: Width, input: [u8], sizes: Sizes = Sizes {}) -> Outcome {
-  finding = finder.Sizes { region: sizes.region, chunk: 64, lead: sizes.lead }
+fn convert(schema: Schema, from: Width, input: [u8], sizes: TestSizes = TestSizes {}) -> Outcome {
+  finding = finder.SearchSizes { region: sizes.region, chunk: 64, lead: sizes.lead }
   var output = List<u8>(), space = Workspace()
   {
     plan = samples.fitted(Plan(schema, from, sizes.flat), input, finding)
@@ -34,8 +34,8 @@ fn convert(schema: Schema, from: Width, input: [u8], sizes: Sizes = Sizes {}) ->
   :converted(concat([output, space.output()]))
 }
 
-fn any_sizes(edit rng: random.Rng) -> Sizes {
-  Sizes {
+fn any_sizes(edit rng: random.Rng) -> TestSizes {
+  TestSizes {
     flat: [0, 24, 100, 4096][rng.below(4)],
     piece: [1, 50, 700, 1 << 20][rng.below(4)],
     region: [7, 64, 500, 1 << 20][rng.below(4)],
@@ -45,7 +45,7 @@ fn any_sizes(edit rng: random.Rng) -> Sizes {
 
 test "both directions give what a C compiler does" {
   shop = parser.parse(shop_schema)
-  sizes = Sizes { flat: each(0, 16, 4096), piece: each(1, 100, 1000) }
+  sizes = TestSizes { flat: each(0, 16, 4096), piece: each(1, 100, 1000) }
   expect convert(shop, :narrow, shop_32, sizes) == :converted(shop_64)
   expect convert(shop, :wide, shop_64, sizes) == :converted(shop_32)
   expect convert(shop, :narrow, [], sizes) == :converted([])
@@ -189,7 +189,7 @@ test "a count is found however far it is from the tag, and wherever the file end
   schema = parser.parse(`tag u8 packed record A = 0 { a: u8[70], n: i16, b: u8[9], c: long[n] }`)
   var input = List.filled(82 + 82 + 2 * from.long_size, u8(0))
   plain.write_number(edit input, 82 + 71, 2, each(2, -2))
-  sizes = Sizes { region: each(7, 1 << 20), lead: 100 }
+  sizes = TestSizes { region: each(7, 1 << 20), lead: 100 }
   for size in 0..=input.size {
     expect convert(schema, from, input[..size], sizes) == plain.convert(schema, from, input[..size])
   }

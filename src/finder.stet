@@ -27,8 +27,8 @@ part proofs/finder
 const max_tag_size = 4
 const tag_table_bits = 10
 
-// How the work is divided, in bytes.
-pub data Sizes {
+// How the first pass is divided, in bytes.
+pub data SearchSizes {
   region: Size = 2 * 1024 * 1024,
   chunk: Size = 128 * 1024,  // How much is read at once.
   lead: Size = 4096,         // A guess looks this far to each side of its region's start.
@@ -47,7 +47,7 @@ data Counter { offset: Size, size: Size, is_signed: Bool, added: Size }
 type Finder {
   plan: read Plan,
   file_size: Size,
-  sizes: Sizes,
+  sizes: SearchSizes,
   tag_size: Size,
   tag_mask: u32,
   max_size: Pair,  // No record may end beyond this.
@@ -88,7 +88,7 @@ fn Joined.has_passed(self, offset: Int) -> Bool { offset <= @end }
 pub fn find<E: Copy>(
   plan: Plan,
   file_size: Size,
-  sizes: Sizes,
+  sizes: SearchSizes,
   read: concurrent fn(Size, edit [u8]) fails E,
 ) -> Runs {
   claim if succeeds {
@@ -146,7 +146,7 @@ fn Finder.find_all<E: Copy>(
   }
 }
 
-fn Finder.new(plan: Plan, file_size: Size, sizes: Sizes) -> Finder {
+fn Finder.new(plan: Plan, file_size: Size, sizes: SearchSizes) -> Finder {
   claim identical(result.plan, plan)
 
   var types = Map<u32, RecordType>()
@@ -544,7 +544,7 @@ fn Finder.beyond_the_end(self, stretch: Stretch, size: Size) -> Refusal {
 // Explains a count that gives no length.
 fn Finder.bad_count(self, id: TypeId, count: i128) -> Problem {
   if count >= 0 { return :cut_short }
-  (path, _) = @plan.source.field_at(@plan.schema, id, @counter(id).offset)
+  (path, _) = @plan.source.path_to(@plan.schema, id, @counter(id).offset)
   :negative_count(path, count)
 }
 

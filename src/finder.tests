@@ -8,7 +8,7 @@ const two_types = `tag u8 record A = 1 { a: ref } record B = 2 {}`
 test "like records make one run, however the file is read" {
   plan = Plan(parser.parse(two_types), :narrow)
   a: List<u8> = [1, 0, 0, 0, 0, 0, 0, 0]
-  runs = runs_of(plan, concat([a, a, a, [2, 0, 0, 0], a]), Sizes { chunk: each(4..40) })
+  runs = runs_of(plan, concat([a, a, a, [2, 0, 0, 0], a]), SearchSizes { chunk: each(4..40) })
   expect runs.records == 5
   expect samples.listed(runs).map(run => (Int(run.start.source), Int(run.start.target)))
     == [(0, 0), (24, 48), (28, 56), (36, 72)]
@@ -31,7 +31,7 @@ test "an unknown tag or a file that's cut short is refused" {
 test "records may reach the last address, and no further" (from: Width) {
   text = `tag u8 layout 32 { base 0xffff_fffe } layout 64 { base 8 } record A = 1 {}`
   plan = Plan(parser.parse(text), from)
-  sizes = Sizes { region: each(1, 2, 100) }
+  sizes = SearchSizes { region: each(1, 2, 100) }
   expect runs_of(plan, [1, 1], sizes).records == 2
   expect runs_of(plan, [u8(1), 1, 1, 1, 1, 0][..each(3, 6)], sizes) fails Refusal {
     record: 3,
@@ -47,7 +47,7 @@ test "a guess passes over a field that looks like a tag" {
     for word in [u32(1), 9, 2, 9] { input.put_le32(word) }
   }
 
-  finder = Finder(plan, input.size, Sizes { lead: 40 })
+  finder = Finder(plan, input.size, SearchSizes { lead: 40 })
   region = each(1..=144)
   expect finder.likely_start(
     region,
@@ -59,7 +59,7 @@ test "a file that misleads every guess has the same runs" {
   plan = Plan(parser.parse(`record A = 1 { a: long[2] }`), :narrow)
   var input = List<u8>()
   for _ in 0..300 { input.put_le32(1) }
-  runs = runs_of(plan, input, Sizes { region: each(4, 40, 100), lead: each(0, 8, 16) })
+  runs = runs_of(plan, input, SearchSizes { region: each(4, 40, 100), lead: each(0, 8, 16) })
   expect runs.records == 100 and runs.size() == Pair { source: 1200, target: 2400 }
   expect samples.listed(runs).all(run => run.start.source % 12 == 0)
 }
@@ -75,7 +75,7 @@ test "a tag is found even if others share its hash" {
 test "each length that the plan lacks is reported once, and none that only a guess met" {
   plan = Plan(parser.parse(`tag u8 record A = 1 { n: u8, a: u8[n] }`), :narrow)
   input: List<u8> = [1, 3, 1, 1, 1, 1, 0, 1, 3, 1, 1, 1, 1, 2, 1, 4]
-  sizes = Sizes { region: each(1..=16), lead: each(0, 3), chunk: each(4, 64) }
+  sizes = SearchSizes { region: each(1..=16), lead: each(0, 3), chunk: each(4, 64) }
   forms = [3, 0, 2].map(items => Form { id: 0, items })
   expect runs_of(plan, input, sizes) fails Unplanned(e) and e.forms == forms
   expect runs_of(plan.with_forms(forms[..2]), input, sizes) fails Unplanned(e)
@@ -86,7 +86,7 @@ test "each length that the plan lacks is reported once, and none that only a gue
 test "a guess follows the counts, and passes over one that can't be right" {
   plan = Plan(parser.parse(`record A = 1 { n: i32, a: u32[n] }`), :narrow)
   input = List.filled(10, plain.words([1, 4, 1, 0xffff_ffff, 1, 9999])).join([])
-  finder = Finder(plan, input.size, Sizes { lead: 48 })
+  finder = Finder(plan, input.size, SearchSizes { lead: 48 })
   region = each(1..=216)
   expect finder.likely_start(
     region,
@@ -101,7 +101,7 @@ test "a count may make a record too large for any 64-bit file" {
   expect find(
     Plan(parser.parse(text), :narrow),
     8 + Int(count),
-    Sizes { region: 1 << 32 },
+    SearchSizes { region: 1 << 32 },
     (_, edit buffer) => buffer[..8].copy_from(head),
   ) fails Refusal { record: 1, problem: :no_address(:wide), .. }
 }
@@ -112,7 +112,7 @@ test "the first pass doesn't read far into a long array" {
   runs = find(
     plan.with_forms([Form { id: 0, items: count }]),
     8 + count,
-    Sizes { region, lead: 16 },
+    SearchSizes { region, lead: 16 },
     (at, edit buffer) => {
       expect at < count / 2 or at > count - region
       buffer.fill(0)

@@ -372,8 +372,9 @@ pub fn Layout.max_file_size(self) -> Size {
   Size(min(above_base, i128(address_space(@width))))
 }
 
-// Returns the scalar field at an offset in a type, and its path, such as Order.lines[1].cents.
-pub fn Layout.field_at(self, schema: Schema, outer: TypeId, offset: Size) -> (Text, Field) {
+// Returns the path to the scalar at an offset in a type, such as Order.lines[1].cents, and the
+// field that declares it.
+pub fn Layout.path_to(self, schema: Schema, outer: TypeId, offset: Size) -> (Text, Field) {
   var path = copy schema.types[outer].name, id = outer, rest = offset
   loop {
     position = @types[id].offsets.partition_point(start => start <= rest) - 1

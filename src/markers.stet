@@ -12,8 +12,8 @@ part proofs/markers
 // What a reference holds in each file.
 data Values { source: u64, target: u64 }
 
-// `starts` is the record type whose tag the field is, if there is one.
-data Field { address: Values, starts: TypeId? }
+// A field that a reference could lead to. If it's a record's tag, `starts` is that record's type.
+data Pointee { address: Values, starts: TypeId? }
 
 // A reference that holds `value` is ambiguous if it's allowed to lead to a field like this one.
 data Clash { value: u64, starts: TypeId? }
@@ -54,12 +54,12 @@ fn clashes_with(marker: Values, plan: Plan, runs: Runs) -> List<Clash> {
   }
 
   var clashes = List<Clash>()
-  if field_with(marker.source, :source, plan, runs) is some(field) and field.address != marker {
+  if pointee_at(marker.source, :source, plan, runs) is some(field) and field.address != marker {
     clashes.push(Clash { value: marker.source, starts: field.starts })
   }
 
   // In the output, the marker couldn't be told from a reference to this field.
-  if field_with(marker.target, :target, plan, runs) is some(field) and field.address != marker {
+  if pointee_at(marker.target, :target, plan, runs) is some(field) and field.address != marker {
     clashes.push(Clash { value: marker.source, starts: field.starts })
     clashes.push(Clash { value: field.address.source, starts: field.starts })
   }
@@ -68,18 +68,18 @@ fn clashes_with(marker: Values, plan: Plan, runs: Runs) -> List<Clash> {
 }
 
 // Returns the field that has an address in one of the files.
-fn field_with(address: u64, side: Side, plan: Plan, runs: Runs) -> Field? {
+fn pointee_at(address: u64, side: Side, plan: Plan, runs: Runs) -> Pointee? {
   proved require runs.tiling.shapes == plan.shapes
 
   spec model = model_of(plan, runs.tiling)
-  claim if address != 0 { is_field_with(result, address, side, model) }
+  claim if address != 0 { is_pointee_at(result, address, side, model) }
 
   proof addresses_are_places(model)
   base = if side is :source { plan.source.base } else { plan.target.base }
-  place = try runs.field_at(plan, side, try Size.of(i128(address) - i128(base)))
+  place = try runs.place_at(plan, side, try Size.of(i128(address) - i128(base)))
   if plan.source.base == 0 and place.offset.source == 0 { return none }  // That address is null.
 
-  Field {
+  Pointee {
     address: Values {
       source: plan.source.base + u64(place.offset.source),
       target: plan.target.base + u64(place.offset.target),

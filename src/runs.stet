@@ -160,7 +160,7 @@ pub spec fn is_field(tiling: Tiling, place: Place) -> Bool {
 }
 
 // Returns the field that starts at an offset in one of the files.
-pub fn Runs.field_at(self, plan: Plan, side: Side, offset: Size) -> Place? {
+pub fn Runs.place_at(self, plan: Plan, side: Side, offset: Size) -> Place? {
   proved require @tiling.shapes == plan.shapes
   claim every place: Place {
     (result == place) == (is_field(@tiling, place) and place.offset.on(side) == offset)

@@ -37,7 +37,8 @@ test "an output that fills the 64-bit address space is cut into pieces" {
   text =
     `layout 64 { align long 0x8000_0000 } struct S { a: long } record A = 0 { a: S[0x1ff_ffff] }`
   plan = Plan(parser.parse(text), :narrow)
-  runs = finder.find(plan, 1 << 27, finder.Sizes { region: 1 << 27 }, (_, edit all) => all.fill(0))
+  runs =
+    finder.find(plan, 1 << 27, finder.SearchSizes { region: 1 << 27 }, (_, edit all) => all.fill(0))
   expect runs.cut(plan, runs.whole(), 3 << 54).map(piece => Int(piece.end.target))
     == [3 << 54, 1 << 56]
 }

@@ -3,7 +3,7 @@ import random { Rng }
 import ./parser
 import ./plain
 import ./blocks { Run }
-import ./finder
+import ./finder { SearchSizes, Unplanned }
 import ./plan { Plan }
 import ./runs { Runs }
 import ./schema { Marker, Scalar, Schema, Width }
@@ -176,7 +176,7 @@ fn any_u32(edit rng: Rng) -> Int {
   one_of(edit rng, [0, (1 << 31) - 1, 1 << 31, (1 << 32) - 1, drawn, drawn, drawn])
 }
 
-pub fn runs_of(plan: Plan, bytes: [u8], sizes: finder.Sizes = finder.Sizes { chunk: 64 }) -> Runs {
+pub fn runs_of(plan: Plan, bytes: [u8], sizes: SearchSizes = SearchSizes { chunk: 64 }) -> Runs {
   finder.find(
     plan,
     bytes.size,
@@ -186,8 +186,8 @@ pub fn runs_of(plan: Plan, bytes: [u8], sizes: finder.Sizes = finder.Sizes { chu
 }
 
 // Returns a plan that has the forms of a snapshot's records.
-pub fn fitted(plan: Plan, bytes: [u8], sizes: finder.Sizes = finder.Sizes { chunk: 64 }) -> Plan {
-  _ = runs_of(plan, bytes, sizes) catch finder.Unplanned(e) { return plan.with_forms(e.forms) }
+pub fn fitted(plan: Plan, bytes: [u8], sizes: SearchSizes = SearchSizes { chunk: 64 }) -> Plan {
+  _ = runs_of(plan, bytes, sizes) catch Unplanned(e) { return plan.with_forms(e.forms) }
   plan
 }
 

@@ -9,8 +9,8 @@ import ./plan { Plan }
 import ./refusal { Refusal }
 import ./runs { Piece, Runs }
 
-// How the work is divided, in bytes.
-pub data Sizes {
+// How the second pass is divided, in bytes.
+pub data WriteSizes {
   part: Size = 4 * 1024 * 1024,   // A core takes this much at a time.
   piece: Size = 96 * 1024,        // It reads and converts this much, which stays in its cache.
   write: Size = 160 * 1024,       // It writes once it has this much, if no other core is writing.
@@ -38,7 +38,7 @@ pub fn convert(
   plan: Plan,
   input: Path,
   output: Path,
-  sizes: Sizes = Sizes {},
+  sizes: WriteSizes = WriteSizes {},
   schema_file: read io.File? = none,
 ) -> Runs {
   file = io.open(input)
@@ -104,10 +104,10 @@ fn check_end(file: io.File, size: Size) {
 }
 
 fn find_runs(plan: Plan, file: io.File, size: Size) -> Runs {
-  finder.find(plan, size, finder.Sizes {}, (at, edit buffer) => fill(file, at, edit buffer))
+  finder.find(plan, size, finder.SearchSizes {}, (at, edit buffer) => fill(file, at, edit buffer))
 }
 
-fn write_anywhere(conversion: Conversion, input: io.File, output: Draft, sizes: Sizes) {
+fn write_anywhere(conversion: Conversion, input: io.File, output: Draft, sizes: WriteSizes) {
   plan = conversion.plan
   found = conversion.runs
   with Writers = WriterCount {} {
@@ -135,7 +135,7 @@ fn write_part(
   pieces: [Piece],
   input: io.File,
   output: Draft,
-  sizes: Sizes,
+  sizes: WriteSizes,
 ) {
   var space = Workspace(Pair { source: sizes.piece, target: sizes.max_write + sizes.piece })
   for i, piece in pieces {

@@ -13,7 +13,14 @@ with Fs, Disk, FileInfo, FileControl = FakeDisk.new()
 
 // This many nodes make several parts, of several pieces each.
 const nodes = 30_000
-const small = Sizes { part: 100_000, piece: 10_000, write: 8_000, max_write: 16_000, sync: 100_000 }
+
+const small = WriteSizes {
+  part: 100_000,
+  piece: 10_000,
+  write: 8_000,
+  max_write: 16_000,
+  sync: 100_000,
+}
 
 fn list_plan(from: Width) -> Plan {
   Plan(parser.parse(`record Node = 1 { value: long, opposite: ref<Node> }`), from)
@@ -62,7 +69,7 @@ test "in any order of the cores, a file has the plain version's outcome" (seed: 
   for _ in 0..min(rng.below(2) * 8, input.size) { input[rng.below(input.size)] ^= 0x40 }
   io.save("in", input)
   output = any_output()
-  sizes = Sizes { part: 500, piece: 100, write: 150, max_write: 300, sync: 700 }
+  sizes = WriteSizes { part: 500, piece: 100, write: 150, max_write: 300, sync: 700 }
 
   var outcome: plain.Outcome? = none
   simulate(only: [], () => {
@@ -85,7 +92,7 @@ test "in any order of the cores, the first bad value is the one that's named" {
   io.save("in", input)
   output = any_output()
   simulate(only: [], () => {
-    expect convert(list_plan(:wide), "in", output, Sizes {
+    expect convert(list_plan(:wide), "in", output, WriteSizes {
       part: 96,
       piece: 24,
       write: 96,
@@ -100,7 +107,7 @@ test "a core that always finds another one writing still writes all of its part"
   found = samples.runs_of(plan, input)
   file = io.open("in")
   started = draft.start("out", file)
-  sizes = Sizes { piece: 24, write: 20, max_write: 50 }
+  sizes = WriteSizes { piece: 24, write: 20, max_write: 50 }
   with Writers = WriterCount { count: 1 } {
     started.save(() => {
       pieces = found.cut(plan, found.whole(), sizes.piece)
@@ -167,7 +174,7 @@ test "with syncs along the way, a save that succeeds is whole after a power loss
 
   var is_saved = false
   simulate(() => {
-    _ = convert(list_plan(:wide), "wide", "narrow", Sizes {
+    _ = convert(list_plan(:wide), "wide", "narrow", WriteSizes {
       piece: 48,
       sync: 50,
     }) catch io.Error(_) {
@@ -284,7 +291,7 @@ test "a cancel at any wait leaves the old output or the new one, and no draft" {
   for delay in 0..100 {
     io.save("narrow", "old")
     _ = tasks.cancel_when(
-      () => convert(list_plan(:wide), "wide", output, Sizes { part: 96, piece: 48, sync: 50 }),
+      () => convert(list_plan(:wide), "wide", output, WriteSizes { part: 96, piece: 48, sync: 50 }),
       () => { _ = tasks.sleep(1ms * delay) },
     ) catch io.Error { reason: :canceled, .. } {
       stopped += 1

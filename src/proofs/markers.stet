@@ -21,7 +21,7 @@ spec fn are_clashes_for(clashes: [Clash], markers: [Int], model: Model) -> Bool 
 }
 
 // No other field has that address, and a reference to this one is relocated as it says.
-spec fn is_field_with(found: Field?, address: Int, side: Side, model: Model) -> Bool {
+spec fn is_pointee_at(found: Pointee?, address: Int, side: Side, model: Model) -> Bool {
   (every before: u64 {
     every record: TypeId? {
       if model.new_address(before, record) is some(after)
@@ -43,7 +43,7 @@ spec fn is_field_with(found: Field?, address: Int, side: Side, model: Model) -> 
     }
 }
 
-// The model relocates the addresses of the fields that `Runs.field_at` finds, and no others.
+// The model relocates the addresses of the fields that `Runs.place_at` finds, and no others.
 proof fn addresses_are_places(model: Model) {
   require model.tiling.is_sound(), model.tiling.start_of(0) == Point {}
   require model.tiling.end.source <= 1 << 56, model.tiling.end.target <= 1 << 56
