@@ -18,14 +18,14 @@ type Shift = Int where 0 <= it <= code_bits
 pub data Run { start: Pair, shape: ShapeId }
 
 // Where a run or an item starts, and its shape, as proofs see it.
-pub spec data Mark { start: Point, shape: Int }
+pub spec data Anchor { start: Point, shape: Int }
 
-pub spec fn Mark.seen_from(self, origin: Point) -> Mark {
-  Mark { start: @start.minus(origin), shape: @shape }
+pub spec fn Anchor.seen_from(self, origin: Point) -> Anchor {
+  Anchor { start: @start.minus(origin), shape: @shape }
 }
 
-pub spec fn Mark.moved(self, distance: Int) -> Mark {
-  Mark { start: @start.moved(distance), shape: @shape }
+pub spec fn Anchor.moved(self, distance: Int) -> Anchor {
+  Anchor { start: @start.moved(distance), shape: @shape }
 }
 
 // Each run has a 24-bit code. From the top, that's its offset from the block's start in the source,
@@ -148,13 +148,13 @@ pub inline fn Block.code_at(self, in_block: Size, packing: Packing) -> u32 {
 }
 
 // Returns the runs as they fill whole blocks, with the last one repeated.
-pub spec fn padded(runs: [Mark]) -> [Mark] {
+pub spec fn padded(runs: [Anchor]) -> [Anchor] {
   last = runs.last() else return []
   runs + range_list(0, (block_size - runs.size % block_size) % block_size).map(_ => last)
 }
 
 // Whether the blocks unpack to just these runs, and then to repeats of the last one.
-pub spec fn unpack_to(blocks: [Block], packing: Packing, runs: [Mark]) -> Bool {
+pub spec fn unpack_to(blocks: [Block], packing: Packing, runs: [Anchor]) -> Bool {
   blocks.size * block_size - block_size < runs.size <= blocks.size * block_size
     and every position in 0..blocks.size {
       runs[position * block_size].start == blocks[position].start.point()
@@ -168,7 +168,7 @@ pub spec fn unpack_to(blocks: [Block], packing: Packing, runs: [Mark]) -> Bool {
     }
 }
 
-pub spec fn Block.holds(self, lane: Lane, packing: Packing, run: Mark) -> Bool {
+pub spec fn Block.holds(self, lane: Lane, packing: Packing, run: Anchor) -> Bool {
   offset = packing.offset_in(@code(lane))
   run.start.source == @start.source + offset.source
     and run.start.target == @start.target + offset.target
@@ -181,7 +181,7 @@ pub type Packer {
   blocks: List<Block> = [],
   lanes_used: Int where 0 < it <= block_size = block_size,
   last_shape: ShapeId? = none,
-  pub readonly runs: ProofOnly<List<Mark>> = proof_only([]),
+  pub readonly runs: ProofOnly<List<Anchor>> = proof_only([]),
 }
   claim unpack_to(@blocks, @packing, @runs)
   claim @runs.size == (@blocks.size - 1) * block_size + @lanes_used
@@ -201,7 +201,7 @@ pub fn Packer.reserve(edit self, blocks: Size) {
 
 // Starts a run, unless the last one has this shape and can go on.
 pub inline fn Packer.add(edit self, start: Pair, shape: ShapeId) {
-  claim adds_run(old @runs, @runs, Mark { start: start.point(), shape })
+  claim adds_run(old @runs, @runs, Anchor { start: start.point(), shape })
 
   if @last_shape == shape { return }
   @last_shape = shape
@@ -211,7 +211,7 @@ pub inline fn Packer.add(edit self, start: Pair, shape: ShapeId) {
     if @packing.encode(start.minus(block.start), shape) is some(code) {
       block.fill_from(@lanes_used, code)
       @lanes_used += 1
-      @runs = proof_only(@runs + [Mark { start: start.point(), shape }])
+      @runs = proof_only(@runs + [Anchor { start: start.point(), shape }])
       return
     }
   }
@@ -220,10 +220,10 @@ pub inline fn Packer.add(edit self, start: Pair, shape: ShapeId) {
   block.fill_from(0, @packing.encode(Pair {}, shape) else panic("a code can hold 0"))
   @blocks.push(block)
   @lanes_used = 1
-  @runs = proof_only(padded(@runs) + [Mark { start: start.point(), shape }])
+  @runs = proof_only(padded(@runs) + [Anchor { start: start.point(), shape }])
 }
 
-pub spec fn adds_run(before: [Mark], after: [Mark], run: Mark) -> Bool {
+pub spec fn adds_run(before: [Anchor], after: [Anchor], run: Anchor) -> Bool {
   if before.last()?.shape == run.shape { return after == before }
   after == before + [run] or after == padded(before) + [run]
 }

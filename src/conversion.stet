@@ -1,10 +1,10 @@
 // The second pass over a snapshot, which converts it a piece at a time. The pieces don't depend on
 // each other, so they can be converted on all cores.
 import ./addresses { AddressMap, Batch, Reference, Wanted, store }
-import ./blocks { Mark }
+import ./blocks { Anchor }
 import ./longs { RangeCheck, all_fit, fits }
 import ./markers { Markers, Reading }
-import ./model { Part, byte_of, model_of }
+import ./model { ModelPiece, byte_of, model_of }
 import ./pairs { Pair, Point }
 import ./plan { Plan }
 import ./refusal { Problem, Refusal }
@@ -128,14 +128,14 @@ pub fn Conversion.add_piece<E>(
 }
 
 // The source may have more bytes after the piece's, which don't count.
-spec fn Conversion.part(self, piece: Piece, source: [u8]) -> Part {
+spec fn Conversion.model_piece(self, piece: Piece, source: [u8]) -> ModelPiece {
   size = min(max(piece.end.source - piece.start.source, 0), source.size)
-  Part { model: @addresses.model, start: piece.start.point(), source: source[..size] }
+  ModelPiece { model: @addresses.model, start: piece.start.point(), source: source[..size] }
 }
 
 spec fn Conversion.is_output(self, piece: Piece, source: [u8], target: [u8]) -> Bool {
   every at in 0..piece.end.target - piece.start.target {
-    at < target.size and @part(piece, source).gives(at, target[at])
+    at < target.size and @model_piece(piece, source).gives(at, target[at])
   }
 }
 
@@ -175,19 +175,19 @@ inline fn Conversion.convert_from(
   proved require has_markers or @addresses.model.markers.is_empty()
   claim if result { @is_output(piece, source, target) }
 
-  spec part = @part(piece, source)
+  spec modeled = @model_piece(piece, source)
   spec tiling = @runs.tiling
   var position = piece.first_run, at = Pair {}
   while at.target < piece.end.target - piece.start.target {
     // Each byte so far is right or waits in the batch, and `at` is between two items.
-    invariant is_under_way(part, target, batch.references, at.target)
-    invariant part.start.plus(at.point()) == piece.end.point()
-      or tiling.is_boundary(position, part.start.plus(at.point()))
+    invariant is_under_way(modeled, target, batch.references, at.target)
+    invariant modeled.start.plus(at.point()) == piece.end.point()
+      or tiling.is_boundary(position, modeled.start.plus(at.point()))
 
     proof boundaries_are_items_apart(
       tiling,
       position,
-      part.start.plus(at.point()),
+      modeled.start.plus(at.point()),
       piece.last_run,
       piece.end.point(),
     )
@@ -196,10 +196,10 @@ inline fn Conversion.convert_from(
     position += 1
     end = @runs.at(position).start.capped_at(piece.end).minus(piece.start)
     while at.target < end.target {
-      invariant are_items(part, run, at.point(), end.point())
+      invariant are_items(modeled, run, at.point(), end.point())
 
       size = recipe.group_size.capped_at(end.minus(at))
-      proof group_is_items(part, run, recipe, at.point(), end.point(), size)
+      proof group_is_items(modeled, run, recipe, at.point(), end.point(), size)
       if not @convert_group(
         width,
         has_markers,
@@ -209,7 +209,7 @@ inline fn Conversion.convert_from(
         size,
         edit target,
         edit batch,
-        proof_only(part),
+        proof_only(modeled),
       ) {
         return false
       }
@@ -217,7 +217,7 @@ inline fn Conversion.convert_from(
       at = at.plus(size)
     }
 
-    proof no_items_are_left(part, run, at.point(), end.point())
+    proof no_items_are_left(modeled, run, at.point(), end.point())
   }
 
   @addresses.relocate_all(edit batch, edit target)
@@ -235,15 +235,16 @@ inline fn Conversion.convert_group(
   size: Pair,
   edit target: [u8],
   edit batch: Batch,
-  part: ProofOnly<Part>,
+  modeled: ProofOnly<ModelPiece>,
 ) -> Bool {
-  proved require part.model == @addresses.model and width == part.model.from
-  proved require has_markers or part.model.markers.is_empty()
-  proved require part.source.size < source.size and part.source == source[..part.source.size]
-  proved require is_group(part, recipe, at.point(), size)
-    and is_under_way(part, target, batch.references, at.target)
+  proved require modeled.model == @addresses.model and width == modeled.model.from
+  proved require has_markers or modeled.model.markers.is_empty()
+  proved require modeled.source.size < source.size
+    and modeled.source == source[..modeled.source.size]
+  proved require is_group(modeled, recipe, at.point(), size)
+    and is_under_way(modeled, target, batch.references, at.target)
   claim if result {
-    is_under_way(part, target, batch.references, at.target + size.target)
+    is_under_way(modeled, target, batch.references, at.target + size.target)
   }
 
   group = source[at.source..]
@@ -251,19 +252,19 @@ inline fn Conversion.convert_group(
   if width is :wide and not recipe.range_check.passes(group, size.source) { return false }
 
   // A null is left as the shuffle made it.
-  proof shuffle_leaves_references(part, recipe, group, at.point(), size, target[at.target..])
+  proof shuffle_leaves_references(modeled, recipe, group, at.point(), size, target[at.target..])
   for i, link in recipe.links {
-    invariant at.target + size.target <= target.size and are_fit(part, batch.references)
+    invariant at.target + size.target <= target.size and are_fit(modeled, batch.references)
     invariant every byte in 0..at.target + size.target {
-      is_in_hand(part, batch.references, byte, target[byte])
-        or any j in i..recipe.links.size { recipe.links[j].awaits(part, at.point(), size, byte) }
+      is_in_hand(modeled, batch.references, byte, target[byte])
+        or any j in i..recipe.links.size { recipe.links[j].awaits(modeled, at.point(), size, byte) }
     }
 
     if link.source >= size.source { break }
     if batch.is_full() and not @addresses.relocate_all(edit batch, edit target) { return false }
     address = load(group, link.source, width)
-    proof link_is_fit(part, recipe, at.point(), size, link)
-    prove link.reference(part, at.point()).address == address
+    proof link_is_fit(modeled, recipe, at.point(), size, link)
+    prove link.reference(modeled, at.point()).address == address
     reading: Reading = if has_markers { @markers.read(address, link.wanted) } else { :address }
     match reading {
       :address => {

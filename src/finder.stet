@@ -8,7 +8,7 @@
 // A plan only has shapes for the lengths of counted arrays that it was told of. So a file with such
 // arrays is followed twice: once to learn their lengths, and again with a plan that has them.
 import cores
-import ./blocks { Mark, Packer, adds_run, padded }
+import ./blocks { Anchor, Packer, adds_run, padded }
 import ./pairs { Pair, Point }
 import ./plan { Plan }
 import ./records {
@@ -99,7 +99,7 @@ pub fn find<E: Copy>(
   claim every file: List<u8> {
     if succeeds and file.size == file_size and are_from(result.reads, file) {
       result.records == count_from(plan, file, 0)
-        and every item: Mark { result.tiling.has(item) == file_has(plan, file, 0, item) }
+        and every item: Anchor { result.tiling.has(item) == file_has(plan, file, 0, item) }
     }
   }
 

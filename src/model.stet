@@ -1,5 +1,5 @@
 // The plain conversion that the fast one is proved to match. This is only for proofs.
-import ./blocks { Mark }
+import ./blocks { Anchor }
 import ./longs { fits, is_long }
 import ./pairs { Point }
 import ./plan { Plan }
@@ -54,7 +54,7 @@ pub spec fn Model.new_address(self, address: Int, record: TypeId?) -> Int? {
 // The address of any field of any item becomes that of the same field of the same item.
 pub proof fn references_keep_their_fields(
   model: Model,
-  item: Mark,
+  item: Anchor,
   shape: Shape,
   slot: Slot,
   record: TypeId?,
@@ -75,7 +75,7 @@ pub proof fn references_keep_their_fields(
 // No other address is accepted, apart from null.
 pub proof fn other_references_are_refused(model: Model, address: Int, record: TypeId?) {
   require model.tiling.is_sound(), address != 0, model.new_address(address, record) is not none
-  claim any item: Mark {
+  claim any item: Anchor {
     model.tiling.has(item)
       and model.tiling.shapes.get(item.shape) is some(shape)
       and any slot in shape.slots {
@@ -210,18 +210,18 @@ pub spec fn Model.is_converted(
   }) and (byte == 0 or any slot in slots { slot.covers(@from, at) })
 }
 
-// A part of the file that's converted by itself. It begins at `start`, and has the bytes `source`.
-pub spec data Part { model: Model, start: Point, source: List<u8> }
+// A piece of the file, as the model sees it. It begins at `start`, and has the bytes `source`.
+pub spec data ModelPiece { model: Model, start: Point, source: List<u8> }
 
-// Whether the part's output has this byte at an offset.
-pub spec fn Part.gives(self, at: Int, byte: Int) -> Bool {
+// Whether the piece's output has this byte at an offset.
+pub spec fn ModelPiece.gives(self, at: Int, byte: Int) -> Bool {
   opaque
-  any item: Mark {
+  any item: Anchor {
     @model.tiling.has(item) and @item_gives(item.seen_from(@start), at, byte)
   }
 }
 
-pub spec fn Part.item_gives(self, item: Mark, at: Int, byte: Int) -> Bool {
+pub spec fn ModelPiece.item_gives(self, item: Anchor, at: Int, byte: Int) -> Bool {
   shape = @model.tiling.shapes.get(item.shape) else return false
   0 <= at - item.start.target < shape.size.target
     and @model.is_converted(shape.slots, @source, item.start.source, at - item.start.target, byte)

@@ -1,6 +1,6 @@
 // What a snapshot holds, if its tags and counts are followed one at a time. This is only for
 // proofs.
-import ./blocks { Mark }
+import ./blocks { Anchor }
 import ./pairs { Point }
 import ./plan { Plan }
 import ./schema { TypeId }
@@ -9,10 +9,10 @@ import ./shapes { Shape }
 import ./tiling { is_among }
 
 // Whether some segments that start at 0 have an item.
-pub spec fn segments_have(shapes: [Shape], segments: [Segment], item: Mark) -> Bool {
+pub spec fn segments_have(shapes: [Shape], segments: [Segment], item: Anchor) -> Bool {
   last = segments.last() else return false
   earlier = segments[..segments.size - 1]
-  first = Mark { start: total_size(shapes, earlier), shape: last.shape }
+  first = Anchor { start: total_size(shapes, earlier), shape: last.shape }
   segments_have(shapes, earlier, item)
     or is_among(shapes, item, first, total_size(shapes, segments))
 }
@@ -71,7 +71,7 @@ pub spec fn segments_at(plan: Plan, file: [u8], at: Int) -> [Segment]? {
 }
 
 // Whether the records from an offset on have an item, which is measured from the first one's start.
-pub spec fn file_has(plan: Plan, file: [u8], at: Int, item: Mark) -> Bool {
+pub spec fn file_has(plan: Plan, file: [u8], at: Int, item: Anchor) -> Bool {
   decreases max(file.size - at, 0)
 
   segments = segments_at(plan, file, at) else return false

@@ -1,6 +1,6 @@
 // A snapshot's runs of like items, and where each starts in both files. That's all that's needed to
-// convert any part of the file by itself.
-import ./blocks { Block, Mark, Packer, Packing, Run, block_size, padded }
+// convert any piece of the file by itself.
+import ./blocks { Block, Anchor, Packer, Packing, Run, block_size, padded }
 import ./pairs { Pair, Point, Side }
 import ./plan { Plan }
 import ./records { Read }
@@ -29,7 +29,7 @@ pub spec fn stand_for(blocks: [Block], packing: Packing, tiling: Tiling) -> Bool
   tiling.runs.size == (blocks.size - 1) * block_size and every position, block in blocks {
     block.start.point() == tiling.start_of(position * block_size) and every lane in 0..block_size {
       block.holds(lane, packing, tiling.runs.get(position * block_size + lane)
-        else Mark { start: tiling.end, shape: 0 })
+        else Anchor { start: tiling.end, shape: 0 })
     }
   }
 }
@@ -46,7 +46,7 @@ pub fn Runs.new(
   proved require found.is_sound() and found.start_of(0) == Point {}
   claim result.size() == end and result.records == records and result.reads == reads
   claim result.tiling.shapes == found.shapes
-  claim every item: Mark { result.tiling.has(item) == found.has(item) }
+  claim every item: Anchor { result.tiling.has(item) == found.has(item) }
 
   packing = packer.packing
   var blocks = packer.finish()
@@ -147,7 +147,7 @@ fn Runs.last_run_within(self, limit: Pair, earlier: Size) -> Size {
 // Where a scalar field is in both files. If it's a record's tag, `starts` is that record's type.
 pub data Place { offset: Pair, starts: TypeId? }
 
-pub spec fn Place.is_slot(self, item: Mark, shape: Shape, slot: Slot) -> Bool {
+pub spec fn Place.is_slot(self, item: Anchor, shape: Shape, slot: Slot) -> Bool {
   @offset.point() == item.start.plus(slot.offset.point())
     and @starts == if slot.offset.source == 0 { shape.starts } else { none }
 }
@@ -181,10 +181,10 @@ pub fn Runs.place_at(self, plan: Plan, side: Side, offset: Size) -> Place? {
   shape = plan.shapes[run.shape]
   in_run: Size = offset - run.start.on(side)
   item = run.start.plus(shape.size.times(in_run / shape.size.on(side)))
-  spec mark = Mark { start: item.point(), shape: run.shape }
+  spec anchor = Anchor { start: item.point(), shape: run.shape }
   proof runs_are_sorted(@tiling, position + 1, @count())
-  proof offset_is_in_item(@tiling, plan.source.width, position, side, offset, mark)
-  proof fields_are_slots(@tiling, plan.source.width, mark, side, offset)
+  proof offset_is_in_item(@tiling, plan.source.width, position, side, offset, anchor)
+  proof fields_are_slots(@tiling, plan.source.width, anchor, side, offset)
   slot = try shape.slots.first_where(each => each.offset.on(side) == offset - item.on(side))
   Place {
     offset: item.plus(slot.offset),

@@ -1,5 +1,5 @@
 // What a list of runs means: the items that it stands for. This is only for proofs.
-import ./blocks { Mark, adds_run, padded }
+import ./blocks { Anchor, adds_run, padded }
 import ./pairs { Pair, Point }
 import ./segments { shape_size }
 import ./shapes { Shape }
@@ -15,13 +15,13 @@ pub spec fn is_multiple(distance: Point, size: Pair) -> Bool {
 }
 
 // Whether an item is one of those from `first` up to `end`.
-pub spec fn is_among(shapes: [Shape], item: Mark, first: Mark, end: Point) -> Bool {
+pub spec fn is_among(shapes: [Shape], item: Anchor, first: Anchor, end: Point) -> Bool {
   item.shape == first.shape
     and item.start.source < end.source
     and is_multiple(item.start.minus(first.start), shape_size(shapes, first.shape))
 }
 
-pub spec data Tiling { shapes: List<Shape>, runs: List<Mark>, end: Point }
+pub spec data Tiling { shapes: List<Shape>, runs: List<Anchor>, end: Point }
 
 // Returns where a run starts, which is the end if there's no such run.
 pub spec fn Tiling.start_of(self, position: Int) -> Point {
@@ -36,7 +36,7 @@ pub spec fn Tiling.is_sound(self) -> Bool {
   }
 }
 
-pub spec fn Tiling.has(self, item: Mark) -> Bool {
+pub spec fn Tiling.has(self, item: Anchor) -> Bool {
   opaque
   any position in 0..@runs.size {
     is_among(@shapes, item, @runs[position], @start_of(position + 1))
@@ -56,12 +56,12 @@ pub spec fn Tiling.run_at(self, offset: Int) -> Int {
 }
 
 // Returns the item that a byte of the source belongs to.
-pub spec fn Tiling.item_at(self, offset: Int) -> Mark? {
+pub spec fn Tiling.item_at(self, offset: Int) -> Anchor? {
   position = @run_at(offset)
   if not @is_in_run(position, offset) { return none }
   run = @runs[position]
   size = shape_size(@shapes, run.shape)
-  Mark {
+  Anchor {
     start: run.start.after((offset - run.start.source) / max(size.source, 1), size),
     shape: run.shape,
   }
@@ -71,5 +71,10 @@ pub spec fn Tiling.item_at(self, offset: Int) -> Mark? {
 pub spec fn Tiling.is_boundary(self, position: Int, point: Point) -> Bool {
   point == @start_of(position)
     or (@runs.get(position) is some(run)
-      and is_among(@shapes, Mark { start: point, shape: run.shape }, run, @start_of(position + 1)))
+      and is_among(
+        @shapes,
+        Anchor { start: point, shape: run.shape },
+        run,
+        @start_of(position + 1),
+      ))
 }

@@ -45,79 +45,79 @@ spec fn Conversion.can_hold(self, piece: Piece, source: [u8]) -> Bool {
     and piece.end.source - piece.start.source < source.size
 }
 
-// Between two points of the part, there are whole items of this run.
-spec fn are_items(part: Part, position: Int, at: Point, end: Point) -> Bool {
-  tiling = part.model.tiling
+// Between two points of the piece, there are whole items of this run.
+spec fn are_items(piece: ModelPiece, position: Int, at: Point, end: Point) -> Bool {
+  tiling = piece.model.tiling
   run = tiling.runs.get(position) else return false
   shape = tiling.shapes.get(run.shape) else return false
-  is_multiple(part.start.plus(at).minus(run.start), shape.size)
+  is_multiple(piece.start.plus(at).minus(run.start), shape.size)
     and is_multiple(end.minus(at), shape.size)
-    and part.start.source + end.source <= tiling.start_of(position + 1).source
+    and piece.start.source + end.source <= tiling.start_of(position + 1).source
     and 0 <= at.source
-    and end.source <= part.source.size
+    and end.source <= piece.source.size
     and shape.size.target > 0
 }
 
-proof fn no_items_are_left(part: Part, position: Int, at: Point, end: Point) {
-  require are_items(part, position, at, end), at.target >= end.target
+proof fn no_items_are_left(piece: ModelPiece, position: Int, at: Point, end: Point) {
+  require are_items(piece, position, at, end), at.target >= end.target
   claim at == end
 }
 
-// The recipe's first `size` bytes are whole slots, and converting those gives the part's bytes.
-spec fn is_group(part: Part, recipe: Recipe, at: Point, size: Pair) -> Bool {
-  recipe.is_sound(part.model.from)
+// The recipe's first `size` bytes are whole slots, and converting those gives the piece's bytes.
+spec fn is_group(piece: ModelPiece, recipe: Recipe, at: Point, size: Pair) -> Bool {
+  recipe.is_sound(piece.model.from)
     and size.is_within(recipe.group_size)
     and 0 <= at.source
-    and at.source + size.source <= part.source.size
+    and at.source + size.source <= piece.source.size
     and (every slot in recipe.slots() {
-      slot.ends_by(part.model.from, size) or size.is_within(slot.offset)
+      slot.ends_by(piece.model.from, size) or size.is_within(slot.offset)
     })
     and every offset in 0..size.target {
       every byte: Int {
-        if part.model.is_converted(recipe.slots(), part.source, at.source, offset, byte) {
-          part.gives(at.target + offset, byte)
+        if piece.model.is_converted(recipe.slots(), piece.source, at.source, offset, byte) {
+          piece.gives(at.target + offset, byte)
         }
       }
     }
 }
 
 proof fn group_is_items(
-  part: Part,
+  piece: ModelPiece,
   position: Int,
   recipe: Recipe,
   at: Point,
   end: Point,
   size: Pair,
 ) {
-  require are_items(part, position, at, end)
+  require are_items(piece, position, at, end)
 
-  spec run = part.model.tiling.runs[position]
-  spec shape = part.model.tiling.shapes[run.shape]
+  spec run = piece.model.tiling.runs[position]
+  spec shape = piece.model.tiling.shapes[run.shape]
 
-  require recipe.is_for(shape, part.model.from)
+  require recipe.is_for(shape, piece.model.from)
   require size.source == min(recipe.group_size.source, end.source - at.source)
   require size.target == min(recipe.group_size.target, end.target - at.target)
 
-  claim is_group(part, recipe, at, size) and are_items(part, position, at.plus(size.point()), end)
+  claim is_group(piece, recipe, at, size) and are_items(piece, position, at.plus(size.point()), end)
 
   multiples_add(recipe.group_size.point(), end.minus(at), shape.size)
-  multiples_add(part.start.plus(at).minus(run.start), size.point(), shape.size)
+  multiples_add(piece.start.plus(at).minus(run.start), size.point(), shape.size)
 
   spec items = recipe.group_size.source / shape.size.source
   prove every slot in recipe.slots() {
-    slot.ends_by(part.model.from, size) or size.is_within(slot.offset)
+    slot.ends_by(piece.model.from, size) or size.is_within(slot.offset)
   } by {
-    no_slot_is_cut(shape, part.model.from, slot, items, size)
+    no_slot_is_cut(shape, piece.model.from, slot, items, size)
   }
 
   prove every offset in 0..size.target {
     every byte: Int {
-      if part.model.is_converted(recipe.slots(), part.source, at.source, offset, byte) {
-        part.gives(at.target + offset, byte)
+      if piece.model.is_converted(recipe.slots(), piece.source, at.source, offset, byte) {
+        piece.gives(at.target + offset, byte)
       }
     }
   } by {
-    group_gives_byte(part, position, recipe, at, end, offset, byte)
+    group_gives_byte(piece, position, recipe, at, end, offset, byte)
   }
 }
 
@@ -131,7 +131,7 @@ proof fn no_slot_is_cut(shape: Shape, from: Width, later: Slot, items: Int, size
 }
 
 proof fn group_gives_byte(
-  part: Part,
+  piece: ModelPiece,
   position: Int,
   recipe: Recipe,
   at: Point,
@@ -139,29 +139,29 @@ proof fn group_gives_byte(
   offset: Int,
   byte: Int,
 ) {
-  require are_items(part, position, at, end)
+  require are_items(piece, position, at, end)
 
-  spec run = part.model.tiling.runs[position]
-  spec shape = part.model.tiling.shapes[run.shape]
+  spec run = piece.model.tiling.runs[position]
+  spec shape = piece.model.tiling.shapes[run.shape]
 
-  require recipe.is_for(shape, part.model.from),
+  require recipe.is_for(shape, piece.model.from),
     0 <= offset < min(recipe.group_size.target, end.target - at.target)
-  require part.model.is_converted(recipe.slots(), part.source, at.source, offset, byte)
+  require piece.model.is_converted(recipe.slots(), piece.source, at.source, offset, byte)
 
-  claim part.gives(at.target + offset, byte)
+  claim piece.gives(at.target + offset, byte)
 
   spec earlier = offset / shape.size.target
   spec distance = Point {}.after(earlier, shape.size)
   spec items = recipe.group_size.source / shape.size.source
-  spec item = Mark { start: part.start.plus(at).plus(distance), shape: run.shape }
-  multiples_add(part.start.plus(at).minus(run.start), distance, shape.size)
-  prove part.model.tiling.has(item)
-  item_is_converted(part, shape, recipe.slots(), items, earlier, at.source, offset, byte)
+  spec item = Anchor { start: piece.start.plus(at).plus(distance), shape: run.shape }
+  multiples_add(piece.start.plus(at).minus(run.start), distance, shape.size)
+  prove piece.model.tiling.has(item)
+  item_is_converted(piece, shape, recipe.slots(), items, earlier, at.source, offset, byte)
 }
 
 // A byte of a group is a byte of one of its items.
 proof fn item_is_converted(
-  part: Part,
+  piece: ModelPiece,
   shape: Shape,
   group: [Slot],
   items: Int,
@@ -172,15 +172,15 @@ proof fn item_is_converted(
 ) {
   spec in_item = offset - earlier * shape.size.target
 
-  require shape.is_sound(part.model.from),
+  require shape.is_sound(piece.model.from),
     shape.repeats_as(group, items),
     0 <= earlier < items,
     0 <= in_item < shape.size.target
-  require part.model.is_converted(group, part.source, start, offset, byte)
+  require piece.model.is_converted(group, piece.source, start, offset, byte)
 
-  claim part.model.is_converted(
+  claim piece.model.is_converted(
     shape.slots,
-    part.source,
+    piece.source,
     start + earlier * shape.size.source,
     in_item,
     byte,
@@ -191,86 +191,86 @@ proof fn item_is_converted(
   }
 
   prove every later in group {
-    if later.covers(part.model.from, offset) {
-      any slot in shape.slots { slot.covers(part.model.from, in_item) }
+    if later.covers(piece.model.from, offset) {
+      any slot in shape.slots { slot.covers(piece.model.from, in_item) }
     }
   }
 }
 
 // A byte is in hand if it's right, or if it will be stored later.
-spec fn is_in_hand(part: Part, references: [Reference], at: Int, byte: Int) -> Bool {
-  part.gives(at, byte) or any reference in references { reference.covers(part.model, at) }
+spec fn is_in_hand(piece: ModelPiece, references: [Reference], at: Int, byte: Int) -> Bool {
+  piece.gives(at, byte) or any reference in references { reference.covers(piece.model, at) }
 }
 
 // Storing this new value for a reference, if there is one, gives the right bytes.
-spec fn is_fit(part: Part, reference: Reference, new_value: Int?) -> Bool {
+spec fn is_fit(piece: ModelPiece, reference: Reference, new_value: Int?) -> Bool {
   moved = new_value else return true
-  not 0 <= moved < 1 << part.model.from.other().bits
+  not 0 <= moved < 1 << piece.model.from.other().bits
     or every at in reference.destination
-        ..reference.destination + part.model.from.other().long_size {
-          part.gives(at, byte_of(moved, at - reference.destination))
+        ..reference.destination + piece.model.from.other().long_size {
+          piece.gives(at, byte_of(moved, at - reference.destination))
         }
 }
 
-spec fn are_fit(part: Part, references: [Reference]) -> Bool {
-  every reference in references { is_fit(part, reference, reference.new_address(part.model)) }
+spec fn are_fit(piece: ModelPiece, references: [Reference]) -> Bool {
+  every reference in references { is_fit(piece, reference, reference.new_address(piece.model)) }
 }
 
-spec fn is_under_way(part: Part, target: [u8], references: [Reference], done: Int) -> Bool {
+spec fn is_under_way(piece: ModelPiece, target: [u8], references: [Reference], done: Int) -> Bool {
   done <= target.size
-    and are_fit(part, references)
-    and every at in 0..done { is_in_hand(part, references, at, target[at]) }
+    and are_fit(piece, references)
+    and every at in 0..done { is_in_hand(piece, references, at, target[at]) }
 }
 
-spec fn Link.reference(self, part: Part, at: Point) -> Reference {
+spec fn Link.reference(self, piece: ModelPiece, at: Point) -> Reference {
   Reference {
-    address: part.model.word_at(part.source, at.source + @source) else 0,
+    address: piece.model.word_at(piece.source, at.source + @source) else 0,
     record: @wanted.record,
     destination: at.target + @target,
   }
 }
 
 // Whether a byte belongs to this link, which is in the group and isn't null.
-spec fn Link.awaits(self, part: Part, at: Point, size: Pair, byte: Int) -> Bool {
+spec fn Link.awaits(self, piece: ModelPiece, at: Point, size: Pair, byte: Int) -> Bool {
   @source < size.source
-    and @reference(part, at).address != 0
-    and @reference(part, at).covers(part.model, byte)
+    and @reference(piece, at).address != 0
+    and @reference(piece, at).covers(piece.model, byte)
 }
 
-proof fn link_is_fit(part: Part, recipe: Recipe, at: Point, size: Pair, link: Link) {
-  require is_group(part, recipe, at, size), recipe.links.has(link), link.source < size.source
+proof fn link_is_fit(piece: ModelPiece, recipe: Recipe, at: Point, size: Pair, link: Link) {
+  require is_group(piece, recipe, at, size), recipe.links.has(link), link.source < size.source
 
-  spec reference = link.reference(part, at)
-  claim is_fit(part, reference, part.model.new_value(reference.address, reference.record))
-    and at.source + link.source + part.model.from.long_size <= part.source.size
+  spec reference = link.reference(piece, at)
+  claim is_fit(piece, reference, piece.model.new_value(reference.address, reference.record))
+    and at.source + link.source + piece.model.from.long_size <= piece.source.size
 }
 
 // After the shuffle and the range check, only the references that aren't null are left to do.
 proof fn shuffle_leaves_references(
-  part: Part,
+  piece: ModelPiece,
   recipe: Recipe,
   group: [u8],
   at: Point,
   size: Pair,
   output: [u8],
 ) {
-  require is_group(part, recipe, at, size), size.source < group.size, size.target <= output.size
-  require every i in 0..size.source { group[i] == part.source[at.source + i] }
+  require is_group(piece, recipe, at, size), size.source < group.size, size.target <= output.size
+  require every i in 0..size.source { group[i] == piece.source[at.source + i] }
   require every offset in 0..size.target {
-    is_shuffled(recipe.slots(), part.model.from, group, offset, output[offset])
+    is_shuffled(recipe.slots(), piece.model.from, group, offset, output[offset])
   }
 
-  require part.model.from is :narrow or all_fit(recipe.slots(), group, size.source)
+  require piece.model.from is :narrow or all_fit(recipe.slots(), group, size.source)
   claim every byte in at.target..at.target + size.target {
-    part.gives(byte, output[byte - at.target])
-      or any link in recipe.links { link.awaits(part, at, size, byte) }
+    piece.gives(byte, output[byte - at.target])
+      or any link in recipe.links { link.awaits(piece, at, size, byte) }
   } by {
     spec offset = byte - at.target
     prove every slot in recipe.slots() {
-      if slot.covers(part.model.from, offset) {
-        part.model.is_field_byte(
+      if slot.covers(piece.model.from, offset) {
+        piece.model.is_field_byte(
           slot,
-          part.source,
+          piece.source,
           at.source + slot.offset.source,
           offset - slot.offset.target,
           output[offset],

@@ -23,7 +23,7 @@ spec fn Counter.is_for(self, plan: Plan, id: Int) -> Bool {
     and @added == count.added
 }
 
-spec fn tiling_of(plan: Plan, runs: [Mark], end: Point) -> Tiling {
+spec fn tiling_of(plan: Plan, runs: [Anchor], end: Point) -> Tiling {
   Tiling { shapes: plan.shapes, runs, end }
 }
 
@@ -73,7 +73,7 @@ proof fn count_was_read(
 // The file's records from `start` on are those of the tiling, and then those from its end on.
 spec fn is_part_of(plan: Plan, file: [u8], start: Int, tiling: Tiling, records: Int) -> Bool {
   count_from(plan, file, start) == records + count_from(plan, file, tiling.end.source)
-    and every item: Mark {
+    and every item: Anchor {
       file_has(plan, file, start, item.seen_from(Point { source: start }))
         == (tiling.has(item) or file_has(plan, file, tiling.end.source, item.seen_from(tiling.end)))
     }
@@ -121,7 +121,7 @@ proof fn joined_is_right(first: Stretch, next: Stretch, both: Stretch, plan: Pla
     }
   } by {
     prove is_part_of(plan, file, next.start, next.tiling(plan), next.records)
-    prove every item: Mark {
+    prove every item: Anchor {
       item.seen_from(first.end.point())
         == item.moved(-distance).seen_from(Point { source: next.start })
     }
@@ -135,7 +135,7 @@ spec fn starts_row(plan: Plan, bytes: [u8], at: Int, id: Int, count: Int) -> Boo
       and type_at(plan, bytes, at + (count - 1) * record_size(plan, id).source) == id)
 }
 
-spec fn row_has(plan: Plan, record: RecordType, start: Point, count: Int, item: Mark) -> Bool {
+spec fn row_has(plan: Plan, record: RecordType, start: Point, count: Int, item: Anchor) -> Bool {
   count > 0
     and (row_has(plan, record, start, count - 1, item)
       or segments_have(
@@ -171,7 +171,7 @@ proof fn row_is_in_file(
 
   spec end = start.after(count, record.size)
   claim count_from(plan, file, start.source) == count + count_from(plan, file, end.source)
-  claim every item: Mark {
+  claim every item: Anchor {
     file_has(plan, file, start.source, item.seen_from(start))
       == (row_has(plan, record, start, count, item)
         or file_has(plan, file, end.source, item.seen_from(end)))
@@ -184,8 +184,8 @@ proof fn row_is_in_file(
 // The runs `after` have the items of those `before`, which end at `start`, and then a row's.
 spec fn adds_row(
   plan: Plan,
-  before: [Mark],
-  after: [Mark],
+  before: [Anchor],
+  after: [Anchor],
   record: RecordType,
   start: Point,
   count: Int,
@@ -193,15 +193,15 @@ spec fn adds_row(
   (was, now) =
     (tiling_of(plan, before, start), tiling_of(plan, after, start.after(count, record.size)))
   not was.is_sound()
-    or (now.is_sound() and now.start_of(0) == was.start_of(0) and every item: Mark {
+    or (now.is_sound() and now.start_of(0) == was.start_of(0) and every item: Anchor {
       now.has(item) == (was.has(item) or row_has(plan, record, start, count, item))
     })
 }
 
 spec fn adds_segments(
   plan: Plan,
-  before: [Mark],
-  after: [Mark],
+  before: [Anchor],
+  after: [Anchor],
   segments: [Segment],
   start: Point,
 ) -> Bool {
@@ -210,7 +210,7 @@ spec fn adds_segments(
     tiling_of(plan, after, start.plus(total_size(plan.shapes, segments))),
   )
   not was.is_sound()
-    or (now.is_sound() and now.start_of(0) == was.start_of(0) and every item: Mark {
+    or (now.is_sound() and now.start_of(0) == was.start_of(0) and every item: Anchor {
       now.has(item)
         == (was.has(item) or segments_have(plan.shapes, segments, item.seen_from(start)))
     })
@@ -218,9 +218,9 @@ spec fn adds_segments(
 
 proof fn one_more_segment(
   plan: Plan,
-  first: [Mark],
-  before: [Mark],
-  after: [Mark],
+  first: [Anchor],
+  before: [Anchor],
+  after: [Anchor],
   segments: [Segment],
   start: Point,
 ) {
@@ -231,7 +231,7 @@ proof fn one_more_segment(
   spec at = start.plus(total_size(plan.shapes, earlier))
 
   require last.shape < plan.shapes.size, adds_segments(plan, first, before, earlier, start)
-  require adds_run(before, after, Mark { start: at, shape: last.shape })
+  require adds_run(before, after, Anchor { start: at, shape: last.shape })
 
   claim adds_segments(plan, first, after, segments, start)
 
@@ -245,13 +245,13 @@ proof fn row_of_one_shape(
   shape: ShapeId,
   start: Point,
   count: Int,
-  item: Mark,
+  item: Anchor,
 ) {
   require record.is_in(plan), record.only_shape == shape, count >= 0
   decreases count
   claim record.size == plan.shapes[shape].size
   claim row_has(plan, record, start, count, item)
-    == is_among(plan.shapes, item, Mark { start, shape }, start.after(count, record.size))
+    == is_among(plan.shapes, item, Anchor { start, shape }, start.after(count, record.size))
 
   spec size = record.size
   if count == 0 { return }
@@ -269,22 +269,22 @@ proof fn row_of_one_shape(
 
 proof fn one_run_is_a_row(
   plan: Plan,
-  before: [Mark],
-  after: [Mark],
+  before: [Anchor],
+  after: [Anchor],
   record: RecordType,
   start: Point,
   count: Int,
 ) {
   require record.is_in(plan), count >= 0
-  require record.only_shape is some(only) and adds_run(before, after, Mark { start, shape: only })
+  require record.only_shape is some(only) and adds_run(before, after, Anchor { start, shape: only })
   claim adds_row(plan, before, after, record, start, count)
 
   spec shape = record.only_shape else 0
   spec end = start.after(count, record.size)
   adding_a_run(tiling_of(plan, before, start), tiling_of(plan, after, end), shape, count)
-  prove every item: Mark {
+  prove every item: Anchor {
     row_has(plan, record, start, count, item)
-      == is_among(plan.shapes, item, Mark { start, shape }, end)
+      == is_among(plan.shapes, item, Anchor { start, shape }, end)
   } by {
     row_of_one_shape(plan, record, shape, start, count, item)
   }

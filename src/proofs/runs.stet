@@ -5,7 +5,7 @@ spec fn is_well_made(tiling: Tiling, from: Width) -> Bool {
   tiling.is_sound() and every shape in tiling.shapes { shape.is_sound(from) }
 }
 
-spec fn holds_offset(tiling: Tiling, item: Mark, side: Side, offset: Int) -> Bool {
+spec fn holds_offset(tiling: Tiling, item: Anchor, side: Side, offset: Int) -> Bool {
   tiling.has(item)
     and 0 <= item.shape < tiling.shapes.size
     and 0 <= offset - item.start.on(side) < tiling.shapes[item.shape].size.on(side)
@@ -32,7 +32,7 @@ proof fn offset_is_in_item(
   position: Int,
   side: Side,
   offset: Int,
-  item: Mark,
+  item: Anchor,
 ) {
   require is_well_made(tiling, from), 0 <= position < tiling.runs.size
   require tiling.start_of(position).on(side) <= offset < tiling.start_of(position + 1).on(side)
@@ -44,13 +44,13 @@ proof fn offset_is_in_item(
   spec size = tiling.shapes[run.shape].size
   spec earlier = (offset - run.start.on(side)) / size.on(side)
 
-  require item == Mark { start: run.start.after(earlier, size), shape: run.shape }
+  require item == Anchor { start: run.start.after(earlier, size), shape: run.shape }
 
   claim holds_offset(tiling, item, side, offset)
 }
 
 // The fields that start at an offset are slots of the item that has it.
-proof fn fields_are_slots(tiling: Tiling, from: Width, item: Mark, side: Side, offset: Int) {
+proof fn fields_are_slots(tiling: Tiling, from: Width, item: Anchor, side: Side, offset: Int) {
   require is_well_made(tiling, from), holds_offset(tiling, item, side, offset)
 
   spec shape = tiling.shapes[item.shape]

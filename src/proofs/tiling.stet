@@ -27,7 +27,7 @@ pub proof fn padding_changes_nothing(before: Tiling) {
 
   spec after = Tiling { ..before, runs: padded(before.runs) }
   claim after.is_sound() and after.start_of(0) == before.start_of(0)
-  claim every item: Mark { after.has(item) == before.has(item) }
+  claim every item: Anchor { after.has(item) == before.has(item) }
 
   if before.runs.size > 0 {
     repeats_change_nothing(before, after.runs.size - before.runs.size)
@@ -40,7 +40,7 @@ proof fn repeats_change_nothing(before: Tiling, count: Int) {
   spec last = before.runs[before.runs.size - 1]
   spec after = Tiling { ..before, runs: before.runs + range_list(0, count).map(_ => last) }
   claim after.is_sound()
-  claim every item: Mark { after.has(item) == before.has(item) }
+  claim every item: Anchor { after.has(item) == before.has(item) }
 
   prove after.runs[after.runs.size - 1] == last and after.start_of(after.runs.size) == before.end
 }
@@ -51,21 +51,21 @@ proof fn joined_has_both(first: Tiling, second: Tiling) {
 
   spec both = Tiling { ..second, runs: first.runs + second.runs }
   claim both.is_sound()
-  claim every item: Mark { both.has(item) == (first.has(item) or second.has(item)) }
+  claim every item: Anchor { both.has(item) == (first.has(item) or second.has(item)) }
 }
 
 // `after` has the items of `before`, and then more of one shape.
 pub spec fn Tiling.adds_to(self, before: Tiling, shape: Int) -> Bool {
-  @is_sound() and @start_of(0) == before.start_of(0) and every item: Mark {
+  @is_sound() and @start_of(0) == before.start_of(0) and every item: Anchor {
     @has(item)
-      == (before.has(item) or is_among(@shapes, item, Mark { start: before.end, shape }, @end))
+      == (before.has(item) or is_among(@shapes, item, Anchor { start: before.end, shape }, @end))
   }
 }
 
 // What `Packer.add` does to the items.
 pub proof fn adding_a_run(before: Tiling, after: Tiling, shape: Int, count: Int) {
   spec size = shape_size(before.shapes, shape)
-  spec run = Mark { start: before.end, shape }
+  spec run = Anchor { start: before.end, shape }
   claim if before.is_sound()
       and after.shapes == before.shapes
       and adds_run(before.runs, after.runs, run)
@@ -90,7 +90,7 @@ pub proof fn adding_a_run(before: Tiling, after: Tiling, shape: Int, count: Int)
   }
 
   spec added = Tiling { ..after, runs: [run] }
-  prove every item: Mark {
+  prove every item: Anchor {
     added.has(item) == is_among(after.shapes, item, run, after.end)
   }
 
@@ -114,9 +114,9 @@ proof fn lengthening_a_run(before: Tiling, end: Point) {
   claim after.adds_to(before, last.shape)
 
   spec length = before.end.minus(last.start)
-  spec next = Mark { start: before.end, shape: last.shape }
+  spec next = Anchor { start: before.end, shape: last.shape }
   multiples_add(length, end.minus(before.end), size)
-  prove every item: Mark {
+  prove every item: Anchor {
     is_among(before.shapes, item, last, end)
       == (is_among(before.shapes, item, last, before.end)
         or is_among(before.shapes, item, next, end))
@@ -146,7 +146,7 @@ pub proof fn appending_runs(before: Tiling, later: Tiling, after: Tiling, distan
     }
 
   claim after.is_sound() and after.start_of(0) == before.start_of(0)
-  claim every item: Mark {
+  claim every item: Anchor {
     after.has(item) == (before.has(item) or later.has(item.moved(-distance)))
   }
 
@@ -156,7 +156,7 @@ pub proof fn appending_runs(before: Tiling, later: Tiling, after: Tiling, distan
       and moved.start_of(position + 1) == later.start_of(position + 1).moved(distance)
   }
 
-  prove every item: Mark {
+  prove every item: Anchor {
     if later.has(item.moved(-distance)) { moved.has(item) }
   }
 
@@ -177,7 +177,7 @@ pub proof fn runs_are_sorted(tiling: Tiling, first: Int, later: Int) {
 }
 
 // Each byte of the source belongs to just one item.
-pub proof fn item_at_is_the_one(tiling: Tiling, item: Mark, offset: Int) {
+pub proof fn item_at_is_the_one(tiling: Tiling, item: Anchor, offset: Int) {
   require tiling.is_sound()
 
   spec size = shape_size(tiling.shapes, item.shape)
@@ -206,7 +206,7 @@ pub proof fn item_at_is_the_one(tiling: Tiling, item: Mark, offset: Int) {
 }
 
 // An item lies inside its run, in both files.
-pub proof fn item_is_inside(tiling: Tiling, position: Int, item: Mark) {
+pub proof fn item_is_inside(tiling: Tiling, position: Int, item: Anchor) {
   require tiling.is_sound(), 0 <= position < tiling.runs.size
 
   spec start = tiling.runs[position].start
@@ -262,7 +262,7 @@ proof fn boundary_is_inside(tiling: Tiling, position: Int, point: Point) {
 }
 
 // No two items share a byte of the target.
-pub proof fn items_never_overlap(tiling: Tiling, a: Mark, b: Mark) {
+pub proof fn items_never_overlap(tiling: Tiling, a: Anchor, b: Anchor) {
   require tiling.is_sound(), tiling.has(a), tiling.has(b)
 
   spec are_apart = a.start.target + shape_size(tiling.shapes, a.shape).target <= b.start.target
