@@ -9,6 +9,7 @@
 // arrays is followed twice: once to learn their lengths, and again with a plan that has them.
 import cores
 import ./blocks { Anchor, Packer, adds_run, padded }
+import ./counters { Counter, counter_for }
 import ./pairs { Pair, Point }
 import ./plan { Plan }
 import ./records {
@@ -40,9 +41,6 @@ pub data Unplanned { forms: List<Form> }
 // `only_shape` is none for a record that has several segments. If a record `is_counted`, then that
 // and its size depend on its count.
 data RecordType { tag: u32, id: TypeId, size: Pair, only_shape: ShapeId?, is_counted: Bool }
-
-// Where a record's count is in the source, and how to read it.
-data Counter { offset: Size, size: Size, is_signed: Bool, added: Size }
 
 type Finder {
   plan: read Plan,
@@ -181,43 +179,6 @@ fn Finder.new(plan: Plan, file_size: Size, sizes: SearchSizes) -> Finder {
     types,
     counters: List.filled_by(plan.schema.types.size, id => counter_for(plan, id)),
   }
-}
-
-fn counter_for(plan: Plan, id: TypeId) -> Counter? {
-  claim if result is some(counter) { counter.is_for(plan, id) }
-
-  declared = plan.schema.types[id]
-  count = try declared.count()
-  :scalar(scalar) = declared.fields[count.field].element else panic("the parser checks each count")
-  Counter {
-    offset: plan.source.types[id].offsets[count.field],
-    size: scalar.size(plan.source.width),
-    is_signed: scalar.is_signed_integer(),
-    added: count.added,
-  }
-}
-
-// Returns the count's bytes, if they're all among those of a record's start.
-inline fn Counter.bytes_in(self, record: [u8]) -> [u8]? { record.slice(@offset, @offset + @size) }
-
-inline fn Counter.value_of(self, bytes: [u8]) -> i128 {
-  proved require bytes.size == @size and @size is 1 | 2 | 4 | 8
-  claim result == integer_in(bytes, @is_signed)
-
-  bits: u64 = match @size {
-    1 => bytes[0]
-    2 => bytes.load_le16(0)
-    4 => bytes.load_le32(0)
-    else => bytes.load_le64(0)
-  }
-
-  is_negative = @is_signed and bytes[@size - 1] >= 128
-  if is_negative { i128(bits) - (i128(1) << (8 * @size)) } else { i128(bits) }
-}
-
-// Returns the length of the array, unless the count is negative or too large for any file.
-inline fn Counter.items_for(self, count: i128) -> Size? {
-  if count < 0 { none } else { Size.of(count + @added) }
 }
 
 inline fn Finder.counter(self, id: TypeId) -> read Counter {

@@ -12,17 +12,6 @@ spec fn RecordType.is_in(self, plan: Plan) -> Bool {
     }
 }
 
-spec fn Counter.is_for(self, plan: Plan, id: Int) -> Bool {
-  plan.schema.types.get(id) is some(declared)
-    and declared.count() is some(count)
-    and declared.fields.get(count.field)?.element is some(:scalar(scalar))
-    and plan.source.types.get(id) is some(placed)
-    and placed.offsets.get(count.field) == @offset
-    and @size == scalar.size(plan.source.width)
-    and @is_signed == (scalar is :i8 | :i16 | :i32 | :i64 | :long)
-    and @added == count.added
-}
-
 spec fn tiling_of(plan: Plan, runs: [Anchor], end: Point) -> Tiling {
   Tiling { shapes: plan.shapes, runs, end }
 }
