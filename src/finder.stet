@@ -187,6 +187,11 @@ inline fn Finder.counter(self, id: TypeId) -> read Counter {
   @counters[id] else panic("the record has a count")
 }
 
+// Returns the size in the source of a record with this count, unless no file could have one.
+fn Finder.source_size(self, id: TypeId, count: i128) -> Size? {
+  @plan.source.size_with(@plan.schema, id, try @counter(id).items_for(count))
+}
+
 inline fn tag_hash(tag: u32) -> Size { (tag *% 0x9e37_79b9) >> (32 - tag_table_bits) }
 
 inline fn Finder.type_of(self, tag: u32) -> read RecordType? {
@@ -235,8 +240,7 @@ fn Finder.likely_size(self, record: RecordType, bytes: [u8], at: Size) -> Size? 
   if not record.is_counted { return record.size.source }
 
   counter = @counter(record.id)
-  items = try counter.items_for(counter.value_of(try counter.bytes_in(bytes)))
-  size = try @plan.source.size_with(@plan.schema, record.id, items)
+  size = try @source_size(record.id, counter.value_of(try counter.bytes_in(bytes)))
   if size <= @file_size - at { size } else { none }
 }
 
@@ -364,7 +368,7 @@ simd fn Finder.follow_chunk(self, edit stretch: Stretch, chunk: [u8], last_tag: 
     }
 
     start = stretch.end
-    stretch.end = @end_of(start, record.size, count) else fail @no_room(edit stretch, record.size)
+    stretch.end = @end_of(start, record.size, count) else fail @row_refusal(stretch, record.size)
     stretch.records += count
     @add_records(edit stretch.packer, record, start, count)
     proof if before.is_right(@plan) {
@@ -385,16 +389,16 @@ fn Finder.add_counted(self, edit stretch: Stretch, id: TypeId, count: i128) {
   claim if succeeds { stretch.end.source >= old stretch.end.source }
   claim if succeeds and (old stretch).is_right(@plan) { stretch.is_right(@plan) }
 
-  items = @counter(id).items_for(count) else fail stretch.refusal(@bad_count(id, count))
+  items = @counter(id).items_for(count) else fail @count_refusal(stretch, id, count)
   (form, start) = (Form { id, items }, stretch.end)
-  if @plan.forms.get(form) is some(flat) {
-    stretch.end = @end_of(start, flat.size, 1) else fail @no_room_for(stretch, form)
-    @add_record(edit stretch.packer, flat.segments, start)
-  } else {
-    size =
-      form.size_in(@plan.schema, @plan.source, @plan.target) else fail @no_room_for(stretch, form)
-    stretch.end = @end_of(start, size, 1) else fail @no_room_for(stretch, form)
-    _ = stretch.unplanned.add(form)
+  planned = @plan.forms.get(form)
+  size = planned?.size
+    else form.size_in(@plan.schema, @plan.source, @plan.target)
+    else fail @count_refusal(stretch, id, count)
+  stretch.end = @end_of(start, size, 1) else fail @row_refusal(stretch, size)
+  match planned {
+    some(flat) => @add_record(edit stretch.packer, flat.segments, start)
+    none => _ = stretch.unplanned.add(form)
   }
 
   stretch.records += 1
@@ -478,37 +482,35 @@ inline fn Finder.add_record(self, edit packer: Packer, segments: [Segment], star
   }
 }
 
-// Passes over the records of this size that have room, and explains why the next one doesn't.
-fn Finder.no_room(self, edit stretch: Stretch, size: Pair) -> Refusal {
+// The stretch is followed by records of this size, which don't all have room. This blames the first
+// that has none.
+fn Finder.row_refusal(self, stretch: Stretch, size: Pair) -> Refusal {
   room = @max_size.minus(stretch.end)
-  count = min(room.source / size.source, room.target / size.target)
-  stretch.end = stretch.end.plus(size.times(count))
-  stretch.records += count
-  @beyond_the_end(stretch, size.source)
+  fitting = min(room.source / size.source, room.target / size.target)
+  offset = stretch.end.source + fitting * size.source
+  Refusal { record: stretch.records + fitting + 1, offset, problem: @overrun(offset, size.source) }
 }
 
-// Explains why the next record, which has this form, has no room.
-fn Finder.no_room_for(self, stretch: Stretch, form: Form) -> Refusal {
-  size = @plan.source.size_with(@plan.schema, form.id, form.items)
-    else return stretch.refusal(:cut_short)
-  @beyond_the_end(stretch, size)
-}
+// The next record has this count, which is negative or makes it too large to have a size.
+fn Finder.count_refusal(self, stretch: Stretch, id: TypeId, count: i128) -> Refusal {
+  if count >= 0 {
+    return stretch.refusal(@overrun(stretch.end.source, @source_size(id, count)))
+  }
 
-// Says which end the next record passes, given that it has no room and has this size in the source.
-fn Finder.beyond_the_end(self, stretch: Stretch, size: Size) -> Refusal {
-  end = stretch.end.source + size
-  if end > @file_size { return stretch.refusal(:cut_short) }
-  layout = if end > @plan.source.max_file_size() { @plan.source } else { @plan.target }
-  stretch.refusal(:no_address(layout.width))
-}
-
-// Explains a count that gives no length.
-fn Finder.bad_count(self, id: TypeId, count: i128) -> Problem {
-  if count >= 0 { return :cut_short }
   (path, _) = @plan.source.path_to(@plan.schema, id, @counter(id).offset)
-  :negative_count(path, count)
+  stretch.refusal(:negative_count(path, count))
 }
 
+// Says which end a record passes, given that it has no room. It has this offset and this size in
+// the source, or none if it's larger than any file.
+fn Finder.overrun(self, offset: Size, size: Size?) -> Problem {
+  end = offset + (size else return :cut_short)
+  if end > @file_size { return :cut_short }
+  layout = if end > @plan.source.max_file_size() { @plan.source } else { @plan.target }
+  :no_address(layout.width)
+}
+
+// Blames the record that follows the stretch.
 fn Stretch.refusal(self, take problem: Problem) -> Refusal {
   Refusal { record: @records + 1, offset: @end.source, problem }
 }
