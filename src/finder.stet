@@ -283,39 +283,14 @@ fn Finder.follow<E>(self, edit stretch: Stretch, limit: Int, read: fn(Size, edit
 
     buffer.grow_to(size + max_tag_size, 0)
     stretch.read_at(stretch.end.source, edit buffer[..size], read)
-    if @follow_chunk(edit stretch, buffer, size - @tag_size) is some(id) {
-      @read_counted(edit stretch, id, read)
-    }
+    @follow_chunk(edit stretch, buffer, size - @tag_size, read)
   }
-}
-
-// Adds the next record, whose count has to be read by itself. It may be gigabytes after the tag.
-fn Finder.read_counted<E>(
-  self,
-  edit stretch: Stretch,
-  id: TypeId,
-  read: fn(Size, edit [u8]) fails E,
-) {
-  proved require stretch.is_at_type(@plan, id)
-  claim if succeeds { stretch.start == old stretch.start }
-  claim if succeeds and (old stretch).is_right(@plan) { stretch.is_right(@plan) }
-
-  counter = @counter(id)
-  at = stretch.end.source + counter.offset
-  if at + counter.size > @file_size { fail stretch.refusal(:cut_short) }
-
-  var bytes = List.filled(counter.size, u8(0))
-  stretch.read_at(at, edit bytes, read)
-  @add_counted(edit stretch, id, counter.value_of(bytes))
 }
 
 // Fills the buffer from an offset, and notes for the proof that the file has those bytes.
 fn Stretch.read_at<E>(edit self, at: Size, edit buffer: [u8], read: fn(Size, edit [u8]) fails E) {
-  claim if succeeds {
-    @start == old @start and @end == old @end and @has_just_read(at, buffer)
-  }
-
-  claim if succeeds { @reads[..@reads.size - 1] == old @reads }
+  claim if succeeds { @only_read_more(old self) and @has_read(at, buffer) }
+  claim if succeeds { @reads == old @reads + [Read { at, bytes: buffer }] }
   claim every plan: Plan {
     if succeeds and (old self).is_right(plan) { @is_right(plan) }
   }
@@ -325,58 +300,108 @@ fn Stretch.read_at<E>(edit self, at: Size, edit buffer: [u8], read: fn(Size, edi
 }
 
 // Adds each record whose tag is in the chunk, at an offset of at most `last_tag`. The chunk begins
-// with the next record. If a record's count isn't in the chunk, this stops there and returns its
-// type.
-simd fn Finder.follow_chunk(self, edit stretch: Stretch, chunk: [u8], last_tag: Size) -> TypeId? {
-  proved require last_tag + @tag_size <= chunk.size
-    and stretch.has_just_read(stretch.end.source, chunk[..last_tag + @tag_size])
-  claim if succeeds and result is some(id) { stretch.is_at_type(@plan, id) }
+// with the next record, and has bytes to spare so that any tag can be loaded as a u32.
+simd fn Finder.follow_chunk<E>(
+  self,
+  edit stretch: Stretch,
+  chunk: [u8],
+  last_tag: Size,
+  read: fn(Size, edit [u8]) fails E,
+) {
+  require last_tag + max_tag_size <= chunk.size
+  proved require stretch.has_read(stretch.end.source, chunk[..last_tag + @tag_size])
   claim if succeeds { stretch.start == old stretch.start }
   claim if succeeds and (old stretch).is_right(@plan) { stretch.is_right(@plan) }
 
-  spec bytes = chunk[..last_tag + @tag_size]
+  (chunk_start, bytes) = (stretch.end.source, chunk[..last_tag + @tag_size])
   var at = 0
   while at <= last_tag {
-    invariant at >= 0 and stretch.end.source == old stretch.end.source + at
-    invariant stretch.start == old stretch.start and stretch.reads == old stretch.reads
+    invariant at >= 0 and stretch.end.source == chunk_start + at
+    invariant stretch.start == old stretch.start and stretch.has_read(chunk_start, bytes)
     invariant if (old stretch).is_right(@plan) { stretch.is_right(@plan) }
 
     tag = @tag_at(chunk, at)
     record = @type_of(tag) else fail stretch.refusal(:unknown_tag(tag))
     if record.is_counted {
       proof tag_was_read(stretch, @plan, bytes, at, record)
-      counter = @counter(record.id)
-      count = counter.bytes_in(chunk[at..last_tag + @tag_size]) else return record.id
-      proof count_was_read(stretch, @plan, bytes, at + counter.offset, record.id, counter)
-      start = stretch.end.source
-      @add_counted(edit stretch, record.id, counter.value_of(count))
-      at += stretch.end.source - start
-      continue
+      count = @read_count(edit stretch, record.id, bytes[at..], read)
+      @add_counted(edit stretch, record.id, count)
+    } else {
+      spec before = stretch
+      length = @row_length(record, chunk, at, last_tag)
+      @add_row(edit stretch, record, length)
+      proof if before.is_right(@plan) {
+        longer_is_right(before, stretch, @plan, record, length, bytes, at)
+      }
     }
 
-    spec before = stretch
-    spec first = at
-    var count = 0
-    loop {
-      invariant count >= 0 and at == first + count * record.size.source and 0 <= at <= last_tag
-      invariant @tag_at(chunk, at) == tag and starts_row(@plan, bytes, first, record.id, count)
+    at = stretch.end.source - chunk_start
+  }
+}
 
-      proof row_goes_on(@plan, bytes, first, record, count)
-      at += record.size.source
-      count += 1
-      if at > last_tag or @tag_at(chunk, at) != tag { break }
-    }
+// A row is some records of one type, with no counts, which follow one another. This returns how
+// many are in the one that starts at `first` in the chunk.
+inline fn Finder.row_length(
+  self,
+  record: RecordType,
+  chunk: [u8],
+  first: Size,
+  last_tag: Size,
+) -> Size {
+  require first <= last_tag, last_tag + max_tag_size <= chunk.size
+  proved require record.is_in(@plan)
+    and little_endian(chunk[first..first + @tag_size]) == record.tag
+  claim starts_row(@plan, chunk[..last_tag + @tag_size], first, record.id, result)
 
-    start = stretch.end
-    stretch.end = @end_of(start, record.size, count) else fail @row_refusal(stretch, record.size)
-    stretch.records += count
-    @add_records(edit stretch.packer, record, start, count)
-    proof if before.is_right(@plan) {
-      longer_is_right(before, stretch, @plan, record, count, first)
-    }
+  spec bytes = chunk[..last_tag + @tag_size]
+  var at: Int = first, length = 0
+  loop {
+    invariant length >= 0 and at == first + length * record.size.source and 0 <= at <= last_tag
+    invariant starts_row(@plan, bytes, first, record.id, length)
+    invariant little_endian(chunk[at..at + @tag_size]) == record.tag
+
+    proof row_goes_on(@plan, bytes, first, record, length)
+    at += record.size.source
+    length += 1
+    if at > last_tag or @tag_at(chunk, at) != record.tag { return length }
+  }
+}
+
+inline fn Finder.add_row(self, edit stretch: Stretch, record: RecordType, length: Size) {
+  proved require record.is_in(@plan)
+  claim if succeeds { stretch.adds_row_to(old stretch, @plan, record, length) }
+
+  start = stretch.end
+  stretch.end = @end_of(start, record.size, length) else fail @row_refusal(stretch, record.size)
+  stretch.records += length
+  @pack_row(edit stretch.packer, record, start, length)
+}
+
+// Returns the count of the next record, which begins with the bytes `head`. If it isn't among
+// those, it's read by itself, since it may be gigabytes after the tag.
+inline fn Finder.read_count<E>(
+  self,
+  edit stretch: Stretch,
+  id: TypeId,
+  head: [u8],
+  read: fn(Size, edit [u8]) fails E,
+) -> i128 {
+  proved require stretch.has_read(stretch.end.source, head)
+  claim if succeeds {
+    stretch.only_read_more(old stretch) and stretch.is_at_count(@plan, id, result)
   }
 
-  none
+  claim if succeeds and (old stretch).is_right(@plan) { stretch.is_right(@plan) }
+
+  counter = @counter(id)
+  if counter.bytes_in(head) is some(bytes) { return counter.value_of(bytes) }
+
+  at = stretch.end.source + counter.offset
+  if at + counter.size > @file_size { fail stretch.refusal(:cut_short) }
+
+  var bytes = List.filled(counter.size, u8(0))
+  stretch.read_at(at, edit bytes, read)
+  counter.value_of(bytes)
 }
 
 // Adds the next record, which has this type and this count.
@@ -397,7 +422,7 @@ fn Finder.add_counted(self, edit stretch: Stretch, id: TypeId, count: i128) {
     else fail @count_refusal(stretch, id, count)
   stretch.end = @end_of(start, size, 1) else fail @row_refusal(stretch, size)
   match planned {
-    some(flat) => @add_record(edit stretch.packer, flat.segments, start)
+    some(flat) => @pack_segments(edit stretch.packer, flat.segments, start)
     none => _ = stretch.unplanned.add(form)
   }
 
@@ -415,50 +440,57 @@ inline fn Finder.tag_at(self, chunk: [u8], at: Int) -> u32 {
   chunk.load_le32(at) & @tag_mask
 }
 
-// Returns where some records end, if they have room in both files.
-inline fn Finder.end_of(self, start: Pair, size: Pair, count: Int) -> Pair? {
-  claim if result is some(end) { end.point() == start.point().after(count, size) }
+// Returns where a row ends, if it has room in both files.
+inline fn Finder.end_of(self, start: Pair, size: Pair, length: Int) -> Pair? {
+  claim if result is some(end) { end.point() == start.point().after(length, size) }
 
-  (source, target) = (try count.checked_mul(size.source), try count.checked_mul(size.target))
+  (source, target) = (try length.checked_mul(size.source), try length.checked_mul(size.target))
   if source > @max_size.source - start.source { return none }
   if target > @max_size.target - start.target { return none }
   Pair { source: start.source + source, target: start.target + target }
 }
 
-inline fn Finder.add_records(
+// Records of one shape make a single run, however many there are.
+inline fn Finder.pack_row(
   self,
   edit packer: Packer,
   record: RecordType,
   start: Pair,
-  count: Size,
+  length: Size,
 ) {
   proved require record.is_in(@plan)
-  claim adds_row(@plan, old packer.runs, packer.runs, record, start.point(), count)
+  claim adds_row(@plan, old packer.runs, packer.runs, record, start.point(), length)
 
   match record.only_shape {
     some(shape) => {
       packer.add(start, shape)
-      proof one_run_is_a_row(@plan, old packer.runs, packer.runs, record, start.point(), count)
+      proof one_run_is_a_row(@plan, old packer.runs, packer.runs, record, start.point(), length)
     }
-    none => @add_segments(edit packer, record, start, count)
+    none => @pack_each_record(edit packer, record, start, length)
   }
 }
 
-fn Finder.add_segments(self, edit packer: Packer, record: RecordType, start: Pair, count: Size) {
+fn Finder.pack_each_record(
+  self,
+  edit packer: Packer,
+  record: RecordType,
+  start: Pair,
+  length: Size,
+) {
   proved require record.is_in(@plan)
-  claim adds_row(@plan, old packer.runs, packer.runs, record, start.point(), count)
+  claim adds_row(@plan, old packer.runs, packer.runs, record, start.point(), length)
 
   var at = start
-  for done in 0..count {
+  for done in 0..length {
     invariant at.point() == start.point().after(done, record.size)
     invariant adds_row(@plan, old packer.runs, packer.runs, record, start.point(), done)
 
-    @add_record(edit packer, @plan.segments[record.id], at)
+    @pack_segments(edit packer, @plan.segments[record.id], at)
     at = at.plus(record.size)
   }
 }
 
-inline fn Finder.add_record(self, edit packer: Packer, segments: [Segment], start: Pair) {
+inline fn Finder.pack_segments(self, edit packer: Packer, segments: [Segment], start: Pair) {
   proved require every segment in segments { segment.shape < @plan.shapes.size }
   claim adds_segments(@plan, old packer.runs, packer.runs, segments, start.point())
 

@@ -18,8 +18,18 @@ spec fn tiling_of(plan: Plan, runs: [Anchor], end: Point) -> Tiling {
 
 spec fn Stretch.tiling(self, plan: Plan) -> Tiling { tiling_of(plan, @packer.runs, @end.point()) }
 
-spec fn Stretch.has_just_read(self, at: Int, bytes: [u8]) -> Bool {
-  @reads.size > 0 and @reads[@reads.size - 1].at == at and @reads[@reads.size - 1].bytes == bytes
+// What's been read shows that the file has these bytes at an offset.
+spec fn Stretch.has_read(self, at: Int, bytes: [u8]) -> Bool {
+  every file: List<u8> {
+    if are_from(@reads, file) { appears_at(file, bytes, at) }
+  }
+}
+
+// It hasn't moved, and still knows all that it did of the file.
+spec fn Stretch.only_read_more(self, before: Stretch) -> Bool {
+  @start == before.start and @end == before.end and every file: List<u8> {
+    if are_from(@reads, file) { are_from(before.reads, file) }
+  }
 }
 
 // What's been read shows that the next record has this type.
@@ -38,25 +48,10 @@ spec fn Stretch.is_at_count(self, plan: Plan, id: Int, count: Int) -> Bool {
 proof fn tag_was_read(stretch: Stretch, plan: Plan, chunk: [u8], at: Int, record: RecordType) {
   spec end = at + plan.schema.tag.size(plan.source.width)
 
-  require stretch.has_just_read(stretch.end.source - at, chunk), record.is_in(plan)
+  require stretch.has_read(stretch.end.source - at, chunk), record.is_in(plan)
   require 0 <= at, end <= chunk.size, little_endian(chunk[at..end]) == record.tag
 
   claim stretch.is_at_type(plan, record.id)
-}
-
-// The count is at the offset `at` in the chunk.
-proof fn count_was_read(
-  stretch: Stretch,
-  plan: Plan,
-  chunk: [u8],
-  at: Int,
-  id: Int,
-  counter: Counter,
-) {
-  require stretch.has_just_read(stretch.end.source + counter.offset - at, chunk)
-  require counter.is_for(plan, id), 0 <= at, at + counter.size <= chunk.size
-
-  claim stretch.is_at_count(plan, id, integer_in(chunk[at..at + counter.size], counter.is_signed))
 }
 
 // The file's records from `start` on are those of the tiling, and then those from its end on.
@@ -117,31 +112,31 @@ proof fn joined_is_right(first: Stretch, next: Stretch, both: Stretch, plan: Pla
   }
 }
 
-// A row is some records of one type, which follow one another.
-spec fn starts_row(plan: Plan, bytes: [u8], at: Int, id: Int, count: Int) -> Bool {
-  count <= 0
-    or (starts_row(plan, bytes, at, id, count - 1)
-      and type_at(plan, bytes, at + (count - 1) * record_size(plan, id).source) == id)
+// Whether the bytes have a row of this type and this length at an offset.
+spec fn starts_row(plan: Plan, bytes: [u8], at: Int, id: Int, length: Int) -> Bool {
+  length <= 0
+    or (starts_row(plan, bytes, at, id, length - 1)
+      and type_at(plan, bytes, at + (length - 1) * record_size(plan, id).source) == id)
 }
 
-spec fn row_has(plan: Plan, record: RecordType, start: Point, count: Int, item: Anchor) -> Bool {
-  count > 0
-    and (row_has(plan, record, start, count - 1, item)
+spec fn row_has(plan: Plan, record: RecordType, start: Point, length: Int, item: Anchor) -> Bool {
+  length > 0
+    and (row_has(plan, record, start, length - 1, item)
       or segments_have(
         plan.shapes,
         plan.segments.get(record.id) else [],
-        item.seen_from(start.after(count - 1, record.size)),
+        item.seen_from(start.after(length - 1, record.size)),
       ))
 }
 
-proof fn row_goes_on(plan: Plan, bytes: [u8], first: Int, record: RecordType, count: Int) {
-  spec at = first + count * record.size.source
+proof fn row_goes_on(plan: Plan, bytes: [u8], first: Int, record: RecordType, length: Int) {
+  spec at = first + length * record.size.source
   spec end = at + plan.schema.tag.size(plan.source.width)
 
-  require record.is_in(plan), count >= 0, starts_row(plan, bytes, first, record.id, count)
+  require record.is_in(plan), length >= 0, starts_row(plan, bytes, first, record.id, length)
   require 0 <= at, end <= bytes.size, little_endian(bytes[at..end]) == record.tag
 
-  claim starts_row(plan, bytes, first, record.id, count + 1)
+  claim starts_row(plan, bytes, first, record.id, length + 1)
 }
 
 proof fn row_is_in_file(
@@ -151,23 +146,23 @@ proof fn row_is_in_file(
   first: Int,
   record: RecordType,
   start: Point,
-  count: Int,
+  length: Int,
 ) {
   require record.is_in(plan), not record.is_counted
-  require count >= 0, appears_at(file, chunk.bytes, chunk.at)
-  require starts_row(plan, chunk.bytes, first, record.id, count), start.source == chunk.at + first
-  decreases count
+  require length >= 0, appears_at(file, chunk.bytes, chunk.at)
+  require starts_row(plan, chunk.bytes, first, record.id, length), start.source == chunk.at + first
+  decreases length
 
-  spec end = start.after(count, record.size)
-  claim count_from(plan, file, start.source) == count + count_from(plan, file, end.source)
+  spec end = start.after(length, record.size)
+  claim count_from(plan, file, start.source) == length + count_from(plan, file, end.source)
   claim every item: Anchor {
     file_has(plan, file, start.source, item.seen_from(start))
-      == (row_has(plan, record, start, count, item)
+      == (row_has(plan, record, start, length, item)
         or file_has(plan, file, end.source, item.seen_from(end)))
   }
 
-  if count == 0 { return }
-  row_is_in_file(plan, file, chunk, first, record, start, count - 1)
+  if length == 0 { return }
+  row_is_in_file(plan, file, chunk, first, record, start, length - 1)
 }
 
 // The runs `after` have the items of those `before`, which end at `start`, and then a row's.
@@ -177,13 +172,13 @@ spec fn adds_row(
   after: [Anchor],
   record: RecordType,
   start: Point,
-  count: Int,
+  length: Int,
 ) -> Bool {
   (was, now) =
-    (tiling_of(plan, before, start), tiling_of(plan, after, start.after(count, record.size)))
+    (tiling_of(plan, before, start), tiling_of(plan, after, start.after(length, record.size)))
   not was.is_sound()
     or (now.is_sound() and now.start_of(0) == was.start_of(0) and every item: Anchor {
-      now.has(item) == (was.has(item) or row_has(plan, record, start, count, item))
+      now.has(item) == (was.has(item) or row_has(plan, record, start, length, item))
     })
 }
 
@@ -233,24 +228,24 @@ proof fn row_of_one_shape(
   record: RecordType,
   shape: ShapeId,
   start: Point,
-  count: Int,
+  length: Int,
   item: Anchor,
 ) {
-  require record.is_in(plan), record.only_shape == shape, count >= 0
-  decreases count
+  require record.is_in(plan), record.only_shape == shape, length >= 0
+  decreases length
   claim record.size == plan.shapes[shape].size
-  claim row_has(plan, record, start, count, item)
-    == is_among(plan.shapes, item, Anchor { start, shape }, start.after(count, record.size))
+  claim row_has(plan, record, start, length, item)
+    == is_among(plan.shapes, item, Anchor { start, shape }, start.after(length, record.size))
 
   spec size = record.size
-  if count == 0 { return }
+  if length == 0 { return }
 
-  row_of_one_shape(plan, record, shape, start, count - 1, item)
-  spec length = Point {}.after(count - 1, size)
-  spec last = start.plus(length)
+  row_of_one_shape(plan, record, shape, start, length - 1, item)
+  spec distance = Point {}.after(length - 1, size)
+  spec last = start.plus(distance)
 
   if is_multiple(item.start.minus(last), size) {
-    multiples_add(item.start.minus(last), length, size)
+    multiples_add(item.start.minus(last), distance, size)
   }
 
   prove not segments_have(plan.shapes, plan.segments[record.id][..0], item.seen_from(last))
@@ -262,43 +257,52 @@ proof fn one_run_is_a_row(
   after: [Anchor],
   record: RecordType,
   start: Point,
-  count: Int,
+  length: Int,
 ) {
-  require record.is_in(plan), count >= 0
+  require record.is_in(plan), length >= 0
   require record.only_shape is some(only) and adds_run(before, after, Anchor { start, shape: only })
-  claim adds_row(plan, before, after, record, start, count)
+  claim adds_row(plan, before, after, record, start, length)
 
   spec shape = record.only_shape else 0
-  spec end = start.after(count, record.size)
-  adding_a_run(tiling_of(plan, before, start), tiling_of(plan, after, end), shape, count)
+  spec end = start.after(length, record.size)
+  adding_a_run(tiling_of(plan, before, start), tiling_of(plan, after, end), shape, length)
   prove every item: Anchor {
-    row_has(plan, record, start, count, item)
+    row_has(plan, record, start, length, item)
       == is_among(plan.shapes, item, Anchor { start, shape }, end)
   } by {
-    row_of_one_shape(plan, record, shape, start, count, item)
+    row_of_one_shape(plan, record, shape, start, length, item)
   }
 }
 
+spec fn Stretch.adds_row_to(
+  self,
+  before: Stretch,
+  plan: Plan,
+  record: RecordType,
+  length: Int,
+) -> Bool {
+  @start == before.start
+    and @reads == before.reads
+    and @unplanned.is_empty() == before.unplanned.is_empty()
+    and @records == before.records + length
+    and @end.point() == before.end.point().after(length, record.size)
+    and adds_row(plan, before.packer.runs, @packer.runs, record, before.end.point(), length)
+}
+
+// The row starts at the offset `first` in the chunk.
 proof fn longer_is_right(
   before: Stretch,
   after: Stretch,
   plan: Plan,
   record: RecordType,
-  count: Int,
+  length: Int,
+  chunk: [u8],
   first: Int,
 ) {
-  require before.is_right(plan), record.is_in(plan), not record.is_counted
-  require count >= 0, before.reads.size > 0, after.unplanned == before.unplanned
-
-  spec chunk = before.reads[before.reads.size - 1]
-
-  require starts_row(plan, chunk.bytes, first, record.id, count),
-    before.end.source == chunk.at + first
-  require after.start == before.start,
-    after.reads == before.reads,
-    after.records == before.records + count
-  require after.end.point() == before.end.point().after(count, record.size)
-  require adds_row(plan, before.packer.runs, after.packer.runs, record, before.end.point(), count)
+  require before.is_right(plan), record.is_in(plan), not record.is_counted, length >= 0
+  require before.has_read(before.end.source - first, chunk)
+  require starts_row(plan, chunk, first, record.id, length)
+  require after.adds_row_to(before, plan, record, length)
 
   claim after.is_right(plan)
 
@@ -308,7 +312,15 @@ proof fn longer_is_right(
       is_part_of(plan, file, after.start, after.tiling(plan), after.records)
     }
   } by {
-    row_is_in_file(plan, file, chunk, first, record, before.end.point(), count)
+    row_is_in_file(
+      plan,
+      file,
+      Read { at: before.end.source - first, bytes: chunk },
+      first,
+      record,
+      before.end.point(),
+      length,
+    )
   }
 }
 
