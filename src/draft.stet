@@ -7,42 +7,17 @@ import file_details
 import io
 import system { OpenFile, Overwrite }
 import tasks
+import ./originals { Originals }
 import ./privacy
 
-// A draft only works while its folder is open. `originals` are the files that it's made from. They
-// stay open, so that they're known under any name, and so that no new file gets their inodes.
-pub type Draft { path: Path, folder: OpenFile, file: io.File, originals: List<read io.File> }
+// A draft only works while its folder is open.
+pub type Draft { path: Path, folder: OpenFile, file: io.File, originals: Originals }
 
 pub type WouldReplaceOriginal {}
 
-// Whether the path has a draft's name, or leads by links to a file that has one. Starting a draft
-// removes such a file, if it takes it for one that a killed run left.
-pub fn is_draft(path: Path) -> Bool {
-  if path.name() is some(name) and is_draft_name(name.bytes) { return true }
-  if not (io.stat_no_follow(path) is some(stat) and stat.kind is :link) { return false }
-
-  match Disk.real_path(path) {
-    :ok(real) => is_draft_name(real.cut_last('/').1 else real)
-    :failed(:missing) => false  // It leads to nothing, or to something with no name, as a pipe is.
-    :failed(reason) => fail io.error(path, reason)
-  }
-}
-
-fn is_draft_name(name: [u8]) -> Bool {
-  if not name.starts_with(".") { return false }
-  if name.ends_with(".saving~") { return true }
-
-  // A disk may ignore case, so a whole draft's name, with its 16 digits, counts in capitals too.
-  lower = name.lower_ascii()
-  stem = lower.strip_suffix(".saving~") else return false
-  stem.cut_last('.').1 is some(digits)
-    and digits.size == 16
-    and digits.parse_digits_u64(16) is not none
-}
-
 // Starts a draft of the regular file that the path names or leads to, which needn't exist. A new
-// file is as private as `input`, and one that's replaced keeps its own mode.
-pub fn start(given: Path, input: io.File, schema: read io.File? = none) -> Draft {
+// file is as private as the input, and one that's replaced keeps its own mode.
+pub fn start(given: Path, originals: Originals) -> Draft {
   path = file_details.resolve_link(given) catch io.Error { reason: :denied, .. } {
     fail io.Error { path: "{given} (it's a link that this program can't follow)", reason: :denied }
   }
@@ -59,15 +34,12 @@ pub fn start(given: Path, input: io.File, schema: read io.File? = none) -> Draft
     :failed(reason) => fail io.error(path, reason)
   }
 
-  var originals: List<read io.File> = [input]
-  if schema is some(file) { originals.push(file) }
-
   // The program's limits don't let it read the folder's default ACL, and the user may not be
   // allowed to either. So an empty, private draft shows which group and ACL a new file gets there.
   // With :any_file, it takes neither from an old output.
-  mode = privacy.output_mode(input, () => {
+  mode = privacy.output_mode(originals.input, () => {
     trial = create(path, folder, originals, :any_file, 0o600)
-    has_same_group = privacy.shares_group(trial, input) catch failure {
+    has_same_group = privacy.shares_group(trial, originals.input) catch failure {
       discard(trial)
       fail failure
     }
@@ -83,23 +55,16 @@ pub fn start(given: Path, input: io.File, schema: read io.File? = none) -> Draft
 fn create(
   path: Path,
   folder: OpenFile,
-  originals: [read io.File],
+  originals: Originals,
   overwrite: Overwrite,
   mode: Int,
 ) -> io.File {
   name = path.name() else fail io.error(path, :invalid)
-  for original in originals { check_not_draft(original) }
+  originals.check_not_drafts()
   match Disk.draft(folder, name.bytes, overwrite, mode) {
     :ok(file) => io.File.of(file, path.display())
     :failed(reason) => fail io.error(path, reason)
   }
-}
-
-// A file may have been given a draft's name since `is_draft` was asked. A pipe has no name, and a
-// system without /proc can't tell.
-fn check_not_draft(file: io.File) {
-  :ok(real) = FileInfo.real_path_of(file.handle) else return
-  if is_draft_name(real.cut_last('/').1 else real) { fail file.error(:changed) }
 }
 
 // Calls `fill` to write the draft, and then puts it in the file's place. After a failure or a
@@ -136,7 +101,7 @@ pub fn Draft.save<T: Owned, E>(self, fill: fn() -> T fails E | io.Error) -> T {
 // This looks where the rename will: in the open folder, which may have moved, and not through a
 // link.
 fn Draft.would_replace_original(self) -> Bool {
-  originals = @originals.map(file => file_details.metadata_of(file))
+  originals = @originals.metadata()
   match FileInfo.stat(:in_parent(@folder.id(), @path), false) {
     :ok(replaced) => originals.any(original => original.is_same_file(replaced))
     :failed(:missing) => false

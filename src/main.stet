@@ -8,6 +8,7 @@ import unix
 import ./draft
 import ./layout { Layout }
 import ./listing
+import ./originals { Originals, is_draft }
 import ./parser
 import ./plan { Plan }
 import ./refusal { Refusal }
@@ -39,28 +40,32 @@ fn print_layouts(schema_path: Path) {
   io.write_stdout(listing.text(schema, Layout(schema, :narrow), Layout(schema, :wide)))
 }
 
-fn convert(from: Width, schema_path: Path, input: Path, output: Path) {
-  // A conversion only starts once its output is known not to be its input or its schema.
-  claim before snapshot.convert(_, source, target) {
-    io.is_same_file(source, target) returned false
-      and io.is_same_file(schema_path, target) returned false
+// The file was opened by a path that's neither a draft, which a conversion might remove, nor the
+// output.
+spec fn is_found_safe(file: io.File, path: Path, output: Path) -> Bool {
+  io.open(path) returned file
+    and is_draft(path) returned false
+    and io.is_same_file(path, output) returned false
+}
+
+fn convert(from: Width, schema_path: Path, input_path: Path, output: Path) {
+  // A conversion only starts once both of its originals have been found safe from it.
+  claim before snapshot.convert(_, given, target) {
+    is_found_safe(given.input, input_path, target)
+      and is_found_safe(given.schema, schema_path, target)
   }
 
-  // It also has to be known that neither of those is a draft, which the conversion might remove.
-  claim before snapshot.convert(_, source, _) {
-    draft.is_draft(source) returned false and draft.is_draft(schema_path) returned false
-  }
+  if is_draft(schema_path) { fail IsDraft { role: "schema" } }
+  if is_draft(input_path) { fail IsDraft { role: "input" } }
 
-  if draft.is_draft(schema_path) { fail IsDraft { role: "schema" } }
-  if draft.is_draft(input) { fail IsDraft { role: "input" } }
-
-  schema_file = io.open(schema_path)
-  plan = Plan(read_schema(schema_file), from)
-  if io.is_same_file(input, output) or io.is_same_file(schema_path, output) {
+  schema = io.open(schema_path)
+  plan = Plan(read_schema(schema), from)
+  if io.is_same_file(input_path, output) or io.is_same_file(schema_path, output) {
     fail OutputIsInput {}
   }
 
-  converted = snapshot.convert(plan, input, output, schema_file: schema_file)
+  input = io.open(input_path)
+  converted = snapshot.convert(plan, Originals { input, schema }, output)
   size = converted.size()
   records = converted.records.with_noun("record", "records")
   io.write_stdout("converted {records}, from {size.source} bytes to {size.target}\n")

@@ -4,6 +4,7 @@ import io
 import ./conversion { Conversion, Workspace }
 import ./draft { Draft }
 import ./finder { Unplanned }
+import ./originals { Originals }
 import ./pairs { Pair }
 import ./plan { Plan }
 import ./refusal { Refusal }
@@ -32,19 +33,18 @@ fn WriterCount.enter(edit self, will_wait: Bool) -> Bool {
 
 fn WriterCount.leave(edit self) { @count -= 1 }
 
-// Replaces the output only once the whole input has been converted, and not if it has become the
-// input or the file that the schema was read from.
+// Replaces the output only once the whole input has been converted, and not if it has become one of
+// the originals.
 pub fn convert(
   plan: Plan,
-  input: Path,
+  originals: Originals,
   output: Path,
   sizes: WriteSizes = WriteSizes {},
-  schema_file: read io.File? = none,
 ) -> Runs {
-  file = io.open(input)
-  started = draft.start(output, file, schema_file)
+  input = originals.input
+  started = draft.start(output, originals)
   started.save(
-    () => with_runs(plan, file, conversion => write_anywhere(conversion, file, started, sizes))
+    () => with_runs(plan, input, conversion => write_anywhere(conversion, input, started, sizes))
   )
 }
 

@@ -36,9 +36,17 @@ fn wide_list(count: Int = nodes) -> List<u8> {
   bytes
 }
 
+// These plans have no schema's file, so the input stands in for it.
+fn originals_of(input: io.File) -> Originals { Originals { input, schema: input } }
+
+fn convert_file(plan: Plan, input: Path, output: Path, sizes: WriteSizes = WriteSizes {}) -> Runs {
+  file = io.open(input)
+  convert(plan, originals_of(file), output, sizes)
+}
+
 test "references cross between pieces" {
   Fs.files["wide"] = wide_list()
-  expect convert(list_plan(:wide), "wide", "narrow", small).records == nodes
+  expect convert_file(list_plan(:wide), "wide", "narrow", small).records == nodes
   narrow = io.read("narrow")
   expect narrow.size == nodes * 12
   for i in 0..nodes {
@@ -51,7 +59,11 @@ test "a refusal in a late piece names the first bad value, and leaves no file" {
   var input = wide_list()
   for i in [15_000, 29_000] { input.store_le64(i * 24 + 8, 1 << 40) }
   Fs.files["wide"] = input
-  expect convert(list_plan(:wide), "wide", "narrow", small) fails Refusal { record: 15_001, .. }
+  expect convert_file(list_plan(:wide), "wide", "narrow", small) fails Refusal {
+    record: 15_001,
+    ..,
+  }
+
   expect Fs.files.keys() == ["wide"]
 }
 
@@ -73,7 +85,7 @@ test "in any order of the cores, a file has the plain version's outcome" (seed: 
 
   var outcome: plain.Outcome? = none
   simulate(only: [], () => {
-    _ = convert(Plan(schema, from), "in", output, sizes) catch Refusal(e) {
+    _ = convert_file(Plan(schema, from), "in", output, sizes) catch Refusal(e) {
       outcome = :refused("{e}")
       return
     }
@@ -92,7 +104,7 @@ test "in any order of the cores, the first bad value is the one that's named" {
   io.save("in", input)
   output = any_output()
   simulate(only: [], () => {
-    expect convert(list_plan(:wide), "in", output, WriteSizes {
+    expect convert_file(list_plan(:wide), "in", output, WriteSizes {
       part: 96,
       piece: 24,
       write: 96,
@@ -106,7 +118,7 @@ test "a core that always finds another one writing still writes all of its part"
   io.save("in", input)
   found = samples.runs_of(plan, input)
   file = io.open("in")
-  started = draft.start("out", file)
+  started = draft.start("out", originals_of(file))
   sizes = WriteSizes { piece: 24, write: 20, max_write: 50 }
   with Writers = WriterCount { count: 1 } {
     started.save(() => {
@@ -129,7 +141,7 @@ test "an input that's written to between the passes is an error" {
 test "an input that's saved again between the passes isn't blamed for a bad reference" {
   io.save("in", wide_list(20))
   input = io.open("in")
-  started = draft.start("out", input)
+  started = draft.start("out", originals_of(input))
 
   // Both versions are sound, but the longer one has references beyond the end of the shorter.
   expect with_runs(list_plan(:wide), input, conversion => {
@@ -168,13 +180,13 @@ test "an input that has shrunk is an error" {
 test "with syncs along the way, a save that succeeds is whole after a power loss" {
   input = wide_list(20)
   io.save("wide", input)
-  _ = convert(list_plan(:wide), "wide", "expected")
+  _ = convert_file(list_plan(:wide), "wide", "expected")
   expected = io.read("expected")
   io.save("narrow", "old")
 
   var is_saved = false
   simulate(() => {
-    _ = convert(list_plan(:wide), "wide", "narrow", WriteSizes {
+    _ = convert_file(list_plan(:wide), "wide", "narrow", WriteSizes {
       piece: 48,
       sync: 50,
     }) catch io.Error(_) {
@@ -192,8 +204,8 @@ test "an output that's a link stays one, and its file is replaced" {
   Fs.files["wide"] = wide_list(2000)
   Fs.files["real"] = "old"
   file_details.make_symlink("real", "link")
-  _ = convert(list_plan(:wide), "wide", "link", small)
-  _ = convert(list_plan(:wide), "wide", "plain", small)
+  _ = convert_file(list_plan(:wide), "wide", "link", small)
+  _ = convert_file(list_plan(:wide), "wide", "plain", small)
   expect file_details.link_target("link") == "real".bytes and io.read("real") == io.read("plain")
 }
 
@@ -209,7 +221,7 @@ fn converted_mode(output: Path) -> Int {
   var seen = 0
   _ = tasks.cancel_when_with(
     edit seen,
-    () => convert(list_plan(:wide), "in", output),
+    () => convert_file(list_plan(:wide), "in", output),
     modes => {
       while tasks.sleep(100us) is :woke {
         for name in Fs.files.keys() {
@@ -276,14 +288,18 @@ test "a full disk leaves the old output, and no draft" {
   Fs.files["wide"] = wide_list(2000)
   Fs.files["narrow"] = "old"
   Fs.free_bytes = each(0, 10_000)
-  expect convert(list_plan(:wide), "wide", "narrow", small) fails io.Error { reason: :full, .. }
+  expect convert_file(list_plan(:wide), "wide", "narrow", small) fails io.Error {
+    reason: :full,
+    ..,
+  }
+
   expect Fs.files.keys() == ["wide", "narrow"] and io.read("narrow") == "old".bytes
 }
 
 test "a cancel at any wait leaves the old output or the new one, and no draft" {
   Fs.files["wide"] = wide_list(20)
   file_details.chmod("wide", each(0o644, 0o640))
-  _ = convert(list_plan(:wide), "wide", "expected")
+  _ = convert_file(list_plan(:wide), "wide", "expected")
   file_details.make_symlink("narrow", "link")
   output: Path = each("narrow", "link")
 
@@ -291,7 +307,11 @@ test "a cancel at any wait leaves the old output or the new one, and no draft" {
   for delay in 0..100 {
     io.save("narrow", "old")
     _ = tasks.cancel_when(
-      () => convert(list_plan(:wide), "wide", output, WriteSizes { part: 96, piece: 48, sync: 50 }),
+      () => convert_file(list_plan(:wide), "wide", output, WriteSizes {
+        part: 96,
+        piece: 48,
+        sync: 50,
+      }),
       () => { _ = tasks.sleep(1ms * delay) },
     ) catch io.Error { reason: :canceled, .. } {
       stopped += 1
