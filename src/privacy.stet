@@ -3,7 +3,7 @@ import file_details
 import io
 import unix
 
-type Mode = Int where 0 <= it <= 0o777
+pub type Mode = Int where 0 <= it <= 0o777
 type AclEntry { tag: u16, permissions: u16 }
 
 // Linux's tags for an ACL's entries.
@@ -12,13 +12,13 @@ const named_user_tag = 0x02
 const named_group_tag = 0x08
 const others_tag = 0x20
 
-// Returns the mode that a new output is created with. The system takes the umask off.
-// `has_same_group` finds out whether a new file there `shares_group` with the input, and is only
-// called if that matters.
-pub fn output_mode(input: io.File, has_same_group: fn() -> Bool fails io.Error) -> Mode {
+// What a new output is created with, by whether it `shares_group` with the input. The system takes
+// the umask off.
+pub data Modes { in_same_group: Mode, in_other_group: Mode }
+
+pub fn output_modes(input: io.File) -> Modes {
   (mode, limit) = (u16(file_details.metadata_of(input).mode), acl_limit(input))
-  (usual, strict) = (mode_for(mode, true, limit), mode_for(mode, false, limit))
-  if usual == strict or has_same_group() { usual } else { strict }
+  Modes { in_same_group: mode_for(mode, true, limit), in_other_group: mode_for(mode, false, limit) }
 }
 
 // Whether the file's group permissions go to the input's group, and to nobody else. They also go to

@@ -44,7 +44,7 @@ pub fn convert(
   input = originals.input
   started = draft.start(output, originals)
   started.save(
-    () => with_runs(plan, input, conversion => write_anywhere(conversion, input, started, sizes))
+    () => with_runs(plan, input, conversion => write_all_parts(conversion, input, started, sizes))
   )
 }
 
@@ -107,7 +107,8 @@ fn find_runs(plan: Plan, file: io.File, size: Size) -> Runs {
   finder.find(plan, size, finder.SearchSizes {}, (at, edit buffer) => fill(file, at, edit buffer))
 }
 
-fn write_anywhere(conversion: Conversion, input: io.File, output: Draft, sizes: WriteSizes) {
+// The second pass. Each core takes a part at a time, and writes it at its own offset in the draft.
+fn write_all_parts(conversion: Conversion, input: io.File, output: Draft, sizes: WriteSizes) {
   plan = conversion.plan
   found = conversion.runs
   with Writers = WriterCount {} {

@@ -146,7 +146,7 @@ test "an input that's saved again between the passes isn't blamed for a bad refe
   // Both versions are sound, but the longer one has references beyond the end of the shorter.
   expect with_runs(list_plan(:wide), input, conversion => {
     io.open_to_write("in").write_at(0, wide_list(30))
-    write_anywhere(conversion, input, started, small)
+    write_all_parts(conversion, input, started, small)
   }) fails io.Error { reason: :changed, .. }
 }
 
