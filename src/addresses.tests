@@ -1,4 +1,5 @@
 import random
+import ./fixtures { shop_32, shop_schema }
 import ./pairs { Pair, Side }
 import ./parser
 import ./plain
@@ -8,8 +9,8 @@ import ./samples
 import ./schema { Width }
 
 test "a reference keeps its record and field, and no other address is accepted" {
-  plan = Plan(parser.parse(plain.shop_schema), :narrow)
-  found = samples.runs_of(plan, plain.shop_32)
+  plan = Plan(parser.parse(shop_schema), :narrow)
+  found = samples.runs_of(plan, shop_32)
   map = AddressMap(plan, found)
   (customer, order) = (2, 3)
   expect map.relocate(0, order) == 0

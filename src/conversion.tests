@@ -1,7 +1,8 @@
 import random
 import ./finder
+import ./fixtures { shop_32, shop_64, shop_schema, words_32 }
 import ./parser
-import ./plain { Outcome, shop_32, shop_64, shop_schema }
+import ./plain { Outcome }
 import ./samples
 import ./schema { Scalar, Schema }
 
@@ -202,7 +203,7 @@ fn widen_routes(base: Str, words: [u32]) -> Text {
       + `record Route = 3 { count: long, stops: ref[count] }`
   )
 
-  match convert(schema, :narrow, plain.words(words)) {
+  match convert(schema, :narrow, words_32(words)) {
     :converted(bytes) => "{List.filled_by(bytes.size / 8, i => bytes.load_le64(8 * i))}"
     :refused(reason) => reason
   }
@@ -311,8 +312,8 @@ test "the hints stop at -4096 and at -1, and go by all of a reference's bits" {
 
 test "a marker may be the address of a field that doesn't move" {
   schema = parser.parse(`marker 4 record A = 1 { a: u32, b: ref }`)
-  expect convert(schema, :narrow, plain.words([1, 7, 4])) == :converted(plain.words([1, 7, 4, 0]))
-  expect convert(schema, :wide, plain.words([1, 7, 4, 0])) == :converted(plain.words([1, 7, 4]))
+  expect convert(schema, :narrow, words_32([1, 7, 4])) == :converted(words_32([1, 7, 4, 0]))
+  expect convert(schema, :wide, words_32([1, 7, 4, 0])) == :converted(words_32([1, 7, 4]))
 }
 
 test "a snapshot with markers has the plain version's outcome" (seed: u32, from: Width) {

@@ -1,5 +1,5 @@
+import ./fixtures { words_32 }
 import ./parser
-import ./plain
 import ./samples { runs_of }
 import ./schema { Width }
 
@@ -85,7 +85,7 @@ test "each length that the plan lacks is reported once, and none that only a gue
 
 test "a guess follows the counts, and passes over one that can't be right" {
   plan = Plan(parser.parse(`record A = 1 { n: i32, a: u32[n] }`), :narrow)
-  input = List.filled(10, plain.words([1, 4, 1, 0xffff_ffff, 1, 9999])).join([])
+  input = List.filled(10, words_32([1, 4, 1, 0xffff_ffff, 1, 9999])).join([])
   finder = Finder(plan, input.size, SearchSizes { lead: 48 })
   region = each(1..=216)
   expect finder.likely_start(
@@ -97,7 +97,7 @@ test "a guess follows the counts, and passes over one that can't be right" {
 test "a count may make a record too large for any 64-bit file" {
   text = `layout 64 { align u8 0x8000_0000 } struct S { a: u8 } record A = 0 { n: u32, a: S[n] }`
   count: u32 = each(1 << 25, (1 << 32) - 8)
-  head = plain.words([0, count])
+  head = words_32([0, count])
   expect find(
     Plan(parser.parse(text), :narrow),
     8 + Int(count),

@@ -6,9 +6,9 @@ import server/scenarios {
   CommandResult, check_all_or_nothing, check_concurrent, main_host, read_file, read_file_bytes,
   run_command, write_file,
 }
-import ./plain {
-  counted_32, counted_64, counted_schema, long_words, marked_32, marked_64, marked_schema, shop_32,
-  shop_64, shop_schema, words,
+import ./fixtures {
+  counted_32, counted_64, counted_schema, marked_32, marked_64, marked_schema, shop_32, shop_64,
+  shop_schema, words_32, words_64,
 }
 
 const list_schema = `record Node = 1 { value: long, next: ref<Node> }`
@@ -164,9 +164,9 @@ test "a schema may begin with a byte-order mark, which takes no column" with sce
 test "a field after a comment that ends with a carriage return is kept" with scenarios {
   with_tool(() => {
     write_file("s", "record A = 1 \{ a: u16 # first\rb: u16\n}\n")
-    write_file("in", words([1, 0x0007_0005]))
+    write_file("in", words_32([1, 0x0007_0005]))
     expect run_command("widen s in out").exit_code == 0
-    expect read_file_bytes("out") == words([1, 0x0007_0005])
+    expect read_file_bytes("out") == words_32([1, 0x0007_0005])
 
     expected = """
                     32-bit  64-bit
@@ -187,10 +187,10 @@ test "a schema's lines may all end with carriage returns" with scenarios {
       "# Orders\rrecord A = 1 \{ a: long }\r"
         + "# Added later\rrecord B = 2 \{\r  a: long # cents\r  b: long\r}\r",
     )
-    write_file("in", words([1, 5, 2, 6, 7]))
+    write_file("in", words_32([1, 5, 2, 6, 7]))
     expect run_command("widen s in out")
       == CommandResult { stdout: "converted 2 records, from 20 bytes to 40\n" }
-    expect read_file_bytes("out") == long_words([1, 5, 2, 6, 7])
+    expect read_file_bytes("out") == words_64([1, 5, 2, 6, 7])
   })
 }
 
@@ -242,13 +242,13 @@ test "widen and narrow convert records that end in counted arrays" with scenario
 test "a bad item or a bad count is named, and nothing is written" with scenarios {
   with_tool(() => {
     write_file("s", counted_schema)
-    write_file("in", words([2, 0, 0, 0, 2, 0, 7, 0, 100, 0, 8, 0, 0, 1]))
+    write_file("in", words_32([2, 0, 0, 0, 2, 0, 7, 0, 100, 0, 8, 0, 0, 1]))
     expect run_command("narrow s in out") == failure(
       1,
       "record 1 at byte 0: Bill.lines[1].cents is 4294967296, which doesn't fit in a 32-bit long",
     )
 
-    write_file("in", concat([counted_32('?')[..12], words([3, 2, 0x1008, 0x1009])]))
+    write_file("in", concat([counted_32('?')[..12], words_32([3, 2, 0x1008, 0x1009])]))
     expect run_command("widen s in out") == failure(
       1,
       "record 2 at byte 12: Route.stops[1] is 0x1009, which isn't the address of a record or a field",
@@ -258,12 +258,12 @@ test "a bad item or a bad count is named, and nothing is written" with scenarios
       "s",
       `record Link = 1 { next: ref } record Note = 2 { length: i8, text: u8[length + 64] }`,
     )
-    write_file("in", concat([words([1, 5, 2]), "éab"]))
+    write_file("in", concat([words_32([1, 5, 2]), "éab"]))
     expect run_command("widen s in out")
       == failure(1, "record 2 at byte 8: Note.length is -61, which can't be a count")
 
     write_file("s", `record List = 1 { count: u64, items: long[count] }`)
-    write_file("in", words([1, 0, 1, 0x4000_0000, 5, 0]))
+    write_file("in", words_32([1, 0, 1, 0x4000_0000, 5, 0]))
     expect run_command("widen s in out")
       == failure(1, "record 1 at byte 0: the file ends inside it")
     expect read_file("out") is none
@@ -280,7 +280,7 @@ test "widen and narrow keep markers, and refuse any other stray reference" with 
       == CommandResult { stdout: "converted 3 records, from 136 bytes to 68\n" }
     expect read_file_bytes("wide") == marked_64() and read_file_bytes("back") == marked_32()
 
-    write_file("in", words([2, 1, 2, 0, 3, 5, 1, 6, 2, 7, 3]))
+    write_file("in", words_32([2, 1, 2, 0, 3, 5, 1, 6, 2, 7, 3]))
     expect run_command("widen s in out") == failure(
       1,
       "record 1 at byte 0: Table.slots[2].entry is 0x3, which isn't the address of any Node",
@@ -298,7 +298,7 @@ test "only a negative marker is sign-extended, and all 64 bits have to match" wi
   with_tool(() => {
     write_file("negative", nodes_with("marker -0x563d_0000"))
     write_file("positive", nodes_with("marker 0xa9c3_0000"))
-    write_file("in", words([1, 0xa9c3_0000]))
+    write_file("in", words_32([1, 0xa9c3_0000]))
     expect run_command("widen negative in wide")
       == CommandResult { stdout: "converted 1 record, from 8 bytes to 16\n" }
     expect run_command("narrow positive wide back") == failure(
@@ -308,10 +308,10 @@ test "only a negative marker is sign-extended, and all 64 bits have to match" wi
     )
 
     write_file("s", nodes_with("marker -1\nmarker 1\nmarker 0xa9c3_0000\nmarker -2147483648"))
-    write_file("in", long_words([1, 0xa9c3_0000, 1, 0x7f00_0000_0000, 1, 1]))
+    write_file("in", words_64([1, 0xa9c3_0000, 1, 0x7f00_0000_0000, 1, 1]))
     expect run_command("narrow s in out")
       == CommandResult { stdout: "converted 3 records, from 48 bytes to 24\n" }
-    expect read_file_bytes("out") == words([1, 0xa9c3_0000, 1, 0x1000, 1, 1])
+    expect read_file_bytes("out") == words_32([1, 0xa9c3_0000, 1, 0x1000, 1, 1])
   })
 }
 
@@ -321,7 +321,7 @@ test "a refusal of a small negative reference names the marker that would keep i
     write_file("plain", `record A = 1 { x: u32, y: u32, next: ref }`)
     write_file("marked", `marker -1 record A = 1 { x: u32, y: u32, next: ref }`)
     write_file("odd", `packed record A = 1 { skip: u8[7], next: ref<A>, last: u8 }`)
-    write_file("in", words([1, 0xa9c3_0000]))
+    write_file("in", words_32([1, 0xa9c3_0000]))
     expect run_command("widen long in ones")
       == CommandResult { stdout: "converted 1 record, from 8 bytes to 16\n" }
 
@@ -344,7 +344,7 @@ test "a refusal of a small negative reference names the marker that would keep i
 test "a copy that stopped between two records is converted, and its size is shown" with scenarios {
   with_tool(() => {
     write_file("s", `record A = 1 { prev: ref, a: long, b: long }`)
-    whole = List.filled_by(1000, i => words([1, u32(16 * max(i - 1, 0)), 5, 6])).join([])
+    whole = List.filled_by(1000, i => words_32([1, u32(16 * max(i - 1, 0)), 5, 6])).join([])
     write_file("in", whole[..4096])
     expect run_command("widen s in out")
       == CommandResult { stdout: "converted 256 records, from 4096 bytes to 8192\n" }

@@ -1,4 +1,4 @@
-import ./plain { shop_schema }
+import ./fixtures { shop_schema }
 
 fn problem(text: Str) -> Text {
   _ = parse(text) catch e { return "{e.line}:{e.column} {e.message}" }

@@ -1,5 +1,9 @@
 // A slow and obvious conversion, one field at a time, that the real one is compared with. It shares
 // the parsed schema with the real one, and none of its code.
+import ./fixtures {
+  counted_32, counted_64, counted_schema, marked_32, marked_64, marked_schema, shop_32, shop_64,
+  shop_schema,
+}
 import ./parser
 import ./schema { Scalar, Schema, Width }
 
@@ -280,49 +284,10 @@ pub fn without_padding(schema: Schema, width: Width, input: [u8]) -> List<u8> {
   output
 }
 
-pub const shop_schema: Str = embed "../example/shop.schema"
-pub const shop_32: [u8] = embed "../example/shop.32"
-pub const shop_64: [u8] = embed "../example/shop.64"
-
 test "the plain version agrees with a C compiler" {
   shop = parser.parse(shop_schema)
   expect convert(shop, :narrow, shop_32) == :converted(shop_64)
   expect convert(shop, :wide, shop_64) == :converted(shop_32)
-}
-
-pub const counted_schema: Str = """
-  layout 32 \{ base 0x1000 }
-  layout 64 \{ base 0x2000 }
-  struct Line \{ product: u16, cents: long }
-  record Name = 1 \{ length: u16, text: u8[length + 1] }
-  record Bill = 2 \{ name: ref<Name>, count: u8, lines: Line[count] }
-  record Route = 3 \{ count: long, stops: ref[count] }
-  """
-
-// Returns bytes that are written as little-endian words of 32 bits.
-pub fn words(numbers: [u32]) -> List<u8> { numbers.flat_map(number => copy number.le_bytes()[..]) }
-
-// Two Names, a Bill and two Routes, laid out by hand. The last Route leads to the Bill's last
-// cents, to nothing, and to the 0 after "Al". `junk` is each byte of the padding.
-pub fn counted_32(junk: u8) -> List<u8> {
-  concat([
-    [1, 0, 0, 0, 2, 0, 'A', 'l', 0, junk, junk, junk],
-    [1, 0, 0, 0, 0, 0, 0, junk],
-    words([2, 0x1000]),
-    [2, junk, junk, junk, 7, 0, junk, junk, 100, 0, 0, 0, 8, 0, junk, junk, 25, 0, 0, 0],
-    words([3, 0]),
-    words([3, 3, 0x102c, 0, 0x1008]),
-  ])
-}
-
-pub fn counted_64() -> List<u8> {
-  concat([
-    [1, 0, 0, 0, 2, 0, 'A', 'l', 0, 0, 0, 0, 0, 0, 0, 0],
-    words([1, 0]),
-    words([2, 0, 0x2000, 0, 2, 0, 7, 0, 100, 0, 8, 0, 25, 0]),
-    words([3, 0, 0, 0]),
-    words([3, 0, 3, 0, 0x2048, 0, 0, 0, 0x2008, 0]),
-  ])
 }
 
 test "the plain version agrees with counted arrays that were laid out by hand" {
@@ -330,31 +295,6 @@ test "the plain version agrees with counted arrays that were laid out by hand" {
   expect convert(schema, :narrow, counted_32('?')) == :converted(counted_64())
   expect convert(schema, :wide, counted_64()) == :converted(counted_32(0))
   expect without_padding(schema, :narrow, counted_32('?')) == counted_32(0)
-}
-
-pub const marked_schema: Str = """
-  layout 32 \{ base 0x1000 }
-  layout 64 \{ base 0x7f00_0000_0000 }
-  marker 1
-  marker 2
-  struct Slot \{ hash: u32, entry: ref<Node> }
-  record Node = 1 \{ next: ref<Node>, marker: long }
-  record Table = 2 \{ cursor: ref, spare: ref[2], count: ulong, slots: Slot[count] }
-  """
-
-// Returns bytes that are written as little-endian words of 64 bits.
-pub fn long_words(numbers: [u64]) -> List<u8> {
-  numbers.flat_map(number => copy number.le_bytes()[..])
-}
-
-// Two Nodes and a Table of three slots, laid out by hand.
-pub fn marked_32() -> List<u8> {
-  words([1, 0x100c, 1, 1, 2, 7, 2, 1, 0x1008, 2, 3, 5, 0x1000, 6, 1, 0, 0])
-}
-
-pub fn marked_64() -> List<u8> {
-  start: u64 = 0x7f00_0000_0000
-  long_words([1, start + 24, 1, 1, 2, 7, 2, 1, start + 16, 2, 3, 5, start, 6, 1, 0, 0])
 }
 
 test "the plain version agrees with markers that were laid out by hand" {
