@@ -15,13 +15,9 @@ fn convert(schema: Schema, from: Width, input: [u8], sizes: TestSizes = TestSize
   {
     plan = samples.fitted(Plan(schema, from, sizes.flat), input, finding)
     found = samples.runs_of(plan, input, finding)
-    conversion = Conversion(plan, found)
+    (conversion, read) = (Conversion(plan, found), samples.reader_of(input))
     for piece in found.cut(plan, found.whole(), sizes.piece) {
-      conversion.add_piece(
-        piece,
-        edit space,
-        (at, edit buffer) => buffer.copy_from(input[at..][..buffer.size]),
-      )
+      conversion.add_piece(piece, edit space, read)
 
       // A workspace is used again, so some pieces are converted over what others have left.
       if space.output().size < 300 { continue }
@@ -103,11 +99,7 @@ test "a workspace that a piece was refused in converts the next one" {
   conversion = Conversion(plan, found)
   var space = Workspace(), refused = List<Int>()
   for piece in found.cut(plan, found.whole(), 1) {
-    conversion.add_piece(
-      piece,
-      edit space,
-      (at, edit buffer) => buffer.copy_from(input[at..][..buffer.size]),
-    ) catch Refusal(e) {
+    conversion.add_piece(piece, edit space, samples.reader_of(input)) catch Refusal(e) {
       refused.push(e.record)
     }
   }

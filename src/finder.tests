@@ -49,10 +49,7 @@ test "a guess passes over a field that looks like a tag" {
 
   finder = Finder(plan, input.size, SearchSizes { lead: 40 })
   region = each(1..=144)
-  expect finder.likely_start(
-    region,
-    (at, edit buffer) => buffer.copy_from(input[at..][..buffer.size]),
-  ) == region.round_up(16)
+  expect finder.likely_start(region, samples.reader_of(input)) == region.round_up(16)
 }
 
 test "a file that misleads every guess has the same runs" {
@@ -88,10 +85,7 @@ test "a guess follows the counts, and passes over one that can't be right" {
   input = List.filled(10, words_32([1, 4, 1, 0xffff_ffff, 1, 9999])).join([])
   finder = Finder(plan, input.size, SearchSizes { lead: 48 })
   region = each(1..=216)
-  expect finder.likely_start(
-    region,
-    (at, edit buffer) => buffer.copy_from(input[at..][..buffer.size]),
-  ) == region.round_up(24)
+  expect finder.likely_start(region, samples.reader_of(input)) == region.round_up(24)
 }
 
 test "a count may make a record too large for any 64-bit file" {

@@ -176,13 +176,15 @@ fn any_u32(edit rng: Rng) -> Int {
   one_of(edit rng, [0, (1 << 31) - 1, 1 << 31, (1 << 32) - 1, drawn, drawn, drawn])
 }
 
+// Stands in for reading a file that has these bytes.
+pub fn reader_of(take bytes: List<u8>) -> fn(Size, edit [u8]) { read_from(bytes, _, _) }
+
+fn read_from(bytes: List<u8>, at: Size, edit buffer: [u8]) {
+  buffer.copy_from(bytes[at..][..buffer.size])
+}
+
 pub fn runs_of(plan: Plan, bytes: [u8], sizes: SearchSizes = SearchSizes { chunk: 64 }) -> Runs {
-  finder.find(
-    plan,
-    bytes.size,
-    sizes,
-    (at, edit buffer) => buffer.copy_from(bytes[at..][..buffer.size]),
-  )
+  finder.find(plan, bytes.size, sizes, reader_of(bytes))
 }
 
 // Returns a plan that has the forms of a snapshot's records.
