@@ -188,44 +188,10 @@ test "a count is found however far it is from the tag, and wherever the file end
   }
 }
 
-// Widens some words of 32 bits, and returns the output's words of 64 bits, or the refusal.
-fn widen_routes(base: Str, words: [u32]) -> Text {
-  schema = parser.parse(
-    "layout 32 \{ base {base} } layout 64 \{ base 1000 }"
-      + `record Route = 3 { count: long, stops: ref[count] }`
-  )
-
-  match convert(schema, :narrow, words_32(words)) {
-    :converted(bytes) => "{List.filled_by(bytes.size / 8, i => bytes.load_le64(8 * i))}"
-    :refused(reason) => reason
-  }
-}
-
-test widen_routes {
-  // The address of an empty array, or one beyond the items, is that of whatever starts there.
-  "100", [3, 0, 3, 2, 108, 120]               => "[3, 0, 3, 2, 1016, 1040]"
-  "100", [3, 1, 112, 3, 0]                    => "[3, 1, 1024, 3, 0]"
-  "100", [3, 1, 120, 3, 0]                    => "record 1 at byte 0: Route.stops[0] is 0x78, which isn't the address of a record or a field"
-
-  // A bad count comes before any bad value, and before the record's other problems.
-  "100", [3, 1, 1, 3, 0xffff_ffc3]            => "record 2 at byte 12: Route.count is -61, which can't be a count"
-  "100", [3, 1, 1, 3, 1]                      => "record 2 at byte 12: the file ends inside it"
-  "100", [3, 1, 1, 3]                         => "record 2 at byte 12: the file ends inside it"
-  "100", [4, 0, 3, 0xffff_ffff]               => "record 1 at byte 0: no record type has the tag 4"
-  "0xffff_fff4", [3, 1, 0]                    => "[3, 1, 0]"
-  "0xffff_fff4", [3, 1, 0, 3, 0xffff_ffff]    => "record 2 at byte 12: Route.count is -1, which can't be a count"
-  "0xffff_fff4", [3, 3, 0, 0]                 => "record 1 at byte 0: the file ends inside it"
-  "0xffff_fff4", [3, 2, 0, 0, 3, 0xffff_ffff] => "record 1 at byte 0: it doesn't fit in the 32-bit address space"
-}
-
 // Converts records whose fields all take one word, and returns the output's words or the refusal.
-// The files start at 100 and at 1000.
-fn convert_words(from: Width, markers: [Int], fields: Str, words: [Int]) -> Text {
-  lines = markers.map(marker => "marker {marker}").join("\n")
-  schema = parser.parse(
-    "layout 32 \{ base 100 } layout 64 \{ base 1000 } {lines} record A = 1 \{ {fields} }"
-  )
-
+// The 32-bit file starts at `base`, and the 64-bit one at 1000.
+fn convert_words(base: Str, declarations: Str, from: Width, words: [Int]) -> Text {
+  schema = parser.parse("layout 32 \{ base {base} } layout 64 \{ base 1000 } {declarations}")
   var input = List.filled(words.size * from.long_size, u8(0))
   for i, word in words {
     plain.write_number(edit input, i * from.long_size, from.long_size, word)
@@ -239,33 +205,60 @@ fn convert_words(from: Width, markers: [Int], fields: Str, words: [Int]) -> Text
       size = from.other().long_size
       List.filled_by(bytes.size / size, i => "{load(bytes, size * i, from.other())}").join(" ")
     }
-    :refused(reason) => reason.trim_prefix("record ")
+    :refused(reason) => reason
   }
 }
 
-test convert_words {
+fn widen_routes(base: Str, words: [Int]) -> Text {
+  convert_words(base, `record Route = 3 { count: long, stops: ref[count] }`, :narrow, words)
+}
+
+test widen_routes {
+  // The address of an empty array, or one beyond the items, is that of whatever starts there.
+  "100", [3, 0, 3, 2, 108, 120]               => "3 0 3 2 1016 1040"
+  "100", [3, 1, 112, 3, 0]                    => "3 1 1024 3 0"
+  "100", [3, 1, 120, 3, 0]                    => "record 1 at byte 0: Route.stops[0] is 0x78, which isn't the address of a record or a field"
+
+  // A bad count comes before any bad value, and before the record's other problems.
+  "100", [3, 1, 1, 3, 0xffff_ffc3]            => "record 2 at byte 12: Route.count is -61, which can't be a count"
+  "100", [3, 1, 1, 3, 1]                      => "record 2 at byte 12: the file ends inside it"
+  "100", [3, 1, 1, 3]                         => "record 2 at byte 12: the file ends inside it"
+  "100", [4, 0, 3, 0xffff_ffff]               => "record 1 at byte 0: no record type has the tag 4"
+  "0xffff_fff4", [3, 1, 0]                    => "3 1 0"
+  "0xffff_fff4", [3, 1, 0, 3, 0xffff_ffff]    => "record 2 at byte 12: Route.count is -1, which can't be a count"
+  "0xffff_fff4", [3, 3, 0, 0]                 => "record 1 at byte 0: the file ends inside it"
+  "0xffff_fff4", [3, 2, 0, 0, 3, 0xffff_ffff] => "record 1 at byte 0: it doesn't fit in the 32-bit address space"
+}
+
+// The files start at 100 and at 1000.
+fn convert_marked(from: Width, markers: [Int], fields: Str, words: [Int]) -> Text {
+  lines = markers.map(marker => "marker {marker}").join("\n")
+  convert_words("100", "{lines} record A = 1 \{ {fields} }", from, words)
+}
+
+test convert_marked {
   :narrow, [-1], "a: ref", [1, -1]                            => "1 18446744073709551615"
   :narrow, [0xffff_ffff], "a: ref", [1, -1]                   => "1 4294967295"
   :narrow, [-0x8000_0000], "a: ref", [1, 0x8000_0000]         => "1 18446744071562067968"
   :narrow, [-1], "a: ulong", [1, -1]                          => "1 4294967295"
   :wide, [-1], "a: ref", [1, -1]                              => "1 4294967295"
-  :wide, [-1], "a: ref", [1, 0xffff_ffff]                     => "1 at byte 0: A.a is 0xffffffff, which isn't the address of a record or a field"
-  :wide, [1], "a: ref", [1, 0x1_0000_0001]                    => "1 at byte 0: A.a is 0x100000001, which isn't the address of a record or a field"
-  :wide, [-1], "a: ulong", [1, -1]                            => "1 at byte 0: A.a is 18446744073709551615, which doesn't fit in a 32-bit ulong"
+  :wide, [-1], "a: ref", [1, 0xffff_ffff]                     => "record 1 at byte 0: A.a is 0xffffffff, which isn't the address of a record or a field"
+  :wide, [1], "a: ref", [1, 0x1_0000_0001]                    => "record 1 at byte 0: A.a is 0x100000001, which isn't the address of a record or a field"
+  :wide, [-1], "a: ulong", [1, -1]                            => "record 1 at byte 0: A.a is 18446744073709551615, which doesn't fit in a 32-bit ulong"
 
   // A marker is also an address, in the input or in the output.
-  :narrow, [108], "a: ref", [1, 0, 1, 108]                    => "2 at byte 8: A.a is 0x6c, which is both a marker and an address"
-  :narrow, [1016], "a: ref", [1, 1016, 1, 0]                  => "1 at byte 0: A.a is 0x3f8, a marker that would also be an address in the output"
-  :narrow, [1016], "a: ref", [1, 108, 1, 0]                   => "1 at byte 0: A.a is 0x6c, an address that would become the marker 0x3f8"
-  :wide, [1016], "a: ref", [1, 1016, 1, 0]                    => "1 at byte 0: A.a is 0x3f8, which is both a marker and an address"
-  :wide, [108], "a: ref", [1, 108, 1, 0]                      => "1 at byte 0: A.a is 0x6c, a marker that would also be an address in the output"
-  :wide, [108], "a: ref<A>", [1, 1016, 1, 0]                  => "1 at byte 0: A.a is 0x3f8, an address that would become the marker 0x6c"
-  :narrow, [108, 1016], "a: ref", [1, 108, 1, 0]              => "1 at byte 0: A.a is 0x6c, which is both a marker and an address"
+  :narrow, [108], "a: ref", [1, 0, 1, 108]                    => "record 2 at byte 8: A.a is 0x6c, which is both a marker and an address"
+  :narrow, [1016], "a: ref", [1, 1016, 1, 0]                  => "record 1 at byte 0: A.a is 0x3f8, a marker that would also be an address in the output"
+  :narrow, [1016], "a: ref", [1, 108, 1, 0]                   => "record 1 at byte 0: A.a is 0x6c, an address that would become the marker 0x3f8"
+  :wide, [1016], "a: ref", [1, 1016, 1, 0]                    => "record 1 at byte 0: A.a is 0x3f8, which is both a marker and an address"
+  :wide, [108], "a: ref", [1, 108, 1, 0]                      => "record 1 at byte 0: A.a is 0x6c, a marker that would also be an address in the output"
+  :wide, [108], "a: ref<A>", [1, 1016, 1, 0]                  => "record 1 at byte 0: A.a is 0x3f8, an address that would become the marker 0x6c"
+  :narrow, [108, 1016], "a: ref", [1, 108, 1, 0]              => "record 1 at byte 0: A.a is 0x6c, which is both a marker and an address"
 
   // That doesn't matter if no reference holds either, or if none that does could lead there.
   :narrow, [108, 1016], "a: ref", [1, 100, 1, 112]            => "1 1000 1 1024"
   :narrow, [104, 1008], "a: ref<A>[2]", [1, 104, 1008]        => "1 104 1008"
-  :narrow, [1008], "a: ref<A>", [1, 104]                      => "1 at byte 0: A.a is 0x68, which isn't the address of any A"
+  :narrow, [1008], "a: ref<A>", [1, 104]                      => "record 1 at byte 0: A.a is 0x68, which isn't the address of any A"
 
   // Padding, the middle of a field and the file's end aren't addresses.
   :narrow, [101, 1004, 116], "a: ref[3]", [1, 101, 1004, 116] => "1 101 1004 116"
@@ -275,7 +268,7 @@ test convert_words {
 fn check_hint(from: Width, number: Int) {
   meant = if from is :narrow { Int(i32.wrap(number)) } else { number }
   field = each("a: ref", "a: ref<A>")
-  hint = convert_words(from, [], field, [1, number]).cut('(').1
+  hint = convert_marked(from, [], field, [1, number]).cut('(').1
   if not -4096 <= meant <= -1 {
     expect hint is none
     return
@@ -283,7 +276,7 @@ fn check_hint(from: Width, number: Int) {
 
   // Following the hint gives an output that holds the same signed number.
   expect hint == "if the program means {meant}, write marker {meant})"
-  expect convert_words(from, [meant], field, [1, number])
+  expect convert_marked(from, [meant], field, [1, number])
     == "1 {plain.unsigned(meant, from.other())}"
 }
 
