@@ -10,6 +10,18 @@ pub fn words_64(numbers: [u64]) -> List<u8> {
   numbers.flat_map(number => copy number.le_bytes()[..])
 }
 
+// A record with one long, which holds 7, and what `layout` prints for it.
+pub const long_schema = "record A = 1 \{ a: long }\n"
+pub const long_32: List<u8> = [1, 0, 0, 0, 7, 0, 0, 0]
+pub const long_64: List<u8> = [1, 0, 0, 0, 0, 0, 0, 0, 7, 0, 0, 0, 0, 0, 0, 0]
+pub const long_layout = """
+                32-bit  64-bit
+  record A = 1  size 8  size 16
+    tag: u32    0..4    0..4
+    a: long     4..8    8..16
+
+  """
+
 pub const shop_schema: Str = embed "../example/shop.schema"
 pub const shop_32: [u8] = embed "../example/shop.32"
 pub const shop_64: [u8] = embed "../example/shop.64"
