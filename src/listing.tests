@@ -20,6 +20,34 @@ test "layout shows both layouts" with scenarios {
   })
 }
 
+test "layout shows packing, a nested array and each kind of alignment" with scenarios {
+  with_tool(() => {
+    write_file(
+      "s",
+      """
+        tag u16
+        layout 32 \{ align f64 4 }
+        packed struct Line \{ product: u8, cents: long }
+        record Order = 2 \{ price: f64, lines: Line[2], key: u8[3] @align 16, next: ref<Order> }
+        """,
+    )
+    expected = """
+                          32-bit   64-bit
+      struct Line         size 5   size 9
+        product: u8       0..1     0..1
+        cents: long       1..5     1..9
+      record Order = 2    size 48  size 64
+        tag: u16          0..2     0..2
+        price: f64        4..12    8..16
+        lines: Line[2]    12..22   16..34
+        key: u8[3]        32..35   48..51
+        next: ref<Order>  36..40   56..64
+
+      """
+    expect run_command("layout s") == CommandResult { stdout: expected }
+  })
+}
+
 test "layout shows where a counted array starts, and the size of an item" with scenarios {
   with_tool(() => {
     write_file("s", counted_schema)

@@ -1,9 +1,12 @@
 // These tests run the real main on a simulated machine, for its conversions and its exit codes.
 // So do listing.tests, syntax.tests, originals.tests and draft.tests, each for its own subject.
-import server/scenarios { CommandResult, read_file, read_file_bytes, run_command, write_file }
+import io
+import server/scenarios {
+  CommandResult, main_host, read_file, read_file_bytes, run_command, write_file,
+}
 import ./fixtures {
-  counted_32, counted_64, counted_schema, long_schema, marked_32, marked_64, marked_schema, shop_32,
-  shop_64, shop_schema, words_32, words_64,
+  counted_32, counted_64, counted_schema, long_32, long_schema, marked_32, marked_64, marked_schema,
+  shop_32, shop_64, shop_schema, words_32, words_64,
 }
 
 pub const list_schema = `record Node = 1 { value: long, next: ref<Node> }`
@@ -25,6 +28,8 @@ pub fn with_tool(scene: fn()) {
 pub fn failure(exit_code: u8, message: Str) -> CommandResult {
   CommandResult { exit_code, stderr: "widener: {message}\n" }
 }
+
+pub fn file_names() -> List<Text> { main_host().run_function(() => io.list_names(".")) }
 
 test "a mistake in the schema or command exits with 2, and a missing file with 3" with scenarios {
   with_tool(() => {
@@ -183,7 +188,10 @@ test "a copy that stopped between two records is converted, and its size is show
 test "an empty snapshot stays empty" with scenarios {
   with_tool(() => {
     write_file("empty", "")
-    expect run_command("widen list empty out").exit_code == 0 and read_file("out") == ""
+    write_file("long", long_schema)
+    expect run_command("widen {each("list", "long")} empty out")
+      == CommandResult { stdout: "converted 0 records, from 0 bytes to 0\n" }
+    expect read_file("out") == ""
   })
 }
 
@@ -198,5 +206,48 @@ test "a value that won't fit is named, and the output is left alone" with scenar
     expect run_command("narrow shop in old") == failure(1, message)
     expect run_command("narrow shop in new") == failure(1, message)
     expect read_file("old") == "untouched" and read_file("new") is none
+  })
+}
+
+// Runs a command on the schema "s" and the snapshot "in", and expects it to leave every file alone.
+fn run_in_vain(command: Str, schema: Str, input: [u8]) -> CommandResult {
+  write_file("s", schema)
+  write_file("in", input)
+  names = file_names()
+  ended = run_command(command)
+  expect file_names() == names and read_file("s") == schema and read_file_bytes("in") == input
+  ended
+}
+
+test "each kind of refusal names its record, and writes and changes nothing" with scenarios {
+  with_tool(() => {
+    expect run_in_vain("widen s in out", `tag u8 record A = 1 { a: u8 }`, [1, 5, 9, 5])
+      == failure(1, "record 2 at byte 2: no record type has the tag 9")
+
+    sizes = `record A = 1 { size: ulong }`
+    expect run_in_vain("narrow s in out", sizes, words_64([1, 5, 1, 1 << 32])) == failure(
+      1,
+      "record 2 at byte 16: A.size is 4294967296, which doesn't fit in a 32-bit ulong",
+    )
+
+    high = `layout 32 { base 0xffff_fff8 } layout 64 { base 0x1000 } record A = 1 { a: long }`
+    expect run_in_vain("narrow s in out", high, words_64([1, 5, 1, 6]))
+      == failure(1, "record 2 at byte 16: it doesn't fit in the 32-bit address space")
+
+    marked = `layout 32 { base 0x1000 } layout 64 { base 0x2000 } marker 0x2010 `
+      + `record A = 1 { next: ref }`
+    expect run_in_vain("widen s in out", marked, words_32([1, 0x1008, 1, 0])) == failure(
+      1,
+      "record 1 at byte 0: A.next is 0x1008, an address that would become the marker 0x2010",
+    )
+  })
+}
+
+test "a run whose input is its output, or is missing, writes and changes nothing" with scenarios {
+  with_tool(() => {
+    expect run_in_vain("widen s in ./in", long_schema, long_32)
+      == failure(2, "the output can't be the same file as the input or the schema")
+    expect run_in_vain("widen s absent out", long_schema, long_32)
+      == failure(3, "\"absent\": no such file or folder")
   })
 }

@@ -7,7 +7,7 @@ import server/scenarios {
   CommandResult, main_host, read_file, read_file_bytes, run_command, write_file,
 }
 import ./fixtures { long_32, long_64, long_layout, long_schema, shop_32, shop_64, shop_schema }
-import ./main { failure, with_tool }
+import ./main { failure, file_names, with_tool }
 
 const draft_of_out = ".out.19f79b1921bbcfff.saving~"
 
@@ -22,8 +22,6 @@ test "the output can't replace the input or the schema" with scenarios {
 fn make_link(target: Str, at: Path) {
   main_host().run_function(() => file_details.make_symlink(system.any_path(target), at))
 }
-
-fn file_names() -> List<Text> { main_host().run_function(() => io.list_names(".")) }
 
 fn refused_draft(role: Str) -> CommandResult {
   failure(2, "the {role} has a draft's name, .*.saving~, and may be partial")
