@@ -1,21 +1,13 @@
 #!/bin/sh
-# Converts files that fill the 32-bit address space. Run it in an empty folder with 26 GB free, and
+# Converts files that fill the 32-bit address space. Run it in an empty folder with 30 GB free, and
 # with the built program's path in PROGRAM.
 set -e
-cc -O2 "$(dirname "$0")/../test/generate.c" -o generate
-
-convert_both_ways() {
-  "$PROGRAM" widen big.schema big.32 out
-  cmp out big.64
-  rm out
-  "$PROGRAM" narrow big.schema big.64 out
-  cmp out big.32
-  rm out
-}
+. "$(dirname "$0")/../test/generated.sh"
+build_generator generate
 
 for options in 10000 1 "1 16"; do
   ./generate 238000000 $options
-  convert_both_ways
+  convert_both_ways big
 done
 
 # One record of exactly 2^32 bytes, whose last field refers to itself.
@@ -26,7 +18,7 @@ truncate -s $((0xfffffffc)) big.32
 truncate -s $((0x1fffffff8)) big.64
 printf '\374\377\377\377' >> big.32
 printf '\370\377\377\377\001\000\000\000' >> big.64
-convert_both_ways
+convert_both_ways big
 
 # The marker -4 would be that field's address too.
 mv big.schema plain.schema
@@ -50,7 +42,7 @@ truncate -s $((0xfffffffc)) big.32
 truncate -s $((0x1fffffff8)) big.64
 printf '\374\377\377\377' >> big.32
 printf '\370\377\377\377\001\000\000\000' >> big.64
-convert_both_ways
+convert_both_ways big
 
 printf '\377' | dd of=big.64 bs=1 seek=8 conv=notrunc 2> /dev/null
 "$PROGRAM" narrow big.schema big.64 out 2>&1 | grep "record 1 at byte 0: the file ends inside it"
@@ -59,12 +51,11 @@ truncate -s +8 big.64
 [ ! -e out ]
 
 # Short strings of mixed lengths, and then strings of every length that a u16 can count.
-cc -O2 "$(dirname "$0")/../test/counted.c" -o counted
+rm big.32 big.64 big.schema generate
+build_generator counted
 for sizes in "165000000 30 10000000" "143000 65535 1000000"; do
-  rm big.32 big.64
   ./counted $sizes
-  for suffix in schema 32 64; do mv counted.$suffix big.$suffix; done
-  convert_both_ways
+  convert_both_ways counted
 done
 
-rm big.32 big.64 big.schema generate counted
+rm counted.32 counted.64 counted.schema counted

@@ -2,8 +2,10 @@
 # Times both directions on 40 million records, and checks the results. Run it in a folder with 10 GB
 # free, and with the built program's path in PROGRAM. It leaves its inputs there for the next run.
 set -e
+. "$(dirname "$0")/../test/generated.sh"
+
 if [ ! -e load.64 ]; then
-  cc -O2 "$(dirname "$0")/../test/mixed.c" -o mixed
+  build_generator mixed
   ./mixed 40000000
 fi
 

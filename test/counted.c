@@ -7,6 +7,8 @@
 #include <stdio.h>
 #include <stdlib.h>
 
+#include "draw.h"
+
 static const char schema[] =
   "layout 32 { base 0x1000 } layout 64 { base 0x7f0000000000 }\n"
   "struct Line { product: u16, cents: long }\n"
@@ -19,12 +21,6 @@ typedef struct { uint64_t in[2]; } Pair;
 
 static FILE *files[2];
 static Pair next = {{0x1000, 0x7f0000000000}};  // The address of the next byte.
-
-static uint32_t draw(void) {
-  static uint64_t state = 1;
-  state = state * 6364136223846793005u + 1442695040888963407u;
-  return state >> 32;
-}
 
 static Pair same(int64_t number) { return (Pair){{number, number}}; }
 

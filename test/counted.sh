@@ -1,19 +1,16 @@
 #!/bin/sh
 # Converts counted arrays on all cores: millions of short ones, long ones, and one of many regions.
 set -e
-command -v cc > /dev/null || { echo "it needs a C compiler" > "$SKIP_FILE"; exit 0; }
-cc -O2 "$(dirname "$0")/counted.c" -o counted
+. "$(dirname "$0")/generated.sh"
+skip_without_cc
+build_generator counted
 
 for sizes in "3000000 30 100000" "200000 400 100000" "1000 65535 100000" "100 30 10000000"; do
   ./counted $sizes
-  "$PROGRAM" widen counted.schema counted.32 out
-  cmp out counted.64
-  "$PROGRAM" narrow counted.schema counted.64 out
-  cmp out counted.32
+  convert_both_ways counted
 done
 
 # A bad item at the end of the long array is named. With a byte less, the file is cut short instead.
-rm out
 size=$(wc -c < counted.32)
 printf '\001\000\000\000' | dd of=counted.32 bs=1 seek=$((size - 4)) conv=notrunc 2> /dev/null
 "$PROGRAM" widen counted.schema counted.32 out 2>&1 | grep 'record 101 .*Route.stops\[9999999\] is 0x1,'

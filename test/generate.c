@@ -7,17 +7,12 @@
 #include <stdio.h>
 #include <stdlib.h>
 
+#include "draw.h"
+
 static const char layouts[] = "layout 32 { base 0x1000 } layout 64 { base 0x7f0000000000 }\n";
 static const char records[] =
   "record Node = 1 { key: long, next: ref, other_key: ref }\n"
   "record Leaf = 2 { key: long, count: ulong, kind: u32, parent: ref }\n";
-
-static uint64_t state = 1;
-
-static uint32_t draw(void) {
-  state = state * 6364136223846793005u + 1442695040888963407u;
-  return state >> 32;
-}
 
 static int marker(int number) { return (number / 2 + 1) * (number % 2 ? 1 : -1); }
 

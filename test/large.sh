@@ -1,19 +1,16 @@
 #!/bin/sh
 # Converts millions of linked records on all cores, in long runs and in short ones, and with markers.
 set -e
-command -v cc > /dev/null || { echo "it needs a C compiler" > "$SKIP_FILE"; exit 0; }
-cc -O2 "$(dirname "$0")/generate.c" -o generate
+. "$(dirname "$0")/generated.sh"
+skip_without_cc
+build_generator generate
 
 for options in 1 7 100000 "7 16"; do
   ./generate 3000000 $options
-  "$PROGRAM" widen big.schema big.32 out
-  cmp out big.64
-  "$PROGRAM" narrow big.schema big.64 out
-  cmp out big.32
+  convert_both_ways big
 done
 
 # With bad values in many pieces, the first is the one that's named, and nothing is left behind.
-rm out
 ./generate 3000000 3000000
 record_size=$(($(wc -c < big.64) / 3000000))
 for record in 2000000 2010000 2020000 2030000 2999999; do

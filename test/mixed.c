@@ -9,6 +9,8 @@
 #include <stdlib.h>
 #include <string.h>
 
+#include "draw.h"
+
 // A field is a letter and an optional length. `R` is a reference to a record of the same type.
 static const struct { const char *name, *fields; int weight; } types[] = {
   {"Link", "l r r", 14},
@@ -40,12 +42,6 @@ static int slot_counts[type_count], sizes[type_count][2];
 static uint8_t *kinds;
 static uint32_t (*starts)[2], *by_type[type_count], type_totals[type_count];
 static size_t count;
-
-static uint32_t draw(void) {
-  static uint64_t state = 1;
-  state = state * 6364136223846793005u + 1442695040888963407u;
-  return state >> 32;
-}
 
 static int round_up(int n, int step) { return (n + step - 1) / step * step; }
 
