@@ -9,13 +9,13 @@ import shutil
 import struct
 import subprocess
 
-OWNER, USER, OWNING_GROUP, GROUP, MASK, OTHERS = 1, 2, 4, 8, 16, 32
-ACCESS, DEFAULT = "system.posix_acl_access", "system.posix_acl_default"
+from acls import ACCESS, DEFAULT, GROUP, MASK, OTHERS, OWNER, OWNING_GROUP, USER, set_acl
+
 USERS, GROUPS = [55, 56], [os.getegid(), 65, 66]
 rng = random.Random(1)
 
 
-# An ACL is a list of tags, permissions and ids. It may name nobody, with a mask or without.
+# An ACL may name nobody, with a mask or without.
 def any_acl():
     named = [(USER, id) for id in USERS] + [(GROUP, id) for id in GROUPS]
     entries = rng.sample(named, rng.choice([0, 1, 1, 3])) + [(OWNING_GROUP, -1), (OTHERS, -1)]
@@ -23,10 +23,6 @@ def any_acl():
         entries.append((MASK, -1))
     choices = [0, 2, 4, 4, 5, 6, 6, 7]
     return [(OWNER, 6, -1)] + [(tag, rng.choice(choices), id) for tag, id in sorted(entries)]
-
-
-def set_acl(path, kind, acl):
-    os.setxattr(path, kind, struct.pack("<I", 2) + b"".join(struct.pack("<HHi", *e) for e in acl))
 
 
 def acl_of(path):

@@ -5,16 +5,14 @@ import os
 import resource
 import signal
 import subprocess
-import sys
 import time
+
+from sparse import widen_until_draft, write_originals
 
 STOP_SIGNALS = signal.SIGINT, signal.SIGTERM, signal.SIGHUP, signal.SIGQUIT, signal.SIGXCPU
 resource.setrlimit(resource.RLIMIT_CORE, (0, 0))  # The last two would dump core.
 
-with open("schema", "w") as schema:
-    schema.write("record Blank = 0 { value: long, next: ref, count: u32 }")
-with open("input", "wb") as blank:
-    blank.truncate(1 << 31)  # This is sparse, so it takes no room.
+write_originals(1 << 31)
 open("out", "w").close()
 os.symlink("out", "link")
 files = set(os.listdir())
@@ -30,18 +28,12 @@ def restore_signals():
         signal.signal(kind, signal.SIG_DFL)
 
 
-# Sends a signal once the draft has this many bytes. It has none during the first pass.
+# Sends a signal once the draft has this many bytes.
 def interrupt(output, kind, written):
     with open("out", "w") as old:
         old.write("old")
 
-    command = [os.environ["PROGRAM"], "widen", "schema", "input", output]
-    run = subprocess.Popen(command, preexec_fn=restore_signals, stderr=subprocess.PIPE)
-    while not any(os.path.getsize(name) >= written for name in drafts()):
-        if run.poll() is not None:
-            sys.exit("the conversion ended before it could be interrupted")
-        time.sleep(0.001)
-
+    run = widen_until_draft(output, written, preexec_fn=restore_signals, stderr=subprocess.PIPE)
     run.send_signal(kind)
     message = run.communicate(timeout=60)[1]
     case = (output, kind, written, run.returncode, message, drafts())

@@ -43,14 +43,7 @@ for output in plain link; do
 done
 
 # Takes a file, a kind of ACL, and the permissions for user 55, its group, the mask and others.
-set_acl() {
-  python3 - "$@" << 'END'
-import os, struct, sys
-entries = zip([1, 2, 4, 16, 32], [6, *map(int, sys.argv[3:])], [-1, 55, -1, -1, -1])
-acl = struct.pack("<I", 2) + b"".join(struct.pack("<HHi", *entry) for entry in entries)
-os.setxattr(sys.argv[1], "system.posix_acl_" + sys.argv[2], acl)
-END
-}
+set_acl() { python3 "$(dirname "$0")/acls.py" "$@"; }
 
 # With an ACL, the mode shows more than the group has, and doesn't show who's kept out.
 umask 022
