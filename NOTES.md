@@ -61,7 +61,8 @@ None.
   case, since a disk that ignores case would remove that file. An input or a schema that has one is
   refused before the schema is read, even if there's no such file. If it's given one later, before
   the run's own draft is made, it's reported as changed, which on Linux takes /proc. A folder or a
-  link on the way doesn't count, and nor does a second hard link, which may be removed as a leftover.
+  link on the way doesn't count, and nor does a second hard link, which may be removed as a
+  leftover.
 - A symbolic link that's put at the output's name during a run is replaced, even if it leads to the
   input or the schema. The file that it leads to isn't touched.
 - If the input gives its group and others different permissions, an empty, private draft is made and

@@ -1,7 +1,23 @@
 # widener
 
-Converts a snapshot of a program's linked records from a 32-bit layout to a 64-bit one, and back.
-It widens each `long` and reference, inserts zeroed padding, and corrects every reference.
+Some programs save their data by copying their linked records straight from memory to a file. Such a
+file is a *snapshot*. If a 32-bit program wrote it, a 64-bit build of that program can't read it,
+because its longs and pointers are larger, and so its fields lie elsewhere.
+
+widener converts a snapshot from the 32-bit layout to the 64-bit one. It widens each `long` and
+pointer, inserts zeroed padding, and corrects every pointer so that it reaches the same field as
+before. It can also convert the file back, for a rollback.
+
+Read the [warnings](#warnings) before you convert real data. The core of the conversion is
+[proved](#whats-proved) to match a plain one that goes field by field. Reading the schema, listing
+each record's fields from it, and most of the handling of files are
+[only tested](#whats-only-tested).
+
+## Converting a snapshot
+You describe the snapshot's record types in a text file, the *schema*, where a pointer is called a
+*reference*. example/shop.schema describes a shop's customers and orders, and example/shop.32 is a
+snapshot of five of them. Run these commands in this folder to build the program, widen that
+snapshot, narrow it again, and check that it came back the same.
 
     stet build -o tmp/widener
     tmp/widener layout example/shop.schema
@@ -10,44 +26,29 @@ It widens each `long` and reference, inserts zeroed padding, and corrects every 
     cmp tmp/shop.32 example/shop.32
 
 `layout` lists each field's bytes in both layouts. Compare that with your compiler's before you
-convert. A file that can't be converted is refused, and nothing is written:
+convert. `widen` and `narrow` each take a schema, an input and an output, and here they print:
+
+    converted 5 records, from 212 bytes to 344
+    converted 5 records, from 344 bytes to 212
+
+A file that can't be converted is refused, and nothing is written. The message names the problem:
 
     widener: record 3 at byte 128: Order.lines[1].cents is -2147483649, which doesn't fit in a 32-bit long
 
 The exit code is 1 for a refusal, 2 for a mistake in the command or the schema, and 3 if a file
-can't be read or written, or if the input changes meanwhile. The new output may be in place after a
-3, if all that failed was syncing its folder or printing the summary.
-
-The output is written as a hidden draft beside it, and renamed once it's whole. Ctrl-C, Ctrl-\,
-SIGTERM, SIGHUP and SIGXCPU remove the draft. A run that can't clean up, as after SIGKILL, a second
-Ctrl-C, a lack of memory or a power loss, leaves `.NAME.….saving~` there. It's safe to delete. The
-next run to that output removes it, unless it was written while another run had a draft there too.
-A draft may be partial, so `widen` and `narrow` exit with 2 for an input or a schema whose name
-begins with `.` and ends with `.saving~`, or that leads by links to such a file.
-
-The output can't be the input or the schema. If it is at the start, the exit code is 2. If either is
-renamed or hard-linked to the output's name during the run, it's left as it is, the draft is
-removed, and the exit code is 3. That's checked just before the draft is renamed, but the two aren't
-one step. So **a rename in that last instant can't be caught, and the file is replaced.** Likewise,
-a file that's given the draft's own hidden name, just as a draft is made or removed, is taken for a
-draft and removed. Renaming either file to any other name does no harm.
-
-A new output can be read and written by its owner. Its group and others get only the read and write
-permissions that the input gives its own, less the umask. So with a umask of 022, 600 gives 600, 640
-gives 640, and 444, 644 and 777 give 644. An output that's replaced keeps its mode. Links are
-followed at both ends, and the draft is never more open than the output will be. If the output
-lands in another group than the input's, its group and others get only what the input gives to both,
-so there 640 gives 600. The same goes for a folder whose default ACL names any user or group, and
-those that it names get no more than that either. If the input has an ACL, they all get only what
-all of its users and groups have.
+can't be read or written, or if the input changes meanwhile.
 
 ## Snapshots
 A snapshot is a little-endian copy of memory, with no header. Its records follow one another, and
-each begins with a tag that gives its type. A reference is 0 for null, one of the schema's markers,
-or else the address of a record, a field or an array's item: the layout's base, plus an offset in
-the file. All records are aligned alike, and there are no unions or bit fields.
+each begins with a tag that gives its type. All records are aligned alike, and there are no unions
+or bit fields.
 
-**Warning: these limits can give wrong output with no refusal.**
+A reference is 0 for null, or else the address of a record, a field or an array's item. An address
+is the layout's *base*, which is the address of the file's first byte, plus an offset in the file. A
+reference may also hold a special value that the schema names, which is called a [marker](#markers).
+
+## Warnings
+**These limits can give wrong output with no refusal.**
 - **A file that's already wide** may be widened again, since it has no header that gives its width.
 - **A write that's under way** can go unnoticed, and the output then mixes old records with new
   ones. Stop whatever writes the input before you convert it.
@@ -64,9 +65,10 @@ the file. All records are aligned alike, and there are no unions or bit fields.
 - **A pointer to an empty array** moves with whatever starts there, which is often the next record.
   So it may no longer be at the array. If nothing starts there, it's refused.
 - **A program that allocates `sizeof` plus its items** can make larger records than these, if a
-  counted array starts inside the struct's end padding. A Name, below, has a `sizeof` of 8 and its
-  text at 6. With 2 items it takes 8 bytes here, but such a program gives it 10, padded to 12. The
-  extra bytes are read as the next record, and are only refused if they don't look like one.
+  counted array starts inside the struct's end padding. The Name in
+  [Counted arrays](#counted-arrays) has a `sizeof` of 8 and its text at 6. With 2 items it takes 8
+  bytes here, but such a program gives it 10, padded to 12. The extra bytes are read as the next
+  record, and are only refused if they don't look like one.
 
 Two more limits can stop a conversion.
 - **A pointer to the file's end** is refused, as an arena's "next free byte" would be. A marker is
@@ -74,9 +76,13 @@ Two more limits can stop a conversion.
 - **Hundreds of types of string** can take more memory than the file's size. With 200 of them, a
   file of 6.6 MB took 113 MB.
 
+An output that already exists is replaced, and it keeps its own permissions, even if the input is
+more private. Don't rename files to the output's name during a run, since
+[that can't always be caught](#the-input-and-the-schema-are-kept).
+
 ## Schemas
-The parts come in this order, and only the records are required. example/shop.schema is a whole
-schema, and example/shop.c has the same types in C.
+A schema's parts come in this order, and only the records are required. example/shop.schema is a
+whole schema, and example/shop.c has the same types in C.
 
     tag u32                 # u8, u16 or u32, which is the default
 
@@ -168,6 +174,36 @@ Another base for the output avoids the last two, unless the input's base is 0, s
 then has to be 0 too. Only an address that the reference is allowed to hold counts, and not that of
 a field which has the same marker as its address in both files.
 
+## How the output is written
+### Drafts
+The output is written as a hidden draft beside it, and renamed once it's whole. Ctrl-C, Ctrl-\,
+SIGTERM, SIGHUP and SIGXCPU remove the draft. A run that can't clean up, as after SIGKILL, a second
+Ctrl-C, a lack of memory or a power loss, leaves `.NAME.….saving~` there. It's safe to delete. The
+next run to that output removes it, unless it was written while another run had a draft there too.
+A draft may be partial, so `widen` and `narrow` exit with 2 for an input or a schema whose name
+begins with `.` and ends with `.saving~`, or that leads by links to such a file.
+
+The new output may be in place after an exit code of 3, if all that failed was syncing its folder or
+printing the summary.
+
+### The input and the schema are kept
+The output can't be the input or the schema. If it is at the start, the exit code is 2. If either is
+renamed or hard-linked to the output's name during the run, it's left as it is, the draft is
+removed, and the exit code is 3. That's checked just before the draft is renamed, but the two aren't
+one step. So **a rename in that last instant can't be caught, and the file is replaced.** Likewise,
+a file that's given the draft's own hidden name, just as a draft is made or removed, is taken for a
+draft and removed. Renaming either file to any other name does no harm.
+
+### Permissions
+A new output can be read and written by its owner. Its group and others get only the read and write
+permissions that the input gives its own, less the umask. So with a umask of 022, 600 gives 600, 640
+gives 640, and 444, 644 and 777 give 644. An output that's replaced keeps its mode. Links are
+followed at both ends, and the draft is never more open than the output will be. If the output
+lands in another group than the input's, its group and others get only what the input gives to both,
+so there 640 gives 600. The same goes for a folder whose default ACL names any user or group, and
+those that it names get no more than that either. If the input has an ACL, they all get only what
+all of its users and groups have.
+
 ## How it works
 The first pass follows the tags and counts, and notes where each run of like records starts in both
 files. Each core guesses where the first record of its region is, and a guess is kept only if the
@@ -183,7 +219,8 @@ only matters for alignments of many megabytes.
 
 A short string takes about 4 bytes too, and a single array next to nothing, however long it is. It's
 more with many types of string, above all if records aren't aligned: with `tag u8` and no padding,
-eight such types took nearly half of the file's size, and forty took 60%.
+eight such types took nearly half of the file's size, and forty took 60%. Hundreds can take more
+than the whole file.
 
 slow/timing.sh times a 1.9 GB file of 40 million records, half of them in runs of one to five, with
 three references each. On four cores with AVX-512 and a disk that writes 3 GB a second, it widens in
@@ -194,17 +231,17 @@ GB) takes 2 to 6 seconds and 7 MB.
 ## What's proved
 Both passes work from a *plan*, which is made from the two layouts and lists each number and
 reference in a record, with its type and its place in both files. The rules below take the plan as
-given. Making the plan is only tested, and so are parsing the schema and reading and writing the
-files. The rules are about runs that give an answer: they don't rule out a panic, or show that a
-sound schema or file is never refused.
+given. Making the plan (src/planner.stet) is only tested, and so are parsing the schema and reading
+and writing the files. The rules are about runs that give an answer: they don't rule out a panic, or
+show that a sound schema or file is never refused.
 
 - **Layouts** (src/layout.stet). Each field has the size and alignment that the schema gives it, and
   is at the first offset that suits it, so no two overlap. Each type has just the padding that its
   alignment needs, and each record is then padded to the records' alignment. A record with n items
   in a counted array has the offsets and the size that it would with the fixed length n.
-- **Finding the records** (src/finder.stet). Whatever the cores guess, a first pass that succeeds
-  finds the same fields, at the same offsets in both files, as following the tags and counts from
-  the start would. It counts the same number of records too.
+- **Finding the records** (src/finder.stet, src/finder/). Whatever the cores guess, a first pass
+  that succeeds finds the same fields, at the same offsets in both files, as following the tags and
+  counts from the start would. It counts the same number of records too.
 - **References** (src/addresses.stet). A converted reference leads to the same field of the same
   record, and null stays null. One that's neither null nor a marker is refused if it leads to no
   field, or if it's a `ref<Record>` and doesn't lead to the start of such a record.
@@ -223,8 +260,8 @@ sound schema or file is never refused.
   is a draft. The draft is renamed only if a last check, after its sync, finds no clash. That this
   check compares the right files is only tested. A conversion succeeds only if it found no bytes
   after the last record. It converts or refuses the input only after checking that its size and
-  modification time haven't changed. Telling a draft by its name is only tested, and so is that the
-  check for changes spans both passes.
+  modification time haven't changed. Telling a draft by its name (src/originals.stet) is only
+  tested, and so is that the check for changes spans both passes.
 - **Permissions** (src/privacy.stet). The mode that's worked out for a new output lets its owner
   read and write, and gives its group and others nothing that the input's mode withholds. If the
   groups differ, it gives only what the input gives to both. With the same group and no ACL, it
@@ -232,15 +269,17 @@ sound schema or file is never refused.
   only tested. So are finding the input's mode, telling whether the groups differ or the folder's
   ACL names anyone, choosing the mode by that, and giving it to the draft.
 
-The lemmas are in src/proofs/.
+The lemmas are in src/proofs/. `stet prove` checks the proofs, and `stet test --scripts` runs the
+tests.
 
 ## What's checked as it runs
-- Every tag, count, reference and narrowed value, and that the input's size and modification time
-  haven't changed meanwhile. A write that keeps both, as one through a memory mapping can, may not be
-  noticed.
-- What the proofs need of the code that isn't proved: a plan's fields are in order and don't
-  overlap, a record's parts add up to its size, the first pass ends at the file's end, and each
-  piece starts and ends between such parts. A failure there is a bug, and the program panics.
+- Every tag, count, reference and narrowed value is checked, and so is that the input's size and
+  modification time haven't changed meanwhile. A write that keeps both may not be noticed, as can
+  happen if it began before the run or goes through a memory mapping.
+- What the proofs need of the code that isn't proved is checked too. A plan's fields have to be in
+  order without overlapping, and the items that it cuts a record into have to add up to the record's
+  size. The first pass has to end at the file's end, and each piece has to start and end between
+  such items. A failure there is a bug, and the program panics.
 - A piece is only refused if a field-by-field search of it finds a bad value too.
 
 ## What's only tested
@@ -259,10 +298,10 @@ The lemmas are in src/proofs/.
 - The example converts to just the bytes that gcc lays out, and gcc confirms the listed layouts of
   500 random structs, and of 200 records with counted arrays.
 - A kill, a power loss or a failing disk leaves the old output or the whole new one. The five
-  signals above also leave no draft (test/interrupt.py).
+  signals in [Drafts](#drafts) also leave no draft (test/interrupt.py).
 - No run removes or changes its input or its schema, under the names that a run touches, given
   directly or by links. Nor does it if one is moved before any of its file operations, apart from
-  the instants above.
+  the [last instants](#the-input-and-the-schema-are-kept) that no check can see.
 - A new output and its draft are as private as the input, on random modes and umasks. A new output
   lets in no user whom the input keeps out, on random groups and ACLs of both the input and the
   folder (test/access.py).
