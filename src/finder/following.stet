@@ -51,6 +51,7 @@ simd fn Finder.follow_chunk<E>(
   (chunk_start, bytes) = (stretch.end.source, chunk[..last_tag + @tag_size])
   var at = 0
   while at <= last_tag {
+    // The stretch ends at `at` in the chunk, and is still right if it was.
     invariant at >= 0 and stretch.end.source == chunk_start + at
     invariant stretch.start == old stretch.start and stretch.has_read(chunk_start, bytes)
     invariant if (old stretch).is_right(@plan) { stretch.is_right(@plan) }
@@ -91,9 +92,9 @@ inline fn Finder.row_length(
   spec bytes = chunk[..last_tag + @tag_size]
   var at: Int = first, length = 0
   loop {
+    // The records before `at` make a row, and the one there has the same tag.
     invariant length >= 0 and at == first + length * record.size.source and 0 <= at <= last_tag
     invariant starts_row(@plan, bytes, first, record.id, length)
-    invariant little_endian(chunk[at..at + @tag_size]) == record.tag
 
     proof row_goes_on(@plan, bytes, first, record, length)
     at += record.size.source

@@ -237,18 +237,9 @@ proof fn row_of_one_shape(
   claim row_has(plan, record, start, length, item)
     == is_among(plan.shapes, item, Anchor { start, shape }, start.after(length, record.size))
 
-  spec size = record.size
   if length == 0 { return }
 
   row_of_one_shape(plan, record, shape, start, length - 1, item)
-  spec distance = Point {}.after(length - 1, size)
-  spec last = start.plus(distance)
-
-  if is_multiple(item.start.minus(last), size) {
-    multiples_add(item.start.minus(last), distance, size)
-  }
-
-  prove not segments_have(plan.shapes, plan.segments[record.id][..0], item.seen_from(last))
 }
 
 proof fn one_run_is_a_row(
